@@ -1,0 +1,67 @@
+// The machine's instructions, and the programs that object files and images hold.
+
+must not panic
+
+import ./word { Operator, SymbolId, Width, Word }
+
+pub const register_count = 16
+
+// The size of the machine's data memory, in bytes. All of a program's globals have to fit in it.
+pub const memory_size = 64 << 20
+
+pub type Register = u8 where it < register_count
+pub type ArgumentCount = u8 where it <= register_count
+
+pub type Operand = register(Register) | constant(Word)
+
+// The address `base + index`.
+pub data Address { base: Operand, index: Operand }
+
+// A jump's target is a position in its own function. Running off the function's end returns.
+pub type Instruction =
+  | set(to: Register, value: Operand)
+  | compute(operator: Operator, to: Register, left: Operand, right: Operand)
+  | load(width: Width, to: Register, from: Address)
+  | store(width: Width, to: Address, value: Operand)
+  | jump(target: u32)
+  | branch(if_zero: Bool, tested: Register, target: u32)
+  | call(callee: Operand, arguments: ArgumentCount)
+  | ret
+  | input(to: Register)
+  | output(value: Operand)
+
+pub fn Instruction.target(self) -> u32? {
+  if self is :jump(target) | :branch(_, _, target) { target } else { none }
+}
+
+// `words` holds the start of the global, and the rest is zeros. A blank global has no meaningful
+// value until a routine fills it in.
+pub data Global { word_count: u32, is_blank: Bool = false, words: List<Word> = [] }
+
+pub fn Global.byte_count(self) -> Int { 4 * Int(@word_count) }
+
+// An external symbol is one that another object defines.
+pub type Definition = external | global(Global) | function(List<Instruction>)
+
+pub data Symbol { name: Text, is_public: Bool = false, definition: Definition }
+
+// `startup` lists the functions that run before main, in order.
+pub data Program { symbols: List<Symbol> = [], startup: List<SymbolId> = [] }
+
+const name_characters = ascii_set_where(c => c is 'a'..='z' | 'A'..='Z' | '0'..='9' | '_' | '.')
+
+pub fn is_name(text: Str) -> Bool {
+  text.get(0) is some(first) and not first.is_digit() and text.skip(0, name_characters) == text.size
+}
+
+pub fn Program.fits_in_memory(self) -> Bool {
+  var free: Size = memory_size
+  for symbol in @symbols {
+    :global(global) = symbol.definition else continue
+    free = Size.of(free - global.byte_count()) else return false
+  }
+
+  true
+}
+
+expect is_name("log.level_2") and not is_name("") and not is_name("2x") and not is_name("a b")
