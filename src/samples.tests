@@ -1,0 +1,29 @@
+// Sources that several modules' tests share.
+
+// This has every kind of declaration, instruction and operand, spelled as a listing spells them.
+pub const every_form = """
+  pub blank buffer 16
+  data table 12 = 7, buffer+4
+  data empty 4
+  pub startup setup
+    set r1, table
+  L1:
+    load r2, [r1+4]
+    loadb r3, [table+r2]
+    xor r15, r2, 4294967295
+    store [buffer], helper
+    storeb [r2+1], r3
+    jz r3, L8
+    jnz r2, L1
+  L8:
+    call helper
+    call r1, 16
+    jump L11
+  L11:
+  func helper
+    in r0
+    out elsewhere+8
+    ret
+  ; elsewhere is external
+
+  """
