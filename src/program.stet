@@ -34,6 +34,17 @@ pub fn Instruction.target(self) -> u32? {
   if self is :jump(target) | :branch(_, _, target) { target } else { none }
 }
 
+// Visits the operands in the order that they're written.
+pub fn Instruction.each_operand(self, visit: fn(Operand)) {
+  match self {
+    :set(_, value) | :call(value, _) | :output(value) => visit(value)
+    :compute(_, _, left, right) => for operand in [left, right] { visit(operand) }
+    :load(_, _, from) => for operand in [from.base, from.index] { visit(operand) }
+    :store(_, to, value) => for operand in [to.base, to.index, value] { visit(operand) }
+    :jump(_) | :branch(_, _, _) | :ret | :input(_) => {}
+  }
+}
+
 // `words` holds the start of the global, and the rest is zeros. A blank global has no meaningful
 // value until a routine fills it in.
 pub data Global { word_count: u32, is_blank: Bool = false, words: List<Word> = [] }
