@@ -1,5 +1,15 @@
 // Sources that several modules' tests share.
 
+import ./assembler
+import ./linker { Linked, Module }
+
+// Links a module for each source. They're called a.o, b.o and so on.
+pub fn linked(sources: [Str]) -> Linked {
+  linker.link(List.filled_by(sources.size, index => {
+    Module { name: "{Char(u8('a' + index))}.o", object: assembler.assemble(sources[index]) }
+  }))
+}
+
 // This has every kind of declaration, instruction and operand, spelled as a listing spells them.
 pub const every_form = """
   pub blank buffer 16
