@@ -67,10 +67,20 @@ pub data Global { word_count: u32, is_blank: Bool = false, words: List<Word> = [
 
 pub fn Global.byte_count(self) -> Int { 4 * Int(@word_count) }
 
+pub fn Global.word(self, index: u32) -> Word { @words.get(index) else word.zero }
+
 // An external symbol is one that another object defines.
 pub type Definition = external | global(Global) | function(List<Instruction>)
 
 pub data Symbol { name: Text, is_public: Bool = false, definition: Definition }
+
+pub fn Symbol.global(self) -> read Global? {
+  if @definition is :global(global) { global } else { none }
+}
+
+pub fn Symbol.code(self) -> [Instruction]? {
+  if @definition is :function(code) { code } else { none }
+}
 
 // `startup` lists the functions that run before main, in order.
 pub data Program { symbols: List<Symbol> = [], startup: List<SymbolId> = [] }

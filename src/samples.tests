@@ -3,10 +3,11 @@
 import ./assembler
 import ./linker { Linked, Module }
 
-// Links a module for each source. They're called a.o, b.o and so on.
+// Links a module for each source. They're called a.o, b.o and so on. A `|` stands for a new line.
 pub fn linked(sources: [Str]) -> Linked {
   linker.link(List.filled_by(sources.size, index => {
-    Module { name: "{Char(u8('a' + index))}.o", object: assembler.assemble(sources[index]) }
+    object = assembler.assemble(sources[index].replace("|", "\n"))
+    Module { name: "{Char(u8('a' + index))}.o", object }
   }))
 }
 

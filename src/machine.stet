@@ -1,0 +1,117 @@
+// The emulator, which defines what each instruction does.
+
+import ./memory { Fault, Location, Memory }
+import ./program { Address, Instruction, Operand, Program, register_count }
+import ./word { SymbolId, Width, Word }
+
+// How many calls can be in progress at once.
+const max_call_depth = 1 << 16
+
+// An instruction's position.
+pub data Site { function: SymbolId, at: u32 }
+
+pub fn code_of(program: Program, function: SymbolId) -> [Instruction] {
+  program.symbols[function].code() else panic("only a function is run")
+}
+
+pub fn fetch(program: Program, site: Site) -> Instruction {
+  code = code_of(program, site.function)
+  if site.at == code.size { :ret } else { code[site.at] }
+}
+
+// Each call has registers of its own.
+pub data Frame { site: Site, registers: [Word; register_count] = [word.zero; register_count] }
+
+// The state of one routine that's being run.
+pub type Processor { pub frame: Frame, pub readonly callers: List<Frame> = [] }
+
+pub fn Processor.new(frame: Frame) -> Processor { Processor { frame } }
+
+pub fn Processor.at_start(function: SymbolId) -> Processor {
+  Processor(Frame { site: Site { function, at: 0 } })
+}
+
+pub type Event = continued | printed(u32) | finished
+
+// Runs one instruction. After a fault, the processor is still at that instruction.
+pub fn Processor.step(
+  edit self,
+  program: Program,
+  edit memory: Memory,
+  edit input: Deque<u32>,
+) -> Event {
+  var next = @frame.site.at + 1, event: Event = :continued
+  match fetch(program, @frame.site) {
+    :set(to, value) => @frame.registers[to] = @value(value)
+    :compute(operator, to, left, right) => {
+      @frame.registers[to] = word.compute(operator, @value(left), @value(right))
+    }
+    :load(width, to, from) => @frame.registers[to] = memory.load(@locate(memory, from, width))
+    :store(width, to, value) => memory.store(@locate(memory, to, width), @value(value))
+    :jump(target) => next = target
+    :branch(if_zero, tested, target) => if @frame.registers[tested].is_zero() == if_zero {
+      next = target
+    }
+    :call(callee, arguments) => {
+      @enter(program, @value(callee), arguments)
+      next = 0
+    }
+    :ret => {
+      answer = @frame.registers[0]
+      @frame = @callers.pop() else return :finished
+      @frame.registers[0] = answer
+      next = @frame.site.at + 1
+    }
+    :input(to) => @frame.registers[to] = Word { bits: input.pop_front() else fail Fault.no_input }
+    :output(value) => event = :printed(@value(value).bits)
+  }
+
+  @frame.site.at = next
+  event
+}
+
+fn Processor.value(self, operand: Operand) -> Word {
+  match operand {
+    :register(register) => @frame.registers[register]
+    :constant(constant) => constant
+  }
+}
+
+pub fn Processor.locate(self, memory: Memory, address: Address, width: Width) -> Location {
+  memory.locate(word.compute(:add, @value(address.base), @value(address.index)), width)
+}
+
+fn Processor.enter(edit self, program: Program, callee: Word, arguments: Int) {
+  function = callee.symbol else fail Fault.not_a_function
+  if callee.bits != 0 or program.symbols[function].code() is none { fail Fault.not_a_function }
+  if @callers.size == max_call_depth { fail Fault.too_deep }
+  @callers.push(@frame)
+  @frame.site = Site { function, at: 0 }
+  @frame.registers[arguments..].fill(word.zero)
+}
+
+pub data Crash { fault: Fault, site: Site }
+
+// What lasts from one routine to the next.
+pub data Machine { memory: Memory, input: Deque<u32>, steps: Int = 0 }
+
+pub fn Machine.new(program: Program, input: [u32]) -> Machine {
+  Machine { memory: Memory(program), input: Deque.of(input) }
+}
+
+// Runs a function until it returns.
+pub fn Machine.run(edit self, program: Program, function: SymbolId, print: fn(u32)) {
+  var processor = Processor.at_start(function)
+  loop {
+    @steps += 1
+    event = processor.step(program, edit @memory, edit @input) catch fault {
+      fail Crash { fault, site: processor.frame.site }
+    }
+
+    match event {
+      :continued => {}
+      :printed(number) => print(number)
+      :finished => return
+    }
+  }
+}
