@@ -65,8 +65,14 @@ fn Table.intern(edit self, set: [Shape]) -> Value {
 
 pub fn Table.exactly(edit self, exact: Word) -> Value { @intern([Shape.of(exact)]) }
 
+pub fn Table.any_word(edit self, symbol_count: Size) -> Value {
+  @one_of(
+    List.filled_by(symbol_count, id => Shape { symbol: SymbolId(id), bits: none }) + [number_shape]
+  )
+}
+
 // Two offsets into the same symbol become an unknown one, which is why a loop's analysis ends.
-pub fn Table.one_of(edit self, take shapes: List<Shape>) -> Value {
+fn Table.one_of(edit self, take shapes: List<Shape>) -> Value {
   require not shapes.is_empty()
 
   shapes.sort_by(shape => if shape.symbol is some(id) { Int(id) } else { -1 })

@@ -1,0 +1,308 @@
+// Follows the startup routines through their calls and address calculations.
+//
+// This is an abstract interpreter. It runs the code on sets of words until no set grows. A function
+// is analyzed once for each different list of arguments, so two routines that pass their own
+// globals to one helper aren't confused with each other.
+
+import bitset { BitSet }
+import ./machine { Site }
+import ./memory { Location }
+import ./places { Place }
+import ./pointers { Pointers }
+import ./program { Address, Instruction, Operand, Program, register_count }
+import ./values { Shape, Table, Value }
+import ./word { SymbolId, Width }
+
+// Stands for a function together with what's known of its arguments.
+pub type ContextId = u32
+
+pub type Action = read(Place) | write(Place) | call(ContextId)
+pub data Effect { site: Site, action: Action }
+
+// `effects` has all that each context may do, in the order of its instructions. `roots` has each
+// startup routine's context.
+pub data Analysis { effects: List<List<Effect>>, roots: List<ContextId> }
+
+// One call may create this many contexts for one routine before its arguments lose their numbers
+// and offsets. That ends the analysis of a recursion such as f(n + 1).
+const exact_context_limit = 32
+
+// Past this many, plus one for each symbol, an argument may be any address. Otherwise a recursion
+// that shuffles its arguments would need a context for each permutation.
+const blurred_context_limit = 1000
+
+type Registers = [Value; register_count]
+const zeroed: Registers = [values.zero; register_count]
+
+type BlockId = u32
+
+type Context {
+  function: SymbolId,
+  origin: SymbolId,             // the routine that reached it first
+  answer: Value? = none,        // none until it's seen to return
+  callers: List<BlockId> = [],  // to run again if the answer grows
+}
+
+// Straight code in one context. It ends at a jump or a label, and also after a load or a call, so
+// that little is repeated when their answers grow.
+type Block {
+  context: ContextId,
+  start: u32,
+  registers: Registers,
+  incoming: List<Registers> = [],  // still to be merged into `registers`
+  is_stale: Bool = true,
+  is_queued: Bool = false,
+  effects: List<Effect> = [],
+}
+
+// The newest context goes first, and in it the earliest block, so that a block tends to run after
+// all that feeds it.
+type Turn { context: ContextId, start: u32, block: BlockId }
+
+fn goes_first(a: Turn, b: Turn) -> Bool { (b.context, a.start) < (a.context, b.start) }
+
+type Solver {
+  program: read Program,
+  labels: List<BitSet>,
+  table: Table,
+  pointers: Pointers,
+  any_word: Value,
+  contexts: List<Context> = [],
+  context_ids: Map<(SymbolId, Registers), ContextId> = Map(),
+  // How many contexts have been made for an origin, a call and a callee.
+  context_counts: Map<(SymbolId, Site, SymbolId), Int> = Map(),
+  blocks: List<Block> = [],
+  block_ids: Map<(ContextId, u32), BlockId> = Map(),
+  queue: Heap<Turn> = Heap(),
+}
+
+pub fn analyze(program: Program) -> Analysis {
+  var table = Table()
+  pointers = Pointers(program, edit table)
+  any_word = table.any_word(program.symbols.size)
+  var solver = Solver {
+    program,
+    labels: program.symbols.map(symbol => labels_of(symbol.code() else [])),
+    table,
+    pointers,
+    any_word,
+  }
+
+  roots = program.startup.map(routine => solver.context(routine, zeroed, routine))
+  solver.solve()
+  var effects = List.filled(solver.contexts.size, List<Effect>())
+  for block in solver.blocks { effects[block.context].extend(block.effects) }
+  for edit list in effects { list.sort_by(effect => effect.site.at) }
+  Analysis { effects, roots }
+}
+
+// A function's end counts as a label, where all of its returns meet.
+fn labels_of(code: [Instruction]) -> BitSet {
+  var labels = BitSet.of([code.size])
+  for instruction in code {
+    if instruction.target() is some(target) { labels.add(target) }
+  }
+
+  labels
+}
+
+fn Solver.solve(edit self) {
+  while not @queue.is_empty() {
+    while @queue.pop(goes_first) is some(turn) {
+      if @merge_incoming(turn.block) { @run(turn.block) }
+    }
+
+    for block in @pointers.settle(edit @table) { @wake(block) }
+  }
+}
+
+fn Solver.wake(edit self, id: BlockId) {
+  @blocks[id].is_stale = true
+  @enqueue(id)
+}
+
+fn Solver.enqueue(edit self, id: BlockId) {
+  edit block = @blocks[id]
+  if block.is_queued { return }
+  block.is_queued = true
+  @queue.push(Turn { context: block.context, start: block.start, block: id }, goes_first)
+}
+
+// Records that control may reach an instruction with these registers.
+fn Solver.flow(edit self, context: ContextId, start: u32, registers: Registers) {
+  id: BlockId = @block_ids.get_or_insert((context, start), BlockId(@blocks.size))
+  if id == @blocks.size {
+    @blocks.push(Block { context, start, registers })
+  } else {
+    @blocks[id].incoming.push(registers)
+  }
+
+  @enqueue(id)
+}
+
+// Takes a block off the queue, and returns whether it has to be run.
+fn Solver.merge_incoming(edit self, id: BlockId) -> Bool {
+  edit block = @blocks[id]
+  block.is_queued = false
+  incoming = replace(edit block.incoming, [])
+  for register, edit value in block.registers {
+    if incoming.all(other => other[register] == value) { continue }
+    merged = @table.union(incoming.map(other => other[register]) + [value])
+    if merged != value { block.is_stale = true }
+    value = merged
+  }
+
+  replace(edit block.is_stale, false)
+}
+
+fn Solver.run(edit self, id: BlockId) {
+  context = @blocks[id].context
+  var registers = copy @blocks[id].registers
+  var site = Site { function: @contexts[context].function, at: @blocks[id].start }
+  if site.at == @end_of(site.function) { return @set_answer(context, registers[0]) }
+
+  @blocks[id].effects.clear()
+  while @interpret(id, site, edit registers) {
+    site.at += 1
+    if @labels[site.function].has(site.at) { return @flow(context, site.at, registers) }
+  }
+}
+
+fn Solver.end_of(self, function: SymbolId) -> u32 { u32(machine.code_of(@program, function).size) }
+
+fn Solver.set_answer(edit self, context: ContextId, answer: Value) {
+  if @contexts[context].answer == answer { return }
+  @contexts[context].answer = answer
+  for caller in replace(edit @contexts[context].callers, []) { @wake(caller) }
+}
+
+// Applies one instruction, and returns whether the block goes on after it.
+fn Solver.interpret(edit self, id: BlockId, site: Site, edit registers: Registers) -> Bool {
+  context = @blocks[id].context
+  instruction = machine.fetch(@program, site)
+  match instruction {
+    :set(to, value) => registers[to] = @value(value, registers)
+    :compute(operator, to, left, right) => {
+      (a, b) = (@value(left, registers), @value(right, registers))
+      registers[to] = @table.compute(operator, a, b)
+    }
+    :input(to) => registers[to] = values.any_number
+    :output(_) => {}
+    :store(width, to, value) =>
+      @store(id, site, @places(to, width, registers), width, @value(value, registers))
+    :load(width, to, from) => {
+      registers[to] = @load(id, site, @places(from, width, registers), width)
+      @flow(context, site.at + 1, registers)
+    }
+    :call(callee, count) => {
+      registers[0] =
+        @call(id, site, @value(callee, registers), registers[..count]) else return false
+      @flow(context, site.at + 1, registers)
+    }
+    :branch(if_zero, tested, target) => {
+      (on_zero, otherwise) = if if_zero { (target, site.at + 1) } else { (site.at + 1, target) }
+      if @table.may_be_zero(registers[tested]) { @flow(context, on_zero, registers) }
+      if registers[tested] != values.zero { @flow(context, otherwise, registers) }
+    }
+    :jump(target) => @flow(context, target, registers)
+    :ret => @flow(context, @end_of(site.function), registers)
+  }
+
+  instruction is :set(_, _) | :compute(_, _, _, _) | :input(_) | :output(_) | :store(_, _, _)
+}
+
+fn Solver.value(edit self, operand: Operand, registers: Registers) -> Value {
+  match operand {
+    :register(register) => registers[register]
+    :constant(constant) => @table.exactly(constant)
+  }
+}
+
+// An address that isn't a global's is left out, since using it faults.
+fn Solver.places(edit self, address: Address, width: Width, registers: Registers) -> List<Place> {
+  (base, index) = (@value(address.base, registers), @value(address.index, registers))
+  sum = if index == values.zero { base } else { @table.compute(:add, base, index) }
+  @table.shapes(sum).filter_map(shape => @place(shape, width))
+}
+
+fn Solver.place(self, shape: Shape, width: Width) -> Place? {
+  global = try shape.symbol
+  if @program.symbols[global].global() is none { return none }
+  offset = shape.bits else return :anywhere_in(global)
+  :exactly(Location { global, offset, width })
+}
+
+fn Solver.load(edit self, id: BlockId, site: Site, sources: [Place], width: Width) -> Value {
+  var found: List<Value> = [values.any_number]
+  for place in sources {
+    @blocks[id].effects.push(Effect { site, action: :read(place) })
+    if width is :word { @pointers.load(place, id, edit found) }
+  }
+
+  @table.union(found)
+}
+
+fn Solver.store(edit self, id: BlockId, site: Site, targets: [Place], width: Width, value: Value) {
+  may_be_address = width is :word and @table.shapes(value).any(shape => shape.symbol is not none)
+  for place in targets {
+    @blocks[id].effects.push(Effect { site, action: :write(place) })
+    if may_be_address { @pointers.store(place, value) }
+  }
+}
+
+// Returns what the call may answer, or none if no callee has been seen to return.
+fn Solver.call(edit self, id: BlockId, site: Site, callee: Value, arguments: [Value]) -> Value? {
+  origin = @contexts[@blocks[id].context].origin
+  var answers = List<Value>()
+  for shape in copy @table.shapes(callee) {
+    if shape.symbol is some(function) and @program.symbols[function].code() is not none {
+      context = @callee_context(origin, site, function, arguments)
+      @blocks[id].effects.push(Effect { site, action: :call(context) })
+      @contexts[context].callers.push(id)
+      if @contexts[context].answer is some(answer) { answers.push(answer) }
+    } else {
+      // This call would fault, perhaps just because a cycle keeps its pointer from being set. Going
+      // on finds that cycle.
+      answers.push(values.any_number)
+    }
+  }
+
+  if answers.is_empty() { none } else { @table.union(answers) }
+}
+
+fn Solver.callee_context(
+  edit self,
+  origin: SymbolId,
+  site: Site,
+  function: SymbolId,
+  arguments: [Value],
+) -> ContextId {
+  var registers = zeroed
+  registers[..arguments.size].copy_from(arguments)
+  if @context_ids.get((function, registers)) is some(known) { return known }
+
+  edit count = @context_counts.get_or_insert((origin, site, function), 0)
+  count += 1
+  if count > blurred_context_limit + @program.symbols.size {
+    registers[..arguments.size].fill(@any_word)
+  } else if count > exact_context_limit {
+    for at, argument in arguments { registers[at] = @table.without_bits(argument) }
+  }
+
+  @context(function, registers, origin)
+}
+
+fn Solver.context(
+  edit self,
+  function: SymbolId,
+  registers: Registers,
+  origin: SymbolId,
+) -> ContextId {
+  id: ContextId = @context_ids.get_or_insert((function, registers), ContextId(@contexts.size))
+  if id == @contexts.size {
+    @contexts.push(Context { function, origin })
+    @flow(id, 0, registers)
+  }
+
+  id
+}

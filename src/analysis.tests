@@ -1,0 +1,98 @@
+import ./footprint { Footprint }
+import ./samples
+
+// Lists what each routine reads and writes, as in "a b > c".
+fn touched(source: Str) -> List<Text> {
+  globals = "blank a 64 | blank b 64 | blank c 64"
+  program = samples.linked(["{globals} | {source} | pub func main"]).program
+  analysis = analyze(program)
+  List.filled_by(program.startup.size, routine => {
+    found = Footprint(analysis, u32(routine))
+    written = found.writes.map(write => write.place.global())
+    "{names(program, found.reads.keys())} > {names(program, written)}".trim()
+  })
+}
+
+fn names(program: Program, ids: [SymbolId]) -> Text {
+  Set.of(ids).keys().sorted().map(id => program.symbols[id].name).join(" ")
+}
+
+test "taking an address isn't an access" {
+  expect touched("startup s | set r1, c | out r1 | load r2, [a] | storeb [b+1], r2") == ["a > b"]
+}
+
+test "an address is followed through arithmetic and loops" {
+  expect touched(
+    "startup s | in r1 | shl r1, r1, 2 | add r1, r1, a | sub r1, r1, 4 | load r0, [r1]"
+  ) == ["a >"]
+  expect touched("startup s | set r1, b | more: | store [r1], 1 | add r1, r1, 4 | jump more")
+    == ["> b"]
+  expect touched("startup s | set r1, a | more: | load r0, [r1] | set r1, b | jump more")
+    == ["a b >"]
+}
+
+test "callers of one helper are kept apart" {
+  expect touched("""
+    startup s | set r0, a | call outer, 1 | load r0, [r0]
+    startup t | set r0, b | call outer, 1
+    func outer | call fill, 1
+    func fill | store [r0+4], 1
+    """)
+    == ["a > a", "> b"]
+}
+
+test "a constant argument chooses a branch" {
+  expect touched("""
+    startup s | set r0, 1 | call pick, 1
+    startup t | set r0, 1 | call pick
+    startup u | in r0 | call pick, 1
+    func pick | jz r0, other | load r0, [a] | ret | other: | load r0, [b]
+    """)
+    == ["a >", "b >", "a b >"]
+}
+
+test "pointers that a later routine stores are followed" {
+  expect touched("""
+    startup s | load r1, [a] | load r1, [r1] | call r1
+    startup t | store [b+8], f | store [a], b+8 | store [b], g
+    func f | load r0, [c]
+    func g | store [c], 0
+    """)
+    == ["a b c >", "> a b"]
+}
+
+test "a call through a table reaches the entries that it may" {
+  expect touched("""
+    data table = f, g
+    startup s | load r1, [table+4] | call r1
+    startup t | in r1 | load r1, [table+r1] | call r1
+    func f | store [a], 0
+    func g | store [b], 0
+    """)
+    == ["table > b", "table > a b"]
+}
+
+test "code after a call is dead only if the callee never returns" {
+  expect touched("startup s | call f | store [a], 0 | func f | spin: | jump spin") == [">"]
+  expect touched("startup s | load r0, [b] | call r0 | store [a], 0") == ["b > a"]
+}
+
+test "a recursion that counts keeps its globals" {
+  expect touched("""
+    startup s | set r0, a | call walk, 1
+    startup t | set r0, b | call walk, 1
+    func walk | load r1, [r0] | add r0, r0, 4 | call walk, 1
+    """)
+    == ["a >", "b >"]
+}
+
+test "a recursion that shuffles 16 arguments ends, and may touch anything" {
+  setup = List.filled_by(16, at => "set r{at}, {["a", "b", "s", "f"][at % 4]}").join(" | ")
+  rotate = List.filled_by(15, at => "set r{at}, r{at + 1}").join(" | ")
+  expect touched("""
+    startup s | {setup} | call f, 16
+    func f | load r0, [r1] | jz r0, swap | {rotate} | set r15, r0 | call f, 16
+    swap: | set r0, r1 | set r1, r2 | set r2, r0 | call f, 16
+    """)
+    == ["a b c >"]
+}

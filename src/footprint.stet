@@ -1,0 +1,53 @@
+// All that one startup routine may read and write, and the calls by which it gets there.
+
+import ./analysis { Analysis, ContextId }
+import ./machine { Site }
+import ./places { Place }
+import ./word { SymbolId }
+
+// A startup routine's position in link order.
+pub type Routine = u32
+
+// An instruction, and the position in `Footprint.calls` of the call that led to its function.
+pub type Step { site: Site, caller: u32? }
+
+pub data Write { place: Place, step: Step }
+
+pub type Footprint {
+  pub readonly reads: Map<SymbolId, Step> = Map(),  // one read of each global
+  pub readonly writes: List<Write> = [],
+  calls: List<Step> = [],
+}
+
+// The search is breadth first, so each step is reached by as few calls as possible.
+pub fn Footprint.new(analysis: Analysis, routine: Routine) -> Footprint {
+  root = analysis.roots[routine]
+  var footprint = Footprint {}, seen = Set.of([root]), queue = Deque<(ContextId, u32?)>()
+  queue.push_back((root, none))
+  while queue.pop_front() is some((context, caller)) {
+    for effect in analysis.effects[context] {
+      step = Step { site: effect.site, caller }
+      match effect.action {
+        :read(place) => _ = footprint.reads.get_or_insert(place.global(), step)
+        :write(place) => footprint.writes.push(Write { place, step })
+        :call(callee) => if seen.add(callee) {
+          queue.push_back((callee, u32(footprint.calls.size)))
+          footprint.calls.push(step)
+        }
+      }
+    }
+  }
+
+  footprint
+}
+
+// The calls that lead from the routine to a step, and then the step's own instruction.
+pub fn Footprint.path_to(self, last: Step) -> List<Site> {
+  var path: List<Site> = [last.site], step = last
+  while step.caller is some(caller) {
+    step = @calls[caller]
+    path.push(step.site)
+  }
+
+  path.reversed()
+}
