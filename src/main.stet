@@ -2,12 +2,15 @@
 
 import cli
 import io
+import ./analysis
 import ./assembler
 import ./binary { Kind }
+import ./dependencies
 import ./linker { Linked, Module }
 import ./listing
 import ./machine { Machine }
-import ./report
+import ./report { Reporter }
+import ./schedule
 import ./word { SymbolId }
 
 // Links object files so that each global is set up before it's read.
@@ -27,6 +30,7 @@ data Assemble {
 
 data Link {
   out: cli.File,  // the image to write
+  explain: Bool,  // say what each routine touches, and what was done about it
 }
 
 data Run {
@@ -87,9 +91,19 @@ fn assemble(source: cli.File, options: Assemble) {
 }
 
 fn link(objects: [cli.File], options: Link) {
-  var image = read_and_link(objects, :object).program
+  linked = read_and_link(objects, :object)
+  effects = analysis.analyze(linked.program)
+  needs = dependencies.find(linked, effects)
+  reporter = Reporter { linked, analysis: effects, dependencies: needs }
+  for warning in reporter.warnings() { io.print_error("preinit: warning: {warning}") }
+  order = schedule.order(linked.program.startup.size, needs.barriers) catch circular {
+    fail bad_input(reporter.cycles(circular.cycles))
+  }
+
+  var image = linked.program.in_order(order)
   linker.make_names_distinct(edit image)
   save(options.out, binary.encode(:image, image), objects)
+  if options.explain { io.with_stdout(add => add(reporter.order(order))) }
 }
 
 fn run(file: cli.File, options: Run) {

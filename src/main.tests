@@ -57,3 +57,58 @@ test "each refusal has a message and an exit code" with scenarios {
 test "an image is written whole or not at all" with scenarios {
   with_objects([echo], () => check_all_or_nothing("link a.o -o image"))
 }
+
+const needs_y =
+  "pub blank x 4 | startup make_x | call get_y | store [x], r0 | out r0 | pub func main"
+
+const has_y = "blank y 4 | pub func get_y | load r0, [y] | startup make_y"
+
+test "an early read is explained and put right" with scenarios {
+  with_objects([needs_y, "{has_y} | in r1 | store [y], r1"], () => {
+    expect run_command("link a.o b.o -o image --explain").stdout == """
+      1. make_y (b.o)
+        writes y
+      2. make_x (a.o)
+        reads y
+        writes x
+        too early in link order: make_x reads y, which make_y initializes
+          read   a.o: make_x+0: call get_y
+                 b.o: get_y+0: load r0, [y]
+
+      """
+    expect run_command("run image -i 5") == CommandResult { stdout: "5\n" }
+  })
+}
+
+test "a cycle is reported with its instructions, and the old image is kept" with scenarios {
+  with_objects([needs_y, "{has_y} | set r2, x | load r1, [r2] | store [y], r1"], () => {
+    write_file("image", "old")
+    expect run_command("link a.o b.o -o image") == refusal(1, """
+      the startup routines can't be ordered
+      circular reads: make_x -> make_y -> make_x
+        make_x reads y, which make_y initializes
+          read   a.o: make_x+0: call get_y
+                 b.o: get_y+0: load r0, [y]
+          write  b.o: make_y+2: store [y], r1
+        make_y reads x, which make_x initializes
+          read   b.o: make_y+1: load r1, [r2]
+          write  a.o: make_x+1: store [x], r0
+      """)
+    expect read_file("image") == "old"
+  })
+}
+
+test "reading a blank global that nothing fills in gets a warning" with scenarios {
+  with_objects(
+    ["blank x 4 | data y 4 | startup s | load r0, [y] | load r0, [x] | pub func main"],
+    () => {
+      expect run_command("link a.o -o image") == CommandResult {
+        stderr: """
+          preinit: warning: s reads x, which no startup routine fills in
+              read   a.o: s+1: load r0, [x]
+
+          """,
+      }
+    },
+  )
+}

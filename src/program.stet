@@ -85,6 +85,13 @@ pub fn Symbol.code(self) -> [Instruction]? {
 // `startup` lists the functions that run before main, in order.
 pub data Program { symbols: List<Symbol> = [], startup: List<SymbolId> = [] }
 
+// `order` has positions in `startup`.
+pub fn Program.in_order(self, order: [u32]) -> Program {
+  require order.all(routine => routine < @startup.size)
+
+  Program { symbols: @symbols, startup: order.map(routine => @startup[routine]) }
+}
+
 const name_characters = ascii_set_where(c => c is 'a'..='z' | 'A'..='Z' | '0'..='9' | '_' | '.')
 
 pub fn is_name(text: Str) -> Bool {

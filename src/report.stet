@@ -1,11 +1,111 @@
 // Puts what the tool finds into words.
 
+import ./analysis { Analysis }
+import ./dependencies { Dependencies }
+import ./footprint { Footprint, Routine }
+import ./linker { Linked }
 import ./listing
 import ./machine { Site }
 import ./program { Program }
+import ./schedule { Wait }
+import ./word { SymbolId }
 
 // As in "setup+3: load r1, [level]".
 pub fn site_text(program: Program, site: Site) -> Text {
   instruction = listing.instruction_text(program, machine.fetch(program, site))
   "{program.symbols[site.function].name}+{site.at}: {instruction}"
+}
+
+pub data Reporter { linked: read Linked, analysis: read Analysis, dependencies: read Dependencies }
+
+pub fn Reporter.cycles(self, cycles: [List<Wait>]) -> Text {
+  var text = "the startup routines can't be ordered"
+  for cycle in cycles {
+    names = cycle.map(wait => @routine_name(wait.reader))
+    text.add("\ncircular reads: {names.join(" -> ")} -> {names[0]}")
+    for wait in cycle { text.add("\n  {@wait_text(wait)}{@evidence(wait)}") }
+  }
+
+  text
+}
+
+fn Reporter.wait_text(self, wait: Wait) -> Text {
+  (reader, initializer) = (@routine_name(wait.reader), @routine_name(wait.initializer))
+  "{reader} reads {@name(wait.global)}, which {initializer} initializes"
+}
+
+fn Reporter.evidence(self, wait: Wait) -> Text {
+  writer = Footprint(@analysis, wait.initializer)
+  write = writer.writes.first_where(write => {
+    write.place.global() == wait.global
+      and @dependencies.initializes(@linked, wait.initializer, write.place)
+  }) else panic("an initializer writes its global")
+
+  @read_text(Footprint(@analysis, wait.reader), wait.global)
+    + @path_text("write", writer.path_to(write.step))
+}
+
+fn Reporter.read_text(self, reader: Footprint, global: SymbolId) -> Text {
+  @path_text(
+    "read",
+    reader.path_to(reader.reads.get(global) else panic("a reader reads its global")),
+  )
+}
+
+// Each instruction starts a new line, and the first has the label.
+fn Reporter.path_text(self, label: Str, path: [Site]) -> Text {
+  var text = ""
+  for depth, site in path {
+    margin = (if depth == 0 { label } else { "" }).pad_end(6)
+    text.add("\n    {margin} {@module_name(site.function)}: {site_text(@linked.program, site)}")
+  }
+
+  text
+}
+
+pub fn Reporter.warnings(self) -> List<Text> {
+  var warnings = List<Text>()
+  for reader, reads in @dependencies.unfilled_reads.group_by(each => each.reader) {
+    touched = Footprint(@analysis, reader)
+    for each in reads {
+      problem =
+        "{@routine_name(reader)} reads {@name(each.global)}, which no startup routine fills in"
+      warnings.push(problem + @read_text(touched, each.global))
+    }
+  }
+
+  warnings
+}
+
+pub fn Reporter.order(self, routines: [Routine]) -> Text {
+  early_reads = @dependencies.early_reads()
+  var text = ""
+  for turn, routine in routines {
+    text.add(
+      "{turn + 1}. {@routine_name(routine)} ({@module_name(@linked.program.startup[routine])})\n"
+    )
+    touched = Footprint(@analysis, routine)
+    text.add(@globals_line("reads", touched.reads.keys()))
+    text.add(@globals_line("writes", touched.writes.map(write => write.place.global())))
+    if early_reads.get(routine) is some(wait) {
+      text.add("  too early in link order: {@wait_text(wait)}{@read_text(touched, wait.global)}\n")
+    }
+  }
+
+  text
+}
+
+fn Reporter.globals_line(self, verb: Str, take globals: List<SymbolId>) -> Text {
+  if globals.is_empty() { return "" }
+  globals.sort()
+  globals.dedup()
+  "  {verb} {globals.map(global => @name(global)).join(", ")}\n"
+}
+
+fn Reporter.name(self, symbol: SymbolId) -> Str { @linked.program.symbols[symbol].name }
+
+fn Reporter.routine_name(self, routine: Routine) -> Str { @name(@linked.program.startup[routine]) }
+
+fn Reporter.module_name(self, symbol: SymbolId) -> Str {
+  @linked.module_names[@linked.module_of[symbol]]
 }

@@ -1,0 +1,98 @@
+// Decides which routines initialize each global, and who has to wait for them.
+
+import ./analysis { Analysis }
+import ./footprint { Footprint, Routine }
+import ./linker { Linked }
+import ./places { Place, Region }
+import ./schedule { Barrier, Wait }
+import ./word { SymbolId }
+
+pub data UnfilledRead { reader: Routine, global: SymbolId }
+
+pub type Dependencies {
+  pub readonly barriers: List<Barrier> = [],
+  // The first reader of each blank global that no startup routine writes.
+  pub readonly unfilled_reads: List<UnfilledRead> = [],
+  // The bytes that the routines of a global's own module write.
+  set_at_home: Region = Region(),
+}
+
+// Both lists are in link order.
+type Uses { readers: List<Routine> = [], writes: List<(Routine, Place)> = [] }
+
+pub fn find(linked: Linked, analysis: Analysis) -> Dependencies {
+  var found = Dependencies {}, all_uses = List.filled(linked.program.symbols.size, Uses {})
+  for routine in 0..Routine(analysis.roots.size) {
+    touched = Footprint(analysis, routine)
+    for global, _ in touched.reads { all_uses[global].readers.push(routine) }
+    for write in touched.writes {
+      all_uses[write.place.global()].writes.push((routine, write.place))
+      if is_at_home(linked, routine, write.place) { found.set_at_home.add(write.place) }
+    }
+  }
+
+  for global, uses in all_uses {
+    if not uses.readers.is_empty() { found.add_global(linked, SymbolId(global), uses) }
+  }
+
+  found
+}
+
+fn is_at_home(linked: Linked, routine: Routine, place: Place) -> Bool {
+  linked.module_of[linked.program.startup[routine]] == linked.module_of[place.global()]
+}
+
+// Overwriting what another module sets in its own global is an update, and not part of the setup.
+pub fn Dependencies.initializes(self, linked: Linked, writer: Routine, place: Place) -> Bool {
+  is_at_home(linked, writer, place) or not @set_at_home.covers(place)
+}
+
+fn Dependencies.add_global(edit self, linked: Linked, global: SymbolId, uses: Uses) {
+  var initializers = List<Routine>()
+  for (writer, place) in uses.writes {
+    if initializers.last() != writer and @initializes(linked, writer, place) {
+      initializers.push(writer)
+    }
+  }
+
+  if linked.program.symbols[global].global()?.is_blank == true {
+    if initializers.is_empty() {
+      @unfilled_reads.push(UnfilledRead { reader: uses.readers[0], global })
+    }
+
+    return @add_barrier(global, initializers, uses.readers)
+  }
+
+  // The global has a value from the start, so initializers that also read it, as they would a
+  // shared counter, needn't wait for each other.
+  (readers, writers) = (Set.of(uses.readers), Set.of(initializers))
+  setters = initializers.filter(routine => not readers.has(routine))
+  updaters = initializers.filter(routine => readers.has(routine))
+  @add_barrier(global, setters, uses.readers)
+  @add_barrier(global, updaters, uses.readers.filter(routine => not writers.has(routine)))
+}
+
+fn Dependencies.add_barrier(
+  edit self,
+  global: SymbolId,
+  initializers: [Routine],
+  readers: [Routine],
+) {
+  if initializers.is_empty() or readers.is_empty() { return }
+  @barriers.push(Barrier { global, initializers, readers })
+}
+
+// For each routine that would read too early if the routines ran in link order, one such read.
+pub fn Dependencies.early_reads(self) -> Map<Routine, Wait> {
+  var early = Map<Routine, Wait>()
+  for barrier in @barriers {
+    initializer = barrier.initializers.last() else panic("a barrier has an initializer")
+    for reader in barrier.readers {
+      if reader < initializer {
+        _ = early.get_or_insert(reader, Wait { reader, global: barrier.global, initializer })
+      }
+    }
+  }
+
+  early
+}

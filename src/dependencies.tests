@@ -1,0 +1,51 @@
+import ./samples
+
+// The routines' names in the order that they'd run. The first source defines x, y and `count`.
+fn ordered(first: Str, others: [Str] = []) -> Text {
+  home = "pub blank x 8 | pub blank y 8 | pub data count = 0 | pub func main | {first}"
+  linked = samples.linked([home[..]] + others)
+  barriers = find(linked, analysis.analyze(linked.program)).barriers
+  routines = schedule.order(linked.program.startup.size, barriers) catch _ { return "cycle" }
+  routines.map(routine => linked.program.symbols[linked.program.startup[routine]].name).join(" ")
+}
+
+test "a reader waits for each initializer, in any module" {
+  expect ordered("startup r | load r0, [x] | startup free | startup w | store [x], 1") == "free w r"
+  expect ordered("startup r | load r0, [x]", ["startup w | store [x], 1"]) == "w r"
+  expect ordered("startup r | load r0, [x] | startup v | store [x], 1", [
+    "startup w | store [x+4], 1",
+  ]) == "v w r"
+}
+
+test "a routine may read its own global" {
+  expect ordered("startup r | load r0, [x] | startup w | store [x], 1 | load r0, [x]") == "w r"
+}
+
+test "routines that only write keep link order" {
+  expect ordered("startup v | store [x], 1 | startup w | store [x], 2") == "v w"
+}
+
+test "another module's update comes after the initializer, and holds nobody up" {
+  home = "startup w | load r0, [y] | store [x], 1 | load r0, [x]"
+  user = "startup r | load r0, [x] | startup u | load r0, [x] | store [x], 2"
+  expect ordered(home, [user, "startup first | store [y], 1"]) == "first w r u"
+}
+
+fn updater(name: Str, global: Str) -> Text {
+  "startup {name} | load r0, [{global}] | store [{global}], r0"
+}
+
+test "a shared counter needs a starting value" {
+  expect ordered("startup r | load r0, [count]", [updater("u", "count"), updater("v", "count")])
+    == "u v r"
+  expect ordered("", [updater("u", "count"), "startup w | store [count], 5"]) == "w u"
+  expect ordered("", [updater("u", "x"), updater("v", "x")]) == "cycle"
+}
+
+test "a cycle is found even if it keeps its own stores from running" {
+  expect ordered("""
+    startup a | load r0, [y] | jz r0, end | store [x], 1 | end:
+    startup b | load r0, [x] | load r0, [r0] | store [y], 1
+    """)
+    == "cycle"
+}
