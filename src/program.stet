@@ -34,6 +34,32 @@ pub fn Instruction.target(self) -> u32? {
   if self is :jump(target) | :branch(_, _, target) { target } else { none }
 }
 
+pub fn Instruction.with_target(self, target: u32) -> Instruction {
+  require @target() is not none
+
+  if self is :branch(if_zero, tested, _) { :branch(if_zero, tested, target) } else { :jump(target) }
+}
+
+// A bit for each register.
+pub type RegisterSet = u32
+
+// This leaves out the r0 that a `ret` hands back.
+pub fn Instruction.registers_read(self) -> RegisterSet {
+  var registers: RegisterSet = 0
+  if self is :branch(_, tested, _) { registers = u32(1) << tested }
+  if self is :call(_, arguments) { registers = (u32(1) << arguments) - 1 }
+  @each_operand(operand => if operand is :register(register) { registers |= u32(1) << register })
+  registers
+}
+
+pub fn Instruction.registers_written(self) -> RegisterSet {
+  match self {
+    :set(to, _) | :compute(_, to, _, _) | :load(_, to, _) | :input(to) => u32(1) << to
+    :call(_, _) => 1
+    :store(_, _, _) | :jump(_) | :branch(_, _, _) | :ret | :output(_) => 0
+  }
+}
+
 // Visits the operands in the order that they're written.
 pub fn Instruction.each_operand(self, visit: fn(Operand)) {
   match self {
