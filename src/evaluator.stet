@@ -1,0 +1,141 @@
+// Runs stages of the startup routines at link time, where nothing could tell the difference.
+//
+// The stages are offered in the order that they'd run. Running one now moves it ahead of the
+// earlier stages that were left for run time. That's safe if it does no input or output, doesn't
+// fault, uses nothing that those stages may write, and writes nothing that they may read or write.
+
+import ./analysis { Analysis, ContextId, Effect }
+import ./machine { Frame, Processor }
+import ./memory { Location, Memory }
+import ./places { Region }
+import ./program { Instruction, Program, RegisterSet }
+import ./word { SymbolId, Word }
+
+// A stage that takes longer is left for run time, so that linking ends even if the stage doesn't.
+const max_steps = 100_000
+
+// Why a stage has to be left for run time.
+pub type Obstacle =
+  | input_or_output
+  | unknown_register
+  | read_earlier(SymbolId)
+  | written_earlier(SymbolId)
+  | would_fault
+  | too_long
+
+// How far a routine has got.
+pub data Progress {
+  frame: Frame,
+  unknown: RegisterSet = 0,  // set at run time, so the frame's values mean nothing
+  unsaved: RegisterSet = 0,  // set at link time, so only the frame has their values
+}
+
+pub type Evaluator {
+  program: read Program,
+  analysis: read Analysis,
+  pub readonly memory: Memory,
+  // What the stages that were left for run time may touch.
+  reads: Region = Region(),
+  writes: Region = Region(),
+  deferred_calls: Set<ContextId> = Set(),
+}
+
+pub fn Evaluator.new(program: Program, analysis: Analysis) -> Evaluator {
+  Evaluator { program, analysis, memory: Memory(program) }
+}
+
+// The word that a store changed, and what it held before.
+type Overwrite { location: Location, previous: Word }
+
+// Runs the stage that ends at `end`, and returns the global of each store that it made. If it fails
+// with an obstacle, nothing has changed.
+pub fn Evaluator.run(edit self, edit progress: Progress, end: Int) -> List<SymbolId>
+    fails Obstacle {
+  var overwrites = List<Overwrite>()
+  progress = @attempt(progress, end, edit overwrites) catch e {
+    for overwrite in reverse overwrites { @memory.store(overwrite.location, overwrite.previous) }
+    match e {
+      Obstacle(obstacle) => fail obstacle
+      memory.Fault(_) => fail :would_fault
+    }
+  }
+
+  overwrites.map(overwrite => overwrite.location.global)
+}
+
+fn Evaluator.attempt(
+  edit self,
+  take progress: Progress,
+  end: Int,
+  edit overwrites: List<Overwrite>,
+) -> Progress {
+  var processor = Processor(progress.frame), no_input = Deque<u32>()
+  for _ in 0..max_steps {
+    instruction = machine.fetch(@program, processor.frame.site)
+
+    // A callee's registers are all known, since its arguments were.
+    if processor.callers.is_empty() { progress.track_registers(instruction) }
+    @admit(processor, instruction, edit overwrites)
+    event = processor.step(@program, edit @memory, edit no_input)
+    if event is :finished or (processor.callers.is_empty() and processor.frame.site.at == end) {
+      return Progress { ..progress, frame: processor.frame }
+    }
+  }
+
+  fail Obstacle.too_long
+}
+
+fn Progress.track_registers(edit self, instruction: Instruction) {
+  if instruction.registers_read() & @unknown != 0 { fail Obstacle.unknown_register }
+  @unknown &= ~instruction.registers_written()
+  @unsaved |= instruction.registers_written()
+}
+
+// Fails unless the instruction may run now, and notes what it will overwrite.
+fn Evaluator.admit(
+  self,
+  processor: Processor,
+  instruction: Instruction,
+  edit overwrites: List<Overwrite>,
+) {
+  match instruction {
+    :input(_) | :output(_) => fail Obstacle.input_or_output
+    :load(width, _, from) => {
+      source = processor.locate(@memory, from, width)
+      if @writes.overlaps(:exactly(source)) { fail Obstacle.written_earlier(source.global) }
+    }
+    :store(width, to, _) => {
+      target = processor.locate(@memory, to, width)
+      if @writes.overlaps(:exactly(target)) { fail Obstacle.written_earlier(target.global) }
+      if @reads.overlaps(:exactly(target)) { fail Obstacle.read_earlier(target.global) }
+
+      // Storing even a byte can lose a tag, so the whole word is saved.
+      location = Location {
+        global: target.global,
+        offset: target.offset.round_down(4),
+        width: :word,
+      }
+
+      overwrites.push(Overwrite { location, previous: @memory.load(location) })
+    }
+    :set(_, _) | :compute(_, _, _, _) | :jump(_) | :branch(_, _, _) | :call(_, _) | :ret => {}
+  }
+}
+
+// Records the effects of a stage that's left for run time, along with those of all that it calls.
+pub fn Evaluator.defer(edit self, effects: [Effect]) {
+  analysis = @analysis
+  var callees = List<ContextId>()
+  @record(effects, edit callees)
+  while callees.pop() is some(callee) { @record(analysis.effects[callee], edit callees) }
+}
+
+fn Evaluator.record(edit self, effects: [Effect], edit callees: List<ContextId>) {
+  for effect in effects {
+    match effect.action {
+      :read(place) => @reads.add(place)
+      :write(place) => @writes.add(place)
+      :call(callee) => if @deferred_calls.add(callee) { callees.push(callee) }
+    }
+  }
+}

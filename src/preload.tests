@@ -1,0 +1,77 @@
+import ./listing
+import ./samples
+
+// Preloads in link order, and lists the image's routines after the global x, on one line.
+fn after(source: Str) -> Text {
+  linked = samples.linked(["pub func main | blank x 16 | {source}"])
+  order = List.filled_by(linked.program.startup.size, at => Routine(at))
+  image = preload(linked, analysis.analyze(linked.program), order).image
+  text = listing.program_text(image)
+  text.lines()[1..].map(line => line.trim()).join(" | ")
+}
+
+fn is_left_alone(source: Str) -> Bool { after(source) == "blank x 16 | {source}" }
+
+test "numbers, bytes and addresses become data, and the routine leaves the startup list" {
+  expect after("startup s | set r1, x | store [r1], 5 | storeb [r1+5], 1 | store [x+8], r1 | ret")
+    == "data x 16 = 5, 256, x | func s"
+  expect after("startup s | store [x], 5 | store [x], 0") == "data x 16 | func s"
+}
+
+test "loops, calls and values from earlier routines become data" {
+  expect after(
+    "startup s | more: | store [x+r1], r1 | add r1, r1, 4 | lt r2, r1, 16 | jnz r2, more"
+  ) == "data x 16 = 0, 4, 8, 12 | func s"
+  expect after(
+    "startup s | store [x], 3 | startup t | load r0, [x] | call f, 1 | func f | store [x+4], r0"
+  ) == "data x 16 = 3, 3 | func s | func t | func f | store [x+4], r0"
+}
+
+test "a store moves ahead of code that can't see it" {
+  expect after("startup s | in r0 | storeb [x], r0 | storeb [x+1], 1 | out r0")
+    == "data x 16 = 256 | startup s | in r0 | storeb [x], r0 | out r0"
+}
+
+test "a store stays behind code that may read or write its bytes" {
+  expect is_left_alone("startup s | call f | store [x], 1 | func f | loadb r0, [x+3] | out r0")
+  expect is_left_alone("startup s | in r0 | store [x], r0 | startup t | storeb [x+2], 1")
+  expect is_left_alone("startup s | in r0 | load r0, [x+r0] | store [x+12], 1")
+  expect is_left_alone(
+    "data p 4 = x | startup s | call f | store [x], 1 | func f | load r0, [p] | load r0, [r0] | out r0"
+  )
+}
+
+test "a read that comes first keeps the old value" {
+  expect after("startup s | load r1, [x] | store [x], 9 | out r1")
+    == "data x 16 = 9 | startup s | set r1, 0 | out r1"
+}
+
+test "what depends on input, faults or doesn't end is kept" {
+  expect is_left_alone("startup s | in r0 | jz r0, L3 | store [x], 1 | L3:")
+  expect is_left_alone("startup s | in r0 | store [x], r0 | load r1, [x] | store [x+4], r1")
+  expect is_left_alone("startup s | store [x+16], 1")
+  expect is_left_alone("startup s | L0: | store [x], 1 | jump L0")
+}
+
+test "a stage that's given up leaves no trace" {
+  expect after(
+    "startup s | store [x], x | call f | func f | storeb [x], 1 | store [x+4], 2 | out 0"
+  ) == "data x 16 = x | startup s | call f | func f | storeb [x], 1 | store [x+4], 2 | out 0"
+}
+
+test "the remainder gets its registers, and its jumps are moved" {
+  expect after("startup s | set r3, 1 | set r1, 7 | in r0 | jz r0, end | set r1, 8 | end: | out r1")
+    == "blank x 16 | startup s | in r0 | set r1, 7 | jz r0, L4 | set r1, 8 | L4: | out r1"
+}
+
+test "a routine that can be called again keeps its stores" {
+  user = each("func f | call s", "data p 4 = s")
+  expect after("{user} | startup s | store [x], 1 | out 2")
+    == "data x 16 = 1 | {user} | func s | store [x], 1 | out 2 | startup s.rest | out 2"
+}
+
+test "main keeps its stores if it's a startup routine too" {
+  linked = samples.linked(["pub startup main | store [x], 1 | blank x 4"])
+  image = preload(linked, analysis.analyze(linked.program), [0]).image
+  expect image.startup.is_empty() and image.symbols[0] == linked.program.symbols[0]
+}
