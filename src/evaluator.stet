@@ -65,11 +65,11 @@ pub fn Evaluator.run(edit self, edit progress: Progress, end: Int) -> List<Symbo
 
 fn Evaluator.attempt(
   edit self,
-  take progress: Progress,
+  start: Progress,
   end: Int,
   edit overwrites: List<Overwrite>,
 ) -> Progress {
-  var processor = Processor(progress.frame), no_input = Deque<u32>()
+  var progress = start, processor = Processor(start.frame), no_input = Deque<u32>()
   for _ in 0..max_steps {
     instruction = machine.fetch(@program, processor.frame.site)
 

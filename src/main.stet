@@ -9,6 +9,7 @@ import ./dependencies
 import ./linker { Linked, Module }
 import ./listing
 import ./machine { Machine }
+import ./preload { Preloaded }
 import ./report { Reporter }
 import ./schedule
 import ./word { SymbolId }
@@ -29,8 +30,9 @@ data Assemble {
 }
 
 data Link {
-  out: cli.File,  // the image to write
-  explain: Bool,  // say what each routine touches, and what was done about it
+  out: cli.File,     // the image to write
+  explain: Bool,     // say what each routine touches, and what was done about it
+  no_preload: Bool,  // only order the routines
 }
 
 data Run {
@@ -100,10 +102,17 @@ fn link(objects: [cli.File], options: Link) {
     fail bad_input(reporter.cycles(circular.cycles))
   }
 
-  var image = linked.program.in_order(order)
-  linker.make_names_distinct(edit image)
-  save(options.out, binary.encode(:image, image), objects)
-  if options.explain { io.with_stdout(add => add(reporter.order(order))) }
+  var output = if options.no_preload {
+    Preloaded { image: linked.program.in_order(order), outcomes: [] }
+  } else {
+    preload.preload(linked, effects, order)
+  }
+
+  linker.make_names_distinct(edit output.image)
+  save(options.out, binary.encode(:image, output.image), objects)
+  if options.explain {
+    io.with_stdout(add => add(reporter.explanation(order, output.outcomes)))
+  }
 }
 
 fn run(file: cli.File, options: Run) {

@@ -68,12 +68,17 @@ test "an early read is explained and put right" with scenarios {
     expect run_command("link a.o b.o -o image --explain").stdout == """
       1. make_y (b.o)
         writes y
+        kept make_y+1: store [y], r1 (needs a value from run time)
+        2 instructions left
       2. make_x (a.o)
         reads y
         writes x
         too early in link order: make_x reads y, which make_y initializes
           read   a.o: make_x+0: call get_y
                  b.o: get_y+0: load r0, [y]
+        kept make_x+0: call get_y (earlier code may write y)
+        kept make_x+1: store [x], r0 (needs a value from run time)
+        3 instructions left
 
       """
     expect run_command("run image -i 5") == CommandResult { stdout: "5\n" }
@@ -111,4 +116,16 @@ test "reading a blank global that nothing fills in gets a warning" with scenario
       }
     },
   )
+}
+
+test "preloading saves steps unless it's turned off" with scenarios {
+  with_objects([needs_y, "{has_y} | store [y], 6"], () => {
+    expect run_command("link a.o b.o -o fast --explain").stdout
+      .contains("  preloaded 1 store into y\n  nothing left to run\n")
+    expect run_command("link a.o b.o -o slow --no-preload") == CommandResult {}
+    expect run_command("run fast --steps")
+      == CommandResult { stdout: "6\n", stderr: "startup took 3 steps\n" }
+    expect run_command("run slow --steps")
+      == CommandResult { stdout: "6\n", stderr: "startup took 8 steps\n" }
+  })
 }

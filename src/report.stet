@@ -2,10 +2,12 @@
 
 import ./analysis { Analysis }
 import ./dependencies { Dependencies }
+import ./evaluator { Obstacle }
 import ./footprint { Footprint, Routine }
 import ./linker { Linked }
 import ./listing
 import ./machine { Site }
+import ./preload { Outcome }
 import ./program { Program }
 import ./schedule { Wait }
 import ./word { SymbolId }
@@ -77,7 +79,8 @@ pub fn Reporter.warnings(self) -> List<Text> {
   warnings
 }
 
-pub fn Reporter.order(self, routines: [Routine]) -> Text {
+// There's an outcome for each routine, or none at all if preloading is off.
+pub fn Reporter.explanation(self, routines: [Routine], outcomes: [Outcome]) -> Text {
   early_reads = @dependencies.early_reads()
   var text = ""
   for turn, routine in routines {
@@ -90,9 +93,38 @@ pub fn Reporter.order(self, routines: [Routine]) -> Text {
     if early_reads.get(routine) is some(wait) {
       text.add("  too early in link order: {@wait_text(wait)}{@read_text(touched, wait.global)}\n")
     }
+
+    if outcomes.get(turn) is some(outcome) { text.add(@outcome_text(outcome)) }
   }
 
   text
+}
+
+fn Reporter.outcome_text(self, outcome: Outcome) -> Text {
+  stores = outcome.preloaded_stores.with_noun("store", "stores")
+  var text = @globals_line("preloaded {stores} into", outcome.preloaded_globals.keys())
+  for kept in outcome.kept_stores {
+    text.add("  kept {site_text(@linked.program, kept.site)} ({@obstacle_text(kept.obstacle)})\n")
+  }
+
+  left = outcome.remainder.size
+  text
+    + if left == 0 {
+      "  nothing left to run\n"
+    } else {
+      "  {left.with_noun("instruction", "instructions")} left\n"
+    }
+}
+
+fn Reporter.obstacle_text(self, obstacle: Obstacle) -> Text {
+  match obstacle {
+    :input_or_output => "goes with input or output"
+    :unknown_register => "needs a value from run time"
+    :read_earlier(global) => "earlier code may read {@name(global)}"
+    :written_earlier(global) => "earlier code may write {@name(global)}"
+    :would_fault => "leads to a fault"
+    :too_long => "takes too long to run while linking"
+  }
 }
 
 fn Reporter.globals_line(self, verb: Str, take globals: List<SymbolId>) -> Text {

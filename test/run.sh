@@ -1,9 +1,26 @@
 #!/bin/sh
-# Takes a program through each command of the built tool, $PROGRAM.
+# Takes the demo through each command of the built tool, $PROGRAM.
 set -eu
 
-printf 'pub func main\n  out 7\n' > a.s
-"$PROGRAM" asm a.s -o a.o
-"$PROGRAM" link a.o -o image
-"$PROGRAM" dump image | diff a.s -
-test "$("$PROGRAM" run image)" = 7
+for module in app squares config cycle; do
+  "$PROGRAM" asm "$(dirname "$0")/../demo/$module.s" -o $module.o
+done
+
+"$PROGRAM" link app.o squares.o config.o -o fast
+"$PROGRAM" link app.o squares.o config.o -o slow --no-preload
+"$PROGRAM" dump fast > listing
+grep -qx 'data area 4 = 144' listing
+
+printf '144\n437\n' > expected
+for image in fast slow; do
+  "$PROGRAM" run $image -i 3 --steps > out 2> $image.steps
+  diff expected out
+done
+grep -qx 'startup took 10 steps' fast.steps
+grep -qx 'startup took 401 steps' slow.steps
+
+code=0
+"$PROGRAM" link cycle.o -o never 2> err || code=$?
+test $code = 1
+test ! -e never
+grep -qx 'circular reads: setup_log -> setup_clock -> setup_log' err
