@@ -1,4 +1,5 @@
 import ./footprint { Footprint }
+import ./random_programs
 import ./samples
 
 // Lists what each routine reads and writes, as in "a b > c".
@@ -95,4 +96,21 @@ test "a recursion that shuffles 16 arguments ends, and may touch anything" {
     swap: | set r0, r1 | set r1, r2 | set r2, r0 | call f, 16
     """)
     == ["a b c >"]
+}
+
+test "each real access was foreseen, whatever the order" (seed: u32) {
+  linked = random_programs.generate(seed)
+  found = analyze(linked.program)
+  order = random_programs.shuffled_order(seed)
+  for access in random_programs.record(linked.program.in_order(order), linked.main, seed).accesses {
+    foreseen = Footprint(found, order[access.turn])
+    if access.is_write {
+      expect foreseen.writes.any(write => {
+        write.place == :exactly(access.location)
+          or write.place == :anywhere_in(access.location.global)
+      })
+    } else {
+      expect foreseen.reads.has(access.location.global)
+    }
+  }
 }

@@ -1,5 +1,6 @@
 import ./assembler
 import ./listing
+import ./random_programs
 import ./samples
 
 fn sample() -> Program { assembler.assemble(samples.every_form) }
@@ -46,4 +47,9 @@ test "whatever is accepted can be listed and written again" (position: u16, byte
   accepted = decode_body(body) catch _ { return }
   expect not listing.program_text(accepted).is_empty()
   expect decode(encode(:object, accepted)).program == accepted
+}
+
+test "a random program reads back" (seed: u32) {
+  image = random_programs.generate(seed).program
+  expect decode(encode(:image, image)).program == image
 }

@@ -1,3 +1,4 @@
+import ./random_programs
 import ./samples
 
 // The routines' names in the order that they'd run. The first source defines x, y and `count`.
@@ -48,4 +49,20 @@ test "a cycle is found even if it keeps its own stores from running" {
     startup b | load r0, [x] | load r0, [r0] | store [y], 1
     """)
     == "cycle"
+}
+
+test "in a real run, no module writes its global after another routine has read it" (seed: u32) {
+  linked = random_programs.generate(seed)
+  barriers = find(linked, analysis.analyze(linked.program)).barriers
+  order = schedule.order(linked.program.startup.size, barriers) catch _ { return }
+  image = linked.program.in_order(order)
+  accesses = random_programs.record(image, linked.main, seed).accesses
+  for write in accesses {
+    global = write.location.global
+    if write.is_write and linked.module_of[image.startup[write.turn]] == linked.module_of[global] {
+      expect not accesses.any(
+        other => not other.is_write and other.location.global == global and other.turn < write.turn
+      )
+    }
+  }
 }

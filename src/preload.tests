@@ -1,4 +1,5 @@
 import ./listing
+import ./random_programs
 import ./samples
 
 // Preloads in link order, and lists the image's routines after the global x, on one line.
@@ -74,4 +75,16 @@ test "main keeps its stores if it's a startup routine too" {
   linked = samples.linked(["pub startup main | store [x], 1 | blank x 4"])
   image = preload(linked, analysis.analyze(linked.program), [0]).image
   expect image.startup.is_empty() and image.symbols[0] == linked.program.symbols[0]
+}
+
+test "preloading can't be observed and adds no work, whatever the order" (seed: u32) {
+  linked = random_programs.generate(seed)
+  order = random_programs.shuffled_order(seed)
+  image = preload(linked, analysis.analyze(linked.program), order).image
+  for input_seed in 0..3 {
+    plain = random_programs.record(linked.program.in_order(order), linked.main, input_seed)
+    preloaded = random_programs.record(image, linked.main, input_seed)
+    expect preloaded.behavior == plain.behavior
+    expect preloaded.startup_steps <= plain.startup_steps
+  }
 }
