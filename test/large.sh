@@ -1,0 +1,69 @@
+#!/bin/sh
+# Links large programs whose shapes would expose a quadratic step or a deep recursion in $PROGRAM.
+set -eu
+
+count=100000
+
+# Assembles what an awk program prints. A `|` stands for a new line, and n is the count.
+generate() {
+  awk -v n=$count "BEGIN { $2 }" | tr '|' '\n' > "$1.s"
+  "$PROGRAM" asm "$1.s" -o "$1.o"
+}
+
+expect_output() {
+  "$PROGRAM" link "$1.o" -o "$1.image" --explain > "$1.explained"
+  printed=$("$PROGRAM" run "$1.image" -i 8 --steps 2> "$1.steps")
+  test "$printed" = "$2" || { echo "$1 printed $printed, not $2"; exit 1; }
+}
+
+# Each routine needs the next one's global, and reaches it through a shared helper.
+chain='
+  for (i = 0; i < n; i++)
+    print "blank g" i " 4|startup s" i "|set r0, g" i "|set r1, g" i + 1 "|call step, 2"
+  print "func step|load r1, [r1]|add r1, r1, 1|store [r0], r1"
+  print "blank g" n " 4|pub func main|load r0, [g0]|out r0|startup last"'
+generate chain "$chain"'; print "store [g" n "], 0"'
+expect_output chain $count
+grep -qx 'startup took 0 steps' chain.steps
+
+generate ring "$chain"'; print "load r0, [g0]|store [g" n "], r0"'
+if "$PROGRAM" link ring.o -o ring.image 2> ring.err; then exit 1; fi
+test "$(grep -c 'initializes$' ring.err)" = $((count + 1))
+
+# Each routine adds a node to one linked list, and the routine that's linked first counts them.
+generate registry '
+  print "data head = 0|blank total 4|pub func main|load r0, [total]|out r0"
+  print "startup tally|load r1, [head]|more:|add r2, r2, 1|load r1, [r1]|jnz r1, more"
+  print "store [total], r2|func register|load r1, [head]|store [r0], r1|store [head], r0"
+  for (i = 0; i < n; i++) print "blank node" i " 4|startup s" i "|set r0, node" i "|call register, 1"'
+expect_output registry $count
+
+# One call through a table that the input indexes.
+generate table '
+  printf "data table = f0"
+  for (i = 1; i < n; i++) printf ", f" i
+  for (i = 0; i < n; i++) print "|data g" i " = " i "|func f" i "|set r0, g" i
+  print "startup s|in r1|load r1, [table+r1]|call r1|load r0, [r0]|out r0|pub func main"'
+expect_output table 2
+
+# One routine that passes a pointer along through memory.
+generate relay '
+  print "data x = 7|data p0 = x"
+  for (i = 1; i <= n; i++) print "blank p" i " 4"
+  print "pub func main|startup s"
+  for (i = 1; i <= n; i++) print "load r0, [p" i - 1 "]|store [p" i "], r0"
+  print "load r0, [r0]|out r0"'
+expect_output relay 7
+
+# Calls that nest half as deep as the count.
+generate nest '
+  for (i = 0; i < n / 2; i++) print "func f" i "|call f" i + 1 ", 1"
+  print "func f" i "|load r0, [r0]|blank x 4|pub func main"
+  print "startup s|set r0, x|call f0, 1|out r0|startup t|in r0|store [x], r0"'
+expect_output nest 8
+
+# The last word of the whole memory.
+generate full '
+  print "blank all 0x4000000|startup s|store [all+0x3fffffc], 9"
+  print "pub func main|load r0, [all+0x3fffffc]|out r0"'
+expect_output full 9
