@@ -129,3 +129,13 @@ test "preloading saves steps unless it's turned off" with scenarios {
       == CommandResult { stdout: "6\n", stderr: "startup took 8 steps\n" }
   })
 }
+
+test "a cycle through one shared counter comes with advice that works" with scenarios {
+  users =
+    "startup s | call count | startup t | call count | func count | load r0, [n] | store [n], r0"
+  with_objects(["{users} | pub func main", "pub blank n 4", "pub data n 4"], () => {
+    expect run_command("link a.o b.o -o image").stderr
+      .ends_with("if n is meant to start as zeros, declare it as data\n")
+    expect run_command("link a.o c.o -o image") == CommandResult {}
+  })
+}

@@ -26,6 +26,10 @@ pub fn Reporter.cycles(self, cycles: [List<Wait>]) -> Text {
     names = cycle.map(wait => @routine_name(wait.reader))
     text.add("\ncircular reads: {names.join(" -> ")} -> {names[0]}")
     for wait in cycle { text.add("\n  {@wait_text(wait)}{@evidence(wait)}") }
+    global = cycle[0].global
+    if cycle.all(wait => wait.global == global) {
+      text.add("\n  if {@name(global)} is meant to start as zeros, declare it as data")
+    }
   }
 
   text
