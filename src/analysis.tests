@@ -98,7 +98,7 @@ test "a recursion that shuffles 16 arguments ends, and may touch anything" {
     == ["a b c >"]
 }
 
-test "each real access was foreseen, whatever the order" (seed: u32) {
+fn check_foreseen(seed: u32) {
   linked = random_programs.generate(seed)
   found = analyze(linked.program)
   order = random_programs.shuffled_order(seed)
@@ -113,4 +113,24 @@ test "each real access was foreseen, whatever the order" (seed: u32) {
       expect foreseen.reads.has(access.location.global)
     }
   }
+}
+
+test "each real access was foreseen, whatever the order" (seed: u32) {
+  for offset in 0..u32(10) { check_foreseen(seed *% 10 +% offset) }
+}
+
+test "a caller sees an answer that grows after it has run" {
+  expect touched(
+    "startup s | call get | store [r0], 1 | func get | load r0, [a] | startup t | store [a], b"
+  ) == ["a > b", "> a"]
+}
+
+test "effects are in the order of the code, even if they're found in another" {
+  program = samples.linked([
+    """
+      blank a 4 | pub startup main | jump late
+      early: | store [a], 1 | ret | late: | store [a], 2 | jump early
+      """,
+  ]).program
+  expect analyze(program).effects[0].map(effect => effect.site.at) == [1, 3]
 }

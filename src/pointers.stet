@@ -35,8 +35,7 @@ pub fn Pointers.new(program: Program, edit table: Table) -> Pointers {
   pointers
 }
 
-// Adds what the place may hold to `found`. `settle` returns the watcher if that
-// grows.
+// Adds what the place may hold to `found`. `settle` returns the watcher if that grows.
 pub fn Pointers.load(edit self, place: Place, watcher: u32, edit found: List<Value>) {
   match place {
     :anywhere_in(global) => found.push(@watch(:every_word(global), watcher))

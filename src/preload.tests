@@ -77,7 +77,7 @@ test "main keeps its stores if it's a startup routine too" {
   expect image.startup.is_empty() and image.symbols[0] == linked.program.symbols[0]
 }
 
-test "preloading can't be observed and adds no work, whatever the order" (seed: u32) {
+fn check_unobservable(seed: u32) {
   linked = random_programs.generate(seed)
   order = random_programs.shuffled_order(seed)
   image = preload(linked, analysis.analyze(linked.program), order).image
@@ -87,4 +87,25 @@ test "preloading can't be observed and adds no work, whatever the order" (seed: 
     expect preloaded.behavior == plain.behavior
     expect preloaded.startup_steps <= plain.startup_steps
   }
+}
+
+test "preloading can't be observed and adds no work, whatever the order" (seed: u32) {
+  for offset in 0..u32(10) { check_unobservable(seed *% 10 +% offset) }
+}
+
+test "a word that's stored twice in a stage that's given up gets its first value back" {
+  expect after("startup s | store [x], 7 | call f | func f | store [x], 1 | store [x], 2 | out 0")
+    .starts_with("data x 16 = 7 |")
+}
+
+test "a call is kept if any argument comes from run time" {
+  expect is_left_alone("startup s | in r2 | call f, 3 | func f | store [x], r2")
+}
+
+test "a read holds back a later store even if the analysis finds it last" {
+  expect after("""
+    startup s | more: | jz r2, first | load r0, [x] | out r0
+    first: | set r2, 1 | in r1 | jnz r1, more | store [x], 1
+    """)
+    .starts_with("blank x 16 |")
 }

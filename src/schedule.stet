@@ -110,8 +110,7 @@ fn Sorter.run(edit self) -> List<Routine> {
   routines
 }
 
-// The last initializer is released one turn before the other readers, as it doesn't wait for
-// itself.
+// The last initializer is released before the other readers, as it doesn't wait for itself.
 fn Sorter.release_readers(edit self, index: Int) {
   barriers = @barriers
   barrier = barriers[index]
