@@ -1,6 +1,6 @@
 // Joins objects into one program, with its startup routines in link order.
 
-import ./program { Definition, Global, Program, Symbol }
+import ./program { Address, Definition, Global, Instruction, Operand, Program, Symbol }
 import ./word { SymbolId, Word }
 
 pub data Module { name: Text, object: Program }
@@ -89,10 +89,31 @@ fn relocate(definition: Definition, ids: [SymbolId]) -> Definition {
     :external => :external
     :global(global) =>
       :global(Global { ..global, words: global.words.map(each => relocate_word(each, ids)) })
-    :function(code) => :function(code.map(instruction => instruction.map_operands(operand => {
-      if operand is :constant(value) { :constant(relocate_word(value, ids)) } else { operand }
-    })))
+    :function(code) => :function(code.map(each => relocate_instruction(each, ids)))
   }
+}
+
+fn relocate_instruction(instruction: Instruction, ids: [SymbolId]) -> Instruction {
+  match instruction {
+    :set(to, value) => :set(to, relocate_operand(value, ids))
+    :compute(operator, to, left, right) => {
+      :compute(operator, to, relocate_operand(left, ids), relocate_operand(right, ids))
+    }
+    :load(width, to, from) => :load(width, to, relocate_address(from, ids))
+    :store(width, to, value) =>
+      :store(width, relocate_address(to, ids), relocate_operand(value, ids))
+    :call(callee, arguments) => :call(relocate_operand(callee, ids), arguments)
+    :output(value) => :output(relocate_operand(value, ids))
+    :jump(_) | :branch(_, _, _) | :ret | :input(_) => instruction
+  }
+}
+
+fn relocate_address(address: Address, ids: [SymbolId]) -> Address {
+  Address { base: relocate_operand(address.base, ids), index: relocate_operand(address.index, ids) }
+}
+
+fn relocate_operand(operand: Operand, ids: [SymbolId]) -> Operand {
+  if operand is :constant(value) { :constant(relocate_word(value, ids)) } else { operand }
 }
 
 fn relocate_word(value: Word, ids: [SymbolId]) -> Word {

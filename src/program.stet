@@ -71,22 +71,6 @@ pub fn Instruction.each_operand(self, visit: fn(Operand)) {
   }
 }
 
-pub fn Instruction.map_operands(self, change: fn(Operand) -> Operand) -> Instruction {
-  match self {
-    :set(to, value) => :set(to, change(value))
-    :compute(operator, to, left, right) => :compute(operator, to, change(left), change(right))
-    :load(width, to, from) => :load(width, to, from.map(change))
-    :store(width, to, value) => :store(width, to.map(change), change(value))
-    :call(callee, arguments) => :call(change(callee), arguments)
-    :output(value) => :output(change(value))
-    :jump(_) | :branch(_, _, _) | :ret | :input(_) => self
-  }
-}
-
-fn Address.map(self, change: fn(Operand) -> Operand) -> Address {
-  Address { base: change(@base), index: change(@index) }
-}
-
 // `words` holds the start of the global, and the rest is zeros. A blank global has no meaningful
 // value until a routine fills it in.
 pub data Global { word_count: u32, is_blank: Bool = false, words: List<Word> = [] }
