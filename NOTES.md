@@ -16,3 +16,16 @@
 5. Preloading never adds startup work.
 6. A cycle is reported with the instructions that cause it, and no image is written.
 7. A damaged file is refused with a message, and never crashes the tool.
+
+## Other rules
+- Link order is the order of the objects on the command line, and then of the routines in each.
+- Only reads make a routine wait. Two that just write a global aren't ordered by it, so an override
+  can run before an initializer that was held back. One that has to come later should read it first.
+- A routine may read a global that it initializes, even before it writes it. It then sees zeros.
+- Reading a blank global that no startup routine writes gets a warning, and the link goes on.
+- Each group of routines that wait for each other gets one cycle in the report: a shortest one
+  through its first routine.
+- A startup routine that other code refers to keeps its body. What's left of its setup becomes a new
+  function, `NAME.rest`.
+- In an image, a private name that's already taken gets a number, as in `helper.7`.
+- An output that's also an input is refused.
