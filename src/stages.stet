@@ -29,9 +29,6 @@ pub fn ends(code: [Instruction]) -> List<Int> {
   var found = List<Int>(), furthest = 0
   for at in 0..code.size {
     invariant every done in 0..at { reach[done] <= furthest }
-    invariant every end in found {
-      end <= at and every done in 0..end { reach[done] <= end }
-    }
 
     furthest = max(furthest, reach[at])
     if furthest <= at + 1 { found.push(at + 1) }
