@@ -7,6 +7,9 @@
 - **What if two initializers of a global both read it,** as with a shared counter? They can't both
   be first. If the global is `blank`, that's a cycle. If it's `data`, it has a value from the start,
   so they don't wait for each other, and every other reader still waits for both.
+- **Should a routine that only overwrites another module's global wait for its initializer?** SPEC.md
+  orders just the readers, and leaves the rest to link order, so it doesn't. If it ends up first,
+  the initializer may undo its write, and the link warns of that.
 
 ## Rules that must always hold
 1. No startup routine reads a global before that global's initializer has run.
@@ -19,8 +22,6 @@
 
 ## Other rules
 - Link order is the order of the objects on the command line, and then of the routines in each.
-- Only reads make a routine wait. Two that just write a global aren't ordered by it, so an override
-  can run before an initializer that was held back. One that has to come later should read it first.
 - A routine may read a global that it initializes, even before it writes it. It then sees zeros.
 - Reading a blank global that no startup routine writes gets a warning, and the link goes on.
 - Each group of routines that wait for each other gets one cycle in the report: a shortest one
@@ -29,3 +30,5 @@
   function, `NAME.rest`.
 - In an image, a private name that's already taken gets a number, as in `helper.7`.
 - An output that's also an input is refused.
+- If one call is reached with very many different arguments, the analysis forgets their numbers and
+  offsets, and in the end their globals too. The routine then seems to touch more than it does.

@@ -15,7 +15,13 @@ pub type Dependencies {
   pub readonly unfilled_reads: List<UnfilledRead> = [],
   // The bytes that the routines of a global's own module write.
   set_at_home: Region = Region(),
+  overrides: List<Override> = [],
 }
+
+// Routines of other modules that write a global, but don't initialize it.
+type Override { global: SymbolId, initializers: List<Routine>, writers: List<Routine> }
+
+pub data EarlyWrite { writer: Routine, global: SymbolId, initializer: Routine }
 
 // Both lists are in link order.
 type Uses { readers: List<Routine> = [], writes: List<(Routine, Place)> = [] }
@@ -31,10 +37,7 @@ pub fn find(linked: Linked, analysis: Analysis) -> Dependencies {
     }
   }
 
-  for global, uses in all_uses {
-    if not uses.readers.is_empty() { found.add_global(linked, SymbolId(global), uses) }
-  }
-
+  for global, uses in all_uses { found.add_global(linked, SymbolId(global), uses) }
   found
 }
 
@@ -55,6 +58,24 @@ fn Dependencies.add_global(edit self, linked: Linked, global: SymbolId, uses: Us
     }
   }
 
+  is_initializer = Set.of(initializers)
+  var overriders =
+    uses.writes.map(write => write.0).filter(writer => not is_initializer.has(writer))
+  overriders.dedup()
+  if not overriders.is_empty() {
+    @overrides.push(Override { global, initializers, writers: overriders })
+  }
+
+  if not uses.readers.is_empty() { @add_waits(linked, global, initializers, uses) }
+}
+
+fn Dependencies.add_waits(
+  edit self,
+  linked: Linked,
+  global: SymbolId,
+  initializers: [Routine],
+  uses: Uses,
+) {
   if linked.program.symbols[global].global()?.is_blank == true {
     if initializers.is_empty() {
       @unfilled_reads.push(UnfilledRead { reader: uses.readers[0], global })
@@ -90,6 +111,23 @@ pub fn Dependencies.early_reads(self) -> Map<Routine, Wait> {
     for reader in barrier.readers {
       if reader < initializer {
         _ = early.get_or_insert(reader, Wait { reader, global: barrier.global, initializer })
+      }
+    }
+  }
+
+  early
+}
+
+// Only a read makes a routine wait, so an initializer may run after an override, and undo it.
+pub fn Dependencies.early_writes(self, order: [Routine]) -> List<EarlyWrite> {
+  var turns = List.filled(order.size, 0), early = List<EarlyWrite>()
+  for turn, routine in order { turns[routine] = turn }
+  for each in @overrides {
+    initializer = each.initializers.max_by(routine => turns[routine])
+      else panic("what's overridden has an initializer")
+    for writer in each.writers {
+      if turns[writer] < turns[initializer] {
+        early.push(EarlyWrite { writer, global: each.global, initializer })
       }
     }
   }

@@ -97,11 +97,11 @@ fn link(objects: [cli.File], options: Link) {
   effects = analysis.analyze(linked.program)
   needs = dependencies.find(linked, effects)
   reporter = Reporter { linked, analysis: effects, dependencies: needs }
-  for warning in reporter.warnings() { io.print_error("preinit: warning: {warning}") }
   order = schedule.order(linked.program.startup.size, needs.barriers) catch circular {
     fail bad_input(reporter.cycles(circular.cycles))
   }
 
+  for warning in reporter.warnings(order) { io.print_error("preinit: warning: {warning}") }
   var output = if options.no_preload {
     Preloaded { image: linked.program.in_order(order), outcomes: [] }
   } else {

@@ -139,3 +139,12 @@ test "a cycle through one shared counter comes with advice that works" with scen
     expect run_command("link a.o c.o -o image") == CommandResult {}
   })
 }
+
+test "an override that its initializer would undo gets a warning" with scenarios {
+  home = "pub blank x 4 | startup setup | store [x], 1 | pub func main"
+  with_objects([home, "startup tweak | store [x], 2 | store [x], 3"], () => {
+    expect run_command("link a.o b.o -o image") == CommandResult {}
+    expect run_command("link b.o a.o -o image")
+      == CommandResult { stderr: "preinit: warning: tweak writes x before setup initializes it\n" }
+  })
+}

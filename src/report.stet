@@ -69,7 +69,7 @@ fn Reporter.path_text(self, label: Str, path: [Site]) -> Text {
   text
 }
 
-pub fn Reporter.warnings(self) -> List<Text> {
+pub fn Reporter.warnings(self, order: [Routine]) -> List<Text> {
   var warnings = List<Text>()
   for reader, reads in @dependencies.unfilled_reads.group_by(each => each.reader) {
     touched = Footprint(@analysis, reader)
@@ -78,6 +78,11 @@ pub fn Reporter.warnings(self) -> List<Text> {
         "{@routine_name(reader)} reads {@name(each.global)}, which no startup routine fills in"
       warnings.push(problem + @read_text(touched, each.global))
     }
+  }
+
+  for early in @dependencies.early_writes(order) {
+    (writer, initializer) = (@routine_name(early.writer), @routine_name(early.initializer))
+    warnings.push("{writer} writes {@name(early.global)} before {initializer} initializes it")
   }
 
   warnings
