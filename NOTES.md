@@ -6,7 +6,8 @@
   a routine of another module that only overwrites bytes which the global's own module sets.
 - **What if two initializers of a global both read it,** as with a shared counter? They can't both
   be first. If the global is `blank`, that's a cycle. If it's `data`, it has a value from the start,
-  so they don't wait for each other, and every other reader still waits for both.
+  so they don't wait for each other, unless just one is in the global's own module, and then that
+  one goes first. Every other reader still waits for both.
 - **Should a routine that only overwrites another module's global wait for its initializer?** SPEC.md
   orders just the readers, and leaves the rest to link order, so it doesn't. If it ends up first,
   the initializer may undo its write, and the link warns of that.

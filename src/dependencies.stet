@@ -33,7 +33,7 @@ pub fn find(linked: Linked, analysis: Analysis) -> Dependencies {
     for global, _ in touched.reads { all_uses[global].readers.push(routine) }
     for write in touched.writes {
       all_uses[write.place.global()].writes.push((routine, write.place))
-      if is_at_home(linked, routine, write.place) { found.set_at_home.add(write.place) }
+      if is_at_home(linked, routine, write.place.global()) { found.set_at_home.add(write.place) }
     }
   }
 
@@ -41,13 +41,13 @@ pub fn find(linked: Linked, analysis: Analysis) -> Dependencies {
   found
 }
 
-fn is_at_home(linked: Linked, routine: Routine, place: Place) -> Bool {
-  linked.module_of[linked.program.startup[routine]] == linked.module_of[place.global()]
+fn is_at_home(linked: Linked, routine: Routine, global: SymbolId) -> Bool {
+  linked.module_of[linked.program.startup[routine]] == linked.module_of[global]
 }
 
 // Overwriting what another module sets in its own global is an update, and not part of the setup.
 pub fn Dependencies.initializes(self, linked: Linked, writer: Routine, place: Place) -> Bool {
-  is_at_home(linked, writer, place) or not @set_at_home.covers(place)
+  is_at_home(linked, writer, place.global()) or not @set_at_home.covers(place)
 }
 
 fn Dependencies.add_global(edit self, linked: Linked, global: SymbolId, uses: Uses) {
@@ -85,12 +85,25 @@ fn Dependencies.add_waits(
   }
 
   // The global has a value from the start, so initializers that also read it, as they would a
-  // shared counter, needn't wait for each other.
-  (readers, writers) = (Set.of(uses.readers), Set.of(initializers))
-  setters = initializers.filter(routine => not readers.has(routine))
-  updaters = initializers.filter(routine => readers.has(routine))
-  @add_barrier(global, setters, uses.readers)
-  @add_barrier(global, updaters, uses.readers.filter(routine => not writers.has(routine)))
+  // shared counter, only wait for those of an earlier rank.
+  readers = Set.of(uses.readers)
+  var waiting = copy uses.readers
+  for rank in Rank.all {
+    peers = initializers.filter(
+      routine => rank_of(readers.has(routine), is_at_home(linked, routine, global)) == rank
+    )
+    is_peer = Set.of(peers)
+    waiting.retain(reader => not is_peer.has(reader))
+    @add_barrier(global, peers, waiting)
+  }
+}
+
+type Rank = setter | home_updater | outside_updater
+
+table rank_of(also_reads: Bool, at_home: Bool) -> Rank {
+  false | _     => :setter
+  true  | true  => :home_updater
+  true  | false => :outside_updater
 }
 
 fn Dependencies.add_barrier(

@@ -51,7 +51,7 @@ test "a cycle is found even if it keeps its own stores from running" {
     == "cycle"
 }
 
-test "in a real run, no module writes its global after another routine has read it" (seed: u32) {
+fn check_no_early_read(seed: u32) {
   linked = random_programs.generate(seed)
   barriers = find(linked, analysis.analyze(linked.program)).barriers
   order = schedule.order(linked.program.startup.size, barriers) catch _ { return }
@@ -65,4 +65,14 @@ test "in a real run, no module writes its global after another routine has read 
       )
     }
   }
+}
+
+test "in a real run, no module writes its global after another routine has read it" (seed: u32) {
+  for offset in 0..u32(10) { check_no_early_read(seed *% 10 +% offset) }
+}
+
+test "an outsider that updates other bytes of a data global still waits for its own module" {
+  outsider = "startup u | load r0, [pair] | store [pair+4], r0"
+  expect ordered("", [outsider, "pub data pair 8 | {updater("home", "pair")}"]) == "home u"
+  check_no_early_read(3588)
 }
