@@ -1,5 +1,6 @@
 import ./footprint { Footprint }
-import ./random_programs
+import ./linker { Linked }
+import ./random_programs { Access }
 import ./samples
 
 // Lists what each routine reads and writes, as in "a b > c".
@@ -98,11 +99,24 @@ test "a recursion that shuffles 16 arguments ends, and may touch anything" {
     == ["a b c >"]
 }
 
-fn check_foreseen(seed: u32) {
-  linked = random_programs.generate(seed)
+// Preloading relies on more than a footprint has: which bytes are read, and by which instruction.
+fn Analysis.foresees(self, root: ContextId, access: Access) -> Bool {
+  var actions: List<Action> = [:call(root)]
+  for site in access.path {
+    callees = Set.of(actions.filter_map(action => if action is :call(id) { id } else { none }))
+    effects = callees.keys().flat_map(id => @effects[id].filter(effect => effect.site == site))
+    actions = effects.map(effect => effect.action)
+  }
+
+  places: List<Place> = [:exactly(access.location), :anywhere_in(access.location.global)]
+  places.any(place => actions.has(if access.is_write { :write(place) } else { :read(place) }))
+}
+
+fn check_foreseen(linked: Linked, seed: u32) {
   found = analyze(linked.program)
-  order = random_programs.shuffled_order(seed)
+  order = random_programs.shuffled_order(linked, seed)
   for access in random_programs.record(linked.program.in_order(order), linked.main, seed).accesses {
+    expect found.foresees(found.roots[order[access.turn]], access)
     foreseen = Footprint(found, order[access.turn])
     if access.is_write {
       expect foreseen.writes.any(write => {
@@ -116,7 +130,7 @@ fn check_foreseen(seed: u32) {
 }
 
 test "each real access was foreseen, whatever the order" (seed: u32) {
-  for offset in 0..u32(10) { check_foreseen(seed *% 10 +% offset) }
+  random_programs.for_each(seed, check_foreseen)
 }
 
 test "a caller sees an answer that grows after it has run" {

@@ -50,6 +50,7 @@ test "whatever is accepted can be listed and written again" (position: u16, byte
 }
 
 test "a random program reads back" (seed: u32) {
-  image = random_programs.generate(seed).program
-  expect decode(encode(:image, image)).program == image
+  for linked in [random_programs.dense(seed), random_programs.varied(seed)] {
+    expect decode(encode(:image, linked.program)).program == linked.program
+  }
 }

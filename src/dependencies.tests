@@ -51,28 +51,44 @@ test "a cycle is found even if it keeps its own stores from running" {
     == "cycle"
 }
 
-fn check_no_early_read(seed: u32) {
-  linked = random_programs.generate(seed)
-  barriers = find(linked, analysis.analyze(linked.program)).barriers
-  order = schedule.order(linked.program.startup.size, barriers) catch _ { return }
-  image = linked.program.in_order(order)
-  accesses = random_programs.record(image, linked.main, seed).accesses
+fn module_of(linked: Linked, routine: Routine) -> Int {
+  linked.module_of[linked.program.startup[routine]]
+}
+
+fn may_update(found: Analysis, routine: Routine, global: SymbolId) -> Bool {
+  touched = Footprint(found, routine)
+  touched.reads.has(global) and touched.writes.any(write => write.place.global() == global)
+}
+
+// NOTES.md says that these don't wait for each other.
+fn are_peers(linked: Linked, found: Analysis, a: Routine, b: Routine, global: SymbolId) -> Bool {
+  home = linked.module_of[global]
+  linked.program.symbols[global].global()?.is_blank == false
+    and (module_of(linked, a) == home) == (module_of(linked, b) == home)
+    and may_update(found, a, global)
+    and may_update(found, b, global)
+}
+
+fn check_no_early_read(linked: Linked, seed: u32) {
+  found = analysis.analyze(linked.program)
+  order = schedule.order(found.roots.size, find(linked, found).barriers) catch _ { return }
+  accesses = random_programs.record(linked.program.in_order(order), linked.main, seed).accesses
   for write in accesses {
-    global = write.location.global
-    if write.is_write and linked.module_of[image.startup[write.turn]] == linked.module_of[global] {
-      expect not accesses.any(
-        other => not other.is_write and other.location.global == global and other.turn < write.turn
-      )
+    (writer, global) = (order[write.turn], write.location.global)
+    if not write.is_write or module_of(linked, writer) != linked.module_of[global] { continue }
+    for other in accesses {
+      if other.is_write or other.location.global != global { continue }
+      expect write.turn <= other.turn or are_peers(linked, found, writer, order[other.turn], global)
     }
   }
 }
 
 test "in a real run, no module writes its global after another routine has read it" (seed: u32) {
-  for offset in 0..u32(10) { check_no_early_read(seed *% 10 +% offset) }
+  random_programs.for_each(seed, check_no_early_read)
 }
 
 test "an outsider that updates other bytes of a data global still waits for its own module" {
   outsider = "startup u | load r0, [pair] | store [pair+4], r0"
   expect ordered("", [outsider, "pub data pair 8 | {updater("home", "pair")}"]) == "home u"
-  check_no_early_read(3588)
+  check_no_early_read(random_programs.dense(3588), 3588)
 }

@@ -77,9 +77,8 @@ test "main keeps its stores if it's a startup routine too" {
   expect image.startup.is_empty() and image.symbols[0] == linked.program.symbols[0]
 }
 
-fn check_unobservable(seed: u32) {
-  linked = random_programs.generate(seed)
-  order = random_programs.shuffled_order(seed)
+fn check_unobservable(linked: Linked, seed: u32) {
+  order = random_programs.shuffled_order(linked, seed)
   image = preload(linked, analysis.analyze(linked.program), order).image
   for input_seed in 0..3 {
     plain = random_programs.record(linked.program.in_order(order), linked.main, input_seed)
@@ -90,7 +89,7 @@ fn check_unobservable(seed: u32) {
 }
 
 test "preloading can't be observed and adds no work, whatever the order" (seed: u32) {
-  for offset in 0..u32(10) { check_unobservable(seed *% 10 +% offset) }
+  random_programs.for_each(seed, check_unobservable)
 }
 
 test "a word that's stored twice in a stage that's given up gets its first value back" {

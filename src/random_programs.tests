@@ -2,54 +2,123 @@
 
 import random { Rng }
 import ./linker { Linked }
-import ./machine { Machine, Processor }
+import ./machine { Machine, Processor, Site }
 import ./memory { Fault, Location }
 import ./program { Program }
 import ./samples
 import ./word { Operator, SymbolId, Word }
 
-const module_count = 4
+// The names that one function's code chooses from.
+type Scope {
+  globals: List<Text>,
+  modules: List<Int>,   // whose `p` and `h` it uses
+  callees: List<Text>,  // these lead back to it only through `unusual_statement`
+  is_startup: Bool,
+  // Every function that it can name. If there are none, it has no unusual statements.
+  functions: List<Text> = [],
+}
 
+// Checks ten programs of each kind, and passes on the seed of each.
+pub fn for_each<E>(seed: u32, check: fn(Linked, u32) fails E) {
+  for offset in 0..u32(10) {
+    own_seed = seed *% 10 +% offset
+    check(dense(own_seed), own_seed)
+    check(varied(own_seed), own_seed)
+  }
+}
+
+// Four modules, with one startup routine each, that all use each other's globals.
+//
 // So that most programs get a long way before any fault, r0, r3 and each `p` mostly hold addresses
 // of globals, and each `h` a function's. A function mostly calls ones with higher numbers.
-pub fn generate(seed: Int) -> Linked {
+pub fn dense(seed: Int) -> Linked {
   var rng = random.new(seed), sources = List<Text>()
-  for n in 0..module_count {
+  globals = List.filled_by(8, n => "g{n}")
+  functions = List.filled_by(5, n => "f{n}")
+  for n in 0..4 {
+    routine = Scope { globals, modules: [0, 1, 2, 3], callees: functions, is_startup: true }
+    helper = Scope { ..routine, callees: functions[n + 1..], is_startup: false }
     sources.push("""
-      pub blank g{n} 16 | pub data g{n + module_count} 16 = 1, 2
-      pub data p{n} = g{n}, g{n}+4 | pub data h{n} = f{module_count}
-      pub startup s{n} | set r0, g{n} | set r3, r0 | {statements(edit rng, 0, 0)}
-      pub func f{n} | set r3, r0 | {statements(edit rng, n + 1, 0)}
+      pub blank g{n} 16 | pub data g{n + 4} 16 = 1, 2
+      pub data p{n} = g{n}, g{n}+4 | pub data h{n} = f4
+      pub startup s{n} | set r0, g{n} | set r3, r0 | {routine.statements(edit rng, 0)}
+      pub func f{n} | set r3, r0 | {helper.statements(edit rng, 0)}
       """)
   }
 
-  sources.push("pub func f{module_count} | pub func main | call s{rng.below(module_count)}")
+  sources.push("pub func f4 | pub func main | call s{rng.below(4)}")
   samples.linked(sources.map(source => source[..]))
 }
 
-pub fn shuffled_order(seed: Int) -> List<u32> {
-  var rng = random.stream(seed, 2), order = List.filled_by(module_count, routine => u32(routine))
+// Up to eight modules in any order, with up to three startup routines each. They have recursion,
+// and private names that every module repeats.
+pub fn varied(seed: Int) -> Linked {
+  var rng = random.new(seed)
+  count = 1 + rng.below(8)
+  var sources = List.filled_by(count, n => varied_module(edit rng, n, count))
+  sources.push("pub func f{count} | pub func main | set r0, g0 | call f{rng.below(count)}, 1")
+  rng.shuffle(edit sources)
+  samples.linked(sources.map(source => source[..]))
+}
+
+fn varied_module(edit rng: Rng, n: Int, count: Int) -> Text {
+  other = rng.below(count)
+  routines = List.filled_by(rng.below(4), at => "setup{at}")
+  var scope = Scope {
+    globals: ["g{n}", "d{n}", "own", "g{other}", "d{rng.below(count)}"],
+    modules: [n, n, other],
+    callees: ["f{count}", "f{n + 1 + rng.below(count - n)}"],
+    is_startup: false,
+    functions: routines + ["helper", "f{n}", "f{other}"],
+  }
+
+  // `walk` calls itself r6 times, and swaps its two pointers each time.
+  var source = """
+    pub blank g{n} 16 | pub data d{n} 16 = 1, 2 | {pick(edit rng, ["blank", "data"])} own 16
+    pub data p{n} = g{n}, own+4 | pub data h{n} = helper
+    func helper | set r3, r0 | {scope.statements(edit rng, 1)}
+    func walk | jz r6, bottom | sub r6, r6, 1 | set r7, r0 | set r0, r3 | set r3, r7
+    call walk, 7 | ret | bottom: | {Scope { ..scope, functions: [] }.statements(edit rng, 2)}
+    """
+  scope.callees.push("helper")
+  source.add("\npub func f{n} | set r3, r0 | {scope.statements(edit rng, 1)}")
+  scope.is_startup = true
+  for name in routines {
+    home = pick(edit rng, scope.globals)
+    source.add("\nstartup {name} | set r0, {home} | set r3, r0 | {scope.statements(edit rng, 0)}")
+  }
+
+  source
+}
+
+pub fn shuffled_order(linked: Linked, seed: Int) -> List<u32> {
+  var rng = random.stream(seed, 2)
+  var order = List.filled_by(linked.program.startup.size, routine => u32(routine))
   rng.shuffle(edit order)
   order
 }
 
-fn statements(edit rng: Rng, first_callee: Int, depth: Int) -> Text {
+fn Scope.statements(self, edit rng: Rng, depth: Int) -> Text {
   var parts = List<Text>()
-  for _ in 0..rng.below(8 - 2 * depth) { parts.push(statement(edit rng, first_callee, depth)) }
+  for _ in 0..rng.below(8 - 2 * depth) {
+    is_unusual = not @functions.is_empty() and rng.below(4) == 0
+    parts.push(if is_unusual { @unusual_statement(edit rng) } else { @statement(edit rng, depth) })
+  }
+
   parts.join(" | ")
 }
 
 fn pick(edit rng: Rng, choices: [Text]) -> Text { choices[rng.below(choices.size)] }
 
-fn statement(edit rng: Rng, first_callee: Int, depth: Int) -> Text {
+fn Scope.statement(self, edit rng: Rng, depth: Int) -> Text {
   register = pick(edit rng, ["r1", "r2"])
   number = pick(edit rng, ["r1", "r2", "0", "3", "260"])
-  global = "g{rng.below(2 * module_count)}"
+  global = pick(edit rng, @globals)
   pointer = pick(edit rng, ["r0", "r3"])
   base = pick(edit rng, ["r0", "r3", global])
   offset = pick(edit rng, ["0", "4", "r4"])
-  n = rng.below(module_count)
-  callee = "f{first_callee + rng.below(module_count + 1 - first_callee)}"
+  n = @modules[rng.below(@modules.size)]
+  callee = pick(edit rng, @callees)
   label = "l{rng.next()}"
   match rng.below(if depth < 2 { 24 } else { 20 }) {
     0 => "{Operator.all[rng.below(Operator.all.size)].mnemonic()} {register}, r1, {number}"
@@ -64,22 +133,50 @@ fn statement(edit rng: Rng, first_callee: Int, depth: Int) -> Text {
     12 => "store [p{n}+{offset}], {base}"
     13 => "load {pointer}, [p{n}+{offset}]"
     14 => "store [h{n}], {callee}"
-    15 => if first_callee == 0 { "load r5, [h{n}] | call r5, 2" } else { "out r1" }
+    15 => if @is_startup { "load r5, [h{n}] | call r5, 2" } else { "out r1" }
     16..=18 => "call {callee}, {1 + rng.below(3)}"
     19 => pick(edit rng, ["ret", "set {register}, {global}", "storeb [p{n}+1], 0"])
     20..=22 => {
       test = pick(edit rng, ["jz", "jnz"])
-      "{test} {register}, {label} | {statements(edit rng, first_callee, depth + 1)} | {label}:"
+      "{test} {register}, {label} | {@statements(edit rng, depth + 1)} | {label}:"
     }
     else => {
-      (counter, body) = ("r{8 + depth}", statements(edit rng, first_callee, depth + 1))
+      (counter, body) = ("r{8 + depth}", @statements(edit rng, depth + 1))
       "set {counter}, 3 | {label}: | {body} | sub {counter}, {counter}, 1 | jnz {counter}, {label}"
     }
   }
 }
 
-// `turn` is the routine's position in the program's startup list.
-pub data Access { turn: Int, is_write: Bool, location: Location }
+fn Scope.unusual_statement(self, edit rng: Rng) -> Text {
+  (first, second) = (pick(edit rng, @globals), pick(edit rng, @globals))
+  (label, end) = ("l{rng.next()}", "l{rng.next()}")
+  function = pick(edit rng, @functions)
+  match rng.below(7) {
+    // These two may recurse, and end because the input does.
+    0 => "in r7 | jnz r7, {end} | call {function}, {1 + rng.below(16)} | {end}:"
+    1 => """
+      set r5, {function} | jz r1, {label} | load r5, [h{@modules[0]}] | {label}:
+      in r7 | jnz r7, {end} | call r5, 4 | {end}:
+      """
+    // The deeper ones pass the analysis's limit on exact contexts.
+    2 => "set r3, {first} | set r6, {pick(edit rng, ["1", "2", "40", "41"])} | call walk, 7"
+    3 => "set r3, {first} | in r7 | jz r7, {end} | set r3, {second} | {end}:"
+    4 => """
+      set r15, {4 + 4 * rng.below(4)} | {label}: | sub r15, r15, 4 | store [{first}+r15], r1
+      lt r7, 4, r15 | jnz r7, {label}
+      """
+    5 => """
+      in r1 | jz r1, {label} | {@statement(edit rng, 2)} | jump {end}
+      {label}: | {@statement(edit rng, 2)} | {end}:
+      """
+    // A loop that's entered at its test.
+    else => "jump {end} | {label}: | {@statement(edit rng, 2)} | {end}: | in r7 | jz r7, {label}"
+  }
+}
+
+// `turn` is the routine's position in the program's startup list. `path` has the calls that were in
+// progress, and then the load or store.
+pub data Access { turn: Int, is_write: Bool, location: Location, path: List<Site> }
 
 // All that can be seen from outside. `memory` is what main finds, if it's reached.
 pub data Behavior {
@@ -127,7 +224,8 @@ fn Recording.run(
       instruction = machine.fetch(program, processor.frame.site)
       if instruction is :load(width, _, address) | :store(width, address, _) {
         location = processor.locate(emulator.memory, address, width)
-        @accesses.push(Access { turn, is_write: instruction is :store(_, _, _), location })
+        path = processor.callers.map(caller => caller.site) + [processor.frame.site]
+        @accesses.push(Access { turn, is_write: instruction is :store(_, _, _), location, path })
       }
     }
 
@@ -136,5 +234,15 @@ fn Recording.run(
       :printed(number) => @behavior.output.push(number)
       :finished => return
     }
+  }
+}
+
+// A program that faults at once would pass every check.
+test "most programs run to their end" {
+  for linked in [
+    List.filled_by(100, seed => dense(seed)),
+    List.filled_by(100, seed => varied(seed)),
+  ] {
+    expect linked.count(each => record(each.program, each.main, 0).behavior.fault is none) >= 75
   }
 }
