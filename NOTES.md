@@ -3,7 +3,10 @@
 ## Open questions
 - **Which routine is a global's initializer, if several write it?** SPEC.md speaks of one. Here each
   startup routine that may write the global counts, and readers wait for them all. The exception is
-  a routine of another module that only overwrites bytes which the global's own module sets.
+  a routine of another module that only overwrites bytes which the global's own module is sure to
+  set. A store is sure if it has one possible address, and no jump or return can skip it or the
+  calls that lead to it. So a loop that fills a table isn't, and nor are stores in both arms of a
+  conditional. If two other modules each read and update such a `blank` global, that's a cycle.
 - **What if two initializers of a global both read it,** as with a shared counter? They can't both
   be first. If the global is `blank`, that's a cycle. If it's `data`, it has a value from the start,
   so they don't wait for each other, unless just one is in the global's own module, and then that

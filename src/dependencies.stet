@@ -1,6 +1,7 @@
 // Decides which routines initialize each global, and who has to wait for them.
 
 import ./analysis { Analysis }
+import ./certainty
 import ./footprint { Footprint, Routine }
 import ./linker { Linked }
 import ./places { Place, Region }
@@ -13,12 +14,13 @@ pub type Dependencies {
   pub readonly barriers: List<Barrier> = [],
   // The first reader of each blank global that no startup routine writes.
   pub readonly unfilled_reads: List<UnfilledRead> = [],
-  // The bytes that the routines of a global's own module write.
+  // The bytes that the routines of a global's own module may write, and those that they're sure to.
+  written_at_home: Region = Region(),
   set_at_home: Region = Region(),
   overrides: List<Override> = [],
 }
 
-// Routines of other modules that write a global, but don't initialize it.
+// The `writers` are in other modules, and all that they write, the global's own may write too.
 type Override { global: SymbolId, initializers: List<Routine>, writers: List<Routine> }
 
 pub data EarlyWrite { writer: Routine, global: SymbolId, initializer: Routine }
@@ -33,12 +35,37 @@ pub fn find(linked: Linked, analysis: Analysis) -> Dependencies {
     for global, _ in touched.reads { all_uses[global].readers.push(routine) }
     for write in touched.writes {
       all_uses[write.place.global()].writes.push((routine, write.place))
-      if is_at_home(linked, routine, write.place.global()) { found.set_at_home.add(write.place) }
+      if is_at_home(linked, routine, write.place.global()) {
+        found.written_at_home.add(write.place)
+      }
     }
   }
 
+  found.set_at_home = surely_set_at_home(linked, analysis, all_uses)
   for global, uses in all_uses { found.add_global(linked, SymbolId(global), uses) }
   found
+}
+
+// To save time, this leaves out a routine if no other module writes any of its globals.
+fn surely_set_at_home(linked: Linked, analysis: Analysis, all_uses: [Uses]) -> Region {
+  var contested = Set<Routine>(), region = Region()
+  for global in 0..SymbolId(all_uses.size) {
+    writes = all_uses[global].writes
+    if writes.all(write => is_at_home(linked, write.0, global)) { continue }
+    for (writer, _) in writes {
+      if is_at_home(linked, writer, global) { contested.add(writer) }
+    }
+  }
+
+  if contested.is_empty() { return region }
+  sure = certainty.sure_effects(linked.program, analysis)
+  for routine in contested {
+    for write in Footprint(sure, routine).writes {
+      if is_at_home(linked, routine, write.place.global()) { region.add(write.place) }
+    }
+  }
+
+  region
 }
 
 fn is_at_home(linked: Linked, routine: Routine, global: SymbolId) -> Bool {
@@ -46,27 +73,36 @@ fn is_at_home(linked: Linked, routine: Routine, global: SymbolId) -> Bool {
 }
 
 // Overwriting what another module sets in its own global is an update, and not part of the setup.
+// That module has to be sure to set those bytes, or a reader could find them blank.
 pub fn Dependencies.initializes(self, linked: Linked, writer: Routine, place: Place) -> Bool {
   is_at_home(linked, writer, place.global()) or not @set_at_home.covers(place)
 }
 
-fn Dependencies.add_global(edit self, linked: Linked, global: SymbolId, uses: Uses) {
-  var initializers = List<Routine>()
-  for (writer, place) in uses.writes {
-    if initializers.last() != writer and @initializes(linked, writer, place) {
-      initializers.push(writer)
-    }
+fn Uses.writers(self, counts: fn(Routine, Place) -> Bool) -> List<Routine> {
+  var writers = List<Routine>()
+  for (writer, place) in @writes {
+    if writers.last() != writer and counts(writer, place) { writers.push(writer) }
   }
+
+  writers
+}
+
+fn Dependencies.add_global(edit self, linked: Linked, global: SymbolId, uses: Uses) {
+  @add_override(linked, global, uses)
+  if uses.readers.is_empty() { return }
+  initializers = uses.writers((writer, place) => @initializes(linked, writer, place))
+  @add_waits(linked, global, initializers, uses)
+}
+
+fn Dependencies.add_override(edit self, linked: Linked, global: SymbolId, uses: Uses) {
+  if uses.writes.all(write => is_at_home(linked, write.0, global)) { return }
+  initializers = uses.writers((writer, place) => {
+    is_at_home(linked, writer, global) or not @written_at_home.covers(place)
+  })
 
   is_initializer = Set.of(initializers)
-  var overriders =
-    uses.writes.map(write => write.0).filter(writer => not is_initializer.has(writer))
-  overriders.dedup()
-  if not overriders.is_empty() {
-    @overrides.push(Override { global, initializers, writers: overriders })
-  }
-
-  if not uses.readers.is_empty() { @add_waits(linked, global, initializers, uses) }
+  writers = uses.writers((writer, _) => not is_initializer.has(writer))
+  if not writers.is_empty() { @overrides.push(Override { global, initializers, writers }) }
 }
 
 fn Dependencies.add_waits(

@@ -1,3 +1,4 @@
+import ./memory { Location }
 import ./random_programs
 import ./samples
 
@@ -91,4 +92,52 @@ test "an outsider that updates other bytes of a data global still waits for its 
   outsider = "startup u | load r0, [pair] | store [pair+4], r0"
   expect ordered("", [outsider, "pub data pair 8 | {updater("home", "pair")}"]) == "home u"
   check_no_early_read(random_programs.dense(3588), 3588)
+}
+
+// This is the harm that SPEC.md describes, with no regard to who counts as an initializer.
+fn check_no_unfilled_read(linked: Linked, seed: u32) {
+  found = analysis.analyze(linked.program)
+  order = schedule.order(found.roots.size, find(linked, found).barriers) catch _ { return }
+  var filled = Set<(SymbolId, u32)>(), first_reader = Map<(SymbolId, u32), Int>()
+  recording = random_programs.record(linked.program.in_order(order), linked.main, seed)
+  for access in recording.accesses {
+    Location { global, offset, width } = access.location
+    if linked.program.symbols[global].global()?.is_blank == false { continue }
+    for at in offset..offset + width.bytes {
+      if not access.is_write {
+        _ = first_reader.get_or_insert((global, at), access.turn)
+      } else if filled.add((global, at)) {
+        expect (first_reader.get((global, at)) else access.turn) == access.turn
+      }
+    }
+  }
+}
+
+test "in a real run, no routine reads a blank byte that a later one fills in" (seed: u32) {
+  random_programs.for_each(seed, check_no_unfilled_read)
+}
+
+test "another module is an initializer of the bytes that the global's own may leave blank" {
+  home = each(
+    "more: | storeb [x+r1], 1 | add r1, r1, 1 | lt r2, r1, 4 | jnz r2, more",
+    "in r0 | jz r0, end | store [x+4], 1 | end:",
+    "in r0 | jz r0, on | ret | on: | store [x+4], 1",
+    "in r0 | jz r0, end | call f | end: | func f | store [x+4], 1",
+    "set r1, y | in r0 | jz r0, on | set r1, x | on: | store [r1+4], 1",
+    "set r1, main | in r0 | jz r0, on | set r1, f | on: | call r1 | func f | store [x+4], 1",
+  )
+
+  others = ["startup r | load r0, [x+4]", "startup v | store [x+4], 7"]
+  expect ordered("startup w | {home}", others) == "w v r"
+}
+
+test "a store that every run reaches makes another module's an override" {
+  home = each(
+    "in r0 | jz r0, on | out 1 | on: | store [x+4], 1",
+    "more: | store [x+4], 1 | in r0 | jz r0, more",
+    "set r0, x | call f, 1 | func f | store [r0+4], 1 | in r1 | jz r1, end | call f, 1 | end:",
+  )
+
+  others = ["startup r | load r0, [x+4]", "startup v | storeb [x+5], 7"]
+  expect ordered("startup w | {home}", others) == "w r v"
 }
