@@ -1,7 +1,9 @@
 // The emulator, which defines what each instruction does.
 
+part proofs/machine
+
 import ./memory { Fault, Location, Memory }
-import ./program { Address, Instruction, Operand, Program, register_count }
+import ./program { Address, Instruction, Operand, Program, Register, has_register, register_count }
 import ./word { SymbolId, Width, Word }
 
 // How many calls can be in progress at once.
@@ -40,6 +42,20 @@ pub fn Processor.step(
   edit memory: Memory,
   edit input: Deque<u32>,
 ) -> Event {
+  // Only the registers that `registers_written` names can change. A call sets the caller's aside,
+  // and a return brings them back with a new r0.
+  spec instruction = fetch(program, old @frame.site)
+  claim if succeeds and instruction is not :call(_, _) | :ret {
+    @callers == old @callers and keeps_others(old @frame, @frame, instruction)
+  }
+
+  claim if succeeds and instruction is :call(_, _) { @callers == old @callers + [old @frame] }
+  claim if instruction is :ret and (old @callers).last() is some(caller) {
+    @callers + [caller] == old @callers and every call: Instruction {
+      if call is :call(_, _) { keeps_others(caller, @frame, call) }
+    }
+  }
+
   var next = @frame.site.at + 1, event: Event = :continued
   match fetch(program, @frame.site) {
     :set(to, value) => @frame.registers[to] = @value(value)
@@ -68,6 +84,13 @@ pub fn Processor.step(
 
   @frame.site.at = next
   event
+}
+
+spec fn keeps_others(before: Frame, after: Frame, instruction: Instruction) -> Bool {
+  every register: Register {
+    has_register(instruction.registers_written(), register)
+      or after.registers[register] == before.registers[register]
+  }
 }
 
 fn Processor.value(self, operand: Operand) -> Word {

@@ -43,6 +43,10 @@ pub fn Instruction.with_target(self, target: u32) -> Instruction {
 // A bit for each register.
 pub type RegisterSet = u32
 
+pub spec fn has_register(set: RegisterSet, register: Register) -> Bool {
+  (set >> register) & 1 == 1
+}
+
 // This leaves out the r0 that a `ret` hands back.
 pub fn Instruction.registers_read(self) -> RegisterSet {
   var registers: RegisterSet = 0
