@@ -7,9 +7,9 @@
 import ./analysis { Analysis, ContextId, Effect }
 import ./machine { Frame, Processor }
 import ./memory { Location, Memory }
-import ./places { Region }
-import ./program { Instruction, Program, RegisterSet }
-import ./word { SymbolId, Word }
+import ./places { Byte, Place, Region }
+import ./program { Address, Instruction, Program, Register, RegisterSet, has_register }
+import ./word { SymbolId, Width, Word }
 
 // A stage that takes longer is left for run time, so that linking ends even if the stage doesn't.
 const max_steps = 100_000
@@ -47,13 +47,41 @@ pub fn Evaluator.new(program: Program, analysis: Analysis) -> Evaluator {
 // The word that a store changed, and what it held before.
 type Overwrite { location: Location, previous: Word }
 
+// What a word that holds `now` would hold if the overwrites were undone.
+spec fn undone(overwrites: [Overwrite], id: SymbolId, index: u32, now: Word) -> Word {
+  last = overwrites.last() else return now
+  is_hit = last.location.global == id and last.location.offset / 4 == index
+  undone(overwrites[..overwrites.size - 1], id, index, if is_hit { last.previous } else { now })
+}
+
+spec fn leads_back(overwrites: [Overwrite], now: Memory, start: Memory) -> Bool {
+  overwrites.all(overwrite => overwrite.location.width is :word) and every id: SymbolId {
+    every index: u32 {
+      undone(overwrites, id, index, now.word_at(id, index)) == start.word_at(id, index)
+    }
+  }
+}
+
 // Runs the stage that ends at `end`, and returns the global of each store that it made. If it fails
 // with an obstacle, nothing has changed.
 pub fn Evaluator.run(edit self, edit progress: Progress, end: Int) -> List<SymbolId>
     fails Obstacle {
+  claim if fails {
+    progress == old progress and every id: SymbolId {
+      every index: u32 {
+        @memory.word_at(id, index) == (old @memory).word_at(id, index)
+      }
+    }
+  }
+
   var overwrites = List<Overwrite>()
   progress = @attempt(progress, end, edit overwrites) catch e {
-    for overwrite in reverse overwrites { @memory.store(overwrite.location, overwrite.previous) }
+    for at, overwrite in reverse overwrites {
+      invariant leads_back(overwrites[..at], @memory, old @memory)
+
+      @memory.store(overwrite.location, overwrite.previous)
+    }
+
     match e {
       Obstacle(obstacle) => fail obstacle
       memory.Fault(_) => fail :would_fault
@@ -69,8 +97,32 @@ fn Evaluator.attempt(
   end: Int,
   edit overwrites: List<Overwrite>,
 ) -> Progress {
+  proved require overwrites.is_empty()
+  claim leads_back(overwrites, @memory, old @memory)
+  claim before Processor.step(processor, _, _, _) { (old self).may_run_early(processor) }
+  claim before Processor.step(processor, _, _, _) {
+    if processor.callers.is_empty() {
+      last Progress.track_registers(_, tracked) returned _
+        and tracked == machine.fetch(old @program, processor.frame.site)
+    }
+  }
+
+  // No byte changes that a stage left for run time could see or overwrite.
+  claim every byte: Byte {
+    if @reads.has(byte) or @writes.has(byte) {
+      value_of(byte, @memory) == value_of(byte, old @memory)
+    }
+  }
+
   var progress = start, processor = Processor(start.frame), no_input = Deque<u32>()
   for _ in 0..max_steps {
+    invariant leads_back(overwrites, @memory, old @memory)
+    invariant every byte: Byte {
+      if @reads.has(byte) or @writes.has(byte) {
+        value_of(byte, @memory) == value_of(byte, old @memory)
+      }
+    }
+
     instruction = machine.fetch(@program, processor.frame.site)
 
     // A callee's registers are all known, since its arguments were.
@@ -85,7 +137,43 @@ fn Evaluator.attempt(
   fail Obstacle.too_long
 }
 
+spec fn value_of(byte: Byte, memory: Memory) -> u8 {
+  memory.word_at(byte.global, byte.index).byte(byte.lane)
+}
+
+// The next instruction does no input or output, loads nothing that the stages left for run time may
+// write, and stores nothing that they may read or write.
+spec fn Evaluator.may_run_early(self, processor: Processor) -> Bool {
+  match machine.fetch(@program, processor.frame.site) {
+    :input(_) | :output(_) => false
+    :load(width, _, from) => every byte: Byte {
+      if touches(processor, from, width, byte) { not @writes.has(byte) }
+    }
+    :store(width, to, _) => every byte: Byte {
+      if touches(processor, to, width, byte) { not @writes.has(byte) and not @reads.has(byte) }
+    }
+    else => true
+  }
+}
+
+spec fn touches(processor: Processor, address: Address, width: Width, byte: Byte) -> Bool {
+  target = processor.resolve(address)
+  target.symbol is some(global)
+    and Place.exactly(Location { global, offset: target.bits, width }).has(byte)
+}
+
 fn Progress.track_registers(edit self, instruction: Instruction) {
+  claim if succeeds {
+    every register: Register {
+      is_read = has_register(instruction.registers_read(), register)
+      is_written = has_register(instruction.registers_written(), register)
+      was_unknown = has_register(old @unknown, register)
+      not (is_read and was_unknown)
+        and has_register(@unknown, register) == (was_unknown and not is_written)
+        and has_register(@unsaved, register) == (has_register(old @unsaved, register) or is_written)
+    }
+  }
+
   if instruction.registers_read() & @unknown != 0 { fail Obstacle.unknown_register }
   @unknown &= ~instruction.registers_written()
   @unsaved |= instruction.registers_written()
@@ -131,6 +219,16 @@ pub fn Evaluator.defer(edit self, effects: [Effect]) {
 }
 
 fn Evaluator.record(edit self, effects: [Effect], edit callees: List<ContextId>) {
+  claim every effect in effects {
+    every byte: Byte {
+      match effect.action {
+        :read(place) => @reads.has(byte) or not place.has(byte)
+        :write(place) => @writes.has(byte) or not place.has(byte)
+        :call(_) => true
+      }
+    }
+  }
+
   for effect in effects {
     match effect.action {
       :read(place) => @reads.add(place)

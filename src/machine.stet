@@ -100,8 +100,12 @@ fn Processor.value(self, operand: Operand) -> Word {
   }
 }
 
+pub fn Processor.resolve(self, address: Address) -> Word {
+  word.compute(:add, @value(address.base), @value(address.index))
+}
+
 pub fn Processor.locate(self, memory: Memory, address: Address, width: Width) -> Location {
-  memory.locate(word.compute(:add, @value(address.base), @value(address.index)), width)
+  memory.locate(@resolve(address), width)
 }
 
 fn Processor.enter(edit self, program: Program, callee: Word, arguments: Int) {

@@ -22,6 +22,14 @@ pub fn Memory.new(program: Program) -> Memory {
   Memory { globals: program.symbols.map(symbol => copy symbol.global()) }
 }
 
+pub spec fn Memory.word_at(self, id: SymbolId, index: u32) -> Word {
+  if id < @globals.size and @globals[id] is some(global) and index < global.words.size {
+    global.words[index]
+  } else {
+    word.zero
+  }
+}
+
 pub fn Memory.locate(self, address: Word, width: Width) -> Location {
   id = address.symbol else fail Fault.not_a_global
   global = @globals[id] else fail Fault.not_a_global
@@ -37,9 +45,21 @@ pub fn Memory.load(self, from: Location) -> Word {
 }
 
 pub fn Memory.store(edit self, to: Location, value: Word) {
+  claim every id: SymbolId {
+    every index: u32 {
+      @word_at(id, index) == after_store(to, value, id, index, (old self).word_at(id, index))
+    }
+  }
+
   edit global = @globals[to.global] else panic("a location is in a global")
   index = Int(to.offset / 4)
   if index >= global.words.size { global.words.grow_to(index + 1, word.zero) }
   edit whole = global.words[index]
   whole = if to.width is :word { value } else { whole.with_byte(to.offset % 4, value.byte(0)) }
+}
+
+// What a word that held `before` holds after a store, which may be to another word.
+pub spec fn after_store(to: Location, value: Word, id: SymbolId, index: u32, before: Word) -> Word {
+  if id != to.global or index != to.offset / 4 { return before }
+  if to.width is :word { value } else { before.with_byte(to.offset % 4, value.byte(0)) }
 }
