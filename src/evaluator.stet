@@ -212,22 +212,48 @@ fn Evaluator.admit(
 
 // Records the effects of a stage that's left for run time, along with those of all that it calls.
 pub fn Evaluator.defer(edit self, effects: [Effect]) {
+  claim @has_recorded(effects) and @has_all_of(old self)
+  claim every callee in @deferred_calls {
+    (old @deferred_calls).has(callee) or @has_followed(callee)
+  }
+
   analysis = @analysis
   var callees = List<ContextId>()
   @record(effects, edit callees)
-  while callees.pop() is some(callee) { @record(analysis.effects[callee], edit callees) }
+  while callees.pop() is some(callee) {
+    invariant @has_recorded(effects) and @has_all_of(old self)
+    invariant every other in @deferred_calls {
+      (old @deferred_calls).has(other) or callees.has(other) or @has_followed(other)
+    }
+
+    @record(analysis.effects[callee], edit callees)
+  }
+}
+
+spec fn Evaluator.has_recorded(self, effects: [Effect]) -> Bool {
+  every effect in effects {
+    match effect.action {
+      :read(place) => every byte: Byte { @reads.has(byte) or not place.has(byte) }
+      :write(place) => every byte: Byte { @writes.has(byte) or not place.has(byte) }
+      :call(callee) => @deferred_calls.has(callee)
+    }
+  }
+}
+
+spec fn Evaluator.has_followed(self, callee: ContextId) -> Bool {
+  callee < @analysis.effects.size and @has_recorded(@analysis.effects[callee])
+}
+
+spec fn Evaluator.has_all_of(self, earlier: Evaluator) -> Bool {
+  every callee in earlier.deferred_calls { @deferred_calls.has(callee) }
+    and every byte: Byte { @reads.has(byte) or not earlier.reads.has(byte) }
+    and every byte: Byte { @writes.has(byte) or not earlier.writes.has(byte) }
 }
 
 fn Evaluator.record(edit self, effects: [Effect], edit callees: List<ContextId>) {
-  claim every effect in effects {
-    every byte: Byte {
-      match effect.action {
-        :read(place) => @reads.has(byte) or not place.has(byte)
-        :write(place) => @writes.has(byte) or not place.has(byte)
-        :call(_) => true
-      }
-    }
-  }
+  claim @has_recorded(effects) and @has_all_of(old self)
+  claim every callee in old callees { callees.has(callee) }
+  claim every callee in @deferred_calls { (old @deferred_calls).has(callee) or callees.has(callee) }
 
   for effect in effects {
     match effect.action {

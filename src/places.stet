@@ -39,6 +39,7 @@ pub type Region {
   claim every key, _ in @masks { @partial_globals.has(key.0) }
 
 pub spec fn Region.has(self, byte: Byte) -> Bool {
+  opaque
   @whole_globals.has(byte.global)
     or has_lane(@masks.get((byte.global, byte.index)) else 0, byte.lane)
 }
