@@ -1,12 +1,16 @@
 // Orders the startup routines, or finds the cycles that prevent it.
 
+part proofs/schedule
+
 import graph
 import ./footprint { Routine }
 import ./word { SymbolId }
 
 // Each reader has to wait for all of the initializers, apart from itself. This takes far less room
-// than an edge for each pair. Neither list has a routine twice.
-pub data Barrier { global: SymbolId, initializers: List<Routine>, readers: List<Routine> }
+// than an edge for each pair.
+pub data Barrier { global: SymbolId, initializers: InLinkOrder, readers: InLinkOrder }
+
+pub type InLinkOrder = List<Routine> where every at in 1..it.size { it[at - 1] < it[at] }
 
 pub data Wait { reader: Routine, global: SymbolId, initializer: Routine }
 
@@ -16,11 +20,24 @@ pub data Circular { cycles: List<List<Wait>> }
 // At each turn this chooses the first routine, in link order, that has nothing left to wait for.
 pub fn order(count: Size, barriers: [Barrier]) -> List<Routine> {
   claim if succeeds { is_safe_order(count, barriers, result) }
+  claim if succeeds { breaks_ties_by_link_order(barriers, result) }
+
+  // A program is only refused if no order at all would be safe.
+  claim if fails {
+    every other: List<Routine> { not is_safe_order(count, barriers, other) }
+  }
 
   var sorter = Sorter(count, barriers)
   routines = sorter.run()
-  if routines.size < count { fail Circular { cycles: find_cycles(count, barriers) } }
-  if not check_order(count, barriers, routines) { panic("the sorter made an unsafe order") }
+  if routines.size < count {
+    prove every other: List<Routine> { not is_safe_order(count, barriers, other) } by {
+      stuck_means_no_order(count, barriers, routines, other)
+    }
+
+    fail Circular { cycles: find_cycles(count, barriers) }
+  }
+
+  proof pigeonhole_in_range(routines, routine => routine, 0, count)
   routines
 }
 
@@ -37,34 +54,27 @@ spec fn is_safe_order(count: Int, barriers: [Barrier], routines: [Routine]) -> B
     }
 }
 
-fn check_order(count: Size, barriers: [Barrier], routines: [Routine]) -> Bool {
-  claim if result { is_safe_order(count, barriers, routines) }
-
-  if routines.size != count or routines.any(routine => routine >= count) { return false }
-  var turns = List.filled(count, 0)
-  for turn, routine in routines { turns[routine] = turn }
-  for turn, routine in routines {
-    if turns[routine] != turn { return false }
-  }
-
-  barriers.all(barrier => barrier.is_kept(turns))
+spec fn breaks_ties_by_link_order(barriers: [Barrier], routines: [Routine]) -> Bool {
+  every turn, routine in routines { is_first_free(barriers, routines[..turn], routine) }
 }
 
-fn Barrier.is_kept(self, turns: [Int]) -> Bool {
-  claim if result {
-    every reader in @readers {
-      every initializer in @initializers { turns[initializer] <= turns[reader] }
-    }
+spec fn is_first_free(barriers: [Barrier], done: [Routine], routine: Routine) -> Bool {
+  is_free(barriers, done, routine) and every other: Routine {
+    if is_free(barriers, done, other) { routine <= other }
   }
+}
 
-  var latest = 0
-  for at, initializer in @initializers {
-    invariant every earlier in @initializers[..at] { turns[earlier] <= latest }
+// The routine hasn't run yet, but all that it waits for have.
+spec fn is_free(barriers: [Barrier], done: [Routine], routine: Routine) -> Bool {
+  not done.has(routine) and every barrier in barriers { barrier.lets_run(done, routine) }
+}
 
-    latest = max(latest, turns[initializer])
-  }
+spec fn Barrier.lets_run(self, done: [Routine], routine: Routine) -> Bool {
+  not @readers.has(routine) or every other in @initializers { other == routine or done.has(other) }
+}
 
-  @readers.all(reader => latest <= turns[reader])
+spec fn is_stuck(count: Int, barriers: [Barrier], done: [Routine]) -> Bool {
+  every routine: Routine { routine >= count or not is_free(barriers, done, routine) }
 }
 
 // Kahn's algorithm, with the routines that are ready in a heap.
@@ -74,60 +84,220 @@ type Sorter {
   waits_left: List<Int>,         // for each routine
   holds_up: List<List<Int>>,     // for each routine, the barriers that it's an initializer of
   has_run: List<Bool>,
-  ready: Heap<Routine> = Heap(),
+  ready: Heap<Routine>,
 }
 
 fn links_first(a: Routine, b: Routine) -> Bool { a < b }
 
 fn Sorter.new(count: Size, barriers: [Barrier]) -> Sorter {
-  var waits_left = List.filled(count, 0), holds_up = List.filled(count, List<Int>())
-  for index, barrier in barriers {
-    for reader in barrier.readers { waits_left[reader] += 1 }
-    for initializer in barrier.initializers { holds_up[initializer].push(index) }
+  claim result.barriers == barriers and result.has_run.size == count and result.is_after([])
+
+  waits_left = count_waits(count, barriers)
+  initializers_left: List<Int> = barriers.map(barrier => barrier.initializers.size)
+  Sorter {
+    barriers,
+    initializers_left,
+    ready: without_waits(waits_left),
+    waits_left,
+    holds_up: barriers_by_initializer(count, barriers),
+    has_run: List.filled(count, false),
+  }
+}
+
+fn count_waits(count: Size, barriers: [Barrier]) -> List<Int> {
+  spec sizes = barriers.map(barrier => Int(barrier.initializers.size))
+  claim result.size == count
+  claim every routine: Routine {
+    if routine < count {
+      result[routine] == waits_of(barriers, sizes, barriers.size, routine)
+    }
   }
 
-  initializers_left: List<Int> = barriers.map(barrier => barrier.initializers.size)
-  Sorter { barriers, initializers_left, waits_left, holds_up, has_run: List.filled(count, false) }
+  var waits = List.filled(count, 0)
+  for index, barrier in barriers {
+    invariant every routine: Routine {
+      if routine < count { waits[routine] == waits_of(barriers, sizes, index, routine) }
+    }
+
+    proof has_no_repeats(barrier.readers)
+    for at, reader in barrier.readers {
+      invariant every routine: Routine {
+        is_counted = barrier.readers[..at].has(routine) and barrier.holds(sizes[index], routine)
+        if routine < count {
+          waits[routine] == waits_of(barriers, sizes, index, routine) + Int(is_counted)
+        }
+      }
+
+      if not barrier.initializers.is_empty() and barrier.initializers != [reader] {
+        waits[reader] += 1
+      }
+    }
+  }
+
+  waits
+}
+
+fn barriers_by_initializer(count: Size, barriers: [Barrier]) -> List<List<Int>> {
+  claim result.size == count
+  claim every barrier in barriers {
+    every routine in barrier.initializers { routine < count }
+  }
+
+  claim every routine: Routine {
+    every index, barrier in barriers {
+      if routine < count {
+        result[routine].count_of(index) == barrier.initializers.count_of(routine)
+      }
+    }
+  }
+
+  var lists = List.filled(count, List<Int>())
+  for index, barrier in barriers {
+    invariant every earlier in barriers[..index] {
+      every routine in earlier.initializers { routine < count }
+    }
+
+    invariant has_listed(lists, barriers, index, [])
+
+    for at, initializer in barrier.initializers {
+      invariant every routine in barrier.initializers[..at] { routine < count }
+      invariant has_listed(lists, barriers, index, barrier.initializers[..at])
+
+      lists[initializer].push(index)
+    }
+  }
+
+  lists
+}
+
+fn without_waits(waits: [Int]) -> Heap<Routine> {
+  claim is_heap(result.items(), links_first)
+  claim every routine: Routine {
+    result.items().count_of(routine) == Int(waits.get(routine) == 0)
+  }
+
+  var ready = Heap<Routine>()
+  for at, count in waits {
+    invariant is_heap(ready.items(), links_first)
+    invariant every routine: Routine {
+      ready.items().count_of(routine) == Int(routine < at and waits[routine] == 0)
+    }
+
+    if count == 0 { ready.push(Routine(at), links_first) }
+  }
+
+  ready
 }
 
 // Leaves out the routines that are in a cycle, or wait for one.
 fn Sorter.run(edit self) -> List<Routine> {
-  for routine, waits in @waits_left {
-    if waits == 0 { @ready.push(Routine(routine), links_first) }
-  }
+  proved require @is_after([])
+  claim every routine in result { routine < old @has_run.size }
+  claim breaks_ties_by_link_order(old @barriers, result)
+  claim is_stuck(old @has_run.size, old @barriers, result)
 
-  for index in 0..@barriers.size { @release_readers(index) }
   var routines = List<Routine>()
-  while @ready.pop(links_first) is some(routine) {
-    routines.push(routine)
-    @has_run[routine] = true
-    for index in replace(edit @holds_up[routine], []) {
-      @initializers_left[index] -= 1
-      @release_readers(index)
+  loop {
+    invariant @barriers == old @barriers and @has_run.size == old @has_run.size
+    invariant @is_after(routines) and breaks_ties_by_link_order(@barriers, routines)
+
+    prove every routine: Routine {
+      if routine < @has_run.size {
+        @ready.items().has(routine) == is_free(@barriers, routines, routine)
+      }
+    } by {
+      ready_means_free(self, routines, routine)
     }
+
+    routine = @take_turn(proof_only(routines)) else return routines
+    prove is_first_free(@barriers, routines, routine)
+    routines.push(routine)
+  }
+}
+
+fn Sorter.take_turn(edit self, done: ProofOnly<List<Routine>>) -> Routine? {
+  proved require @is_after(done)
+  claim @has_run.size == old @has_run.size
+  claim if result is some(routine) {
+    @is_after(done + [routine])
+      and routine < @has_run.size
+      and (old @ready).items().has(routine)
+      and every other in (old @ready).items() { routine <= other }
+  } else {
+    (old @ready).items().is_empty()
   }
 
-  routines
+  routine = try @ready.pop(links_first)
+  prove (old @ready).items().count_of(routine) > 0
+  prove every barrier in @barriers {
+    count_left(@has_run, barrier.initializers)
+      == count_left(@has_run.with_item_at(routine, true), barrier.initializers)
+        + barrier.initializers.count_of(routine)
+  } by {
+    running_one_counts(@has_run, barrier.initializers, routine)
+  }
+
+  @has_run[routine] = true
+  held_up = replace(edit @holds_up[routine], [])
+  for at, index in held_up {
+    invariant @has_sizes()
+    invariant @knows_ready()
+    invariant @knows_waits()
+    invariant @knows_initializers(held_up[at..])
+
+    @count_down(index)
+  }
+
+  routine
 }
 
 // The last initializer is released before the other readers, as it doesn't wait for itself.
-fn Sorter.release_readers(edit self, index: Int) {
+fn Sorter.count_down(edit self, index: Int) {
+  proved require @has_sizes() and @knows_ready() and @knows_waits()
+  proved require if @barriers.get(index) is some(counted) {
+    @initializers_left[index] > count_left(@has_run, counted.initializers)
+  }
+
+  claim @has_sizes() and @knows_ready() and @knows_waits()
+  claim @initializers_left
+    == (old @initializers_left).with_item_at(index, old @initializers_left[index] - 1)
+
   barriers = @barriers
   barrier = barriers[index]
+  @initializers_left[index] -= 1
   match @initializers_left[index] {
-    0 => for reader in barrier.readers {
-      if not @has_run[reader] { @release(reader) }
-    }
-    1 => for last in barrier.initializers {
-      if not @has_run[last] and barrier.readers.has(last) { @release(last) }
+    0 => @release(barrier.readers)
+    1 => if barrier.initializers.first_where(routine => not @has_run[routine]) is some(last) {
+      proof only_one_left(@has_run, barrier.initializers, last)
+      if barrier.readers.has(last) { @release([last]) }
     }
     else => {}
   }
+
+  prove every routine: Routine {
+    if is_left(@has_run, routine) {
+      @waits_left[routine] == waits_of(barriers, @initializers_left, barriers.size, routine)
+    }
+  } by {
+    counting_down(barriers, old @initializers_left, barriers.size, routine, index)
+    only_one_left(@has_run, barrier.initializers, routine)
+  }
 }
 
-fn Sorter.release(edit self, reader: Routine) {
-  @waits_left[reader] -= 1
-  if @waits_left[reader] == 0 { @ready.push(reader, links_first) }
+fn Sorter.release(edit self, readers: [Routine]) {
+  proved require @waits_left.size == @has_run.size and @knows_ready()
+  proved require every at in 1..readers.size { readers[at - 1] < readers[at] }
+  claim @knows_ready() and @has_released(old @waits_left, readers)
+
+  proof has_no_repeats(readers)
+  for at, reader in readers {
+    invariant @knows_ready()
+    invariant @has_released(old @waits_left, readers[..at])
+
+    if @has_run[reader] { continue }
+    @waits_left[reader] -= 1
+    if @waits_left[reader] == 0 { @ready.push(reader, links_first) }
+  }
 }
 
 // Returns one cycle for each group of routines that all wait for each other: a shortest one through

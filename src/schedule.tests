@@ -14,7 +14,7 @@ fn barriers_of(pairs: Pairs) -> List<Barrier> {
 }
 
 fn without_repeats(members: Members) -> List<Routine> {
-  Set.of(members.map(member => Routine(member))).keys()
+  Set.of(members.map(member => Routine(member))).keys().sorted()
 }
 
 fn waits_for(barriers: [Barrier], reader: Routine, other: Routine) -> Bool {
