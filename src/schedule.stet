@@ -27,6 +27,10 @@ pub fn order(count: Size, barriers: [Barrier]) -> List<Routine> {
     every other: List<Routine> { not is_safe_order(count, barriers, other) }
   }
 
+  claim if fails circular {
+    every cycle in circular.cycles { is_cycle(barriers, cycle) }
+  }
+
   var sorter = Sorter(count, barriers)
   routines = sorter.run()
   if routines.size < count {
@@ -75,6 +79,24 @@ spec fn Barrier.lets_run(self, done: [Routine], routine: Routine) -> Bool {
 
 spec fn is_stuck(count: Int, barriers: [Barrier], done: [Routine]) -> Bool {
   every routine: Routine { routine >= count or not is_free(barriers, done, routine) }
+}
+
+spec fn is_cycle(barriers: [Barrier], waits: [Wait]) -> Bool {
+  is_ring(waits) and every wait in waits { is_real(barriers, wait) }
+}
+
+spec fn is_ring(waits: [Wait]) -> Bool {
+  waits.size > 0
+    and waits[waits.size - 1].initializer == waits[0].reader
+    and every at in 1..waits.size { waits[at - 1].initializer == waits[at].reader }
+}
+
+spec fn is_real(barriers: [Barrier], wait: Wait) -> Bool {
+  wait.reader != wait.initializer and any barrier in barriers {
+    barrier.global == wait.global
+      and barrier.readers.has(wait.reader)
+      and barrier.initializers.has(wait.initializer)
+  }
 }
 
 // Kahn's algorithm, with the routines that are ready in a heap.
@@ -303,20 +325,12 @@ fn Sorter.release(edit self, readers: [Routine]) {
 // Returns one cycle for each group of routines that all wait for each other: a shortest one through
 // the group's first routine.
 fn find_cycles(count: Size, barriers: [Barrier]) -> List<List<Wait>> {
-  // The nodes are the routines and then the barriers.
-  var successors = List.filled(count, List<u32>())
-  for index, barrier in barriers {
-    for reader in barrier.readers { successors[reader].push(u32(count + index)) }
-    successors.push(barrier.initializers)
-  }
+  claim every cycle in result { is_cycle(barriers, cycle) }
 
-  waits = graph.Graph.of_u32_lists(successors)
-  groups = waits.strongly_connected_components().labels
-  within_groups = waits.filter_edges((from, edge) => groups[from] == groups[edge.target])
+  waits = WaitGraph(count, barriers)
   var cycles = List<List<Wait>>(), seen = Set<u32>()
   for start in 0..count {
-    if seen.add(groups[start])
-        and shortest_cycle(within_groups, barriers, Routine(start)) is some(cycle) {
+    if seen.add(waits.groups[start]) and waits.shortest_cycle(Routine(start)) is some(cycle) {
       cycles.push(cycle)
     }
   }
@@ -324,21 +338,55 @@ fn find_cycles(count: Size, barriers: [Barrier]) -> List<List<Wait>> {
   cycles
 }
 
-fn shortest_cycle(waits: graph.Graph, barriers: [Barrier], start: Routine) -> List<Wait>? {
-  first_barrier = waits.node_count - barriers.size
+// The nodes are the routines and then the barriers.
+type WaitGraph {
+  barriers: [Barrier],
+  waits_at: List<List<u32>>,  // for each routine, the nodes of the barriers that it's a reader of
+  groups: List<u32>,          // for each node, its strongly connected component
+}
+  claim lists_readers(@waits_at, @barriers)
+
+fn WaitGraph.new(count: Size, barriers: [Barrier]) -> WaitGraph {
+  claim result.barriers == barriers
+
+  var waits_at = List.filled(count, List<u32>())
+  for index, barrier in barriers {
+    invariant lists_readers(waits_at, barriers)
+
+    for reader in barrier.readers {
+      invariant lists_readers(waits_at, barriers)
+
+      waits_at[reader].push(u32(count + index))
+    }
+  }
+
+  edges =
+    graph.Graph.of_u32_lists(waits_at + barriers.map(barrier => copy barrier.initializers[..]))
+  WaitGraph { barriers, waits_at, groups: edges.strongly_connected_components().labels }
+}
+
+fn WaitGraph.shortest_cycle(self, start: Routine) -> List<Wait>? {
+  claim if result is some(cycle) { is_cycle(@barriers, cycle) }
+
+  group = @groups[start]
   var reached_by = Map<Routine, Wait>(), crossed = Set<u32>(), queue = Deque.of([start])
   while queue.pop_front() is some(reader) {
-    for node in waits.successors(reader) {
+    invariant has_real_waits(reached_by, @barriers)
+
+    for node in @waits_at[reader] {
+      invariant has_real_waits(reached_by, @barriers)
+
       // The start's own barriers stay open, since one may be another routine's way back to it.
-      if reader != start and not crossed.add(node) { continue }
-      for initializer in waits.successors(node) {
-        if initializer == reader or reached_by.has(initializer) { continue }
-        reached_by[initializer] = Wait {
-          reader,
-          global: barriers[node - first_barrier].global,
-          initializer,
+      if @groups[node] != group or (reader != start and not crossed.add(node)) { continue }
+      barrier = @barriers[node - @waits_at.size]
+      for initializer in barrier.initializers {
+        invariant has_real_waits(reached_by, @barriers)
+
+        if @groups[initializer] != group or initializer == reader or reached_by.has(initializer) {
+          continue
         }
 
+        reached_by[initializer] = Wait { reader, global: barrier.global, initializer }
         if initializer == start { return trace_back(reached_by, start) }
         queue.push_back(initializer)
       }
@@ -349,8 +397,16 @@ fn shortest_cycle(waits: graph.Graph, barriers: [Barrier], start: Routine) -> Li
 }
 
 fn trace_back(reached_by: Map<Routine, Wait>, start: Routine) -> List<Wait> {
+  proved require every routine, wait in reached_by { wait.initializer == routine }
+  claim is_ring(result) and every wait in result { reached_by.get(wait.initializer) == wait }
+
   var cycle = List<Wait>(), routine = start
   loop {
+    invariant every wait in cycle { reached_by.get(wait.initializer) == wait }
+    invariant every at in 1..cycle.size { cycle[at].initializer == cycle[at - 1].reader }
+    invariant routine == (cycle.last()?.reader else start)
+    invariant start == (cycle.first()?.initializer else start)
+
     wait = reached_by.get(routine) else panic("the search reached each routine on the way")
     cycle.push(wait)
     routine = wait.reader

@@ -1,3 +1,5 @@
+import random
+
 const routine_count = 6
 type Few = Routine where it < routine_count
 type Members = List<Few> where it.size <= 3
@@ -23,8 +25,8 @@ fn waits_for(barriers: [Barrier], reader: Routine, other: Routine) -> Bool {
 }
 
 // The rule as SPEC.md gives it.
-fn plain_order(barriers: [Barrier]) -> List<Routine>? {
-  var left = List.filled_by(routine_count, at => Routine(at)), done = List<Routine>()
+fn plain_order(count: Size, barriers: [Barrier]) -> List<Routine>? {
+  var left = List.filled_by(count, at => Routine(at)), done = List<Routine>()
   while not left.is_empty() {
     at = try left.find_where(reader => not left.any(other => waits_for(barriers, reader, other)))
     done.push(left.remove(at))
@@ -33,10 +35,42 @@ fn plain_order(barriers: [Barrier]) -> List<Routine>? {
   done
 }
 
-test "the order is the plain version's, or else each cycle is real" (pairs: Pairs) {
-  barriers = barriers_of(pairs)
-  routines = order(routine_count, barriers) catch circular {
-    expect plain_order(barriers) is none and not circular.cycles.is_empty()
+// How many waits lead from a routine to each that it reaches, which may include itself.
+fn distances_from(start: Routine, barriers: [Barrier]) -> Map<Routine, Int> {
+  var distances = Map<Routine, Int>(), queue = Deque.of([(start, 0)])
+  while queue.pop_front() is some((reader, distance)) {
+    for barrier in barriers {
+      if not barrier.readers.has(reader) { continue }
+      for other in barrier.initializers {
+        if other == reader or distances.has(other) { continue }
+        distances[other] = distance + 1
+        queue.push_back((other, distance + 1))
+      }
+    }
+  }
+
+  distances
+}
+
+// The first routine of each group that wait for each other, and the length of its shortest cycle.
+fn plain_cycles(count: Size, barriers: [Barrier]) -> List<(Routine, Int)> {
+  distances = List.filled_by(count, start => distances_from(Routine(start), barriers))
+  var cycles = List<(Routine, Int)>()
+  for start in 0..Routine(count) {
+    length = distances[start].get(start) else continue
+    if not cycles.any(((first, _)) => distances[start].has(first) and distances[first].has(start)) {
+      cycles.push((start, length))
+    }
+  }
+
+  cycles
+}
+
+fn check_against_plain(count: Size, barriers: [Barrier]) {
+  routines = order(count, barriers) catch circular {
+    expect plain_order(count, barriers) is none and not circular.cycles.is_empty()
+    expect circular.cycles.map(cycle => (cycle[0].reader, Int(cycle.size)))
+      == plain_cycles(count, barriers)
     for cycle in circular.cycles {
       for at, wait in cycle {
         expect waits_for([barriers[wait.global]], wait.reader, wait.initializer)
@@ -47,7 +81,26 @@ test "the order is the plain version's, or else each cycle is real" (pairs: Pair
     return
   }
 
-  expect plain_order(barriers) == routines
+  expect plain_order(count, barriers) == routines
+}
+
+test "the order is the plain version's, or else each cycle is real" (pairs: Pairs) {
+  check_against_plain(routine_count, barriers_of(pairs))
+}
+
+test "the same holds for up to 80 routines" (seed: u32) {
+  var rng = random.new(seed)
+  routines = List.filled_by(4 + rng.below(77), at => Routine(at))
+  barriers = List.filled_by(rng.below(routines.size), at => {
+    (writers, readers) = (rng.below(4), rng.below(5))
+    Barrier {
+      global: u32(at),
+      initializers: rng.sample(routines, writers).sorted(),
+      readers: rng.sample(routines, readers).sorted(),
+    }
+  })
+
+  check_against_plain(routines.size, barriers)
 }
 
 test "a reader is held back, and the rest keep link order" {

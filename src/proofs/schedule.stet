@@ -185,3 +185,17 @@ proof fn stuck_means_no_order(count: Int, barriers: [Barrier], done: [Routine], 
     }
   }
 }
+
+spec fn lists_readers(waits_at: [List<u32>], barriers: [Barrier]) -> Bool {
+  every reader: Routine {
+    if reader < waits_at.size {
+      every node in waits_at[reader] {
+        barriers.get(node - waits_at.size) is some(barrier) and barrier.readers.has(reader)
+      }
+    }
+  }
+}
+
+spec fn has_real_waits(reached_by: Map<Routine, Wait>, barriers: [Barrier]) -> Bool {
+  every routine, wait in reached_by { wait.initializer == routine and is_real(barriers, wait) }
+}
