@@ -93,6 +93,10 @@ fn assemble(source: cli.File, options: Assemble) {
 }
 
 fn link(objects: [cli.File], options: Link) {
+  // No image is written if there's a cycle.
+  claim before io.save(_, _, _) { schedule.order returned _ }
+  claim never uses files except [files.read, io.is_same_file, io.save]
+
   linked = read_and_link(objects, :object)
   effects = analysis.analyze(linked.program)
   needs = dependencies.find(linked, effects)

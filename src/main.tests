@@ -1,6 +1,9 @@
 // These tests run the real main on a simulated machine.
 
-import server/scenarios { CommandResult, check_all_or_nothing, read_file, run_command, write_file }
+import server/scenarios {
+  CommandResult, check_all_or_nothing, read_file, read_file_bytes, run_command, write_file,
+}
+import ./planned_programs { Plan }
 import ./samples
 
 // Assembles the sources into a.o, b.o and so on, and then runs a test's commands.
@@ -147,5 +150,43 @@ test "an override that its initializer would undo gets a warning" with scenarios
     expect run_command("link a.o b.o -o image") == CommandResult {}
     expect run_command("link b.o a.o -o image")
       == CommandResult { stderr: "preinit: warning: tweak writes x before setup initializes it\n" }
+  })
+}
+
+fn check_cycle_report(plan: Plan, text: Str) {
+  var rest = text.trim_prefix("preinit: the startup routines can't be ordered\n")
+  expect not rest.is_empty()
+  while not rest.is_empty() {
+    (heading, below) = rest.cut('\n')
+    names = heading.trim_prefix("circular reads: ").words().filter(name => name != "->")
+    expect names.size >= 3 and names.first() == names.last()
+    rest = below else ""
+    for at in 1..names.size {
+      given = plan.reasons(names[at - 1], names[at]).filter(reason => rest.starts_with(reason))
+      expect given.size == 1
+      rest = rest[given[0].size..]
+    }
+
+    if rest.starts_with("  if ") { rest = rest.cut('\n').1 else "" }  // Advice has its own test.
+  }
+}
+
+test "a planned program gets its plan's order, or a report of its cycles' own instructions" (
+  seed: u32,
+) with scenarios {
+  plan = Plan(seed)
+  (sources, objects) = (plan.sources(), plan.object_names().join(" "))
+  with_objects(sources.map(source => source[..]), () => {
+    linking = run_command("link {objects} -o fast")
+    names = plan.order() else {
+      expect linking.exit_code == 1 and read_file_bytes("fast") is none
+      return check_cycle_report(plan, linking.stderr)
+    }
+
+    expect linking.exit_code == 0 and run_command("link {objects} -o slow --no-preload") == linking
+    order = List.filled_by(names.size, at => "; startup {at + 1}: {names[at]}\n")
+    expect run_command("dump slow").stdout.ends_with(order.join(""))
+    plain = run_command("run slow")
+    expect plain.exit_code == 0 and run_command("run fast") == plain
   })
 }

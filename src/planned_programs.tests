@@ -1,0 +1,212 @@
+// Makes random programs from a plan of who reads and writes what. So the right order, and the
+// instructions behind each cycle, are known without asking the linker.
+
+import random { Rng }
+
+type Global { name: Text, module: Int, is_blank: Bool }
+
+// How an access gets to its global. A sure one has no branch on the way.
+table Route      | is_sure: Bool {
+  direct         | true
+  arithmetic     | true
+  stored_pointer | true
+  private_helper | true
+  shared_helper  | true
+  call_table     | true
+  recursion      | false
+  conditional    | false
+}
+
+// `path` has the instructions that lead to it, as a report shows them.
+type Access { global: Int, offset: Int, is_write: Bool, route: Route, path: List<Text> = [] }
+
+type Routine { name: Text, module: Int, lines: List<Text> = [], accesses: List<Access> = [] }
+
+// The routines are in link order.
+pub type Plan { module_count: Size, globals: List<Global>, routines: List<Routine> = [] }
+
+pub fn Plan.new(seed: Int) -> Plan {
+  var rng = random.new(seed)
+  module_count = 1 + rng.below(5)
+  globals = List.filled_by(1 + rng.below(10), at => {
+    Global { name: "g{at}", module: rng.below(module_count), is_blank: rng.chance(0.5) }
+  })
+
+  var plan = Plan { module_count, globals }
+  for module in 0..module_count {
+    for _ in 0..rng.below(5) {
+      var routine = Routine { name: "s{plan.routines.size}", module }
+      for _ in 0..rng.below(6) {
+        routine.add_decoy(edit rng, rng.below(globals.size))
+        routine.add_access(Access {
+          global: rng.below(globals.size),
+          offset: 4 * rng.below(2),
+          is_write: rng.chance(0.6),
+          route: Route.all[rng.below(Route.all.size)],
+        })
+      }
+
+      plan.routines.push(routine)
+    }
+  }
+
+  plan
+}
+
+fn object_name(module: Int) -> Text { "{Char(u8('a' + module))}.o" }
+
+// Adds lines of code, and returns the last instruction as a report shows it.
+fn Routine.add(edit self, code: Str) -> Text {
+  for line in code.split('|') { @lines.push(line.trim()) }
+  instructions = @lines.filter(line => not line.ends_with(":"))
+  at = instructions.size - 1
+  "{object_name(@module)}: {@name}+{at}: {instructions[at]}"
+}
+
+// These name a global, but don't touch it.
+fn Routine.add_decoy(edit self, edit rng: Rng, global: Int) {
+  label = "l{@lines.size}"
+  _ = @add(match rng.below(3) {
+    0 => "set r0, g{global}"
+    1 => "jump {label} | load r1, [g{global}] | {label}:"
+    else => "jz r9, {label} | store [g{global}], r1 | {label}:"
+  })
+}
+
+fn Routine.add_access(edit self, access: Access) {
+  (global, offset, label) = ("g{access.global}", access.offset, "l{@lines.size}")
+  address = if offset == 0 { global } else { "{global}+{offset}" }
+  verb = if access.is_write { "put" } else { "get" }
+  (direct, indirect) = (instruction(verb, address), instruction(verb, "r0"))
+  own_helper = "{object_name(@module)}: {verb}+0: {indirect}"
+  path: List<Text> = match access.route {
+    :direct => [@add(direct)]
+    :arithmetic => [@add("set r0, {global}+9 | sub r0, r0, {9 - offset} | {indirect}")]
+    :stored_pointer => [@add("load r0, [to_{global}+{offset}] | {indirect}")]
+    :private_helper => [@add("set r0, {address} | call {verb}, 2"), own_helper]
+    :shared_helper => [
+      @add("set r0, {address} | call shared_{verb}, 2"),
+      "a.o: shared_{verb}+0: call {verb}, 2",
+      "a.o: {verb}+0: {indirect}",
+    ]
+    :call_table => [@add("set r0, {address} | load r2, [to_{verb}] | call r2, 2"), own_helper]
+    :recursion => [
+      @add("set r0, {address} | set r2, 1 | call deep_{verb}, 3"),
+      "a.o: deep_{verb}+1: call deep_{verb}, 2",
+      "a.o: deep_{verb}+3: {indirect}",
+    ]
+    :conditional => [@add("load r2, [flag] | jz r2, {label} | {direct} | {label}:")]
+  }
+
+  _ = @add(if access.is_write { "add r1, r1, 1" } else { "out r1" })
+  @accesses.push(Access { ..access, path })
+}
+
+fn instruction(verb: Str, address: Str) -> Text {
+  if verb == "put" { "store [{address}], r1" } else { "load r1, [{address}]" }
+}
+
+pub fn Plan.sources(self) -> List<Text> {
+  var sources: List<Text> = List.filled(@module_count, "data flag = 1")
+  for verb in ["get", "put"] {
+    indirect = instruction(verb, "r0")
+    for edit source in sources {
+      source.add("| data to_{verb} = {verb} | func {verb} | {indirect}")
+    }
+
+    sources[0].add("""
+      | pub func shared_{verb} | call {verb}, 2
+      | pub func deep_{verb} | jz r2, bottom | call deep_{verb}, 2 | ret | bottom: | {indirect}
+      """)
+  }
+
+  var main = "| pub func main"
+  for global in @globals {
+    (name, keyword) = (global.name, if global.is_blank { "blank" } else { "data" })
+    sources[global.module].add("| pub {keyword} {name} 8 | pub data to_{name} = {name}, {name}+4")
+    main.add("| load r0, [{name}] | out r0 | load r0, [{name}+4] | out r0")
+  }
+
+  sources[0].add(main)
+  for routine in @routines {
+    sources[routine.module].add("| startup {routine.name} | {routine.lines.join(" | ")}")
+  }
+
+  sources
+}
+
+pub fn Plan.object_names(self) -> List<Text> {
+  List.filled_by(@module_count, at => object_name(at))
+}
+
+// The rest is a plain version of README.md's rule on order.
+
+fn Routine.reads(self, global: Int) -> List<Access> {
+  @accesses.filter(access => not access.is_write and access.global == global)
+}
+
+fn Plan.initializing_writes(self, writer: Routine, global: Int) -> List<Access> {
+  home = @globals[global].module
+  at_home =
+    @routines.filter(routine => routine.module == home).flat_map(routine => routine.accesses)
+  sure = at_home.filter(each => each.is_write and each.global == global and each.route.is_sure)
+  writer.accesses.filter(access => {
+    access.is_write
+      and access.global == global
+      and (writer.module == home or not sure.any(write => write.offset == access.offset))
+  })
+}
+
+fn Plan.waits_for(self, reader: Routine, writer: Routine, global: Int) -> Bool {
+  if reader.name == writer.name or reader.reads(global).is_empty() { return false }
+  if @initializing_writes(writer, global).is_empty() { return false }
+  both_update =
+    not writer.reads(global).is_empty() and not @initializing_writes(reader, global).is_empty()
+  home = @globals[global].module
+  @globals[global].is_blank or not both_update or (writer.module == home and reader.module != home)
+}
+
+// The routines' names in the order that they have to run, or none if there's a cycle.
+pub fn Plan.order(self) -> List<Text>? {
+  var left = copy @routines, names = List<Text>()
+  while not left.is_empty() {
+    at = try left.find_where(reader => {
+      not left.any(writer => reader.accesses.any(each => @waits_for(reader, writer, each.global)))
+    })
+
+    names.push(left.remove(at).name)
+  }
+
+  names
+}
+
+// Each true account that a report could give of why one routine waits for another.
+pub fn Plan.reasons(self, reader_name: Str, writer_name: Str) -> List<Text> {
+  reader = @routines.first_where(routine => routine.name == reader_name) else return []
+  writer = @routines.first_where(routine => routine.name == writer_name) else return []
+  var reasons = List<Text>()
+  next_line = "\n" + " ".repeat(11)
+  for id, global in @globals {
+    if not @waits_for(reader, writer, id) { continue }
+    for load in reader.reads(id) {
+      for store in @initializing_writes(writer, id) {
+        reasons.push("""
+            {reader_name} reads {global.name}, which {writer_name} initializes
+              read   {load.path.join(next_line)}
+              write  {store.path.join(next_line)}
+
+          """)
+      }
+    }
+  }
+
+  reasons
+}
+
+test "many plans have a cycle, and many others need a new order" {
+  plans = List.filled_by(100, seed => Plan(seed))
+  expect plans.count(plan => plan.order() is none) >= 20
+  expect plans.count(
+    plan => plan.order() is some(names) and names != plan.routines.map(each => each.name)
+  ) >= 20
+}
