@@ -4,7 +4,7 @@ import ./random_programs
 
 fn check_sure_writes(linked: Linked, seed: u32) {
   recording = random_programs.record(linked.program, linked.main, seed)
-  if recording.behavior.fault is not none { return }
+  if recording.behavior.fault is not none or recording.is_cut_off() { return }
   sure = sure_effects(linked.program, analysis.analyze(linked.program))
   for routine in 0..sure.roots.size {
     made = recording.accesses.filter(access => access.is_write and access.turn == routine)

@@ -1,9 +1,11 @@
 // These tests run the real main on a simulated machine.
 
+import random
 import server/scenarios {
   CommandResult, check_all_or_nothing, read_file, read_file_bytes, run_command, write_file,
 }
 import ./planned_programs { Plan }
+import ./random_programs
 import ./samples
 
 // Assembles the sources into a.o, b.o and so on, and then runs a test's commands.
@@ -188,5 +190,51 @@ test "a planned program gets its plan's order, or a report of its cycles' own in
     expect run_command("dump slow").stdout.ends_with(order.join(""))
     plain = run_command("run slow")
     expect plain.exit_code == 0 and run_command("run fast") == plain
+  })
+}
+
+// Runs an image that may be damaged, unless it would take too long.
+fn check_run(name: Str, bytes: [u8]) {
+  file = binary.decode(bytes) catch damage {
+    expect run_command("run {name}") == refusal(1, "{name}: {damage}")
+    return
+  }
+
+  expect run_command("dump {name}").exit_code == 0
+  image = linker.link([Module { name, object: file.program }]) catch e {
+    expect run_command("run {name}") == refusal(1, "{e}")
+    return
+  }
+
+  recording = random_programs.record(image.program, image.main, 0)
+  if recording.is_cut_off() { return }
+  input = random_programs.input(0).map(number => "-i {number}").join(" ")
+  ran = run_command("run {name} {input}")
+  expect ran.stdout == recording.behavior.output.map(number => "{number}\n").join("")
+  if recording.behavior.fault is some(fault) {
+    expect ran.exit_code == 3 and ran.stderr.ends_with(": {fault.message}\n")
+  } else {
+    expect ran.exit_code == 0
+  }
+}
+
+test "a damaged file with a correct checksum is refused, or else links and runs" (seed: u32)
+    with scenarios {
+  var rng = random.new(seed)
+  program = random_programs.damaged(seed).program
+  object = random_programs.damage(edit rng, binary.encode(:object, program))
+  image = random_programs.damage(edit rng, binary.encode(:image, program))
+  with_objects([], () => {
+    write_file("damaged", image)
+    check_run("damaged", image)
+
+    write_file("a.o", object)
+    linking = run_command("link a.o -o image --explain")
+    if read_file_bytes("image") is some(written) {
+      expect linking.exit_code == 0 and binary.decode(written).kind == :image
+      check_run("image", written)
+    } else {
+      expect linking.exit_code == 1 and linking.stderr.starts_with("preinit: ")
+    }
   })
 }

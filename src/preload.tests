@@ -83,6 +83,13 @@ fn check_unobservable(linked: Linked, seed: u32) {
   for input_seed in 0..3 {
     plain = random_programs.record(linked.program.in_order(order), linked.main, input_seed)
     preloaded = random_programs.record(image, linked.main, input_seed)
+    if plain.is_cut_off() {
+      // The preloaded program has less to do, so it gets at least as far.
+      expect preloaded.behavior.output.first_items(plain.behavior.output.size)
+        == plain.behavior.output
+      continue
+    }
+
     expect preloaded.behavior == plain.behavior
     expect preloaded.startup_steps <= plain.startup_steps
   }

@@ -1,7 +1,9 @@
 // Makes random programs, and records what they really do on the emulator.
 
+import crc
 import random { Rng }
-import ./linker { Linked }
+import ./binary
+import ./linker { Linked, Module }
 import ./machine { Machine, Processor, Site }
 import ./memory { Fault, Location }
 import ./program { Program }
@@ -18,13 +20,15 @@ type Scope {
   functions: List<Text> = [],
 }
 
-// Checks ten programs of each kind, and passes on the seed of each.
+// Checks ten dense programs, ten varied ones and a damaged one, and passes on the seed of each.
 pub fn for_each<E>(seed: u32, check: fn(Linked, u32) fails E) {
   for offset in 0..u32(10) {
     own_seed = seed *% 10 +% offset
     check(dense(own_seed), own_seed)
     check(varied(own_seed), own_seed)
   }
+
+  check(damaged(seed), seed)
 }
 
 // Four modules, with one startup routine each, that all use each other's globals.
@@ -89,6 +93,30 @@ fn varied_module(edit rng: Rng, n: Int, count: Int) -> Text {
   }
 
   source
+}
+
+// A varied program whose file has had bytes changed, where that left one that can still be linked.
+// It may jump anywhere, use any word as an address, and never end.
+pub fn damaged(seed: Int) -> Linked {
+  var rng = random.stream(seed, 3), linked = varied(seed)
+  for _ in 0..40 {
+    file = binary.decode(damage(edit rng, binary.encode(:object, linked.program))) catch _ {
+      continue
+    }
+
+    linked = linker.link([Module { name: "a.o", object: file.program }]) catch _ { continue }
+  }
+
+  linked
+}
+
+// Changes one byte after a file's header, and mends the checksum.
+pub fn damage(edit rng: Rng, file: [u8]) -> List<u8> {
+  var body = copy file[8..]
+  at = rng.below(body.size)
+  limit = if rng.chance(0.75) { 28 } else { 256 }  // The small ones are opcodes and registers.
+  body[at] = u8(rng.below(limit))
+  concat([file[..4], crc.crc32(0, body).le_bytes(), body])
 }
 
 pub fn shuffled_order(linked: Linked, seed: Int) -> List<u32> {
@@ -190,11 +218,18 @@ pub data Recording {
   behavior: Behavior = Behavior {},
   startup_steps: Int = 0,
   accesses: List<Access> = [],
+  steps_left: Int = 50_000,
+}
+
+pub fn Recording.is_cut_off(self) -> Bool { @steps_left <= 0 }
+
+pub fn input(seed: Int) -> List<u32> {
+  var rng = random.stream(seed, 1)
+  List.filled_by(30, _ => u32(rng.below(3) * 2))
 }
 
 pub fn record(program: Program, main: SymbolId, seed: Int) -> Recording {
-  var rng = random.stream(seed, 1), recording = Recording {}
-  var emulator = Machine(program, List.filled_by(30, _ => u32(rng.below(3) * 2)))
+  var recording = Recording {}, emulator = Machine(program, input(seed))
   recording.run_all(program, main, edit emulator) catch fault { recording.behavior.fault = fault }
   recording.behavior.input_left = emulator.input.size
   recording
@@ -218,13 +253,15 @@ fn Recording.run(
   edit emulator: Machine,
 ) {
   var processor = Processor.at_start(function)
-  loop {
+  while not @is_cut_off() {
+    @steps_left -= 1
     if startup_turn is some(turn) {
       @startup_steps += 1
       instruction = machine.fetch(program, processor.frame.site)
       if instruction is :load(width, _, address) | :store(width, address, _) {
         location = processor.locate(emulator.memory, address, width)
         path = processor.callers.map(caller => caller.site) + [processor.frame.site]
+        @steps_left -= path.size  // Or an endless recursion would fill memory with its paths.
         @accesses.push(Access { turn, is_write: instruction is :store(_, _, _), location, path })
       }
     }
@@ -243,6 +280,12 @@ test "most programs run to their end" {
     List.filled_by(100, seed => dense(seed)),
     List.filled_by(100, seed => varied(seed)),
   ] {
-    expect linked.count(each => record(each.program, each.main, 0).behavior.fault is none) >= 75
+    recordings = linked.map(each => record(each.program, each.main, 0))
+    expect not recordings.any(recording => recording.is_cut_off())
+    expect recordings.count(recording => recording.behavior.fault is none) >= 75
   }
+}
+
+test "damage gets past the decoder" {
+  for seed in 0..20 { expect damaged(seed).program != varied(seed).program }
 }
