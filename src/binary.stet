@@ -101,9 +101,10 @@ fn put_word(edit out: List<u8>, value: Word) {
   put_number(edit out, value.bits)
 }
 
-// The rest of the tool relies on what this checks: that each symbol and jump target exists, that a
-// global's words fit in it, and that each startup routine is a function that's listed once.
 pub fn decode(input: [u8]) -> File fails Damage {
+  // The rest of the tool relies on this.
+  claim if succeeds { result.program.is_well_formed() }
+
   kind = Kind.all.first_where(each => input.starts_with(each.magic)) else fail :wrong_magic
   if input.size < header_size or input.le32(magic_size) != crc.crc32(0, input[header_size..]) {
     fail :wrong_checksum
@@ -119,6 +120,8 @@ type Reader { input: Cursor, symbol_count: u32 = 0 }
 fn Reader.malformed(self) -> Damage { :malformed(@input.position()) }
 
 fn Reader.program(edit self) -> Program {
+  claim if succeeds { result.is_well_formed() }
+
   _ = @input.bytes(header_size)
   var program = Program {}, listed = Set<SymbolId>()
   @symbol_count = @number()
@@ -146,6 +149,8 @@ fn Reader.at_most(edit self, limit: Int) -> u32 {
 }
 
 fn Reader.symbol(edit self) -> Symbol {
+  claim if succeeds { result.definition.is_well_formed(@symbol_count) }
+
   name: Text = @input.length_prefixed().utf8() else fail @malformed()
   if not program.is_name(name) { fail @malformed() }
   is_public = @at_most(1) == 1
@@ -174,6 +179,8 @@ fn Reader.code(edit self) -> List<Instruction> {
 }
 
 fn Reader.instruction(edit self, code_size: u32) -> Instruction {
+  claim if succeeds { result.is_well_formed(@symbol_count, code_size) }
+
   opcode = @input.u8()
   match opcode {
     0 => :set(@register(), @operand())

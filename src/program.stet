@@ -99,6 +99,40 @@ pub fn Symbol.code(self) -> [Instruction]? {
 // `startup` lists the functions that run before main, in order.
 pub data Program { symbols: List<Symbol> = [], startup: List<SymbolId> = [] }
 
+// Each symbol and jump target exists, each global's words fit in it, and each startup routine is a
+// function that's listed once.
+pub spec fn Program.is_well_formed(self) -> Bool {
+  every symbol in @symbols { symbol.definition.is_well_formed(@symbols.size) }
+    and every id in @startup {
+      id < @symbols.size and @symbols[id].definition is :function(_)
+    }
+    and @startup.all_distinct(id => id)
+}
+
+pub spec fn Definition.is_well_formed(self, symbol_count: Int) -> Bool {
+  match self {
+    :external => true
+    :global(global) => global.words.size <= global.word_count
+      and every value in global.words { exists(:constant(value), symbol_count) }
+    :function(code) => every each in code { each.is_well_formed(symbol_count, code.size) }
+  }
+}
+
+pub spec fn Instruction.is_well_formed(self, symbol_count: Int, code_size: Int) -> Bool {
+  match self {
+    :set(_, value) | :call(value, _) | :output(value) => exists(value, symbol_count)
+    :compute(_, _, left, right) => exists(left, symbol_count) and exists(right, symbol_count)
+    :load(_, _, from) => exists(from.base, symbol_count) and exists(from.index, symbol_count)
+    :store(_, to, value) => every each in [to.base, to.index, value] { exists(each, symbol_count) }
+    :jump(target) | :branch(_, _, target) => target <= code_size
+    :ret | :input(_) => true
+  }
+}
+
+spec fn exists(operand: Operand, symbol_count: Int) -> Bool {
+  if operand is :constant(value) and value.symbol is some(id) { id < symbol_count } else { true }
+}
+
 // `order` has positions in `startup`.
 pub fn Program.in_order(self, order: [u32]) -> Program {
   require order.all(routine => routine < @startup.size)
