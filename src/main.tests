@@ -155,6 +155,26 @@ test "an override that its initializer would undo gets a warning" with scenarios
   })
 }
 
+test "the warning is for an override before the last initializer, and not for other bytes"
+    with scenarios {
+  home = """
+    pub blank x 12 | pub func main | startup early | store [x], 1
+    startup late | load r0, [y] | store [x+4], r0
+    """
+  others = "startup tweak | store [x+4], 2 | startup extend | store [x+8], 3"
+  with_objects([home, others, "pub blank y 4 | startup make_y | store [y], 1"], () => {
+    expect run_command("link a.o b.o c.o -o image")
+      == CommandResult { stderr: "preinit: warning: tweak writes x before late initializes it\n" }
+  })
+}
+
+test "an image's private names are told apart" with scenarios {
+  with_objects(["data own 4", "data own 4 | pub func main"], () => {
+    expect run_command("link a.o b.o -o image") == CommandResult {}
+    expect run_command("dump image").stdout == "data own 4\ndata own.1 4\npub func main\n"
+  })
+}
+
 fn check_cycle_report(plan: Plan, text: Str) {
   var rest = text.trim_prefix("preinit: the startup routines can't be ordered\n")
   expect not rest.is_empty()

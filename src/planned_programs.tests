@@ -13,6 +13,7 @@ table Route      | is_sure: Bool {
   private_helper | true
   shared_helper  | true
   call_table     | true
+  callback       | true
   recursion      | false
   conditional    | false
 }
@@ -90,6 +91,11 @@ fn Routine.add_access(edit self, access: Access) {
       "a.o: {verb}+0: {indirect}",
     ]
     :call_table => [@add("set r0, {address} | load r2, [to_{verb}] | call r2, 2"), own_helper]
+    :callback => [
+      @add("set r0, {address} | set r2, {verb} | call apply, 3"),
+      "a.o: apply+0: call r2, 2",
+      own_helper,
+    ]
     :recursion => [
       @add("set r0, {address} | set r2, 1 | call deep_{verb}, 3"),
       "a.o: deep_{verb}+1: call deep_{verb}, 2",
@@ -127,7 +133,7 @@ pub fn Plan.sources(self) -> List<Text> {
     main.add("| load r0, [{name}] | out r0 | load r0, [{name}+4] | out r0")
   }
 
-  sources[0].add(main)
+  sources[0].add("| pub func apply | call r2, 2 {main}")
   for routine in @routines {
     sources[routine.module].add("| startup {routine.name} | {routine.lines.join(" | ")}")
   }

@@ -6,7 +6,7 @@ import ./footprint { Routine }
 import ./linker { Linked }
 import ./machine { Frame, Site }
 import ./memory { Memory }
-import ./program { Global, Instruction, Program, RegisterSet, Symbol }
+import ./program { Global, Instruction, Program, Register, RegisterSet, Symbol, has_register }
 import ./stages
 import ./word { SymbolId }
 
@@ -83,10 +83,21 @@ fn keep_stage(
   edit progress: Progress,
   edit remainder: List<Instruction>,
 ) {
+  // Each register that the stage may write is marked as known only at run time.
+  claim every instruction in code[old progress.frame.site.at..end] {
+    every register: Register {
+      if has_register(instruction.registers_written(), register) {
+        has_register(progress.unknown, register) and not has_register(progress.unsaved, register)
+      }
+    }
+  }
+
   start = progress.frame.site.at
   stage = code[start..end]
   var needed: RegisterSet = 0, written: RegisterSet = 0
-  for instruction in stage {
+  for at, instruction in stage {
+    invariant every earlier in stage[..at] { earlier.registers_written() & ~written == 0 }
+
     needed |= instruction.registers_read()
     written |= instruction.registers_written()
   }

@@ -115,3 +115,13 @@ test "a read holds back a later store even if the analysis finds it last" {
     """)
     .starts_with("blank x 16 |")
 }
+
+test "a routine that can be called again doesn't repeat a last store that was preloaded" {
+  source = "data p = s | startup s | out 1 | store [x], 1 | startup t | store [x], 2"
+  check_unobservable(samples.linked(["pub func main | blank x 4 | {source}"]), 0)
+}
+
+test "a stage doesn't end when a recursive call of its routine gets to the same place" {
+  source = "startup s | load r1, [x] | store [x], 1 | jnz r1, on | call s | on: | out r1"
+  check_unobservable(samples.linked(["pub func main | blank x 4 | {source}"]), 0)
+}
