@@ -149,6 +149,8 @@ fn Dependencies.add_barrier(
   readers: [Routine],
 ) {
   if initializers.is_empty() or readers.is_empty() { return }
+
+  // allow(slow-guard): Checking that the lists are in order costs no more than copying them.
   @barriers.push(Barrier { global, initializers, readers })
 }
 
