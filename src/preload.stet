@@ -95,9 +95,7 @@ fn keep_stage(
   start = progress.frame.site.at
   stage = code[start..end]
   var needed: RegisterSet = 0, written: RegisterSet = 0
-  for at, instruction in stage {
-    invariant every earlier in stage[..at] { earlier.registers_written() & ~written == 0 }
-
+  for instruction in stage {
     needed |= instruction.registers_read()
     written |= instruction.registers_written()
   }

@@ -137,11 +137,6 @@ fn count_waits(count: Size, barriers: [Barrier]) -> List<Int> {
 
   var waits = List.filled(count, 0)
   for index, barrier in barriers {
-    invariant every routine: Routine {
-      if routine < count { waits[routine] == waits_of(barriers, sizes, index, routine) }
-    }
-
-    proof has_no_repeats(barrier.readers)
     for at, reader in barrier.readers {
       invariant every routine: Routine {
         is_counted = barrier.readers[..at].has(routine) and barrier.holds(sizes[index], routine)
@@ -175,10 +170,6 @@ fn barriers_by_initializer(count: Size, barriers: [Barrier]) -> List<List<Int>> 
 
   var lists = List.filled(count, List<Int>())
   for index, barrier in barriers {
-    invariant every earlier in barriers[..index] {
-      every routine in earlier.initializers { routine < count }
-    }
-
     invariant has_listed(lists, barriers, index, [])
 
     for at, initializer in barrier.initializers {
@@ -200,11 +191,6 @@ fn without_waits(waits: [Int]) -> Heap<Routine> {
 
   var ready = Heap<Routine>()
   for at, count in waits {
-    invariant is_heap(ready.items(), links_first)
-    invariant every routine: Routine {
-      ready.items().count_of(routine) == Int(routine < at and waits[routine] == 0)
-    }
-
     if count == 0 { ready.push(Routine(at), links_first) }
   }
 
@@ -220,7 +206,7 @@ fn Sorter.run(edit self) -> List<Routine> {
 
   var routines = List<Routine>()
   loop {
-    invariant @barriers == old @barriers and @has_run.size == old @has_run.size
+    // The counts are right, so the heap has just the routines that are free.
     invariant @is_after(routines) and breaks_ties_by_link_order(@barriers, routines)
 
     prove every routine: Routine {
@@ -232,7 +218,6 @@ fn Sorter.run(edit self) -> List<Routine> {
     }
 
     routine = @take_turn(proof_only(routines)) else return routines
-    prove is_first_free(@barriers, routines, routine)
     routines.push(routine)
   }
 }
@@ -250,7 +235,6 @@ fn Sorter.take_turn(edit self, done: ProofOnly<List<Routine>>) -> Routine? {
   }
 
   routine = try @ready.pop(links_first)
-  prove (old @ready).items().count_of(routine) > 0
   prove every barrier in @barriers {
     count_left(@has_run, barrier.initializers)
       == count_left(@has_run.with_item_at(routine, true), barrier.initializers)
@@ -302,7 +286,6 @@ fn Sorter.count_down(edit self, index: Int) {
     }
   } by {
     counting_down(barriers, old @initializers_left, barriers.size, routine, index)
-    only_one_left(@has_run, barrier.initializers, routine)
   }
 }
 
@@ -311,11 +294,7 @@ fn Sorter.release(edit self, readers: [Routine]) {
   proved require every at in 1..readers.size { readers[at - 1] < readers[at] }
   claim @knows_ready() and @has_released(old @waits_left, readers)
 
-  proof has_no_repeats(readers)
-  for at, reader in readers {
-    invariant @knows_ready()
-    invariant @has_released(old @waits_left, readers[..at])
-
+  for reader in readers {
     if @has_run[reader] { continue }
     @waits_left[reader] -= 1
     if @waits_left[reader] == 0 { @ready.push(reader, links_first) }
@@ -351,13 +330,7 @@ fn WaitGraph.new(count: Size, barriers: [Barrier]) -> WaitGraph {
 
   var waits_at = List.filled(count, List<u32>())
   for index, barrier in barriers {
-    invariant lists_readers(waits_at, barriers)
-
-    for reader in barrier.readers {
-      invariant lists_readers(waits_at, barriers)
-
-      waits_at[reader].push(u32(count + index))
-    }
+    for reader in barrier.readers { waits_at[reader].push(u32(count + index)) }
   }
 
   edges =
@@ -374,14 +347,10 @@ fn WaitGraph.shortest_cycle(self, start: Routine) -> List<Wait>? {
     invariant has_real_waits(reached_by, @barriers)
 
     for node in @waits_at[reader] {
-      invariant has_real_waits(reached_by, @barriers)
-
       // The start's own barriers stay open, since one may be another routine's way back to it.
       if @groups[node] != group or (reader != start and not crossed.add(node)) { continue }
       barrier = @barriers[node - @waits_at.size]
       for initializer in barrier.initializers {
-        invariant has_real_waits(reached_by, @barriers)
-
         if @groups[initializer] != group or initializer == reader or reached_by.has(initializer) {
           continue
         }

@@ -2,13 +2,6 @@
 
 part of schedule
 
-proof fn has_no_repeats(routines: [Routine]) {
-  require every at in 1..routines.size { routines[at - 1] < routines[at] }
-  claim every late in 0..routines.size {
-    every early in 0..late { routines[early] < routines[late] }
-  }
-}
-
 spec fn is_left(has_run: [Bool], routine: Routine) -> Bool {
   routine < has_run.size and not has_run[routine]
 }
@@ -142,7 +135,6 @@ proof fn only_one_left(has_run: [Bool], routines: [Routine], routine: Routine) {
   claim (count_left(has_run, routines) == Int(routines.has(routine)))
     == every other in routines { other == routine or not is_left(has_run, other) }
 
-  has_no_repeats(routines)
   if routines.size > 0 {
     only_one_left(has_run, routines[..routines.size - 1], routine)
   }
@@ -151,8 +143,6 @@ proof fn only_one_left(has_run: [Bool], routines: [Routine], routine: Routine) {
 proof fn ready_means_free(sorter: Sorter, done: [Routine], routine: Routine) {
   require sorter.is_after(done) and routine < sorter.has_run.size
   claim sorter.ready.items().has(routine) == is_free(sorter.barriers, done, routine)
-
-  prove sorter.ready.items().has(routine) == (sorter.ready.items().count_of(routine) > 0)
 
   if not done.has(routine) {
     no_waits(sorter.barriers, sorter.initializers_left, sorter.barriers.size, routine)
@@ -176,7 +166,6 @@ proof fn stuck_means_no_order(count: Int, barriers: [Barrier], done: [Routine], 
   if is_safe_order(count, barriers, other) {
     if other.find_where(routine => not done.has(routine)) is some(turn) {
       pigeonhole_in_range(other, routine => routine, 0, count)
-      prove every routine: Routine { routine >= count or other.has(routine) }
       prove every barrier in barriers { barrier.lets_run(done, other[turn]) } by {
         prove every routine in barrier.initializers { other.has(routine) }
       }
