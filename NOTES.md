@@ -16,7 +16,8 @@
   the initializer may undo its write, and the link warns of that.
 
 ## Rules that must always hold
-1. No startup routine reads a global before that global's initializer has run.
+1. No startup routine reads a global before that global's initializer has run. So none reads a
+   byte of a blank global that a later routine is the first to fill in.
 2. Of the routines that are free to run, the one that was linked first runs first.
 3. Nothing that a routine reads or writes is missed, whatever calls and addresses lead to it.
 4. Preloading never changes what a program prints, how it ends, or the memory that `main` finds.
