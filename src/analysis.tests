@@ -148,3 +148,13 @@ test "effects are in the order of the code, even if they're found in another" {
   ]).program
   expect analyze(program).effects[0].map(effect => effect.site.at) == [1, 3]
 }
+
+test "a routine that fills a long table through a wrapper touches only that table" {
+  calls = List.filled_by(1100, at => "set r0, table | set r1, {4 * at} | call add_entry, 2")
+  expect touched("""
+    blank table 4400 | startup s | {calls.join(" | ")}
+    func add_entry | call put, 2
+    func put | store [r0+r1], 1
+    """)
+    == ["> table"]
+}
