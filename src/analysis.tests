@@ -158,3 +158,27 @@ test "a routine that fills a long table through a wrapper touches only that tabl
     """)
     == ["> table"]
 }
+
+type CallCount = Int where 1 <= it <= 3000
+type WrapperCount = Int where 0 <= it <= 3
+
+test "however often a helper is called, it touches only the globals that it's given" (
+  count: CallCount,
+  wrappers: WrapperCount,
+  has_many_globals: Bool,
+  recurses: Bool,
+) {
+  globals = List.filled_by(if has_many_globals { count } else { 1 }, at => "g{at}")
+  var source = globals.map(name => "blank {name} 4 | ").join("") + "startup s"
+  for at in 0..count {
+    source.add("| set r0, {globals[at % globals.size]} | set r1, {at} | call f0, 2")
+  }
+
+  for at in 0..wrappers { source.add("| func f{at} | call f{at + 1}, 2") }
+  source.add("| func f{wrappers} | store [r0], r1")
+  if recurses {
+    source.add("| jz r1, end | shr r1, r1, 4 | call f0, 2 | end:")
+  }
+
+  expect touched(source) == ["> {globals.join(" ")}"]
+}
