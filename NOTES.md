@@ -35,5 +35,6 @@
   function, `NAME.rest`.
 - In an image, a private name that's already taken gets a number, as in `helper.7`.
 - An output that's also an input is refused.
-- If one call is reached with very many different arguments, the analysis forgets their numbers and
-  offsets, and in the end their globals too. The routine then seems to touch more than it does.
+- If a routine reaches one call with over 32 different lists of arguments, the analysis forgets the
+  later ones' numbers and offsets. It forgets their globals too only after 1,000 more combinations
+  of globals than the program has symbols. The routine then seems to touch every global.

@@ -282,11 +282,14 @@ fn Solver.callee_context(
   if @context_ids.get((function, registers)) is some(known) { return known }
 
   edit count = @context_counts.get_or_insert((origin, site, function), 0)
+  if count >= exact_context_limit {
+    for at, argument in arguments { registers[at] = @table.without_bits(argument) }
+    if @context_ids.get((function, registers)) is some(known) { return known }
+  }
+
   count += 1
   if count > blurred_context_limit + @program.symbols.size {
     registers[..arguments.size].fill(@any_word)
-  } else if count > exact_context_limit {
-    for at, argument in arguments { registers[at] = @table.without_bits(argument) }
   }
 
   @context(function, registers, origin)
