@@ -141,3 +141,10 @@ test "a store that every run reaches makes another module's an override" {
   others = ["startup r | load r0, [x+4]", "startup v | storeb [x+5], 7"]
   expect ordered("startup w | {home}", others) == "w r v"
 }
+
+test "updates at an unknown index are overrides if the global's own module sets all of it" {
+  update = "in r1 | load r0, [x+r1] | store [x+r1], r0"
+  (u, v) = ("startup u | {update}", "startup v | {update}")
+  expect ordered("startup w | store [x], 1 | store [x+4], 2", [u, v]) == "w u v"
+  expect ordered("startup w | store [x], 1 | storeb [x+4], 2", [u, v]) == "cycle"
+}

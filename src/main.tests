@@ -148,7 +148,8 @@ test "a cycle through one shared counter comes with advice that works" with scen
 test "an override that its initializer would undo gets a warning" with scenarios {
   setup = each("store [x], 1", "in r0 | store [x+r0], 1")
   home = "pub blank x 4 | startup setup | {setup} | pub func main"
-  with_objects([home, "startup tweak | store [x], 2 | store [x], 3"], () => {
+  tweak = each("store [x], 2 | store [x], 3", "in r0 | storeb [x+r0], 2")
+  with_objects([home, "startup tweak | {tweak}"], () => {
     expect run_command("link a.o b.o -o image") == CommandResult {}
     expect run_command("link b.o a.o -o image")
       == CommandResult { stderr: "preinit: warning: tweak writes x before setup initializes it\n" }
