@@ -209,6 +209,10 @@ test "a planned program gets its plan's order, or a report of its cycles' own in
     expect linking.exit_code == 0 and run_command("link {objects} -o slow --no-preload") == linking
     order = List.filled_by(names.size, at => "; startup {at + 1}: {names[at]}\n")
     expect run_command("dump slow").stdout.ends_with(order.join(""))
+    for (writer, global) in plan.early_overrides(names) {
+      expect linking.stderr.contains("warning: {writer} writes {global} before")
+    }
+
     plain = run_command("run slow")
     expect plain.exit_code == 0 and run_command("run fast") == plain
   })

@@ -5,7 +5,7 @@ import random { Rng }
 
 type Global { name: Text, module: Int, is_blank: Bool }
 
-// How an access gets to its global. A sure one has no branch on the way.
+// How an access gets to its global. A sure one has a known offset, and no branch on the way.
 table Route      | is_sure: Bool {
   direct         | true
   arithmetic     | true
@@ -16,10 +16,16 @@ table Route      | is_sure: Bool {
   callback       | true
   recursion      | false
   conditional    | false
+  indexed        | false
 }
 
 // `path` has the instructions that lead to it, as a report shows them.
 type Access { global: Int, offset: Int, is_write: Bool, route: Route, path: List<Text> = [] }
+
+// The words that it may touch, for all that the linker can tell.
+fn Access.offsets(self) -> List<Int> {
+  if @route is :indexed { [0, 4] } else { [@offset] }
+}
 
 type Routine { name: Text, module: Int, lines: List<Text> = [], accesses: List<Access> = [] }
 
@@ -102,6 +108,7 @@ fn Routine.add_access(edit self, access: Access) {
       "a.o: deep_{verb}+3: {indirect}",
     ]
     :conditional => [@add("load r2, [flag] | jz r2, {label} | {direct} | {label}:")]
+    :indexed => [@add("load r0, [offsets+{offset}] | add r0, r0, {global} | {indirect}")]
   }
 
   _ = @add(if access.is_write { "add r1, r1, 1" } else { "out r1" })
@@ -113,7 +120,7 @@ fn instruction(verb: Str, address: Str) -> Text {
 }
 
 pub fn Plan.sources(self) -> List<Text> {
-  var sources: List<Text> = List.filled(@module_count, "data flag = 1")
+  var sources: List<Text> = List.filled(@module_count, "data flag = 1 | data offsets = 0, 4")
   for verb in ["get", "put"] {
     indirect = instruction(verb, "r0")
     for edit source in sources {
@@ -151,16 +158,23 @@ fn Routine.reads(self, global: Int) -> List<Access> {
   @accesses.filter(access => not access.is_write and access.global == global)
 }
 
+fn Routine.writes(self, global: Int) -> List<Access> {
+  @accesses.filter(access => access.is_write and access.global == global)
+}
+
+fn Access.is_within(self, others: [Access]) -> Bool {
+  @offsets().all(offset => others.any(other => other.offsets().has(offset)))
+}
+
+fn Plan.writes_at_home(self, global: Int) -> List<Access> {
+  at_home = @routines.filter(routine => routine.module == @globals[global].module)
+  at_home.flat_map(routine => routine.writes(global))
+}
+
 fn Plan.initializing_writes(self, writer: Routine, global: Int) -> List<Access> {
-  home = @globals[global].module
-  at_home =
-    @routines.filter(routine => routine.module == home).flat_map(routine => routine.accesses)
-  sure = at_home.filter(each => each.is_write and each.global == global and each.route.is_sure)
-  writer.accesses.filter(access => {
-    access.is_write
-      and access.global == global
-      and (writer.module == home or not sure.any(write => write.offset == access.offset))
-  })
+  if writer.module == @globals[global].module { return writer.writes(global) }
+  sure = @writes_at_home(global).filter(write => write.route.is_sure)
+  writer.writes(global).filter(write => not write.is_within(sure))
 }
 
 fn Plan.waits_for(self, reader: Routine, writer: Routine, global: Int) -> Bool {
@@ -184,6 +198,24 @@ pub fn Plan.order(self) -> List<Text>? {
   }
 
   names
+}
+
+// Each routine, with a global, that only overwrites what the global's own module writes, and that
+// runs before that module is done.
+pub fn Plan.early_overrides(self, order: [Text]) -> List<(Text, Text)> {
+  var early = List<(Text, Text)>()
+  for id, global in @globals {
+    writers = @routines.filter(routine => not routine.writes(id).is_empty())
+    for writer in writers.filter(routine => routine.module != global.module) {
+      later = order[(order.find(writer.name) else panic("each routine runs"))..]
+      is_early = writers.any(other => other.module == global.module and later.has(other.name))
+      if is_early and writer.writes(id).all(write => write.is_within(@writes_at_home(id))) {
+        early.push((writer.name, global.name))
+      }
+    }
+  }
+
+  early
 }
 
 // Each true account that a report could give of why one routine waits for another.
