@@ -5,6 +5,7 @@ import ./certainty
 import ./footprint { Footprint, Routine }
 import ./linker { Linked }
 import ./places { Place, Region }
+import ./program { Global }
 import ./schedule { Barrier, Wait }
 import ./word { SymbolId }
 
@@ -68,6 +69,10 @@ fn surely_set_at_home(linked: Linked, analysis: Analysis, all_uses: [Uses]) -> R
   region
 }
 
+fn definition_of(linked: Linked, global: SymbolId) -> read Global {
+  linked.program.symbols[global].global() else panic("only a global is read or written")
+}
+
 fn is_at_home(linked: Linked, routine: Routine, global: SymbolId) -> Bool {
   linked.module_of[linked.program.startup[routine]] == linked.module_of[global]
 }
@@ -88,14 +93,19 @@ fn Uses.writers(self, counts: fn(Routine, Place) -> Bool) -> List<Routine> {
 }
 
 fn Dependencies.add_global(edit self, linked: Linked, global: SymbolId, uses: Uses) {
-  @add_override(linked, global, uses)
+  if uses.writes.any(write => not is_at_home(linked, write.0, global)) {
+    word_count = definition_of(linked, global).word_count
+    @written_at_home.merge_words(global, word_count)
+    @set_at_home.merge_words(global, word_count)
+    @add_override(linked, global, uses)
+  }
+
   if uses.readers.is_empty() { return }
   initializers = uses.writers((writer, place) => @initializes(linked, writer, place))
   @add_waits(linked, global, initializers, uses)
 }
 
 fn Dependencies.add_override(edit self, linked: Linked, global: SymbolId, uses: Uses) {
-  if uses.writes.all(write => is_at_home(linked, write.0, global)) { return }
   initializers = uses.writers((writer, place) => {
     is_at_home(linked, writer, global) or not @written_at_home.covers(place)
   })
@@ -112,7 +122,7 @@ fn Dependencies.add_waits(
   initializers: [Routine],
   uses: Uses,
 ) {
-  if linked.program.symbols[global].global()?.is_blank == true {
+  if definition_of(linked, global).is_blank {
     if initializers.is_empty() {
       @unfilled_reads.push(UnfilledRead { reader: uses.readers[0], global })
     }
