@@ -148,3 +148,11 @@ test "updates at an unknown index are overrides if the global's own module sets 
   expect ordered("startup w | store [x], 1 | store [x+4], 2", [u, v]) == "w u v"
   expect ordered("startup w | store [x], 1 | storeb [x+4], 2", [u, v]) == "cycle"
 }
+
+test "a blank counter that one routine sets may be updated by several, in any module" {
+  (u, v, w) = (updater("u", "x"), updater("v", "x"), "startup w | store [x], 100")
+  expect ordered("{w} | {u} | {v}") == "w u v"
+  expect ordered("startup r | load r0, [x] | {v} | {u} | {w}") == "w v u r"
+  expect ordered("", [u, w, v]) == "w u v"
+  expect ordered("{u} | {v} | startup w | store [x+4], 100") == "cycle"
+}
