@@ -1,3 +1,4 @@
+import random
 import ./memory { Location }
 import ./random_programs
 import ./samples
@@ -155,4 +156,37 @@ test "a blank counter that one routine sets may be updated by several, in any mo
   expect ordered("startup r | load r0, [x] | {v} | {u} | {w}") == "w v u r"
   expect ordered("", [u, w, v]) == "w u v"
   expect ordered("{u} | {v} | startup w | store [x+4], 100") == "cycle"
+}
+
+// Each program is built around an order that works, with no regard to the linker's rule. A routine
+// sets all of its own global, and reads or updates only those of the routines before it.
+test "a program that has no circular reads is linked, with each global set before it's used" (
+  seed: u32,
+) {
+  var rng = random.new(seed)
+  count = 2 + rng.below(7)
+  var sources: List<Text> = List.filled(1 + rng.below(3), "")
+  var numbers = List.filled_by(count, n => n), needs = List<(Int, Int)>()
+  rng.shuffle(edit numbers)
+  for n in numbers {
+    edit source = sources[rng.below(sources.size)]
+    source.add("| pub {["blank", "data"][rng.below(2)]} g{n} 8")
+    source.add("| startup s{n} | in r1 | store [g{n}], 1 | store [g{n}+4], r1")
+    for earlier in 0..n {
+      if rng.chance(0.5) { continue }
+      needs.push((n, earlier))
+      address = "[g{earlier}+{["0", "4", "r1"][rng.below(3)]}]"
+      source.add("| load r0, {address}")
+      if rng.chance(0.7) {
+        source.add("| {["store", "storeb"][rng.below(2)]} {address}, r0")
+      }
+    }
+  }
+
+  order = ordered("", sources.map(source => source[..]))
+  names = order.words().list()
+  expect names.size == count
+  for (user, setter) in needs {
+    expect names.first_where(name => name == "s{user}" or name == "s{setter}") == "s{setter}"
+  }
 }
