@@ -8,9 +8,10 @@
   calls that lead to it. So a loop that fills a table isn't, and nor are stores in both arms of a
   conditional. If two other modules each read and update such a `blank` global, that's a cycle.
 - **What if two initializers of a global both read it,** as with a shared counter? They can't both
-  be first. If the global is `blank`, that's a cycle. If it's `data`, it has a value from the start,
-  so they don't wait for each other, unless just one is in the global's own module, and then that
-  one goes first. Every other reader still waits for both.
+  be first. That's a cycle, unless what they update already has a value: the global is `data`, or an
+  initializer that doesn't read it is sure to set those bytes. Then they don't wait for each other,
+  unless just one is in the global's own module, and that one goes first. Every other reader still
+  waits for both.
 - **Should a routine that only overwrites another module's global wait for its initializer?** SPEC.md
   orders just the readers, and leaves the rest to link order, so it doesn't. If it ends up first,
   the initializer may undo its write, and the link warns of that.

@@ -18,6 +18,8 @@ pub type Dependencies {
   // The bytes that the routines of a global's own module may write, and those that they're sure to.
   written_at_home: Region = Region(),
   set_at_home: Region = Region(),
+  // The bytes of shared blank globals that an initializer which doesn't read them is sure to set.
+  set_by_setters: Region = Region(),
   overrides: List<Override> = [],
 }
 
@@ -42,28 +44,55 @@ pub fn find(linked: Linked, analysis: Analysis) -> Dependencies {
     }
   }
 
-  found.set_at_home = surely_set_at_home(linked, analysis, all_uses)
+  found.set_at_home = surely_set(
+    linked,
+    analysis,
+    all_uses,
+    matters: global => all_uses[global].has_outside_writer(linked, global),
+    counts: (writer, place) => is_at_home(linked, writer, place.global()),
+  )
+
+  found.set_by_setters = surely_set(
+    linked,
+    analysis,
+    all_uses,
+    matters: global => definition_of(linked, global).is_blank and all_uses[global].is_shared(),
+    counts: (writer, place) => {
+      found.initializes(linked, writer, place) and not all_uses[place.global()].has_reader(writer)
+    },
+  )
+
   for global, uses in all_uses { found.add_global(linked, SymbolId(global), uses) }
   found
 }
 
-// To save time, this leaves out a routine if no other module writes any of its globals.
-fn surely_set_at_home(linked: Linked, analysis: Analysis, all_uses: [Uses]) -> Region {
-  var contested = Set<Routine>(), region = Region()
+// The bytes of the globals that matter which the writes that count are sure to set.
+fn surely_set(
+  linked: Linked,
+  analysis: Analysis,
+  all_uses: [Uses],
+  matters: fn(SymbolId) -> Bool,
+  counts: fn(Routine, Place) -> Bool,
+) -> Region {
+  var globals = Set<SymbolId>(), routines = Set<Routine>(), region = Region()
   for global in 0..SymbolId(all_uses.size) {
-    writes = all_uses[global].writes
-    if writes.all(write => is_at_home(linked, write.0, global)) { continue }
-    for (writer, _) in writes {
-      if is_at_home(linked, writer, global) { contested.add(writer) }
+    if all_uses[global].writes.is_empty() or not matters(global) { continue }
+    globals.add(global)
+    routines.extend(all_uses[global].writers(counts))
+  }
+
+  if routines.is_empty() { return region }
+  sure = certainty.sure_effects(linked.program, analysis)
+  for routine in routines {
+    for write in Footprint(sure, routine).writes {
+      if globals.has(write.place.global()) and counts(routine, write.place) {
+        region.add(write.place)
+      }
     }
   }
 
-  if contested.is_empty() { return region }
-  sure = certainty.sure_effects(linked.program, analysis)
-  for routine in contested {
-    for write in Footprint(sure, routine).writes {
-      if is_at_home(linked, routine, write.place.global()) { region.add(write.place) }
-    }
+  for global in globals {
+    region.merge_words(global, definition_of(linked, global).word_count)
   }
 
   region
@@ -92,11 +121,29 @@ fn Uses.writers(self, counts: fn(Routine, Place) -> Bool) -> List<Routine> {
   writers
 }
 
+fn Uses.has_reader(self, routine: Routine) -> Bool {
+  @readers.get(@readers.partition_point(reader => reader < routine)) == routine
+}
+
+fn Uses.has_outside_writer(self, linked: Linked, global: SymbolId) -> Bool {
+  @writes.any(write => not is_at_home(linked, write.0, global))
+}
+
+// Whether several routines each read and write the global, as they would a counter.
+fn Uses.is_shared(self) -> Bool { @writers((writer, _) => @has_reader(writer)).size > 1 }
+
+// Whether each byte of a shared global has a value before any initializer updates it.
+fn Dependencies.is_set_before_updates(self, linked: Linked, uses: Uses) -> Bool {
+  uses.is_shared() and not uses.writes.any(((writer, place)) => {
+    uses.has_reader(writer)
+      and @initializes(linked, writer, place)
+      and not @set_by_setters.covers(place)
+  })
+}
+
 fn Dependencies.add_global(edit self, linked: Linked, global: SymbolId, uses: Uses) {
-  if uses.writes.any(write => not is_at_home(linked, write.0, global)) {
-    word_count = definition_of(linked, global).word_count
-    @written_at_home.merge_words(global, word_count)
-    @set_at_home.merge_words(global, word_count)
+  if uses.has_outside_writer(linked, global) {
+    @written_at_home.merge_words(global, definition_of(linked, global).word_count)
     @add_override(linked, global, uses)
   }
 
@@ -127,16 +174,17 @@ fn Dependencies.add_waits(
       @unfilled_reads.push(UnfilledRead { reader: uses.readers[0], global })
     }
 
-    return @add_barrier(global, initializers, uses.readers)
+    if not @is_set_before_updates(linked, uses) {
+      return @add_barrier(global, initializers, uses.readers)
+    }
   }
 
-  // The global has a value from the start, so initializers that also read it, as they would a
-  // shared counter, only wait for those of an earlier rank.
-  readers = Set.of(uses.readers)
+  // The global has a value from the start or from its setters, so initializers that also read it
+  // only wait for those of an earlier rank.
   var waiting = copy uses.readers
   for rank in Rank.all {
     peers = initializers.filter(
-      routine => rank_of(readers.has(routine), is_at_home(linked, routine, global)) == rank
+      routine => rank_of(uses.has_reader(routine), is_at_home(linked, routine, global)) == rank
     )
     is_peer = Set.of(peers)
     waiting.retain(reader => not is_peer.has(reader))

@@ -1,6 +1,6 @@
 import random
 import ./memory { Location }
-import ./random_programs
+import ./random_programs { Access }
 import ./samples
 
 // The routines' names in the order that they'd run. The first source defines x, y and `count`.
@@ -62,13 +62,22 @@ fn may_update(found: Analysis, routine: Routine, global: SymbolId) -> Bool {
   touched.reads.has(global) and touched.writes.any(write => write.place.global() == global)
 }
 
-// NOTES.md says that these don't wait for each other.
+// NOTES.md says that these don't wait for each other, if what they update has a value.
 fn are_peers(linked: Linked, found: Analysis, a: Routine, b: Routine, global: SymbolId) -> Bool {
   home = linked.module_of[global]
-  linked.program.symbols[global].global()?.is_blank == false
-    and (module_of(linked, a) == home) == (module_of(linked, b) == home)
+  (module_of(linked, a) == home) == (module_of(linked, b) == home)
     and may_update(found, a, global)
     and may_update(found, b, global)
+}
+
+// Whether each byte has a value before this turn of a real run.
+fn has_value(linked: Linked, accesses: [Access], location: Location, turn: Int) -> Bool {
+  var filled = Region()
+  for access in accesses {
+    if access.is_write and access.turn < turn { filled.add(:exactly(access.location)) }
+  }
+
+  not definition_of(linked, location.global).is_blank or filled.covers(:exactly(location))
 }
 
 fn check_no_early_read(linked: Linked, seed: u32) {
@@ -80,7 +89,9 @@ fn check_no_early_read(linked: Linked, seed: u32) {
     if not write.is_write or module_of(linked, writer) != linked.module_of[global] { continue }
     for other in accesses {
       if other.is_write or other.location.global != global { continue }
-      expect write.turn <= other.turn or are_peers(linked, found, writer, order[other.turn], global)
+      if write.turn <= other.turn { continue }
+      expect are_peers(linked, found, writer, order[other.turn], global)
+      expect has_value(linked, accesses, write.location, other.turn)
     }
   }
 }
@@ -158,31 +169,43 @@ test "a blank counter that one routine sets may be updated by several, in any mo
   expect ordered("{u} | {v} | startup w | store [x+4], 100") == "cycle"
 }
 
-// Each program is built around an order that works, with no regard to the linker's rule. A routine
-// sets all of its own global, and reads or updates only those of the routines before it.
+test "a reader waits for the updates of a global's own module, even if that makes a cycle" {
+  home = "startup w | store [x], 1 | {updater("u", "x")} | load r0, [y]"
+  expect ordered(home, ["startup r | load r0, [x] | store [y], r0"]) == "cycle"
+}
+
+// Each program is built around an order that works. A routine sets all of its own global, and reads
+// or updates only those of the routines before it. A module's updates of its own global come first.
 test "a program that has no circular reads is linked, with each global set before it's used" (
   seed: u32,
 ) {
   var rng = random.new(seed)
   count = 2 + rng.below(7)
   var sources: List<Text> = List.filled(1 + rng.below(3), "")
-  var numbers = List.filled_by(count, n => n), needs = List<(Int, Int)>()
-  rng.shuffle(edit numbers)
-  for n in numbers {
-    edit source = sources[rng.below(sources.size)]
-    source.add("| pub {["blank", "data"][rng.below(2)]} g{n} 8")
-    source.add("| startup s{n} | in r1 | store [g{n}], 1 | store [g{n}+4], r1")
+  modules = List.filled_by(count, _ => rng.below(sources.size))
+  var routines = List<(Int, Text)>(), needs = List<(Int, Int)>(), finished = Set<Int>()
+  for n in 0..count {
+    var code = "| pub {["blank", "data"][rng.below(2)]} g{n} 8"
+    code.add("| startup s{n} | in r1 | store [g{n}], 1 | store [g{n}+4], r1")
     for earlier in 0..n {
       if rng.chance(0.5) { continue }
       needs.push((n, earlier))
       address = "[g{earlier}+{["0", "4", "r1"][rng.below(3)]}]"
-      source.add("| load r0, {address}")
-      if rng.chance(0.7) {
-        source.add("| {["store", "storeb"][rng.below(2)]} {address}, r0")
+      code.add("| load r0, {address}")
+      at_home = modules[n] == modules[earlier]
+      updates = rng.chance(0.7) and not (at_home and finished.has(earlier))
+      if updates {
+        code.add("| {["store", "storeb"][rng.below(2)]} {address}, r0")
       }
+
+      if not (at_home and updates) { finished.add(earlier) }
     }
+
+    routines.push((modules[n], code))
   }
 
+  rng.shuffle(edit routines)
+  for (module, code) in routines { sources[module].add(code) }
   order = ordered("", sources.map(source => source[..]))
   names = order.words().list()
   expect names.size == count

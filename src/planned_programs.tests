@@ -177,13 +177,28 @@ fn Plan.initializing_writes(self, writer: Routine, global: Int) -> List<Access> 
   writer.writes(global).filter(write => not write.is_within(sure))
 }
 
+fn Plan.has_value_before_updates(self, global: Int) -> Bool {
+  var set = List<Access>(), updated = List<Access>()
+  for routine in @routines {
+    writes = @initializing_writes(routine, global)
+    if routine.reads(global).is_empty() {
+      set.append(writes.filter(write => write.route.is_sure))
+    } else {
+      updated.append(writes)
+    }
+  }
+
+  not @globals[global].is_blank or updated.all(write => write.is_within(set))
+}
+
 fn Plan.waits_for(self, reader: Routine, writer: Routine, global: Int) -> Bool {
   if reader.name == writer.name or reader.reads(global).is_empty() { return false }
   if @initializing_writes(writer, global).is_empty() { return false }
   both_update =
     not writer.reads(global).is_empty() and not @initializing_writes(reader, global).is_empty()
   home = @globals[global].module
-  @globals[global].is_blank or not both_update or (writer.module == home and reader.module != home)
+  not (both_update and @has_value_before_updates(global))
+    or (writer.module == home and reader.module != home)
 }
 
 // The routines' names in the order that they have to run, or none if there's a cycle.
