@@ -11,7 +11,7 @@ generate() {
 }
 
 expect_output() {
-  "$PROGRAM" link "$1.o" -o "$1.image" --explain > "$1.explained"
+  timeout 20 "$PROGRAM" link "$1.o" -o "$1.image" --explain > "$1.explained"
   printed=$("$PROGRAM" run "$1.image" -i 8 --steps 2> "$1.steps")
   test "$printed" = "$2" || { echo "$1 printed $printed, not $2"; exit 1; }
 }
@@ -37,6 +37,14 @@ generate registry '
   print "store [total], r2|func register|load r1, [head]|store [r0], r1|store [head], r0"
   for (i = 0; i < n; i++) print "blank node" i " 4|startup s" i "|set r0, node" i "|call register, 1"'
 expect_output registry $count
+
+# One routine counts the nodes of a list that's given as data.
+nodes='
+  for (i = 1; i < n; i++) print "data node" i " = node" i + 1
+  print "data node" n " = 0|pub func main|startup s|set r0, node1|more:"'
+counted='print "add r2, r2, 1|jnz r0, more|out r2"'
+generate list "$nodes"'; print "load r0, [r0]";'"$counted"
+expect_output list $count
 
 # One call through a table that the input indexes.
 generate table '
