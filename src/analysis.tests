@@ -182,3 +182,24 @@ test "however often a helper is called, it touches only the globals that it's gi
 
   expect touched(source) == ["> {globals.join(" ")}"]
 }
+
+type NodeCount = Int where 1 <= it <= 200
+
+test "a walk of a list touches its nodes and what they point to, and nothing beyond" (
+  count: NodeCount,
+  is_ring: Bool,
+  points_to_link: Bool,
+) {
+  offset = if points_to_link { 4 } else { 0 }
+  var source = """
+    startup s | set r0, n0+{offset} | more: | load r1, [r0+{-offset}] | store [r1], 1
+    load r0, [r0+{4 - offset}] | jnz r0, more
+    """
+  for at in 0..count {
+    link = if is_ring or at + 1 < count { "n{(at + 1) % count}+{offset}" } else { "0" }
+    source.add("| data n{at} = item{at}, {link}, c | data item{at} = a, b")
+  }
+
+  nodes = List.filled_by(count, at => "n{at}").join(" ")
+  expect touched(source) == ["{nodes} > {nodes.replace("n", "item")}"]
+}

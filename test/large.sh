@@ -38,13 +38,23 @@ generate registry '
   for (i = 0; i < n; i++) print "blank node" i " 4|startup s" i "|set r0, node" i "|call register, 1"'
 expect_output registry $count
 
-# One routine counts the nodes of a list that's given as data.
-nodes='
-  for (i = 1; i < n; i++) print "data node" i " = node" i + 1
-  print "data node" n " = 0|pub func main|startup s|set r0, node1|more:"'
-counted='print "add r2, r2, 1|jnz r0, more|out r2"'
-generate list "$nodes"'; print "load r0, [r0]";'"$counted"
-expect_output list $count
+# One routine counts the nodes of a list that's given as data. Each has a pointer to x, and then its
+# link, which points $1 bytes into the next node. $2 moves r0 from one node to the next.
+count_nodes() {
+  generate list '
+    for (i = 1; i < n; i++) print "data node" i " = x, node" i + 1 "+'"$1"'"
+    print "data node" n " = x, 0|data x 8|blank cursor 4|func next|load r0, [r0+4]|pub func main"
+    print "startup s|set r0, node1+'"$1"'|store [cursor], r0"
+    print "more:|'"$2"'|add r2, r2, 1|jnz r0, more|out r2"'
+  expect_output list $count
+}
+
+count_nodes 0 'load r0, [r0+4]'
+count_nodes 4 'load r0, [r0]'
+count_nodes 8 'sub r1, r0, 4|load r0, [r1]'
+count_nodes 0 'call next, 1'
+count_nodes 0 'load r0, [cursor]|load r0, [r0+4]|store [cursor], r0'
+count_nodes 0 'load r1, [r0]|store [r1], r2|load r0, [r0+4]'
 
 # One call through a table that the input indexes.
 generate table '
