@@ -39,3 +39,5 @@
 - If a routine reaches one call with over 32 different lists of arguments, the analysis forgets the
   later ones' numbers and offsets. It forgets their globals too only after 1,000 more combinations
   of globals than the program has symbols. The routine then seems to touch every global.
+- A load that may give the addresses of 64 or more of the globals that it reads is taken to walk a
+  list, and to go on to that list's end.

@@ -11,7 +11,7 @@ import ./places { Place }
 import ./pointers { Pointers }
 import ./program { Address, Instruction, Operand, Program, register_count }
 import ./values { Shape, Table, Value }
-import ./word { SymbolId, Width }
+import ./word { SymbolId, Width, Word }
 
 // Stands for a function together with what's known of its arguments.
 pub type ContextId = u32
@@ -30,6 +30,9 @@ const exact_context_limit = 32
 // Past this many, plus one for each symbol, an argument may be any address. Otherwise a recursion
 // that shuffles its arguments would need a context for each permutation.
 const blurred_context_limit = 1000
+
+// A load that has led back to this many of its own sources is taken to be walking a list.
+const long_list = 64
 
 type Registers = [Value; register_count]
 const zeroed: Registers = [values.zero; register_count]
@@ -218,11 +221,15 @@ fn Solver.value(edit self, operand: Operand, registers: Registers) -> Value {
   }
 }
 
-// An address that isn't a global's is left out, since using it faults.
 fn Solver.places(edit self, address: Address, width: Width, registers: Registers) -> List<Place> {
   (base, index) = (@value(address.base, registers), @value(address.index, registers))
   sum = if index == values.zero { base } else { @table.compute(:add, base, index) }
-  @table.shapes(sum).filter_map(shape => @place(shape, width))
+  @places_at(sum, width)
+}
+
+// An address that isn't a global's is left out, since using it faults.
+fn Solver.places_at(self, address: Value, width: Width) -> List<Place> {
+  @table.shapes(address).filter_map(shape => @place(shape, width))
 }
 
 fn Solver.place(self, shape: Shape, width: Width) -> Place? {
@@ -239,7 +246,44 @@ fn Solver.load(edit self, id: BlockId, site: Site, sources: [Place], width: Widt
     if width is :word { @pointers.load(place, id, edit found) }
   }
 
-  @table.union(found)
+  loaded = @table.union(found)
+  if sources.size < long_list { loaded } else { @with_rest_of_list(id, sources, loaded) }
+}
+
+// Each turn of a loop that walks a list finds just one more node, and makes a new set of them all.
+// So if a load is doing that, this adds at once what its later turns would find.
+fn Solver.with_rest_of_list(edit self, id: BlockId, sources: [Place], loaded: Value) -> Value {
+  var visited = Map.of(sources, place => (place.global(), place))
+  var ahead = List<Shape>(), steps = List<Value>()
+  for pointer in copy @table.shapes(loaded) {
+    node = pointer.symbol else continue
+    if visited.get(node) is some(link) {
+      steps.push(@distance(pointer, link))
+    } else {
+      ahead.push(pointer)
+    }
+  }
+
+  if steps.size < long_list or ahead.is_empty() { return loaded }
+  step = @table.union(steps)
+  var found: List<Value> = [loaded], nodes = @table.one_of(ahead)
+  loop {
+    var next = List<Value>()
+    for link in @places_at(@table.compute(:add, nodes, step), :word) {
+      if visited.has(link.global()) { continue }
+      visited[link.global()] = link
+      @pointers.load(link, id, edit next)
+    }
+
+    if next.is_empty() { return @table.union(found) }
+    nodes = @table.union(next)
+    found.push(nodes)
+  }
+}
+
+fn Solver.distance(edit self, from: Shape, to: Place) -> Value {
+  (some(start), :exactly(end)) = (from.bits, to) else return values.any_number
+  @table.exactly(Word { bits: end.offset -% start })
 }
 
 fn Solver.store(edit self, id: BlockId, site: Site, targets: [Place], width: Width, value: Value) {

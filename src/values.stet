@@ -72,7 +72,7 @@ pub fn Table.any_word(edit self, symbol_count: Size) -> Value {
 }
 
 // Two offsets into the same symbol become an unknown one, which is why a loop's analysis ends.
-fn Table.one_of(edit self, take shapes: List<Shape>) -> Value {
+pub fn Table.one_of(edit self, take shapes: List<Shape>) -> Value {
   require not shapes.is_empty()
 
   shapes.sort_by(shape => if shape.symbol is some(id) { Int(id) } else { -1 })
