@@ -64,14 +64,21 @@ generate table '
   print "startup s|in r1|load r1, [table+r1]|call r1|load r0, [r0]|out r0|pub func main"'
 expect_output table 2
 
-# Each of a table's 1,200 functions may call any other through it.
-generate methods '
-  printf "data table = f0"
-  for (i = 1; i < 1200; i++) printf ", f" i
-  print "|data choice = 0|pub func main|startup s|call f1|out r0"
-  dispatch = "load r1, [choice]|jz r1, end|load r1, [table+r1]|call r1|end:"
-  for (i = 0; i < 1200; i++) print "func f" i "|" dispatch "|add r0, r0, " i'
-expect_output methods 1
+# Each of a table's 1,200 functions may call any other through it. $1 is the code of function i.
+call_methods() {
+  generate methods '
+    printf "data table = f0"
+    for (i = 1; i < 1200; i++) printf ", f" i
+    print "|data choice = 0|pub func main|startup s|call f1|out r0"
+    dispatch = "load r1, [choice]|jz r1, end|load r1, [table+r1]|call r1|end:"
+    print "func dispatch|" dispatch "|func f1200"
+    for (i = 0; i < 1200; i++) print "func f" i "|" '"$1"
+  expect_output methods 1
+}
+
+call_methods 'dispatch "|add r0, r0, " i'
+call_methods '"set r0, " i "|call dispatch, 1"'
+call_methods 'dispatch "|call f" i + 1 "|set r0, " i'
 
 # One routine that passes a pointer along through memory.
 generate relay '
