@@ -55,6 +55,7 @@ type Block {
   incoming: List<Registers> = [],  // still to be merged into `registers`
   is_stale: Bool = true,
   is_queued: Bool = false,
+  has_many_callees: Bool = false,
   effects: List<Effect> = [],
 }
 
@@ -77,6 +78,8 @@ type Solver {
   blocks: List<Block> = [],
   block_ids: Map<(ContextId, u32), BlockId> = Map(),
   queue: Heap<Turn> = Heap(),
+  // Blocks with many callees wait here until the queue is empty, to take in many answers at once.
+  postponed: Set<BlockId> = Set(),
 }
 
 pub fn analyze(program: Program) -> Analysis {
@@ -115,6 +118,7 @@ fn Solver.solve(edit self) {
       if @merge_incoming(turn.block) { @run(turn.block) }
     }
 
+    for block in replace(edit @postponed, Set()) { @wake(block) }
     for block in @pointers.settle(edit @table) { @wake(block) }
   }
 }
@@ -176,7 +180,9 @@ fn Solver.end_of(self, function: SymbolId) -> u32 { u32(machine.code_of(@program
 fn Solver.set_answer(edit self, context: ContextId, answer: Value) {
   if @contexts[context].answer == answer { return }
   @contexts[context].answer = answer
-  for caller in replace(edit @contexts[context].callers, []) { @wake(caller) }
+  for caller in replace(edit @contexts[context].callers, []) {
+    if @blocks[caller].has_many_callees { @postponed.add(caller) } else { @wake(caller) }
+  }
 }
 
 // Applies one instruction, and returns whether the block goes on after it.
@@ -297,6 +303,7 @@ fn Solver.store(edit self, id: BlockId, site: Site, targets: [Place], width: Wid
 // Returns what the call may answer, or none if no callee has been seen to return.
 fn Solver.call(edit self, id: BlockId, site: Site, callee: Value, arguments: [Value]) -> Value? {
   origin = @contexts[@blocks[id].context].origin
+  @blocks[id].has_many_callees = @table.shapes(callee).count(shape => shape.symbol is not none) > 1
   var answers = List<Value>()
   for shape in copy @table.shapes(callee) {
     if shape.symbol is some(function) and @program.symbols[function].code() is not none {
