@@ -40,3 +40,7 @@ test "mistakes in code" {
   expect complaint("func f\ncall f, 17")
     == "2: expected a count of arguments from 0 to 16, but found '17'"
 }
+
+test "an index may come before a name that has an offset" {
+  expect listed("data x 8\nfunc f\nload r0, [r1+x+4]") == "data x 8\nfunc f\n  load r0, [r1+x+4]\n"
+}
