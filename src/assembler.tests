@@ -44,3 +44,11 @@ test "mistakes in code" {
 test "an index may come before a name that has an offset" {
   expect listed("data x 8\nfunc f\nload r0, [r1+x+4]") == "data x 8\nfunc f\n  load r0, [r1+x+4]\n"
 }
+
+test "an address is the sum of any two operands" {
+  forms: [Str] = ["r1", "7", "-1", "0xff", "x", "x+4", "x + -4"]
+  (a, b) = (each(forms), each(forms))
+  object = assemble("data x 8\nfunc f\nadd r0, {a}, {b}\nload r0, [{a}{each("+", " + ")}{b}]")
+  some([:compute(_, _, base, index), load]) = object.symbols[1].code() else panic("f has both")
+  expect load == :load(:word, 0, Address { base, index })
+}
