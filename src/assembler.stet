@@ -212,8 +212,13 @@ fn find_label(labels: Map<Text, u32>, label: Str) -> u32 {
 fn Assembler.address(edit self, text: Str) -> Address {
   inside =
     text.strip_prefix("[")?.strip_suffix("]") else fail expected("an address in brackets", text)
-  (base, index) = inside.cut_last('+')
-  Address { base: @operand(base.trim()), index: @operand(index?.trim() else "0") }
+
+  // Either operand may have a + of its own, which is followed by a number.
+  terms = inside.split('+').map(term => term.trim())
+  middle = if terms.size > 2 and is_number(terms[1]) { 2 } else { 1 }
+  base = @operand(terms[..middle].join("+"))
+  if terms.size == 1 { return Address { base, index: :constant(word.zero) } }
+  Address { base, index: @operand(terms[middle..].join("+")) }
 }
 
 fn Assembler.operand(edit self, text: Str) -> Operand {
@@ -226,10 +231,12 @@ fn Assembler.operand(edit self, text: Str) -> Operand {
 
 // Reads `NUMBER`, `NAME` or `NAME+NUMBER`.
 fn Assembler.constant(edit self, text: Str) -> Word {
-  if text.get(0) is some('-' | '0'..='9') { return Word { bits: parse_number(text) } }
+  if is_number(text) { return Word { bits: parse_number(text) } }
   (name, offset) = text.cut('+')
   Word { bits: parse_number(offset?.trim() else "0"), symbol: @symbol_id(name.trim()) }
 }
+
+fn is_number(text: Str) -> Bool { text.get(0) is some('-' | '0'..='9') }
 
 fn register_number(text: Str) -> Int? { text.strip_prefix("r")?.parse_digits(10) }
 

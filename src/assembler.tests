@@ -34,6 +34,8 @@ test "mistakes in code" {
   expect complaint("func f\nfly r1") == "2: expected an instruction, but found 'fly r1'"
   expect complaint("func f\nout r16") == "2: expected a register from r0 to r15, but found 'r16'"
   expect complaint("func f\nload r1, x") == "2: expected an address in brackets, but found 'x'"
+  expect complaint("func f\nload r1, {each("[]", "[+]", "[r1+]")}")
+    == "2: expected a name, but found ''"
   expect complaint("func f\na:\na:") == "3: a is defined twice"
   expect complaint("func f\na:\nfunc g\njump a")
     == "4: expected a label of this function, but found 'a'"
