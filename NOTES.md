@@ -1,20 +1,27 @@
 # Notes
 
 ## Open questions
-- **Which routine is a global's initializer, if several write it?** SPEC.md speaks of one. Here each
-  startup routine that may write the global counts, and readers wait for them all. The exception is
-  a routine of another module that only overwrites bytes which the global's own module is sure to
-  set. A store is sure if it has one possible address, and no jump or return can skip it or the
-  calls that lead to it. So a loop that fills a table isn't, and nor are stores in both arms of a
-  conditional. If two other modules each read and update such a `blank` global, that's a cycle.
-- **What if two initializers of a global both read it,** as with a shared counter? They can't both
-  be first. That's a cycle, unless what they update already has a value: the global is `data`, or an
-  initializer that doesn't read it is sure to set those bytes. Then they don't wait for each other,
-  unless just one is in the global's own module, and that one goes first. Every other reader still
-  waits for both.
-- **Should a routine that only overwrites another module's global wait for its initializer?** SPEC.md
-  orders just the readers, and leaves the rest to link order, so it doesn't. If it ends up first,
-  the initializer may undo its write, and the link warns of that.
+SPEC.md speaks of one initializer for each global. README.md says what's done if several routines
+write it. The first three of these can give a wrong answer with no warning.
+
+1. **What if two initializers of a `data` global both read it?** They're taken for updaters of a
+   counter, and keep link order, except that the global's own module goes first. So a routine that
+   sets the global and then reads it back may run after one that updates it, or that works out
+   another field from it. The alternative is a cycle, which would refuse every shared counter, or a
+   way to declare the initializer.
+2. **Should a reader wait for updates?** It does, unless they come from another module, and the
+   global's own is sure to set those bytes. So once a registry's module clears it at startup, a
+   reader may miss what other modules add. And if a module's update of its own global needs
+   something from a reader, that's a cycle. The alternatives are always to wait, or never to.
+3. **Should a routine that only writes another module's global wait for its initializer?** SPEC.md
+   orders just the readers, so it doesn't, and the initializer may undo its write. The link warns of
+   that, unless the routine also fills in other bytes. Nor does it warn if a wait swaps two overrides.
+4. **Should more stores count as sure?** A store is sure if it has one possible address, and no jump
+   or return can skip it or the calls that lead to it. So a loop that fills a table isn't, and nor
+   are stores in both arms of a conditional. Two updaters of such a `blank` global are a cycle.
+5. **Should routines wait for bytes, and not for whole globals?** Today, two that each set and read
+   their own field of one `blank` global are a cycle, and reading a field that nothing fills in gets
+   no warning.
 
 ## Rules that must always hold
 1. No startup routine reads a global before that global's initializer has run. So none reads a
@@ -29,12 +36,14 @@
 ## Other rules
 - Link order is the order of the objects on the command line, and then of the routines in each.
 - A routine may read a global that it initializes, even before it writes it. It then sees zeros.
-- Reading a blank global that no startup routine writes gets a warning, and the link goes on.
+- A startup routine that reads a blank global which none writes gets a warning, and the link goes on.
 - Each group of routines that wait for each other gets one cycle in the report: a shortest one
   through its first routine.
 - A startup routine that other code refers to keeps its body. What's left of its setup becomes a new
   function, `NAME.rest`.
 - In an image, a private name that's already taken gets a number, as in `helper.7`.
+- An image holds a preloaded global up to its last word that isn't zero, so one store at the end of
+  64 MiB makes an image of 32 MiB.
 - An output that's also an input is refused.
 - If a routine reaches one call with over 32 different lists of arguments, the analysis forgets the
   later ones' numbers and offsets. It forgets their globals too only after 1,000 more combinations
