@@ -169,6 +169,39 @@ test "the warning is for an override before the last initializer, and not for ot
   })
 }
 
+test "a reader sees what other modules add to a registry that's cleared at startup" with scenarios {
+  registry = """
+    pub blank count 4 | startup zero | store [count], 0 | pub func main
+    pub func register | load r0, [count] | add r0, r0, 1 | store [count], r0
+    """
+  plugins = "startup plugin1 | call register | startup plugin2 | call register"
+  with_objects(["startup tally | load r0, [count] | out r0 | {plugins}", registry], () => {
+    expect run_command("link a.o b.o -o image") == CommandResult {}
+    expect run_command("run image") == CommandResult { stdout: "2\n" }
+  })
+}
+
+test "a parser may read the default that its own result overrides, with a warning" with scenarios {
+  log = "pub blank level 4 | startup default_level | store [level], 1"
+  app = """
+    blank setting 4 | pub func main | load r0, [level] | out r0
+    startup parse | load r0, [level] | out r0 | store [setting], 9
+    startup apply | load r0, [setting] | store [level], r0
+    """
+  with_objects([app, log], () => {
+    expect run_command("link a.o b.o -o image") == CommandResult {
+      stderr: """
+        preinit: warning: parse reads level before apply writes it, and may miss the update
+            read   a.o: parse+0: load r0, [level]
+            write  a.o: apply+1: store [level], r0
+
+        """,
+    }
+
+    expect run_command("run image") == CommandResult { stdout: "1\n9\n" }
+  })
+}
+
 test "an image's private names are told apart" with scenarios {
   with_objects(["data own 4", "data own 4 | pub func main"], () => {
     expect run_command("link a.o b.o -o image") == CommandResult {}
