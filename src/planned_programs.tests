@@ -1,6 +1,7 @@
 // Makes random programs from a plan of who reads and writes what. So the right order, and the
 // instructions behind each cycle, are known without asking the linker.
 
+import graph
 import random { Rng }
 
 type Global { name: Text, module: Int, is_blank: Bool }
@@ -32,10 +33,10 @@ type Routine { name: Text, module: Int, lines: List<Text> = [], accesses: List<A
 // The routines are in link order.
 pub type Plan { module_count: Size, globals: List<Global>, routines: List<Routine> = [] }
 
-pub fn Plan.new(seed: Int) -> Plan {
+pub fn Plan.new(seed: Int, max_globals: Int = 10, max_accesses: Int = 5) -> Plan {
   var rng = random.new(seed)
   module_count = 1 + rng.below(5)
-  globals = List.filled_by(1 + rng.below(10), at => {
+  globals = List.filled_by(1 + rng.below(max_globals), at => {
     Global { name: "g{at}", module: rng.below(module_count), is_blank: rng.chance(0.5) }
   })
 
@@ -43,7 +44,7 @@ pub fn Plan.new(seed: Int) -> Plan {
   for module in 0..module_count {
     for _ in 0..rng.below(5) {
       var routine = Routine { name: "s{plan.routines.size}", module }
-      for _ in 0..rng.below(6) {
+      for _ in 0..rng.below(max_accesses + 1) {
         routine.add_decoy(edit rng, rng.below(globals.size))
         routine.add_access(Access {
           global: rng.below(globals.size),
@@ -57,6 +58,23 @@ pub fn Plan.new(seed: Int) -> Plan {
     }
   }
 
+  plan
+}
+
+// Short routines share a few globals, so each has many writers. Most get a default at home.
+pub fn Plan.crowded(seed: Int) -> Plan {
+  var plan = Plan(seed, max_globals: 3, max_accesses: 3), rng = random.stream(seed, 1)
+  for global in 0..plan.globals.size {
+    var routine = Routine { name: "default{global}", module: plan.globals[global].module }
+    for offset in [0, 4] {
+      if rng.chance(0.3) { continue }
+      routine.add_access(Access { global, offset, is_write: true, route: :direct })
+    }
+
+    plan.routines.push(routine)
+  }
+
+  plan.routines.sort_by(routine => routine.module)
   plan
 }
 
@@ -201,18 +219,60 @@ fn Plan.waits_for(self, reader: Routine, writer: Routine, global: Int) -> Bool {
     or (writer.module == home and reader.module != home)
 }
 
+fn Routine.only_reads(self, global: Int) -> Bool {
+  not @reads(global).is_empty() and @writes(global).is_empty()
+}
+
+fn Plan.must_wait(self, reader: Routine, writer: Routine) -> Bool {
+  reader.accesses.any(each => @waits_for(reader, writer, each.global))
+}
+
+fn Routine.wants_update_from(self, writer: Routine) -> Bool {
+  writer.accesses.any(each => each.is_write and @only_reads(each.global))
+}
+
+// For each routine, the positions of those that it waits for.
+fn Plan.waits(self) -> List<List<Int>> {
+  all = List.filled_by(@routines.size, at => Int(at))
+  needed = @routines.map(reader => all.filter(at => @must_wait(reader, @routines[at])))
+  wanted = @routines.map(reader => all.filter(at => reader.wants_update_from(@routines[at])))
+  reached = all.map(start => graph.reachable([start], at => needed[at] + wanted[at]))
+  all.map(reader => needed[reader] + wanted[reader].filter(at => not reached[at].has(reader)))
+}
+
 // The routines' names in the order that they have to run, or none if there's a cycle.
 pub fn Plan.order(self) -> List<Text>? {
-  var left = copy @routines, names = List<Text>()
+  waits = @waits()
+  var left = List.filled_by(@routines.size, at => Int(at)), names = List<Text>()
   while not left.is_empty() {
-    at = try left.find_where(reader => {
-      not left.any(writer => reader.accesses.any(each => @waits_for(reader, writer, each.global)))
-    })
-
-    names.push(left.remove(at).name)
+    at = try left.find_where(reader => not left.any(writer => waits[reader].has(writer)))
+    names.push(@routines[left.remove(at)].name)
   }
 
   names
+}
+
+// Visits each two routines, the one that runs earlier first, with each global.
+fn Plan.each_pair(self, order: [Text], visit: fn(Routine, Routine, Int)) {
+  routines = @routines.sorted_by(each => order.find(each.name) else panic("each routine runs"))
+  for turn, early in routines {
+    for late in routines[turn + 1..] {
+      for global in 0..@globals.size { visit(early, late, global) }
+    }
+  }
+}
+
+// The first line of the warning for each write that comes too late for a routine that only reads.
+pub fn Plan.missed_updates(self, order: [Text]) -> List<Text> {
+  var missed = List<Text>()
+  @each_pair(order, (early, late, global) => {
+    if early.only_reads(global) and not late.writes(global).is_empty() {
+      access = "{early.name} reads {@globals[global].name}"
+      missed.push("{access} before {late.name} writes it, and may miss the update")
+    }
+  })
+
+  missed
 }
 
 // Each routine, with a global, that only overwrites what the global's own module writes, and that
@@ -262,4 +322,10 @@ test "many plans have a cycle, and many others need a new order" {
   expect plans.count(
     plan => plan.order() is some(names) and names != plan.routines.map(each => each.name)
   ) >= 20
+}
+
+test "many crowded plans have to drop a wait for an update" {
+  plans = List.filled_by(200, seed => Plan.crowded(seed))
+  expect plans.count(plan => plan.order() is some(names) and plan.missed_updates(names).size > 0)
+    >= 5
 }

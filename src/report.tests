@@ -1,0 +1,73 @@
+import ./planned_programs { Plan }
+import ./random_programs
+import ./samples
+
+type Linking { order: List<Routine>, warnings: List<Text> }
+
+// Returns none if there's a cycle.
+fn link(linked: Linked) -> Linking? {
+  effects = analysis.analyze(linked.program)
+  needs = dependencies.find(linked, effects)
+  order = schedule.order(linked.program.startup.size, needs.barriers) catch _ { return none }
+  reporter = Reporter { linked, analysis: effects, dependencies: needs }
+  Linking { warnings: reporter.warnings(order), order }
+}
+
+fn name_of(linked: Linked, routine: Routine) -> Text {
+  linked.program.symbols[linked.program.startup[routine]].name
+}
+
+fn check_plan(plan: Plan) {
+  sources = plan.sources()
+  linked = samples.linked(sources.map(source => source[..]))
+  linking = link(linked) else {
+    expect plan.order() is none
+    return
+  }
+
+  names = linking.order.map(routine => name_of(linked, routine))
+  expect plan.order() == names
+  headings: List<Text> = linking.warnings.map(warning => copy warning.cut('\n').0)
+  expect headings.filter(heading => heading.ends_with("may miss the update")).sorted()
+    == plan.missed_updates(names).sorted()
+}
+
+test "where many routines write one global, the order and the warnings are the plan's" (seed: u32) {
+  for offset in 0..10 { check_plan(Plan.crowded(10 * Int(seed) + offset)) }
+}
+
+// Whether a warning names both routines, and shows an instruction of each with its object file.
+fn Linking.warns(self, linked: Linked, early: Routine, access: Str, late: Routine) -> Bool {
+  @warnings.any(warning => {
+    warning.starts_with("{name_of(linked, early)} {access} before {name_of(linked, late)} ")
+      and [early, late].all(routine => warning.contains(first_site(linked, routine)))
+  })
+}
+
+fn first_site(linked: Linked, routine: Routine) -> Text {
+  module = linked.module_of[linked.program.startup[routine]]
+  "{linked.module_names[module]}: {name_of(linked, routine)}+"
+}
+
+fn check_no_silent_miss(linked: Linked, seed: u32) {
+  linking = link(linked) else return
+  effects = analysis.analyze(linked.program)
+  footprints = linking.order.map(routine => Footprint(effects, routine))
+  run = random_programs.record(linked.program.in_order(linking.order), linked.main, seed)
+  uses = Set.of(run.accesses.map(each => (each.turn, each.location.global, each.is_write)))
+  for (turn, global, _) in uses {
+    if footprints[turn].writes.any(write => write.place.global() == global) { continue }
+    access = "reads {linked.program.symbols[global].name}"
+    for later in turn + 1..linking.order.size {
+      if uses.has((later, global, true)) {
+        expect linking.warns(linked, linking.order[turn], access, linking.order[later])
+      }
+    }
+  }
+}
+
+test "in a real run, a routine that only reads a global sees each write, or the link warns" (
+  seed: u32,
+) {
+  random_programs.for_each(seed, check_no_silent_miss)
+}
