@@ -9,10 +9,6 @@ write it. The first three of these can give a wrong answer with no warning.
    sets the global and then reads it back may run after one that updates it, or that works out
    another field from it. The alternative is a cycle, which would refuse every shared counter, or a
    way to declare the initializer.
-2. **Should a reader wait for updates?** It does, unless they come from another module, and the
-   global's own is sure to set those bytes. So once a registry's module clears it at startup, a
-   reader may miss what other modules add. And if a module's update of its own global needs
-   something from a reader, that's a cycle. The alternatives are always to wait, or never to.
 3. **Should a routine that only writes another module's global wait for its initializer?** SPEC.md
    orders just the readers, so it doesn't, and the initializer may undo its write. The link warns of
    that, unless the routine also fills in other bytes. Nor does it warn if a wait swaps two overrides.
@@ -32,6 +28,8 @@ write it. The first three of these can give a wrong answer with no warning.
 5. Preloading never adds startup work.
 6. A cycle is reported with the instructions that cause it, and no image is written.
 7. A damaged file is refused with a message, and never crashes the tool.
+8. A routine that only reads a global sees every startup write to it, or the link warns.
+9. Waiting for updates never turns a link into a cycle.
 
 ## Other rules
 - Link order is the order of the objects on the command line, and then of the routines in each.

@@ -7,12 +7,15 @@ import ./linker { Linked }
 import ./places { Place, Region }
 import ./program { Global }
 import ./schedule { Barrier, Wait }
+import ./updates { UpdateWaits }
 import ./word { SymbolId }
 
 pub data UnfilledRead { reader: Routine, global: SymbolId }
 
 pub type Dependencies {
-  pub readonly barriers: List<Barrier> = [],
+  // A ring of waits for initializers is a cycle, while a wait for an update gives way.
+  initializer_waits: List<Barrier> = [],
+  update_waits: UpdateWaits = UpdateWaits {},
   // The first reader of each blank global that no startup routine writes.
   pub readonly unfilled_reads: List<UnfilledRead> = [],
   // The bytes that the routines of a global's own module may write, and those that they're sure to.
@@ -63,8 +66,12 @@ pub fn find(linked: Linked, analysis: Analysis) -> Dependencies {
   )
 
   for global, uses in all_uses { found.add_global(linked, SymbolId(global), uses) }
+  wanted = found.wanted_updates(linked, all_uses)
+  found.update_waits = updates.choose(analysis.roots.size, found.initializer_waits, wanted)
   found
 }
+
+pub fn Dependencies.barriers(self) -> List<Barrier> { @initializer_waits + @update_waits.kept }
 
 // The bytes of the globals that matter which the writes that count are sure to set.
 fn surely_set(
@@ -112,6 +119,10 @@ pub fn Dependencies.initializes(self, linked: Linked, writer: Routine, place: Pl
   is_at_home(linked, writer, place.global()) or not @set_at_home.covers(place)
 }
 
+fn Dependencies.initializers(self, linked: Linked, uses: Uses) -> List<Routine> {
+  uses.writers((writer, place) => @initializes(linked, writer, place))
+}
+
 fn Uses.writers(self, counts: fn(Routine, Place) -> Bool) -> List<Routine> {
   var writers = List<Routine>()
   for (writer, place) in @writes {
@@ -148,8 +159,7 @@ fn Dependencies.add_global(edit self, linked: Linked, global: SymbolId, uses: Us
   }
 
   if uses.readers.is_empty() { return }
-  initializers = uses.writers((writer, place) => @initializes(linked, writer, place))
-  @add_waits(linked, global, initializers, uses)
+  @add_waits(linked, global, @initializers(linked, uses), uses)
 }
 
 fn Dependencies.add_override(edit self, linked: Linked, global: SymbolId, uses: Uses) {
@@ -175,7 +185,7 @@ fn Dependencies.add_waits(
     }
 
     if not @is_set_before_updates(linked, uses) {
-      return @add_barrier(global, initializers, uses.readers)
+      return schedule.add_barrier(edit @initializer_waits, global, initializers, uses.readers)
     }
   }
 
@@ -188,7 +198,7 @@ fn Dependencies.add_waits(
     )
     is_peer = Set.of(peers)
     waiting.retain(reader => not is_peer.has(reader))
-    @add_barrier(global, peers, waiting)
+    schedule.add_barrier(edit @initializer_waits, global, peers, waiting)
   }
 }
 
@@ -200,26 +210,36 @@ table rank_of(also_reads: Bool, at_home: Bool) -> Rank {
   true  | false => :outside_updater
 }
 
-fn Dependencies.add_barrier(
-  edit self,
-  global: SymbolId,
-  initializers: [Routine],
-  readers: [Routine],
-) {
-  if initializers.is_empty() or readers.is_empty() { return }
+// A routine that only reads a global also wants to wait for the writers that aren't initializers.
+fn Dependencies.wanted_updates(self, linked: Linked, all_uses: [Uses]) -> List<Barrier> {
+  var wanted = List<Barrier>()
+  for global, uses in all_uses {
+    if not uses.has_outside_writer(linked, SymbolId(global)) { continue }
+    writers = uses.writers((_, _) => true)
+    overriders = without(writers, @initializers(linked, uses))
+    schedule.add_barrier(edit wanted, SymbolId(global), overriders, without(uses.readers, writers))
+  }
 
-  // allow(slow-guard): Checking that the lists are in order costs no more than copying them.
-  @barriers.push(Barrier { global, initializers, readers })
+  wanted
 }
 
+fn without(routines: [Routine], others: [Routine]) -> List<Routine> {
+  is_other = Set.of(others)
+  routines.filter(routine => not is_other.has(routine))
+}
+
+pub data EarlyRead { wait: Wait, is_for_update: Bool }
+
 // For each routine that would read too early if the routines ran in link order, one such read.
-pub fn Dependencies.early_reads(self) -> Map<Routine, Wait> {
-  var early = Map<Routine, Wait>()
-  for barrier in @barriers {
+pub fn Dependencies.early_reads(self) -> Map<Routine, EarlyRead> {
+  var early = Map<Routine, EarlyRead>()
+  for index, barrier in @barriers() {
     initializer = barrier.initializers.last() else panic("a barrier has an initializer")
+    is_for_update = index >= @initializer_waits.size
     for reader in barrier.readers {
+      wait = Wait { reader, global: barrier.global, initializer }
       if reader < initializer {
-        _ = early.get_or_insert(reader, Wait { reader, global: barrier.global, initializer })
+        _ = early.get_or_insert(reader, EarlyRead { wait, is_for_update })
       }
     }
   }
@@ -227,10 +247,31 @@ pub fn Dependencies.early_reads(self) -> Map<Routine, Wait> {
   early
 }
 
+fn turns_in(order: [Routine]) -> List<Int> {
+  var turns = List.filled(order.size, 0)
+  for turn, routine in order { turns[routine] = turn }
+  turns
+}
+
+pub data MissedUpdate { reader: Routine, global: SymbolId, writer: Routine }
+
+// Visits each dropped wait whose reader runs first. There may be too many pairs to hold in a list.
+pub fn Dependencies.each_missed_update(self, order: [Routine], visit: fn(MissedUpdate)) {
+  turns = turns_in(order)
+  for barrier in @update_waits.dropped {
+    writers = barrier.initializers.sorted_by(writer => turns[writer])
+    for reader in barrier.readers {
+      for writer in writers[writers.partition_point(each => turns[each] < turns[reader])..] {
+        visit(MissedUpdate { reader, global: barrier.global, writer })
+      }
+    }
+  }
+}
+
 // Only a read makes a routine wait, so an initializer may run after an override, and undo it.
 pub fn Dependencies.early_writes(self, order: [Routine]) -> List<EarlyWrite> {
-  var turns = List.filled(order.size, 0), early = List<EarlyWrite>()
-  for turn, routine in order { turns[routine] = turn }
+  turns = turns_in(order)
+  var early = List<EarlyWrite>()
   for each in @overrides {
     initializer = each.initializers.max_by(routine => turns[routine])
       else panic("what's overridden has an initializer")

@@ -7,7 +7,7 @@ import ./samples
 fn ordered(first: Str, others: [Str] = []) -> Text {
   home = "pub blank x 8 | pub blank y 8 | pub data count = 0 | pub func main | {first}"
   linked = samples.linked([home[..]] + others)
-  barriers = find(linked, analysis.analyze(linked.program)).barriers
+  barriers = find(linked, analysis.analyze(linked.program)).barriers()
   routines = schedule.order(linked.program.startup.size, barriers) catch _ { return "cycle" }
   routines.map(routine => linked.program.symbols[linked.program.startup[routine]].name).join(" ")
 }
@@ -28,10 +28,10 @@ test "routines that only write keep link order" {
   expect ordered("startup v | store [x], 1 | startup w | store [x], 2") == "v w"
 }
 
-test "another module's update comes after the initializer, and holds nobody up" {
+test "another module's update comes after the initializer, and before a reader" {
   home = "startup w | load r0, [y] | store [x], 1 | load r0, [x]"
   user = "startup r | load r0, [x] | startup u | load r0, [x] | store [x], 2"
-  expect ordered(home, [user, "startup first | store [y], 1"]) == "first w r u"
+  expect ordered(home, [user, "startup first | store [y], 1"]) == "first w u r"
 }
 
 fn updater(name: Str, global: Str) -> Text {
@@ -82,7 +82,7 @@ fn has_value(linked: Linked, accesses: [Access], location: Location, turn: Int) 
 
 fn check_no_early_read(linked: Linked, seed: u32) {
   found = analysis.analyze(linked.program)
-  order = schedule.order(found.roots.size, find(linked, found).barriers) catch _ { return }
+  order = schedule.order(found.roots.size, find(linked, found).barriers()) catch _ { return }
   accesses = random_programs.record(linked.program.in_order(order), linked.main, seed).accesses
   for write in accesses {
     (writer, global) = (order[write.turn], write.location.global)
@@ -109,7 +109,7 @@ test "an outsider that updates other bytes of a data global still waits for its 
 // This is the harm that SPEC.md describes, with no regard to who counts as an initializer.
 fn check_no_unfilled_read(linked: Linked, seed: u32) {
   found = analysis.analyze(linked.program)
-  order = schedule.order(found.roots.size, find(linked, found).barriers) catch _ { return }
+  order = schedule.order(found.roots.size, find(linked, found).barriers()) catch _ { return }
   var filled = Set<(SymbolId, u32)>(), first_reader = Map<(SymbolId, u32), Int>()
   recording = random_programs.record(linked.program.in_order(order), linked.main, seed)
   for access in recording.accesses {
@@ -129,6 +129,10 @@ test "in a real run, no routine reads a blank byte that a later one fills in" (s
   random_programs.for_each(seed, check_no_unfilled_read)
 }
 
+// v needs r's result, so these link only if v's store is an override.
+const reader_and_late_writer =
+  "startup r | load r0, [x+4] | store [y], r0 | startup v | load r0, [y] | storeb [x+5], r0"
+
 test "another module is an initializer of the bytes that the global's own may leave blank" {
   home = each(
     "more: | storeb [x+r1], 1 | add r1, r1, 1 | lt r2, r1, 4 | jnz r2, more",
@@ -141,6 +145,7 @@ test "another module is an initializer of the bytes that the global's own may le
 
   others = ["startup r | load r0, [x+4]", "startup v | store [x+4], 7"]
   expect ordered("startup w | {home}", others) == "w v r"
+  expect ordered("startup w | {home}", [reader_and_late_writer]) == "cycle"
 }
 
 test "a store that every run reaches makes another module's an override" {
@@ -151,7 +156,8 @@ test "a store that every run reaches makes another module's an override" {
   )
 
   others = ["startup r | load r0, [x+4]", "startup v | storeb [x+5], 7"]
-  expect ordered("startup w | {home}", others) == "w r v"
+  expect ordered("startup w | {home}", others) == "w v r"
+  expect ordered("startup w | {home}", [reader_and_late_writer]) == "w r v"
 }
 
 test "updates at an unknown index are overrides if the global's own module sets all of it" {
@@ -212,4 +218,14 @@ test "a program that has no circular reads is linked, with each global set befor
   for (user, setter) in needs {
     expect names.first_where(name => name == "s{user}" or name == "s{setter}") == "s{setter}"
   }
+}
+
+test "only the waits for updates that lie on a ring are dropped" {
+  others = ["startup other | load r0, [x]", reader_and_late_writer, "startup u | store [x+4], 2"]
+  expect ordered("startup w | store [x+4], 1", others) == "w u r v other"
+}
+
+test "a ring of nothing but waits for updates loses them all" {
+  others = ["startup a | load r0, [x] | store [y], 2", "startup b | load r0, [y] | store [x], 2"]
+  expect ordered("startup w | store [x], 1 | store [y], 1", others) == "w a b"
 }

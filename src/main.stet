@@ -101,11 +101,11 @@ fn link(objects: [cli.File], options: Link) {
   effects = analysis.analyze(linked.program)
   needs = dependencies.find(linked, effects)
   reporter = Reporter { linked, analysis: effects, dependencies: needs }
-  order = schedule.order(linked.program.startup.size, needs.barriers) catch circular {
+  order = schedule.order(linked.program.startup.size, needs.barriers()) catch circular {
     fail bad_input(reporter.cycles(circular.cycles))
   }
 
-  for warning in reporter.warnings(order) { io.print_error("preinit: warning: {warning}") }
+  reporter.each_warning(order, warning => io.print_error("preinit: warning: {warning}"))
   var output = if options.no_preload {
     Preloaded { image: linked.program.in_order(order), outcomes: [] }
   } else {

@@ -178,6 +178,10 @@ test "a reader sees what other modules add to a registry that's cleared at start
   with_objects(["startup tally | load r0, [count] | out r0 | {plugins}", registry], () => {
     expect run_command("link a.o b.o -o image") == CommandResult {}
     expect run_command("run image") == CommandResult { stdout: "2\n" }
+    expect run_command("link a.o b.o -o image --explain").stdout
+      .contains("too early in link order: tally reads count, which zero initializes\n")
+    expect run_command("link b.o a.o -o image --explain").stdout
+      .contains("too early in link order: tally reads count, which plugin2 updates\n")
   })
 }
 

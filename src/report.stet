@@ -3,7 +3,7 @@
 import ./analysis { Analysis }
 import ./dependencies { Dependencies }
 import ./evaluator { Obstacle }
-import ./footprint { Footprint, Routine }
+import ./footprint { Footprint, Routine, Step }
 import ./linker { Linked }
 import ./listing
 import ./machine { Site }
@@ -35,9 +35,10 @@ pub fn Reporter.cycles(self, cycles: [List<Wait>]) -> Text {
   text
 }
 
-fn Reporter.wait_text(self, wait: Wait) -> Text {
-  (reader, initializer) = (@routine_name(wait.reader), @routine_name(wait.initializer))
-  "{reader} reads {@name(wait.global)}, which {initializer} initializes"
+fn Reporter.wait_text(self, wait: Wait, is_for_update: Bool = false) -> Text {
+  (reader, writer) = (@routine_name(wait.reader), @routine_name(wait.initializer))
+  verb = if is_for_update { "updates" } else { "initializes" }
+  "{reader} reads {@name(wait.global)}, which {writer} {verb}"
 }
 
 fn Reporter.evidence(self, wait: Wait) -> Text {
@@ -69,23 +70,52 @@ fn Reporter.path_text(self, label: Str, path: [Site]) -> Text {
   text
 }
 
-pub fn Reporter.warnings(self, order: [Routine]) -> List<Text> {
-  var warnings = List<Text>()
+// A footprint with an index of its writes, since one routine may be in thousands of warnings.
+type Trace { footprint: Footprint, write_by_global: Map<SymbolId, Step> }
+
+fn Trace.new(analysis: Analysis, routine: Routine) -> Trace {
+  footprint = Footprint(analysis, routine)
+  writes = footprint.writes.reversed()  // The first one wins.
+  Trace { footprint, write_by_global: Map.of(writes, write => (write.place.global(), write.step)) }
+}
+
+fn Reporter.traced_text(
+  self,
+  edit traces: Map<Routine, Trace>,
+  label: Str,
+  routine: Routine,
+  find: fn(Trace) -> Step?,
+) -> Text {
+  traced = traces.get_or_insert_by(routine, () => Trace(@analysis, routine))
+  step = find(traced) else panic("a warning is about its routine's own access")
+  @path_text(label, traced.footprint.path_to(step))
+}
+
+pub fn Reporter.each_warning(self, order: [Routine], warn: fn(Str)) {
   for reader, reads in @dependencies.unfilled_reads.group_by(each => each.reader) {
     touched = Footprint(@analysis, reader)
     for each in reads {
       problem =
         "{@routine_name(reader)} reads {@name(each.global)}, which no startup routine fills in"
-      warnings.push(problem + @read_text(touched, each.global))
+      warn(problem + @read_text(touched, each.global))
     }
   }
 
+  var traces = Map<Routine, Trace>()
+  @dependencies.each_missed_update(order, missed => {
+    (reader, writer) = (@routine_name(missed.reader), @routine_name(missed.writer))
+    global = missed.global
+    warn(
+      "{reader} reads {@name(global)} before {writer} writes it, and may miss the update"
+        + @traced_text(edit traces, "read", missed.reader, own => own.footprint.reads.get(global))
+        + @traced_text(edit traces, "write", missed.writer, own => own.write_by_global.get(global))
+    )
+  })
+
   for early in @dependencies.early_writes(order) {
     (writer, initializer) = (@routine_name(early.writer), @routine_name(early.initializer))
-    warnings.push("{writer} writes {@name(early.global)} before {initializer} initializes it")
+    warn("{writer} writes {@name(early.global)} before {initializer} initializes it")
   }
-
-  warnings
 }
 
 // There's an outcome for each routine, or none at all if preloading is off.
@@ -99,8 +129,9 @@ pub fn Reporter.explanation(self, routines: [Routine], outcomes: [Outcome]) -> T
     touched = Footprint(@analysis, routine)
     text.add(@globals_line("reads", touched.reads.keys()))
     text.add(@globals_line("writes", touched.writes.map(write => write.place.global())))
-    if early_reads.get(routine) is some(wait) {
-      text.add("  too early in link order: {@wait_text(wait)}{@read_text(touched, wait.global)}\n")
+    if early_reads.get(routine) is some(early) {
+      text.add("  too early in link order: {@wait_text(early.wait, early.is_for_update)}")
+      text.add("{@read_text(touched, early.wait.global)}\n")
     }
 
     if outcomes.get(turn) is some(outcome) { text.add(@outcome_text(outcome)) }

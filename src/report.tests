@@ -8,9 +8,11 @@ type Linking { order: List<Routine>, warnings: List<Text> }
 fn link(linked: Linked) -> Linking? {
   effects = analysis.analyze(linked.program)
   needs = dependencies.find(linked, effects)
-  order = schedule.order(linked.program.startup.size, needs.barriers) catch _ { return none }
+  order = schedule.order(linked.program.startup.size, needs.barriers()) catch _ { return none }
   reporter = Reporter { linked, analysis: effects, dependencies: needs }
-  Linking { warnings: reporter.warnings(order), order }
+  var warnings = List<Text>()
+  reporter.each_warning(order, warning => warnings.push(warning))
+  Linking { order, warnings }
 }
 
 fn name_of(linked: Linked, routine: Routine) -> Text {

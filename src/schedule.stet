@@ -12,6 +12,18 @@ pub data Barrier { global: SymbolId, initializers: InLinkOrder, readers: InLinkO
 
 pub type InLinkOrder = List<Routine> where every at in 1..it.size { it[at - 1] < it[at] }
 
+pub fn add_barrier(
+  edit barriers: List<Barrier>,
+  global: SymbolId,
+  initializers: [Routine],
+  readers: [Routine],
+) {
+  if initializers.is_empty() or readers.is_empty() { return }
+
+  // allow(slow-guard): Checking that the lists are in order costs no more than copying them.
+  barriers.push(Barrier { global, initializers, readers })
+}
+
 pub data Wait { reader: Routine, global: SymbolId, initializer: Routine }
 
 // In a cycle, each wait's initializer is the next one's reader.
@@ -316,6 +328,9 @@ fn find_cycles(count: Size, barriers: [Barrier]) -> List<List<Wait>> {
 
   cycles
 }
+
+// Labels each routine, and then each barrier. Those that a ring of waits joins share a label.
+pub fn groups(count: Size, barriers: [Barrier]) -> List<u32> { WaitGraph(count, barriers).groups }
 
 // The nodes are the routines and then the barriers.
 type WaitGraph {

@@ -10,8 +10,10 @@ generate() {
   "$PROGRAM" asm "$1.s" -o "$1.o"
 }
 
+# Links $1.o, and then the object $3 if there is one.
 expect_output() {
-  timeout 20 "$PROGRAM" link "$1.o" -o "$1.image" --explain > "$1.explained"
+  timeout 20 "$PROGRAM" link "$1.o" ${3-} -o "$1.image" --explain > "$1.explained" 2> "$1.warnings" ||
+    { echo "$1 wasn't linked"; head "$1.warnings"; exit 1; }
   printed=$("$PROGRAM" run "$1.image" -i 8 --steps 2> "$1.steps")
   test "$printed" = "$2" || { echo "$1 printed $printed, not $2"; exit 1; }
 }
@@ -37,6 +39,23 @@ generate registry '
   print "store [total], r2|func register|load r1, [head]|store [r0], r1|store [head], r0"
   for (i = 0; i < n; i++) print "blank node" i " 4|startup s" i "|set r0, node" i "|call register, 1"'
 expect_output registry $count
+
+# Half of the routines read a counter that the others, linked later, add to.
+generate home 'print "pub blank total 4|startup zero|store [total], 0"'
+generate plugins '
+  print "data seen = 0|pub func main|load r0, [seen]|out r0"
+  for (i = 0; i < n / 2; i++) print "startup read" i "|load r0, [total]|store [seen], r0"
+  for (i = 0; i < n / 2; i++) print "startup add" i "|load r0, [total]|add r0, r0, 1|store [total], r0"'
+expect_output plugins $((count / 2)) home.o
+
+# The one routine that overrides it needs every reader's result, so each of them gets a warning.
+generate missed '
+  print "data seen = 0|pub func main|load r0, [total]|out r0"
+  for (i = 0; i < n; i++) print "startup read" i "|load r0, [total]|store [seen], 7"
+  print "startup apply|load r0, [seen]"
+  for (i = 0; i < n; i++) print "store [total], r0"'
+expect_output missed 7 home.o
+test "$(grep -c 'may miss the update$' missed.warnings)" = $count
 
 # One routine counts the nodes of a list that's given as data. Each has a pointer to x, and then its
 # link, which points $1 bytes into the next node. $2 moves r0 from one node to the next.
