@@ -169,6 +169,37 @@ test "the warning is for an override before the last initializer, and not for ot
   })
 }
 
+fn warning(message: Str) -> CommandResult {
+  CommandResult { stderr: "preinit: warning: {message}\n" }
+}
+
+test "an override that's undone gets a warning, even if its routine fills in other bytes"
+    with scenarios {
+  home = "pub blank port 8 | startup init | store [port], 80 | pub func main"
+  with_objects(["startup init | store [port+4], 5 | store [port], 9", home], () => {
+    expect run_command("link b.o a.o -o image") == CommandResult {}
+    expect run_command("link a.o b.o -o image") == warning("""
+      init writes port before init overwrites it
+          write  a.o: init+1: store [port], 9
+          write  b.o: init+0: store [port], 80
+      """)
+  })
+}
+
+test "two overrides that a wait swaps get a warning" with scenarios {
+  home = "pub blank port 4 | startup init | store [port], 80 | pub func main"
+  first = "startup first | load r0, [y] | call put, 1 | func put | store [port], r0"
+  second = "startup second | store [port], 2 | pub blank y 4 | startup make_y | store [y], 1"
+  with_objects([home, first, second], () => {
+    expect run_command("link a.o b.o c.o -o image") == warning("""
+      second writes port before first overwrites it
+          write  c.o: second+0: store [port], 2
+          write  b.o: first+1: call put, 1
+                 b.o: put+0: store [port], r0
+      """)
+  })
+}
+
 test "a reader sees what other modules add to a registry that's cleared at startup" with scenarios {
   registry = """
     pub blank count 4 | startup zero | store [count], 0 | pub func main
