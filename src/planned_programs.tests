@@ -293,12 +293,45 @@ pub fn Plan.early_overrides(self, order: [Text]) -> List<(Text, Text)> {
   early
 }
 
+// A warning that could be given of a routine whose write may be undone.
+pub data Overwrite { writer: Text, global: Text, warning: Text }
+
+// Each two writes to one word that run against the expected order, unless the later is an update.
+pub fn Plan.overwrites(self, order: [Text]) -> List<Overwrite> {
+  var found = List<Overwrite>()
+  names = @routines.map(routine => routine.name)
+  @each_pair(order, (early, late, id) => {
+    global = @globals[id]
+    is_unexpected = if (early.module == global.module) == (late.module == global.module) {
+      names.first_where(name => name == early.name or name == late.name) == late.name
+    } else {
+      late.module == global.module
+    }
+
+    if not is_unexpected or not late.reads(id).is_empty() { return }
+    for lost in early.writes(id) {
+      for kept in late.writes(id) {
+        if not lost.offsets().any(offset => kept.offsets().has(offset)) { continue }
+        warning = """
+          {early.name} writes {global.name} before {late.name} overwrites it
+              write  {lost.path.join(next_line)}
+              write  {kept.path.join(next_line)}
+          """
+        found.push(Overwrite { writer: early.name, global: global.name, warning })
+      }
+    }
+  })
+
+  found
+}
+
+const next_line = "\n" + " ".repeat(11)
+
 // Each true account that a report could give of why one routine waits for another.
 pub fn Plan.reasons(self, reader_name: Str, writer_name: Str) -> List<Text> {
   reader = @routines.first_where(routine => routine.name == reader_name) else return []
   writer = @routines.first_where(routine => routine.name == writer_name) else return []
   var reasons = List<Text>()
-  next_line = "\n" + " ".repeat(11)
   for id, global in @globals {
     if not @waits_for(reader, writer, id) { continue }
     for load in reader.reads(id) {

@@ -32,6 +32,18 @@ fn check_plan(plan: Plan) {
   headings: List<Text> = linking.warnings.map(warning => copy warning.cut('\n').0)
   expect headings.filter(heading => heading.ends_with("may miss the update")).sorted()
     == plan.missed_updates(names).sorted()
+
+  (early, overwrites) = (plan.early_overrides(names), plan.overwrites(names))
+  var warned = Set<(Text, Text)>()
+  for warning in linking.warnings {
+    [writer, "writes", global, "before", _, verb, ..] = warning.words().list() else continue
+    warned.add((writer, global))
+    expect verb == "initializes" or overwrites.any(each => each.warning == warning)
+    expect warning.count("\n    write  ") == 2
+  }
+
+  for each in overwrites { expect warned.has((each.writer, each.global)) }
+  for each in early { expect warned.has(each) }
 }
 
 test "where many routines write one global, the order and the warnings are the plan's" (seed: u32) {
@@ -72,4 +84,37 @@ test "in a real run, a routine that only reads a global sees each write, or the 
   seed: u32,
 ) {
   random_programs.for_each(seed, check_no_silent_miss)
+}
+
+fn check_no_silent_overwrite(linked: Linked, seed: u32) {
+  linking = link(linked) else return
+  effects = analysis.analyze(linked.program)
+  footprints = List.filled_by(linking.order.size, routine => Footprint(effects, Routine(routine)))
+  run = random_programs.record(linked.program.in_order(linking.order), linked.main, seed)
+  var writers = Map<(SymbolId, u32), Set<Routine>>()
+  for write in run.accesses.filter(access => access.is_write) {
+    (late, global, offset) =
+      (linking.order[write.turn], write.location.global, write.location.offset)
+    for at in offset..offset + write.location.width.bytes {
+      edit earlier = writers.get_or_insert((global, at), Set())
+      if not earlier.add(late) or footprints[late].reads.has(global) { continue }
+      for early in earlier {
+        if expected_turn(linked, early, global) <= expected_turn(linked, late, global) { continue }
+        heading = "{name_of(linked, early)} writes {linked.program.symbols[global].name} before "
+        expect linking.warnings.any(
+          warning => warning.starts_with(heading) and warning.contains(first_site(linked, early))
+        )
+      }
+    }
+  }
+}
+
+fn expected_turn(linked: Linked, routine: Routine, global: SymbolId) -> (Bool, Routine) {
+  (linked.module_of[linked.program.startup[routine]] != linked.module_of[global], routine)
+}
+
+test "in a real run, no byte is overwritten against the expected order, or the link warns" (
+  seed: u32,
+) {
+  random_programs.for_each(seed, check_no_silent_overwrite)
 }
