@@ -9,9 +9,6 @@ write it. The first three of these can give a wrong answer with no warning.
    sets the global and then reads it back may run after one that updates it, or that works out
    another field from it. The alternative is a cycle, which would refuse every shared counter, or a
    way to declare the initializer.
-3. **Should a routine that only writes another module's global wait for its initializer?** SPEC.md
-   orders just the readers, so it doesn't, and the initializer may undo its write. The link warns of
-   that, unless the routine also fills in other bytes. Nor does it warn if a wait swaps two overrides.
 4. **Should more stores count as sure?** A store is sure if it has one possible address, and no jump
    or return can skip it or the calls that lead to it. So a loop that fills a table isn't, and nor
    are stores in both arms of a conditional. Two updaters of such a `blank` global are a cycle.
@@ -35,6 +32,9 @@ write it. The first three of these can give a wrong answer with no warning.
 - Link order is the order of the objects on the command line, and then of the routines in each.
 - A routine may read a global that it initializes, even before it writes it. It then sees zeros.
 - A startup routine that reads a blank global which none writes gets a warning, and the link goes on.
+- A reader gets a warning for each global and each writer whose update it may miss.
+- A routine whose write may be undone gets one warning for each global. It gets a second only if the
+  first names an initializer that writes other bytes, and another routine overwrites its own.
 - Each group of routines that wait for each other gets one cycle in the report: a shortest one
   through its first routine.
 - A startup routine that other code refers to keeps its body. What's left of its setup becomes a new

@@ -4,6 +4,7 @@ import ./analysis { Analysis }
 import ./certainty
 import ./footprint { Footprint, Routine }
 import ./linker { Linked }
+import ./overwrites { Overwrite, Store, Writer }
 import ./places { Place, Region }
 import ./program { Global }
 import ./schedule { Barrier, Wait }
@@ -23,16 +24,12 @@ pub type Dependencies {
   set_at_home: Region = Region(),
   // The bytes of shared blank globals that an initializer which doesn't read them is sure to set.
   set_by_setters: Region = Region(),
-  overrides: List<Override> = [],
+  // The uses of each global that several routines write.
+  contested: List<(SymbolId, Uses)> = [],
 }
 
-// The `writers` are in other modules, and all that they write, the global's own may write too.
-type Override { global: SymbolId, initializers: List<Routine>, writers: List<Routine> }
-
-pub data EarlyWrite { writer: Routine, global: SymbolId, initializer: Routine }
-
 // Both lists are in link order.
-type Uses { readers: List<Routine> = [], writes: List<(Routine, Place)> = [] }
+type Uses { readers: List<Routine> = [], writes: List<Store> = [] }
 
 pub fn find(linked: Linked, analysis: Analysis) -> Dependencies {
   var found = Dependencies {}, all_uses = List.filled(linked.program.symbols.size, Uses {})
@@ -68,6 +65,10 @@ pub fn find(linked: Linked, analysis: Analysis) -> Dependencies {
   for global, uses in all_uses { found.add_global(linked, SymbolId(global), uses) }
   wanted = found.wanted_updates(linked, all_uses)
   found.update_waits = updates.choose(analysis.roots.size, found.initializer_waits, wanted)
+  for global, uses in take all_uses {
+    if uses.writers((_, _) => true).size > 1 { found.contested.push((SymbolId(global), uses)) }
+  }
+
   found
 }
 
@@ -155,21 +156,10 @@ fn Dependencies.is_set_before_updates(self, linked: Linked, uses: Uses) -> Bool 
 fn Dependencies.add_global(edit self, linked: Linked, global: SymbolId, uses: Uses) {
   if uses.has_outside_writer(linked, global) {
     @written_at_home.merge_words(global, definition_of(linked, global).word_count)
-    @add_override(linked, global, uses)
   }
 
   if uses.readers.is_empty() { return }
   @add_waits(linked, global, @initializers(linked, uses), uses)
-}
-
-fn Dependencies.add_override(edit self, linked: Linked, global: SymbolId, uses: Uses) {
-  initializers = uses.writers((writer, place) => {
-    is_at_home(linked, writer, global) or not @written_at_home.covers(place)
-  })
-
-  is_initializer = Set.of(initializers)
-  writers = uses.writers((writer, _) => not is_initializer.has(writer))
-  if not writers.is_empty() { @overrides.push(Override { global, initializers, writers }) }
 }
 
 fn Dependencies.add_waits(
@@ -268,19 +258,26 @@ pub fn Dependencies.each_missed_update(self, order: [Routine], visit: fn(MissedU
   }
 }
 
-// Only a read makes a routine wait, so an initializer may run after an override, and undo it.
-pub fn Dependencies.early_writes(self, order: [Routine]) -> List<EarlyWrite> {
+pub fn Dependencies.overwrites(self, linked: Linked, order: [Routine]) -> List<Overwrite> {
   turns = turns_in(order)
-  var early = List<EarlyWrite>()
-  for each in @overrides {
-    initializer = each.initializers.max_by(routine => turns[routine])
-      else panic("what's overridden has an initializer")
-    for writer in each.writers {
-      if turns[writer] < turns[initializer] {
-        early.push(EarlyWrite { writer, global: each.global, initializer })
-      }
+  var found = List<Overwrite>()
+  for (global, uses) in @contested {
+    var writers = List<Writer>()
+    for stores in uses.writes.chunks_by(store => store.0) {
+      routine = stores[0].0
+      at_home = is_at_home(linked, routine, global)
+      writers.push(Writer {
+        routine,
+        turn: turns[routine],
+        stores,
+        is_at_home: at_home,
+        also_reads: uses.has_reader(routine),
+        only_overrides: not at_home and stores.all(store => @written_at_home.covers(store.1)),
+      })
     }
+
+    found.append(overwrites.find(writers))
   }
 
-  early
+  found
 }

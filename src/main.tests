@@ -25,6 +25,10 @@ fn refusal(exit_code: u8, message: Str) -> CommandResult {
   CommandResult { exit_code, stderr: "preinit: {message}\n" }
 }
 
+fn warning(message: Str) -> CommandResult {
+  CommandResult { stderr: "preinit: warning: {message}\n" }
+}
+
 const echo =
   "blank x 4 | startup setup | in r0 | store [x], r0 | pub func main | load r0, [x] | out r0"
 
@@ -146,13 +150,21 @@ test "a cycle through one shared counter comes with advice that works" with scen
 }
 
 test "an override that its initializer would undo gets a warning" with scenarios {
-  setup = each("store [x], 1", "in r0 | store [x+r0], 1")
+  (setup, setup_site) =
+    each(("store [x], 1", "0: store [x], 1"), ("in r0 | store [x+r0], 1", "1: store [x+r0], 1"))
   home = "pub blank x 4 | startup setup | {setup} | pub func main"
-  tweak = each("store [x], 2 | store [x], 3", "in r0 | storeb [x+r0], 2")
+  (tweak, tweak_site) = each(
+    ("store [x], 2 | store [x], 3", "0: store [x], 2"),
+    ("in r0 | storeb [x+r0], 2", "1: storeb [x+r0], 2"),
+  )
+
   with_objects([home, "startup tweak | {tweak}"], () => {
     expect run_command("link a.o b.o -o image") == CommandResult {}
-    expect run_command("link b.o a.o -o image")
-      == CommandResult { stderr: "preinit: warning: tweak writes x before setup initializes it\n" }
+    expect run_command("link b.o a.o -o image") == warning("""
+      tweak writes x before setup initializes it
+          write  b.o: tweak+{tweak_site}
+          write  a.o: setup+{setup_site}
+      """)
   })
 }
 
@@ -164,13 +176,34 @@ test "the warning is for an override before the last initializer, and not for ot
     """
   others = "startup tweak | store [x+4], 2 | startup extend | store [x+8], 3"
   with_objects([home, others, "pub blank y 4 | startup make_y | store [y], 1"], () => {
-    expect run_command("link a.o b.o c.o -o image")
-      == CommandResult { stderr: "preinit: warning: tweak writes x before late initializes it\n" }
+    expect run_command("link a.o b.o c.o -o image") == warning("""
+      tweak writes x before late initializes it
+          write  b.o: tweak+0: store [x+4], 2
+          write  a.o: late+1: store [x+4], r0
+      """)
   })
 }
 
-fn warning(message: Str) -> CommandResult {
-  CommandResult { stderr: "preinit: warning: {message}\n" }
+test "if the last initializer writes other bytes, a second warning shows the real clash"
+    with scenarios {
+  home = "pub blank x 8 | startup low | store [x], 1 | startup high | store [x+4], 1"
+  with_objects(["startup tweak | storeb [x+3], 2 | pub func main", home], () => {
+    expect run_command("link a.o b.o -o image") == warning("""
+      tweak writes x before high initializes it
+          write  a.o: tweak+0: storeb [x+3], 2
+          write  b.o: high+0: store [x+4], 1
+      preinit: warning: tweak writes x before low overwrites it
+          write  a.o: tweak+0: storeb [x+3], 2
+          write  b.o: low+0: store [x], 1
+      """)
+  })
+}
+
+test "writes to different bytes of one word get no warning" with scenarios {
+  home = "pub blank x 4 | startup setup | storeb [x], 1 | pub func main"
+  with_objects(["startup extend | storeb [x+1], 2", home], () => {
+    expect run_command("link a.o b.o -o image") == CommandResult {}
+  })
 }
 
 test "an override that's undone gets a warning, even if its routine fills in other bytes"

@@ -7,6 +7,7 @@ import ./footprint { Footprint, Routine, Step }
 import ./linker { Linked }
 import ./listing
 import ./machine { Site }
+import ./places { Place }
 import ./preload { Outcome }
 import ./program { Program }
 import ./schedule { Wait }
@@ -71,12 +72,20 @@ fn Reporter.path_text(self, label: Str, path: [Site]) -> Text {
 }
 
 // A footprint with an index of its writes, since one routine may be in thousands of warnings.
-type Trace { footprint: Footprint, write_by_global: Map<SymbolId, Step> }
+type Trace {
+  footprint: Footprint,
+  write_by_global: Map<SymbolId, Step>,
+  write_by_place: Map<Place, Step>,
+}
 
 fn Trace.new(analysis: Analysis, routine: Routine) -> Trace {
   footprint = Footprint(analysis, routine)
   writes = footprint.writes.reversed()  // The first one wins.
-  Trace { footprint, write_by_global: Map.of(writes, write => (write.place.global(), write.step)) }
+  Trace {
+    footprint,
+    write_by_global: Map.of(writes, write => (write.place.global(), write.step)),
+    write_by_place: Map.of(writes, write => (write.place, write.step)),
+  }
 }
 
 fn Reporter.traced_text(
@@ -112,9 +121,14 @@ pub fn Reporter.each_warning(self, order: [Routine], warn: fn(Str)) {
     )
   })
 
-  for early in @dependencies.early_writes(order) {
-    (writer, initializer) = (@routine_name(early.writer), @routine_name(early.initializer))
-    warn("{writer} writes {@name(early.global)} before {initializer} initializes it")
+  for each in @dependencies.overwrites(@linked, order) {
+    (early, late) = (@routine_name(each.early.0), @routine_name(each.late.0))
+    var text = "{early} writes {@name(each.early.1.global())} before {late} {each.kind.name} it"
+    for (writer, place) in [each.early, each.late] {
+      text.add(@traced_text(edit traces, "write", writer, own => own.write_by_place.get(place)))
+    }
+
+    warn(text)
   }
 }
 

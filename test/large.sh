@@ -57,6 +57,17 @@ generate missed '
 expect_output missed 7 home.o
 test "$(grep -c 'may miss the update$' missed.warnings)" = $count
 
+# Each routine overrides its own word of a table, before one routine gives them all defaults.
+generate defaults '
+  print "pub blank settings " 8 * n "|startup defaults"
+  for (i = 0; i < n; i++) print "store [settings+" 8 * i "], 1"'
+generate undone '
+  print "pub func main|load r0, [settings]|out r0"
+  for (i = 0; i < n; i++)
+    print "startup s" i "|store [settings+" 8 * i "], 9|store [settings+" 8 * i + 4 "], 9"'
+expect_output undone 1 defaults.o
+test "$(grep -c 'before defaults overwrites it$' undone.warnings)" = $count
+
 # One routine counts the nodes of a list that's given as data. Each has a pointer to x, and then its
 # link, which points $1 bytes into the next node. $2 moves r0 from one node to the next.
 count_nodes() {
