@@ -270,6 +270,40 @@ test "a parser may read the default that its own result overrides, with a warnin
   })
 }
 
+fn flag_setter(bit: Int) -> Text {
+  "startup flag{bit} | load r0, [table+4] | or r0, r0, {bit} | store [table+4], r0"
+}
+
+fn clearing_loop(size: Int) -> Text {
+  "again: | store [table+r1], 0 | add r1, r1, 4 | lt r2, r1, {size} | jnz r2, again"
+}
+
+test "flags may be added to a word that a loop clears, or both arms of a conditional"
+    with scenarios {
+  clear = each(
+    clearing_loop(16),
+    "in r0 | jz r0, plain | store [table+4], 8 | jump end | plain: | store [table+4], 0 | end:",
+  )
+  app = "{flag_setter(1)} | {flag_setter(2)} | pub func main | load r0, [table+4] | out r0"
+  with_objects([app, "pub blank table 16 | startup clear | {clear}"], () => {
+    expect run_command("link a.o b.o -o image") == CommandResult {}
+    expect run_command("run image -i 0") == CommandResult { stdout: "3\n" }
+  })
+}
+
+test "routines that need each other's words beyond a loop's reach are a cycle" with scenarios {
+  half = """
+    blank table 16 | pub func main | startup clear | {clearing_loop(8)}
+    startup left | load r0, [table+8] | store [table+12], r0
+    startup right | load r0, [table+12] | store [table+8], r0
+    """
+  with_objects([half], () => {
+    linking = run_command("link a.o -o image")
+    expect linking.exit_code == 1
+      and linking.stderr.contains("circular reads: left -> right -> left")
+  })
+}
+
 test "an image's private names are told apart" with scenarios {
   with_objects(["data own 4", "data own 4 | pub func main"], () => {
     expect run_command("link a.o b.o -o image") == CommandResult {}
