@@ -2,6 +2,7 @@ import random
 import ./memory { Location }
 import ./random_programs { Access }
 import ./samples
+import ./setups { Setup, table_size }
 
 // The routines' names in the order that they'd run. The first source defines x, y and `count`.
 fn ordered(first: Str, others: [Str] = []) -> Text {
@@ -228,4 +229,18 @@ test "only the waits for updates that lie on a ring are dropped" {
 test "a ring of nothing but waits for updates loses them all" {
   others = ["startup a | load r0, [x] | store [y], 2", "startup b | load r0, [y] | store [x], 2"]
   expect ordered("startup w | store [x], 1 | store [y], 1", others) == "w a b"
+}
+
+test "several routines may update a blank byte just if every run of its setter stores to it" (
+  seed: u32,
+  are_at_home: Bool,
+) {
+  setup = Setup(seed)
+  home = "pub blank t {table_size} | startup w | {setup.code}"
+  for byte in 0..table_size {
+    update = "loadb r0, [t+{byte}] | storeb [t+{byte}], r0"
+    users = "startup u | {update} | startup v | {update}"
+    order = if are_at_home { ordered("{users} | {home}") } else { ordered(users, [home]) }
+    expect order == if (setup.sure_bytes >> byte) & 1 == 1 { "w u v" } else { "cycle" }
+  }
 }
