@@ -1,0 +1,74 @@
+// Sets of bytes that are kept as runs. Unlike a Region, one stays small as a loop fills a table, so
+// it's cheap to copy and to intersect.
+
+import sorted { SortedMap }
+import ./word { SymbolId }
+
+// A global's bytes from `start` up to `end`.
+pub data Span { global: SymbolId, start: u32, end: u32 }
+
+// No two runs touch.
+pub type ByteSet {
+  starts: SortedMap<(SymbolId, u32), u32> = SortedMap(),  // by each run's global and end
+  pub readonly byte_count: Int = 0,
+}
+
+pub fn ByteSet.new() -> ByteSet { ByteSet {} }
+
+pub fn ByteSet.run_count(self) -> Int { @starts.size }
+
+pub fn ByteSet.runs(self) -> List<Span> {
+  @starts.iter().map((key, start) => Span { global: key.0, start, end: key.1 })
+}
+
+// The global's first run that ends at or after an offset.
+fn ByteSet.run_from(self, global: SymbolId, offset: u32) -> Span? {
+  var runs = @starts.iter().at_least((global, offset))
+  run = try runs.next()
+  if run.key.0 == global { Span { global, start: run.value, end: run.key.1 } } else { none }
+}
+
+pub fn ByteSet.add(edit self, span: Span) {
+  if span.start >= span.end { return }
+  var start = span.start, end = span.end
+  while @run_from(span.global, start) is some(run) and run.start <= end {
+    _ = @starts.remove((run.global, run.end))
+    @byte_count -= run.end - run.start
+    start = min(start, run.start)
+    end = max(end, run.end)
+  }
+
+  _ = @starts.put((span.global, end), start)
+  @byte_count += end - start
+}
+
+pub fn ByteSet.extend(edit self, spans: [Span]) {
+  for span in spans { @add(span) }
+}
+
+// The parts of a span that aren't in the set.
+pub fn ByteSet.gaps(self, span: Span) -> List<Span> {
+  var gaps = List<Span>(), rest = span
+  while rest.start < rest.end {
+    run = @run_from(span.global, rest.start + 1) else break
+    if run.start >= rest.end { break }
+    if run.start > rest.start { gaps.push(Span { ..rest, end: run.start }) }
+    rest.start = run.end
+  }
+
+  if rest.start < rest.end { gaps.push(rest) }
+  gaps
+}
+
+pub fn ByteSet.covers(self, span: Span) -> Bool {
+  span.start >= span.end
+    or (@run_from(span.global, span.end) is some(run) and run.start <= span.start)
+}
+
+fn ByteSet.without(self, other: ByteSet) -> ByteSet {
+  var rest = ByteSet()
+  for run in @runs() { rest.extend(other.gaps(run)) }
+  rest
+}
+
+pub fn ByteSet.intersection(self, other: ByteSet) -> ByteSet { @without(@without(other)) }
