@@ -9,9 +9,6 @@ write it. The first three of these can give a wrong answer with no warning.
    sets the global and then reads it back may run after one that updates it, or that works out
    another field from it. The alternative is a cycle, which would refuse every shared counter, or a
    way to declare the initializer.
-4. **Should more stores count as sure?** A store is sure if it has one possible address, and no jump
-   or return can skip it or the calls that lead to it. So a loop that fills a table isn't, and nor
-   are stores in both arms of a conditional. Two updaters of such a `blank` global are a cycle.
 5. **Should routines wait for bytes, and not for whole globals?** Today, two that each set and read
    their own field of one `blank` global are a cycle, and reading a field that nothing fills in gets
    no warning.

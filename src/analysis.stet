@@ -20,8 +20,13 @@ pub type Action = read(Place) | write(Place) | call(ContextId)
 pub data Effect { site: Site, action: Action }
 
 // `effects` has all that each context may do, in the order of its instructions. `roots` has each
-// startup routine's context.
-pub data Analysis { effects: List<List<Effect>>, roots: List<ContextId> }
+// startup routine's context, and `functions` has each context's function.
+pub data Analysis { effects: List<List<Effect>>, roots: List<ContextId>, functions: List<SymbolId> }
+
+pub fn effects_between(effects: [Effect], start: Int, end: Int) -> [Effect] {
+  first = effects.partition_point(effect => effect.site.at < start)
+  effects[first..effects.partition_point(effect => effect.site.at < end)]
+}
 
 // One call may create this many contexts for one routine before its arguments lose their numbers
 // and offsets. That ends the analysis of a recursion such as f(n + 1).
@@ -99,7 +104,7 @@ pub fn analyze(program: Program) -> Analysis {
   var effects = List.filled(solver.contexts.size, List<Effect>())
   for block in solver.blocks { effects[block.context].extend(block.effects) }
   for edit list in effects { list.sort_by(effect => effect.site.at) }
-  Analysis { effects, roots }
+  Analysis { effects, roots, functions: solver.contexts.map(context => context.function) }
 }
 
 // A function's end counts as a label, where all of its returns meet.

@@ -1,26 +1,338 @@
 // Narrows what a routine may do to what it's sure to have done when it returns.
+//
+// This runs a function on the registers that follow from constants. At a branch that they don't
+// decide it takes both paths, and where paths meet it keeps what they have in common. A loop is run
+// turn by turn, for as long as all of its paths go round together.
 
-import ./analysis { Analysis, Effect }
+import graph
+import ./analysis { Analysis, ContextId, Effect }
+import ./flow { Position }
+import ./footprint { Routine }
 import ./machine
-import ./program { Program }
+import ./memory { Location }
+import ./places { Place, Region }
+import ./program { Address, Operand, Program, register_count }
+import ./spans { ByteSet, Span }
 import ./stages
+import ./word { SymbolId, Width, Word }
 
-pub fn sure_effects(program: Program, analysis: Analysis) -> Analysis {
-  Analysis {
-    effects: analysis.effects.map(each => keep_sure(program, each)),
-    roots: analysis.roots,
+// A loop that takes more steps than these, in all or since it stored a new byte, is treated from
+// then on as one that may end at any turn.
+const max_loop_steps = 10_000_000
+const max_idle_steps = 10_000
+
+// A routine that takes more steps, and a call that's deeper, only get a rough summary.
+const max_routine_steps = 30_000_000
+const max_depth = 200
+
+// Each routine that runs out of steps halves the limit for the rest, down to this.
+const min_routine_steps = 100_000
+
+// A call that takes fewer steps is quicker to repeat than to remember.
+const memorable_steps = 64
+
+// A register is none unless it's the same on every path.
+type Registers = [Word?; register_count]
+const zeroed: Registers = [word.zero; register_count]
+
+// What a call is sure to have done if it returns.
+pub data Summary { stored: List<Span> = [], answer: Word? = none, may_return: Bool = true }
+
+pub type Certainty {
+  program: read Program,
+  analysis: read Analysis,
+  tracked: Set<SymbolId>,  // The summaries leave out the other globals.
+  changed_data: Region,    // what startup may write, of the globals that have initial words
+  positions: Map<SymbolId, Frozen<List<Position>>> = Map(),
+  summaries: Map<(ContextId, Registers), Summary> = Map(),
+  rough_summaries: Map<ContextId, Summary> = Map(),
+  // The calls that are in progress, or were when a routine ran out of steps.
+  unfinished: Set<ContextId> = Set(),
+  steps: Int = 0,
+  step_limit: Int = max_routine_steps,
+}
+
+pub fn Certainty.new(
+  program: Program,
+  analysis: Analysis,
+  take tracked: Set<SymbolId>,
+) -> Certainty {
+  var changed_data = Region()
+  for effects in analysis.effects {
+    for effect in effects {
+      :write(place) = effect.action else continue
+      if not program.global(place.global()).words.is_empty() { changed_data.add(place) }
+    }
+  }
+
+  Certainty { program, analysis, tracked, changed_data }
+}
+
+pub fn Certainty.of(edit self, routine: Routine) -> Summary {
+  root = @analysis.roots[routine]
+  @steps = 0
+  summary = @summarize(root, zeroed, 0) catch _ {
+    @step_limit = max(@step_limit / 2, min_routine_steps)
+    return @rough_summary(root)
+  }
+
+  if summary.may_return { summary } else { @rough_summary(root) }
+}
+
+type OutOfSteps {}
+
+// All the ways to an instruction, merged.
+type Route {
+  at: u32,
+  registers: Registers,
+  stored: ByteSet = ByteSet(),  // besides the walk's `common`
+  is_next_turn: Bool = false,
+  priority: Int = 0,
+  arrived: Int = 0,  // This and a loop's times are counts of steps.
+}
+
+fn Route.merge(edit self, other: Route) {
+  for at, edit register in @registers {
+    if register != other.registers[at] { register = none }
+  }
+
+  @stored = @stored.intersection(other.stored)
+}
+
+fn Route.value(self, operand: Operand) -> Word? {
+  match operand {
+    :register(register) => @registers[register]
+    :constant(constant) => constant
   }
 }
 
+fn Route.compute(self, operator: word.Operator, left: Operand, right: Operand) -> Word? {
+  word.compute(operator, try @value(left), try @value(right))
+}
+
+type Loop {
+  entered: Int,
+  last_turn: Int,
+  last_gain: Int,
+  byte_count: Int,
+  any_turn: Route? = none,  // the later turns, merged, once they aren't run one by one
+}
+
+// One call of a function.
+type Walk {
+  context: ContextId,
+  function: SymbolId,
+  positions: Frozen<List<Position>>,
+  depth: Int,
+  common: ByteSet = ByteSet(),  // Every route has stored these, so a branch needn't copy them.
+  pending: List<Route>,
+  loops: Map<u32, Loop> = Map(),
+}
+
+fn Certainty.summarize(edit self, context: ContextId, registers: Registers, depth: Int) -> Summary
+    fails OutOfSteps {
+  if @summaries.get((context, registers)) is some(known) { return known }
+  if depth > max_depth or not @unfinished.add(context) { return @rough_summary(context) }
+
+  (function, began) = (@analysis.functions[context], @steps)
+  code = machine.code_of(@program, function)
+  positions = @positions.get_or_insert_by(function, () => Frozen.of(flow.positions(code)))
+  var walk = Walk { context, function, positions, depth, pending: [Route { at: 0, registers }] }
+  summary = @finish(edit walk)
+  _ = @unfinished.swap_remove(context)
+  if @steps - began >= memorable_steps { @summaries[(context, registers)] = summary }
+  summary
+}
+
+fn Certainty.finish(edit self, edit walk: Walk) -> Summary fails OutOfSteps {
+  while walk.pending.find_min_by(route => route.priority) is some(next) {
+    var route = walk.pending.swap_remove(next)
+    if walk.pending.is_empty() {
+      walk.common.extend(replace(edit route.stored, ByteSet()).runs())
+    }
+
+    if route.at == machine.code_of(@program, walk.function).size {
+      return Summary { stored: walk.common.runs(), answer: route.registers[0] }
+    }
+
+    is_head = walk.positions[route.at].loop_end is not none
+    if not is_head or walk.begin_turn(edit route, @steps) { @advance(edit walk, route) }
+  }
+
+  Summary { may_return: false }
+}
+
+fn Certainty.spend(edit self, steps: Int) {
+  @steps += steps
+  if @steps > @step_limit { fail OutOfSteps {} }
+}
+
+// Moves a route on. One that goes round a loop waits until the rest of the turn is done.
+fn Certainty.send(edit self, edit walk: Walk, take route: Route, to: u32) {
+  @spend(walk.pending.size + route.stored.run_count())
+  target = walk.positions[to]
+  route.is_next_turn = target.rank <= walk.positions[route.at].rank
+  route.priority = if route.is_next_turn and target.loop_end is some(end) {
+    2 * end + 1
+  } else {
+    2 * target.rank
+  }
+
+  route.at = to
+  route.arrived = @steps
+  if walk.pending.find_where(other => other.at == to and other.priority == route.priority)
+      is some(same) {
+    route.merge(walk.pending.swap_remove(same))
+  }
+
+  walk.pending.push(route)
+}
+
+// Returns whether a route at a loop's head has anything new to run.
+fn Walk.begin_turn(edit self, edit route: Route, now: Int) -> Bool {
+  byte_count = @common.byte_count + route.stored.byte_count
+  fresh = Loop { entered: now, last_turn: now, last_gain: now, byte_count }
+  edit current = @loops.get_or_insert(route.at, fresh)
+  if not route.is_next_turn { current = fresh }
+  if current.any_turn is some(earlier) {
+    route.merge(earlier)
+    if route.registers == earlier.registers
+        and route.stored.byte_count == earlier.stored.byte_count {
+      return false
+    }
+  }
+
+  if byte_count > current.byte_count { current.last_gain = now }
+  may_have_ended = @pending.any(other => other.arrived > current.last_turn)
+  is_too_long = now - current.entered > max_loop_steps or now - current.last_gain > max_idle_steps
+  if current.any_turn is not none or may_have_ended or is_too_long { current.any_turn = route }
+  current.last_turn = now
+  current.byte_count = byte_count
+  true
+}
+
+// Runs a route up to the next jump, call or label.
+fn Certainty.advance(edit self, edit walk: Walk, take route: Route) fails OutOfSteps {
+  code = machine.code_of(@program, walk.function)
+  loop {
+    @spend(1)
+    next = route.at + 1
+    match code[route.at] {
+      :set(to, value) => route.registers[to] = route.value(value)
+      :compute(operator, to, left, right) =>
+        route.registers[to] = route.compute(operator, left, right)
+      :input(to) => route.registers[to] = none
+      :output(_) => {}
+      :load(width, to, from) =>
+        route.registers[to] = @fixed_pointer(@places(walk, route, from, width))
+      :store(width, to, _) => if @places(walk, route, to, width) is [only]
+          and @sure_span(only) is some(span) {
+        route.stored.add(span)
+      }
+      :call(callee, count) => return @call(edit walk, route, route.value(callee), count)
+      :branch(if_zero, tested, target) => {
+        is_taken = route.registers[tested].map(value => value.is_zero() == if_zero)
+        if is_taken is none { @send(edit walk, route, target) }
+        return @send(edit walk, route, if is_taken == true { target } else { next })
+      }
+      :jump(target) => return @send(edit walk, route, target)
+      :ret => return @send(edit walk, route, u32(code.size))
+    }
+
+    if walk.positions[next].is_label { return @send(edit walk, route, next) }
+    route.at = next
+  }
+}
+
+fn Certainty.call(edit self, edit walk: Walk, route: Route, target: Word?, count: Int)
+    fails OutOfSteps {
+  effects = analysis.effects_between(@analysis.effects[walk.context], route.at, route.at + 1)
+  callees = callees_of(effects)
+    .filter(callee => target is none or target?.symbol == @analysis.functions[callee])
+  @spend(effects.size)
+
+  // As in the analysis, a call that would fault goes on.
+  if callees.is_empty() { @resume(edit walk, route, Summary {}) }
+  var arguments = zeroed
+  arguments[..count].copy_from(route.registers[..count])
+  for callee in callees {
+    @resume(edit walk, route, @summarize(callee, arguments, walk.depth + 1))
+  }
+}
+
+fn callees_of(effects: [Effect]) -> List<ContextId> {
+  effects.filter_map(effect => if effect.action is :call(callee) { callee } else { none })
+}
+
+fn Certainty.resume(edit self, edit walk: Walk, take route: Route, callee: Summary) {
+  @spend(callee.stored.size)
+  route.stored.extend(callee.stored)
+  route.registers[0] = callee.answer
+  next = route.at + 1
+  if callee.may_return { @send(edit walk, route, next) }
+}
+
+// Where a load or a store may go. If its address isn't known here, the analysis says.
+fn Certainty.places(
+  edit self,
+  walk: Walk,
+  route: Route,
+  address: Address,
+  width: Width,
+) -> List<Place> {
+  if route.compute(:add, address.base, address.index) is some(known)
+      and known.symbol is some(global)
+      and @program.symbols[global].global() is not none {
+    return [:exactly(Location { global, offset: known.bits, width })]
+  }
+
+  effects = analysis.effects_between(@analysis.effects[walk.context], route.at, route.at + 1)
+  @spend(effects.size)
+  effects.filter_map(effect => if effect.action is :read(place) | :write(place) {
+    place
+  } else {
+    none
+  })
+}
+
+fn Certainty.sure_span(self, place: Place) -> Span? {
+  if @tracked.has(place.global()) { spans.exactly(@program, place) } else { none }
+}
+
+// An address that's given as data, and that nothing changes. A number in memory is unknown.
+fn Certainty.fixed_pointer(self, sources: [Place]) -> Word? {
+  [:exactly(source)] = sources else return none
+  initial = @program.global(source.global).word(source.offset / 4)
+  is_address = source.width is :word and initial.symbol is not none
+  if is_address and not @changed_data.overlaps(:exactly(source)) { initial } else { none }
+}
+
+// Counts just the stores that have one possible address, and that no jump or return can skip.
+fn Certainty.rough_summary(edit self, start: ContextId) -> Summary {
+  if @rough_summaries.get(start) is some(known) { return known }
+  var summary = Summary {}
+  _ = graph.reachable([start], context => {
+    @steps += @analysis.effects[context].size
+    effects = @sure_effects(context)
+    for effect in effects {
+      if effect.action is :write(place) and @sure_span(place) is some(span) {
+        summary.stored.push(span)
+      }
+    }
+
+    callees_of(effects)
+  })
+
+  @rough_summaries[start] = summary
+  summary
+}
+
 // An effect is sure if its instruction can't be skipped, and could have no other effect.
-fn keep_sure(program: Program, effects: [Effect]) -> List<Effect> {
-  first = effects.first() else return []
-  is_unskippable = stages.unskippable(machine.code_of(program, first.site.function))
+fn Certainty.sure_effects(self, context: ContextId) -> List<Effect> {
+  is_unskippable = stages.unskippable(machine.code_of(@program, @analysis.functions[context]))
   var sure = List<Effect>()
-  for choices in effects.chunks_by(effect => effect.site.at) {
-    [only] = choices else continue
-    is_vague = only.action is :read(:anywhere_in(_)) | :write(:anywhere_in(_))
-    if is_unskippable[only.site.at] and not is_vague { sure.push(only) }
+  for choices in @analysis.effects[context].chunks_by(effect => effect.site.at) {
+    if choices is [only] and is_unskippable[only.site.at] { sure.push(only) }
   }
 
   sure

@@ -1,19 +1,84 @@
-import ./footprint { Footprint }
 import ./linker { Linked }
 import ./random_programs
+import ./samples
+
+fn tracking_all(program: Program, found: Analysis) -> Certainty {
+  Certainty(program, found, Set.of(List.filled_by(program.symbols.size, id => SymbolId(id))))
+}
 
 fn check_sure_writes(linked: Linked, seed: u32) {
   recording = random_programs.record(linked.program, linked.main, seed)
   if recording.behavior.fault is not none or recording.is_cut_off() { return }
-  sure = sure_effects(linked.program, analysis.analyze(linked.program))
-  for routine in 0..sure.roots.size {
-    made = recording.accesses.filter(access => access.is_write and access.turn == routine)
-    for write in Footprint(sure, u32(routine)).writes {
-      expect made.any(access => write.place == :exactly(access.location))
+  found = analysis.analyze(linked.program)
+  var sure = tracking_all(linked.program, found)
+  for routine in 0..found.roots.size {
+    var made = ByteSet()
+    for access in recording.accesses.filter(access => access.turn == routine) {
+      Location { global, offset, width } = access.location
+      if access.is_write {
+        made.add(Span { global, start: offset, end: offset + width.bytes })
+      }
     }
+
+    expect sure.of(Routine(routine)).stored.all(span => made.covers(span))
   }
 }
 
 test "a real run makes each write that was called sure" (seed: u32) {
   random_programs.for_each(seed, check_sure_writes)
+}
+
+// The bytes of `t` that a routine is sure to store, as in "0..4 8..12".
+fn stored(body: Str, step_limit: Int = max_routine_steps) -> Text {
+  program = samples.linked(["blank t 65536 | pub startup main | {body}"]).program
+  found = analysis.analyze(program)
+  var sure = Certainty(program, found, Set.of([SymbolId(0)]))
+  sure.step_limit = step_limit
+  sure.of(0).stored.map(span => "{span.start}..{span.end}").join(" ")
+}
+
+// Fills r1 bytes from r0 on.
+const fill = "func fill | more: | store [r0+r2], 0 | add r2, r2, 4 | lt r3, r2, r1 | jnz r3, more"
+
+test "a loop is sure of just the bytes that its constants take it to" {
+  expect stored("set r0, t+8 | set r1, 60000 | call fill, 2 | {fill}") == "8..60008"
+  expect stored("set r0, t | more: | storeb [r0], 1 | add r0, r0, 3 | eq r1, r0, t+9 | jz r1, more")
+    == "0..1 3..4 6..7"
+  expect stored(
+    "call size | set r1, r0 | set r0, t | call fill, 2 | func size | set r0, 12 | {fill}"
+  ) == "0..12"
+}
+
+test "a loop that may end at any turn is only sure of its first" {
+  expect stored("set r0, t | in r1 | call fill, 2 | {fill}") == "0..4"
+  expect stored("set r0, t | load r1, [n] | call fill, 2 | data n = 16 | {fill}") == "0..4"
+  exit = each("jz r0, end", "jnz r0, on | ret | on:")
+  expect stored("""
+    more: | store [t+r1], 0 | in r0 | {exit} | add r1, r1, 4 | lt r2, r1, 16 | jnz r2, more | end:
+    """)
+    == "0..4"
+}
+
+test "a pointer that startup may change isn't a constant" {
+  body = "load r0, [p] | set r1, 8 | call fill, 2 | {fill} | data p = t"
+  expect stored(body) == "0..8"
+  expect stored("{body} | startup other | store [p], t+8") == ""
+}
+
+test "a path that never returns doesn't count" {
+  expect stored("in r0 | jz r0, bad | store [t], 1 | ret | bad: | call f | func f | a: | jump a")
+    == "0..4"
+}
+
+test "a long delay or a recursion doesn't hide the loop that follows it" {
+  delay = each("wait: | add r5, r5, 1 | jnz r5, wait", "call f")
+  recursion = "func f | add r0, r0, 1 | in r1 | jz r1, end | call f, 1 | call f, 1 | end:"
+  expect stored("{delay} | set r0, t | set r1, 16 | call fill, 2 | {fill} | {recursion}") == "0..16"
+}
+
+test "past its limits, a routine is still sure of the stores that nothing can skip" {
+  body = "store [t+40], 1 | set r0, t | set r1, 16 | call fill, 2 | {fill}"
+  expect stored(body, step_limit: 10) == "40..44"
+  wrappers = List.filled_by(max_depth + 1, at => "call f{at} | func f{at}").join(" | ")
+  expect stored("{wrappers} | {body}") == "40..44"
 }

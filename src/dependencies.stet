@@ -1,13 +1,13 @@
 // Decides which routines initialize each global, and who has to wait for them.
 
 import ./analysis { Analysis }
-import ./certainty
+import ./certainty { Certainty }
 import ./footprint { Footprint, Routine }
 import ./linker { Linked }
 import ./overwrites { Overwrite, Store, Writer }
 import ./places { Place, Region }
-import ./program { Global }
 import ./schedule { Barrier, Wait }
+import ./spans { ByteSet }
 import ./updates { UpdateWaits }
 import ./word { SymbolId }
 
@@ -21,9 +21,9 @@ pub type Dependencies {
   pub readonly unfilled_reads: List<UnfilledRead> = [],
   // The bytes that the routines of a global's own module may write, and those that they're sure to.
   written_at_home: Region = Region(),
-  set_at_home: Region = Region(),
+  set_at_home: ByteSet = ByteSet(),
   // The bytes of shared blank globals that an initializer which doesn't read them is sure to set.
-  set_by_setters: Region = Region(),
+  set_by_setters: ByteSet = ByteSet(),
   // The uses of each global that several routines write.
   contested: List<(SymbolId, Uses)> = [],
 }
@@ -44,24 +44,7 @@ pub fn find(linked: Linked, analysis: Analysis) -> Dependencies {
     }
   }
 
-  found.set_at_home = surely_set(
-    linked,
-    analysis,
-    all_uses,
-    matters: global => all_uses[global].has_outside_writer(linked, global),
-    counts: (writer, place) => is_at_home(linked, writer, place.global()),
-  )
-
-  found.set_by_setters = surely_set(
-    linked,
-    analysis,
-    all_uses,
-    matters: global => definition_of(linked, global).is_blank and all_uses[global].is_shared(),
-    counts: (writer, place) => {
-      found.initializes(linked, writer, place) and not all_uses[place.global()].has_reader(writer)
-    },
-  )
-
+  found.find_sure_stores(linked, analysis, all_uses)
   for global, uses in all_uses { found.add_global(linked, SymbolId(global), uses) }
   wanted = found.wanted_updates(linked, all_uses)
   found.update_waits = updates.choose(analysis.roots.size, found.initializer_waits, wanted)
@@ -74,40 +57,38 @@ pub fn find(linked: Linked, analysis: Analysis) -> Dependencies {
 
 pub fn Dependencies.barriers(self) -> List<Barrier> { @initializer_waits + @update_waits.kept }
 
-// The bytes of the globals that matter which the writes that count are sure to set.
-fn surely_set(
-  linked: Linked,
-  analysis: Analysis,
-  all_uses: [Uses],
-  matters: fn(SymbolId) -> Bool,
-  counts: fn(Routine, Place) -> Bool,
-) -> Region {
-  var globals = Set<SymbolId>(), routines = Set<Routine>(), region = Region()
+// What's sure only matters for a global that several modules write, or several routines update.
+fn Dependencies.find_sure_stores(edit self, linked: Linked, analysis: Analysis, all_uses: [Uses]) {
+  var tracked = Set<SymbolId>(), shared = List<SymbolId>(), home_writers = Set<Routine>()
   for global in 0..SymbolId(all_uses.size) {
-    if all_uses[global].writes.is_empty() or not matters(global) { continue }
-    globals.add(global)
-    routines.extend(all_uses[global].writers(counts))
+    uses = all_uses[global]
+    if uses.is_shared() { shared.push(global) }
+    if not uses.has_outside_writer(linked, global) { continue }
+    at_home = uses.writers((writer, _) => is_at_home(linked, writer, global))
+    home_writers.extend(at_home)
+    if not at_home.is_empty() { tracked.add(global) }
   }
 
-  if routines.is_empty() { return region }
-  sure = certainty.sure_effects(linked.program, analysis)
-  for routine in routines {
-    for write in Footprint(sure, routine).writes {
-      if globals.has(write.place.global()) and counts(routine, write.place) {
-        region.add(write.place)
+  tracked.extend(shared)
+  var sure = Certainty(linked.program, analysis, tracked)
+  for routine in home_writers {
+    for span in sure.of(routine).stored {
+      if is_at_home(linked, routine, span.global) { @set_at_home.add(span) }
+    }
+  }
+
+  var initialized = Map<Routine, Set<SymbolId>>()
+  for global in shared {
+    for routine in @initializers(linked, all_uses[global]) {
+      if not all_uses[global].has_reader(routine) {
+        initialized.get_or_insert(routine, Set()).add(global)
       }
     }
   }
 
-  for global in globals {
-    region.merge_words(global, definition_of(linked, global).word_count)
+  for routine, globals in initialized {
+    @set_by_setters.extend(sure.of(routine).stored.filter(span => globals.has(span.global)))
   }
-
-  region
-}
-
-fn definition_of(linked: Linked, global: SymbolId) -> read Global {
-  linked.program.symbols[global].global() else panic("only a global is read or written")
 }
 
 fn is_at_home(linked: Linked, routine: Routine, global: SymbolId) -> Bool {
@@ -117,7 +98,8 @@ fn is_at_home(linked: Linked, routine: Routine, global: SymbolId) -> Bool {
 // Overwriting what another module sets in its own global is an update, and not part of the setup.
 // That module has to be sure to set those bytes, or a reader could find them blank.
 pub fn Dependencies.initializes(self, linked: Linked, writer: Routine, place: Place) -> Bool {
-  is_at_home(linked, writer, place.global()) or not @set_at_home.covers(place)
+  is_at_home(linked, writer, place.global())
+    or not @set_at_home.covers(spans.around(linked.program, place))
 }
 
 fn Dependencies.initializers(self, linked: Linked, uses: Uses) -> List<Routine> {
@@ -149,13 +131,13 @@ fn Dependencies.is_set_before_updates(self, linked: Linked, uses: Uses) -> Bool 
   uses.is_shared() and not uses.writes.any(((writer, place)) => {
     uses.has_reader(writer)
       and @initializes(linked, writer, place)
-      and not @set_by_setters.covers(place)
+      and not @set_by_setters.covers(spans.around(linked.program, place))
   })
 }
 
 fn Dependencies.add_global(edit self, linked: Linked, global: SymbolId, uses: Uses) {
   if uses.has_outside_writer(linked, global) {
-    @written_at_home.merge_words(global, definition_of(linked, global).word_count)
+    @written_at_home.merge_words(global, linked.program.global(global).word_count)
   }
 
   if uses.readers.is_empty() { return }
@@ -169,7 +151,7 @@ fn Dependencies.add_waits(
   initializers: [Routine],
   uses: Uses,
 ) {
-  if definition_of(linked, global).is_blank {
+  if linked.program.global(global).is_blank {
     if initializers.is_empty() {
       @unfilled_reads.push(UnfilledRead { reader: uses.readers[0], global })
     }

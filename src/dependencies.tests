@@ -78,7 +78,7 @@ fn has_value(linked: Linked, accesses: [Access], location: Location, turn: Int) 
     if access.is_write and access.turn < turn { filled.add(:exactly(access.location)) }
   }
 
-  not definition_of(linked, location.global).is_blank or filled.covers(:exactly(location))
+  not linked.program.global(location.global).is_blank or filled.covers(:exactly(location))
 }
 
 fn check_no_early_read(linked: Linked, seed: u32) {

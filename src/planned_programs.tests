@@ -6,7 +6,7 @@ import random { Rng }
 
 type Global { name: Text, module: Int, is_blank: Bool }
 
-// How an access gets to its global. A sure one has a known offset, and no branch on the way.
+// How an access gets to its global. A sure one has a known offset, and every path makes it.
 table Route      | is_sure: Bool {
   direct         | true
   arithmetic     | true
@@ -15,7 +15,7 @@ table Route      | is_sure: Bool {
   shared_helper  | true
   call_table     | true
   callback       | true
-  recursion      | false
+  recursion      | true
   conditional    | false
   indexed        | false
 }

@@ -1,6 +1,6 @@
 // Turns constant setup into data, and rewrites each routine to do only what's left.
 
-import ./analysis { Analysis, Effect }
+import ./analysis { Analysis, Effect, effects_between }
 import ./evaluator { Evaluator, Obstacle, Progress }
 import ./footprint { Routine }
 import ./linker { Linked }
@@ -68,11 +68,6 @@ fn reduce(
   }
 
   outcome
-}
-
-fn effects_between(effects: [Effect], start: Int, end: Int) -> [Effect] {
-  first = effects.partition_point(effect => effect.site.at < start)
-  effects[first..effects.partition_point(effect => effect.site.at < end)]
 }
 
 // Copies a stage to the remainder, after setting the registers that it needs. Each `set` stands in

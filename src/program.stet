@@ -133,6 +133,12 @@ spec fn exists(operand: Operand, symbol_count: Int) -> Bool {
   if operand is :constant(value) and value.symbol is some(id) { id < symbol_count } else { true }
 }
 
+pub fn Program.global(self, id: SymbolId) -> read Global {
+  require id < @symbols.size and @symbols[id].global() is not none
+
+  @symbols[id].global() else panic("the symbol is a global")
+}
+
 // `order` has positions in `startup`.
 pub fn Program.in_order(self, order: [u32]) -> Program {
   require order.all(routine => routine < @startup.size)

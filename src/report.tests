@@ -73,9 +73,8 @@ fn check_no_silent_miss(linked: Linked, seed: u32) {
     if footprints[turn].writes.any(write => write.place.global() == global) { continue }
     access = "reads {linked.program.symbols[global].name}"
     for later in turn + 1..linking.order.size {
-      if uses.has((later, global, true)) {
-        expect linking.warns(linked, linking.order[turn], access, linking.order[later])
-      }
+      expect not uses.has((later, global, true))
+        or linking.warns(linked, linking.order[turn], access, linking.order[later])
     }
   }
 }

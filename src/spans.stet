@@ -2,10 +2,27 @@
 // it's cheap to copy and to intersect.
 
 import sorted { SortedMap }
+import ./places { Place }
+import ./program { Program }
 import ./word { SymbolId }
 
 // A global's bytes from `start` up to `end`.
 pub data Span { global: SymbolId, start: u32, end: u32 }
+
+// A place's bytes, or none if its offset is unknown or outside its global.
+pub fn exactly(program: Program, place: Place) -> Span? {
+  :exactly(location) = place else return none
+  if location.offset >= program.global(location.global).byte_count() { return none }
+  start = location.offset.round_down(location.width.bytes)
+  Span { global: location.global, start, end: start + location.width.bytes }
+}
+
+// All the bytes that a place may stand for.
+pub fn around(program: Program, place: Place) -> Span {
+  global = place.global()
+  exactly(program, place)
+    else Span { global, start: 0, end: u32(program.global(global).byte_count()) }
+}
 
 // No two runs touch.
 pub type ByteSet {

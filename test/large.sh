@@ -68,6 +68,31 @@ generate undone '
 expect_output undone 1 defaults.o
 test "$(grep -c 'before defaults overwrites it$' undone.warnings)" = $count
 
+# Two routines add flags to a table of $1 bytes, which another module clears with the code in $2.
+generate flags '
+  for (i = 1; i <= 2; i++)
+    print "startup flag" i "|load r0, [t+" 4 * n "]|or r0, r0, " i "|store [t+" 4 * n "], r0"
+  print "pub func main|load r0, [t+" 4 * n "]|out r0"'
+add_flags() {
+  generate clear 'print "pub blank t '"$1"'|data choice = 0|startup clear"; '"$2"
+  expect_output flags 3 clear.o
+}
+
+add_flags 0x3fffffc 'print "more:|store [t+r1], 0|add r1, r1, 4|lt r2, r1, 0x3fffffc|jnz r2, more"'
+add_flags 1600000 'print "set r1, 1600000|more:|sub r1, r1, 8|store [t+r1], 0|jnz r1, more"'
+add_flags 800000 '
+  print "load r0, [choice]"
+  for (i = 0; i < n; i++)
+    print "jz r0, a" i "|store [t+" 8 * i "], 0|jump b" i "|a" i ":|store [t+" 8 * i "], 0|b" i ":"'
+# Following these calls one by one would take 2^60 steps.
+add_flags 800000 '
+  print "store [t+" 4 * n "], 0|call f0"
+  for (i = 0; i < 60; i++) {
+    print "func f" i "|load r1, [choice]|jz r1, end|shl r2, r0, 1|set r0, r2|call f" i + 1 ", 1"
+    print "add r0, r2, 1|call f" i + 1 ", 1|end:"
+  }
+  print "func f60"'
+
 # One routine counts the nodes of a list that's given as data. Each has a pointer to x, and then its
 # link, which points $1 bytes into the next node. $2 moves r0 from one node to the next.
 count_nodes() {
