@@ -304,6 +304,20 @@ test "routines that need each other's words beyond a loop's reach are a cycle" w
   })
 }
 
+test "a setter that reads its value back runs before an updater" with scenarios {
+  app = """
+    startup bump | load r0, [base] | add r0, r0, 1 | store [base], r0
+    startup choose | store [base], 100 | load r0, [base]
+    pub func main | load r0, [base] | out r0
+    """
+  with_objects([app, each("pub data base = 0", "pub blank base 4")], () => {
+    expect run_command("link a.o b.o -o image") == CommandResult {}
+    expect run_command("run image") == CommandResult { stdout: "101\n" }
+    expect run_command("link a.o b.o -o image --explain").stdout
+      .starts_with("1. choose (a.o)\n  reads base\n  writes base\n")
+  })
+}
+
 test "an image's private names are told apart" with scenarios {
   with_objects(["data own 4", "data own 4 | pub func main"], () => {
     expect run_command("link a.o b.o -o image") == CommandResult {}
