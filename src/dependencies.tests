@@ -244,3 +244,17 @@ test "several routines may update a blank byte just if every run of its setter s
     expect order == if (setup.sure_bytes >> byte) & 1 == 1 { "w u v" } else { "cycle" }
   }
 }
+
+test "an initializer goes before the updaters just if no run loads a byte that it hasn't stored" (
+  seed: u32,
+) {
+  for offset in 0..4 {
+    setup = Setup(4 * Int(seed) + offset, has_loads: true)
+    routines = "{updater("u", "t")} | startup w | {setup.code}"
+    sets = setup.may_store and not setup.may_load_unstored
+    order = if sets { "w u" } else { "u w" }
+    expect ordered("pub data t {table_size}", [routines]) == order
+    expect ordered("pub blank t {table_size} | {routines}")
+      == if setup.may_store and not sets { "cycle" } else { order }
+  }
+}

@@ -180,6 +180,17 @@ fn Routine.writes(self, global: Int) -> List<Access> {
   @accesses.filter(access => access.is_write and access.global == global)
 }
 
+// Whether it may read a word of the global that it isn't sure to have stored already.
+fn Routine.needs_value(self, global: Int) -> Bool {
+  var stored = List<Access>()
+  for access in @accesses.filter(access => access.global == global) {
+    if not access.is_write and not access.is_within(stored) { return true }
+    if access.is_write and access.route.is_sure { stored.push(access) }
+  }
+
+  false
+}
+
 fn Access.is_within(self, others: [Access]) -> Bool {
   @offsets().all(offset => others.any(other => other.offsets().has(offset)))
 }
@@ -199,7 +210,7 @@ fn Plan.has_value_before_updates(self, global: Int) -> Bool {
   var set = List<Access>(), updated = List<Access>()
   for routine in @routines {
     writes = @initializing_writes(routine, global)
-    if routine.reads(global).is_empty() {
+    if not routine.needs_value(global) {
       set.append(writes.filter(write => write.route.is_sure))
     } else {
       updated.append(writes)
@@ -212,10 +223,15 @@ fn Plan.has_value_before_updates(self, global: Int) -> Bool {
 fn Plan.waits_for(self, reader: Routine, writer: Routine, global: Int) -> Bool {
   if reader.name == writer.name or reader.reads(global).is_empty() { return false }
   if @initializing_writes(writer, global).is_empty() { return false }
-  both_update =
-    not writer.reads(global).is_empty() and not @initializing_writes(reader, global).is_empty()
+  if writer.reads(global).is_empty() or @initializing_writes(reader, global).is_empty() {
+    return true
+  }
+
+  // Both initialize the global, and both read it.
+  (reader_updates, writer_updates) = (reader.needs_value(global), writer.needs_value(global))
+  if reader_updates != writer_updates { return reader_updates }
   home = @globals[global].module
-  not (both_update and @has_value_before_updates(global))
+  (reader_updates and not @has_value_before_updates(global))
     or (writer.module == home and reader.module != home)
 }
 

@@ -8,15 +8,22 @@ import ./samples
 pub const table_size = 16
 
 // `code` is a routine's body, followed by its helpers. All of it is within README.md's limits.
-pub data Setup { code: Text, sure_bytes: u32 }
+pub data Setup { code: Text, sure_bytes: u32, may_store: Bool, may_load_unstored: Bool }
 
-pub fn Setup.new(seed: Int) -> Setup {
-  var writer = Writer { rng: random.new(seed) }
+pub fn Setup.new(seed: Int, has_loads: Bool = false) -> Setup {
+  var writer = Writer { rng: random.new(seed), has_loads }
   body = writer.statements(0, "0")
-  explore("{body} | data to_t = t | func put | store [r0], 1 {writer.helpers}")
+  rest = "data to_t = t | func put | store [r0], 1 | func get | load r0, [r0] {writer.helpers}"
+  setup = explore("{body} | {rest}")
+  if not has_loads { return setup }
+
+  // It ends with a load, which is mostly of a byte that's sure.
+  bytes = List.filled_by(5, _ => writer.rng.below(table_size))
+  byte = bytes.first_where(each => (setup.sure_bytes >> each) & 1 == 1) else bytes[0]
+  explore("{body} | loadb r1, [t+{byte}] | {rest}")
 }
 
-type Writer { rng: Rng, helpers: Text = "" }
+type Writer { rng: Rng, has_loads: Bool, helpers: Text = "" }
 
 // `index` is 0, or inside a counted loop it's a register that holds 0, 4, 8 or 12.
 fn Writer.statements(edit self, depth: Int, index: Str) -> Text {
@@ -31,11 +38,14 @@ fn Writer.statements(edit self, depth: Int, index: Str) -> Text {
 
 fn Writer.access(edit self, index: Str) -> Text {
   offset = if @rng.chance(0.5) { "{index}" } else { "{4 * @rng.below(4)}" }
-  match @rng.below(4) {
+  match @rng.below(if @has_loads and @rng.chance(0.2) { 7 } else { 4 }) {
     0 => "store [t+{offset}], r1"
     1 => "add r0, {offset}, {@rng.below(4)} | storeb [t+r0], 1"
     2 => "add r0, t, {offset} | call put, 1"
-    else => "load r0, [to_t] | store [r0+{offset}], 1"
+    3 => "load r0, [to_t] | store [r0+{offset}], 1"
+    4 => "store [t+{offset}], 1 | add r0, t, {offset} | call get, 1"
+    5 => "loadb r1, [t+{offset}]"
+    else => "set r0, t | call get, 1"
   }
 }
 
@@ -83,7 +93,12 @@ fn Writer.counted_loop(edit self, depth: Int, top: Str, end: Str) -> Text {
 }
 
 // A run so far. `stored` has a bit for each byte of `t`. What's in `t` never affects a run.
-type Run { processor: Processor, stored: u32 = 0, is_finished: Bool = false }
+type Run {
+  processor: Processor,
+  stored: u32 = 0,
+  has_loaded_unstored: Bool = false,
+  is_finished: Bool = false,
+}
 
 // Tries both 0 and 1 at each `in`, on the emulator.
 fn explore(code: Str) -> Setup {
@@ -95,8 +110,10 @@ fn explore(code: Str) -> Setup {
     instruction = machine.fetch(program, run.processor.frame.site)
     List.filled_by(if instruction is :input(_) { 2 } else { 1 }, number => {
       var next = copy run, input = Deque.of([u32(number)])
-      if instruction is :store(width, to, _) {
-        next.stored |= ((u32(1) << width.bytes) - 1) << run.processor.resolve(to).bits
+      if instruction is :store(width, address, _) | :load(width, _, address) {
+        bytes = ((u32(1) << width.bytes) - 1) << run.processor.resolve(address).bits
+        if instruction is :store(_, _, _) { next.stored |= bytes }
+        if bytes & ~next.stored != 0 { next.has_loaded_unstored = true }
       }
 
       event = next.processor.step(program, edit memory, edit input) catch _ { panic("none faults") }
@@ -110,10 +127,20 @@ fn explore(code: Str) -> Setup {
     if run.is_finished { sure_bytes &= run.stored }
   }
 
-  Setup { code, sure_bytes }
+  Setup {
+    code,
+    sure_bytes,
+    may_store: runs.any(run => run.stored != 0),
+    may_load_unstored: runs.any(run => run.has_loaded_unstored),
+  }
 }
 
 test "most setups are sure of some bytes, and not of all" {
   setups = List.filled_by(40, seed => Setup(seed))
   expect setups.count(setup => 0 < setup.sure_bytes < 0xffff) >= 25
+}
+
+test "many setups load just what they've stored, and many don't" {
+  setups = List.filled_by(40, seed => Setup(seed, has_loads: true))
+  expect 10 <= setups.count(setup => setup.may_load_unstored) <= 30
 }
