@@ -4,11 +4,6 @@
 SPEC.md speaks of one initializer for each global. README.md says what's done if several routines
 write it. The first three of these can give a wrong answer with no warning.
 
-1. **What if two initializers of a `data` global both read it?** They're taken for updaters of a
-   counter, and keep link order, except that the global's own module goes first. So a routine that
-   sets the global and then reads it back may run after one that updates it, or that works out
-   another field from it. The alternative is a cycle, which would refuse every shared counter, or a
-   way to declare the initializer.
 5. **Should routines wait for bytes, and not for whole globals?** Today, two that each set and read
    their own field of one `blank` global are a cycle, and reading a field that nothing fills in gets
    no warning.

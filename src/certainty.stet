@@ -1,4 +1,4 @@
-// Narrows what a routine may do to what it's sure to have done when it returns.
+// Finds the bytes that a routine is sure to store, and those that it may load before storing them.
 //
 // This runs a function on the registers that follow from constants. At a branch that they don't
 // decide it takes both paths, and where paths meet it keeps what they have in common. A loop is run
@@ -35,8 +35,12 @@ const memorable_steps = 64
 type Registers = [Word?; register_count]
 const zeroed: Registers = [word.zero; register_count]
 
-// What a call is sure to have done if it returns.
-pub data Summary { stored: List<Span> = [], answer: Word? = none, may_return: Bool = true }
+pub data Summary {
+  stored: List<Span> = [],  // what a call is sure to have stored if it returns
+  needed: List<Span> = [],  // what it may load before it has stored it
+  answer: Word? = none,
+  may_return: Bool = true,
+}
 
 pub type Certainty {
   program: read Program,
@@ -125,6 +129,7 @@ type Walk {
   positions: Frozen<List<Position>>,
   depth: Int,
   common: ByteSet = ByteSet(),  // Every route has stored these, so a branch needn't copy them.
+  needed: ByteSet = ByteSet(),
   pending: List<Route>,
   loops: Map<u32, Loop> = Map(),
 }
@@ -152,14 +157,18 @@ fn Certainty.finish(edit self, edit walk: Walk) -> Summary fails OutOfSteps {
     }
 
     if route.at == machine.code_of(@program, walk.function).size {
-      return Summary { stored: walk.common.runs(), answer: route.registers[0] }
+      return Summary {
+        stored: walk.common.runs(),
+        needed: walk.needed.runs(),
+        answer: route.registers[0],
+      }
     }
 
     is_head = walk.positions[route.at].loop_end is not none
     if not is_head or walk.begin_turn(edit route, @steps) { @advance(edit walk, route) }
   }
 
-  Summary { may_return: false }
+  Summary { needed: walk.needed.runs(), may_return: false }
 }
 
 fn Certainty.spend(edit self, steps: Int) {
@@ -223,11 +232,17 @@ fn Certainty.advance(edit self, edit walk: Walk, take route: Route) fails OutOfS
         route.registers[to] = route.compute(operator, left, right)
       :input(to) => route.registers[to] = none
       :output(_) => {}
-      :load(width, to, from) =>
-        route.registers[to] = @fixed_pointer(@places(walk, route, from, width))
-      :store(width, to, _) => if @places(walk, route, to, width) is [only]
-          and @sure_span(only) is some(span) {
-        route.stored.add(span)
+      :load(width, to, from) => {
+        sources = @places(walk, route, from, width)
+        for source in sources {
+          if @possible_span(source) is some(span) { @note_load(edit walk, route, span) }
+        }
+
+        route.registers[to] = @fixed_pointer(sources)
+      }
+      :store(width, to, _) => {
+        targets = @places(walk, route, to, width)
+        if targets is [only] and @sure_span(only) is some(span) { route.stored.add(span) }
       }
       :call(callee, count) => return @call(edit walk, route, route.value(callee), count)
       :branch(if_zero, tested, target) => {
@@ -260,16 +275,34 @@ fn Certainty.call(edit self, edit walk: Walk, route: Route, target: Word?, count
   }
 }
 
+fn read_place(effect: Effect) -> Place? {
+  if effect.action is :read(place) { place } else { none }
+}
+
+fn written_place(effect: Effect) -> Place? {
+  if effect.action is :write(place) { place } else { none }
+}
+
 fn callees_of(effects: [Effect]) -> List<ContextId> {
   effects.filter_map(effect => if effect.action is :call(callee) { callee } else { none })
 }
 
 fn Certainty.resume(edit self, edit walk: Walk, take route: Route, callee: Summary) {
   @spend(callee.stored.size)
+  for span in callee.needed { @note_load(edit walk, route, span) }
   route.stored.extend(callee.stored)
   route.registers[0] = callee.answer
   next = route.at + 1
   if callee.may_return { @send(edit walk, route, next) }
+}
+
+fn Certainty.note_load(edit self, edit walk: Walk, route: Route, loaded: Span) {
+  @spend(1)
+  for gap in walk.common.gaps(loaded) {
+    unstored = route.stored.gaps(gap)
+    @spend(1 + unstored.size)
+    walk.needed.extend(unstored)
+  }
 }
 
 // Where a load or a store may go. If its address isn't known here, the analysis says.
@@ -288,15 +321,15 @@ fn Certainty.places(
 
   effects = analysis.effects_between(@analysis.effects[walk.context], route.at, route.at + 1)
   @spend(effects.size)
-  effects.filter_map(effect => if effect.action is :read(place) | :write(place) {
-    place
-  } else {
-    none
-  })
+  effects.filter_map(effect => read_place(effect) else written_place(effect))
 }
 
 fn Certainty.sure_span(self, place: Place) -> Span? {
   if @tracked.has(place.global()) { spans.exactly(@program, place) } else { none }
+}
+
+fn Certainty.possible_span(self, place: Place) -> Span? {
+  if @tracked.has(place.global()) { spans.around(@program, place) } else { none }
 }
 
 // An address that's given as data, and that nothing changes. A number in memory is unknown.
@@ -307,24 +340,29 @@ fn Certainty.fixed_pointer(self, sources: [Place]) -> Word? {
   if is_address and not @changed_data.overlaps(:exactly(source)) { initial } else { none }
 }
 
-// Counts just the stores that have one possible address, and that no jump or return can skip.
+// Counts every load, and just the stores that have one address and that no jump or return can skip.
 fn Certainty.rough_summary(edit self, start: ContextId) -> Summary {
   if @rough_summaries.get(start) is some(known) { return known }
-  var summary = Summary {}
-  _ = graph.reachable([start], context => {
-    @steps += @analysis.effects[context].size
-    effects = @sure_effects(context)
-    for effect in effects {
-      if effect.action is :write(place) and @sure_span(place) is some(span) {
-        summary.stored.push(span)
-      }
-    }
+  possible = through_calls(start, context => copy @analysis.effects[context])
+  sure = through_calls(start, context => @sure_effects(context))
+  @steps += possible.size
+  stored = ByteSet.of(sure.filter_map(effect => @sure_span(try written_place(effect))))
+  needed = ByteSet.of(possible.filter_map(effect => @possible_span(try read_place(effect))))
+  summary = Summary { stored: stored.runs(), needed: needed.runs() }
+  @rough_summaries[start] = summary
+  summary
+}
 
+// A context's effects, and those of all that they call.
+fn through_calls(start: ContextId, effects_of: fn(ContextId) -> List<Effect>) -> List<Effect> {
+  var found = List<Effect>()
+  _ = graph.reachable([start], context => {
+    effects = effects_of(context)
+    found.extend(effects)
     callees_of(effects)
   })
 
-  @rough_summaries[start] = summary
-  summary
+  found
 }
 
 // An effect is sure if its instruction can't be skipped, and could have no other effect.

@@ -6,26 +6,29 @@ fn tracking_all(program: Program, found: Analysis) -> Certainty {
   Certainty(program, found, Set.of(List.filled_by(program.symbols.size, id => SymbolId(id))))
 }
 
-fn check_sure_writes(linked: Linked, seed: u32) {
+fn check_summaries(linked: Linked, seed: u32) {
   recording = random_programs.record(linked.program, linked.main, seed)
-  if recording.behavior.fault is not none or recording.is_cut_off() { return }
+  has_finished = recording.behavior.fault is none and not recording.is_cut_off()
   found = analysis.analyze(linked.program)
   var sure = tracking_all(linked.program, found)
+  if seed % 5 == 0 { sure.step_limit = 20 }
   for routine in 0..found.roots.size {
+    summary = sure.of(Routine(routine))
+    needed = ByteSet.of(summary.needed)
     var made = ByteSet()
     for access in recording.accesses.filter(access => access.turn == routine) {
       Location { global, offset, width } = access.location
-      if access.is_write {
-        made.add(Span { global, start: offset, end: offset + width.bytes })
-      }
+      span = Span { global, start: offset, end: offset + width.bytes }
+      if access.is_write { made.add(span) }
+      expect made.gaps(span).all(gap => needed.covers(gap))
     }
 
-    expect sure.of(Routine(routine)).stored.all(span => made.covers(span))
+    expect not has_finished or summary.stored.all(span => made.covers(span))
   }
 }
 
-test "a real run makes each write that was called sure" (seed: u32) {
-  random_programs.for_each(seed, check_sure_writes)
+test "a real run makes each write that was called sure, and needs no unforeseen byte" (seed: u32) {
+  random_programs.for_each(seed, check_summaries)
 }
 
 // The bytes of `t` that a routine is sure to store, as in "0..4 8..12".
@@ -81,4 +84,23 @@ test "past its limits, a routine is still sure of the stores that nothing can sk
   expect stored(body, step_limit: 10) == "40..44"
   wrappers = List.filled_by(max_depth + 1, at => "call f{at} | func f{at}").join(" | ")
   expect stored("{wrappers} | {body}") == "40..44"
+}
+
+fn needs_a_value(body: Str) -> Bool {
+  program = samples.linked(["blank t 16 | pub startup main | {body} | {fill}"]).program
+  found = analysis.analyze(program)
+  var sure = tracking_all(program, found)
+  not sure.of(0).needed.is_empty()
+}
+
+test "a load at an unknown index needs a value, unless the whole global has been stored" {
+  expect not needs_a_value("set r0, t | set r1, 16 | call fill, 2 | in r1 | load r0, [t+r1]")
+  expect needs_a_value("set r0, t | set r1, 12 | call fill, 2 | in r1 | load r0, [t+r1]")
+  expect needs_a_value("in r1 | store [t+r1], 1 | load r0, [t+r1]")
+}
+
+test "a recursion may read back what was stored before it" {
+  recursion = "func f | in r1 | jz r1, end | call f | load r0, [t] | end:"
+  expect not needs_a_value("store [t], 1 | call f | {recursion}")
+  expect needs_a_value("storeb [t], 1 | call f | store [t], 1 | {recursion}")
 }

@@ -7,7 +7,7 @@ import ./linker { Linked }
 import ./overwrites { Overwrite, Store, Writer }
 import ./places { Place, Region }
 import ./schedule { Barrier, Wait }
-import ./spans { ByteSet }
+import ./spans { ByteSet, Span }
 import ./updates { UpdateWaits }
 import ./word { SymbolId }
 
@@ -22,7 +22,9 @@ pub type Dependencies {
   // The bytes that the routines of a global's own module may write, and those that they're sure to.
   written_at_home: Region = Region(),
   set_at_home: ByteSet = ByteSet(),
-  // The bytes of shared blank globals that an initializer which doesn't read them is sure to set.
+  // The initializers of a shared global that read it, but only where they've stored already.
+  reads_back: Set<(Routine, SymbolId)> = Set(),
+  // The bytes of shared globals that an initializer which doesn't update them is sure to set.
   set_by_setters: ByteSet = ByteSet(),
   // The uses of each global that several routines write.
   contested: List<(SymbolId, Uses)> = [],
@@ -77,17 +79,39 @@ fn Dependencies.find_sure_stores(edit self, linked: Linked, analysis: Analysis, 
     }
   }
 
-  var initialized = Map<Routine, Set<SymbolId>>()
+  @find_setters(linked, all_uses, shared, edit sure)
+}
+
+// Tells the initializers that set a shared global from those that update it.
+fn Dependencies.find_setters(
+  edit self,
+  linked: Linked,
+  all_uses: [Uses],
+  shared: [SymbolId],
+  edit sure: Certainty,
+) {
+  var initialized = Map<Routine, List<Span>>()
   for global in shared {
-    for routine in @initializers(linked, all_uses[global]) {
-      if not all_uses[global].has_reader(routine) {
-        initialized.get_or_insert(routine, Set()).add(global)
-      }
+    for (writer, place) in all_uses[global].writes {
+      if not @initializes(linked, writer, place) { continue }
+      initialized.get_or_insert(writer, []).push(spans.around(linked.program, place))
     }
   }
 
-  for routine, globals in initialized {
-    @set_by_setters.extend(sure.of(routine).stored.filter(span => globals.has(span.global)))
+  for routine, written in initialized {
+    summary = sure.of(routine)
+    needed = Set.of(summary.needed.map(span => span.global))
+    var set = ByteSet()
+    for span in written {
+      if all_uses[span.global].has_reader(routine) {
+        if needed.has(span.global) { continue }
+        @reads_back.add((routine, span.global))
+      }
+
+      set.add(span)
+    }
+
+    @set_by_setters.extend(set.intersection(ByteSet.of(summary.stored)).runs())
   }
 }
 
@@ -129,7 +153,7 @@ fn Uses.is_shared(self) -> Bool { @writers((writer, _) => @has_reader(writer)).s
 // Whether each byte of a shared global has a value before any initializer updates it.
 fn Dependencies.is_set_before_updates(self, linked: Linked, uses: Uses) -> Bool {
   uses.is_shared() and not uses.writes.any(((writer, place)) => {
-    uses.has_reader(writer)
+    @rank(linked, writer, place.global(), uses).updates
       and @initializes(linked, writer, place)
       and not @set_by_setters.covers(spans.around(linked.program, place))
   })
@@ -151,35 +175,49 @@ fn Dependencies.add_waits(
   initializers: [Routine],
   uses: Uses,
 ) {
+  var waiting = copy uses.readers
   if linked.program.global(global).is_blank {
     if initializers.is_empty() {
       @unfilled_reads.push(UnfilledRead { reader: uses.readers[0], global })
     }
 
+    // Any initializer may be the first to fill in a byte, so even the updaters wait for them all.
     if not @is_set_before_updates(linked, uses) {
-      return schedule.add_barrier(edit @initializer_waits, global, initializers, uses.readers)
+      waiting.retain(reader => @reads_back.has((reader, global)))
+      others = without(uses.readers, waiting)
+      schedule.add_barrier(edit @initializer_waits, global, initializers, others)
     }
   }
 
-  // The global has a value from the start or from its setters, so initializers that also read it
-  // only wait for those of an earlier rank.
-  var waiting = copy uses.readers
+  // What these read has a value from the start or from a setter, so those that are initializers
+  // only wait for the earlier ranks.
   for rank in Rank.all {
-    peers = initializers.filter(
-      routine => rank_of(uses.has_reader(routine), is_at_home(linked, routine, global)) == rank
-    )
-    is_peer = Set.of(peers)
-    waiting.retain(reader => not is_peer.has(reader))
+    if waiting.is_empty() { return }
+    peers = initializers.filter(routine => @rank(linked, routine, global, uses) == rank)
+    waiting = without(waiting, peers)
     schedule.add_barrier(edit @initializer_waits, global, peers, waiting)
   }
 }
 
-type Rank = setter | home_updater | outside_updater
+table Rank               | updates: Bool {
+  setter                 | false
+  home_reading_setter    | false
+  outside_reading_setter | false
+  home_updater           | true
+  outside_updater        | true
+}
 
-table rank_of(also_reads: Bool, at_home: Bool) -> Rank {
-  false | _     => :setter
-  true  | true  => :home_updater
-  true  | false => :outside_updater
+table rank_of(reads: Bool, only_reads_back: Bool, at_home: Bool) -> Rank {
+  false | _     | _     => :setter
+  true  | true  | true  => :home_reading_setter
+  true  | true  | false => :outside_reading_setter
+  true  | false | true  => :home_updater
+  true  | false | false => :outside_updater
+}
+
+fn Dependencies.rank(self, linked: Linked, routine: Routine, global: SymbolId, uses: Uses) -> Rank {
+  only_reads_back = @reads_back.has((routine, global))
+  rank_of(uses.has_reader(routine), only_reads_back, is_at_home(linked, routine, global))
 }
 
 // A routine that only reads a global also wants to wait for the writers that aren't initializers.

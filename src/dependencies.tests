@@ -63,7 +63,7 @@ fn may_update(found: Analysis, routine: Routine, global: SymbolId) -> Bool {
   touched.reads.has(global) and touched.writes.any(write => write.place.global() == global)
 }
 
-// NOTES.md says that these don't wait for each other, if what they update has a value.
+// README.md says that these don't wait for each other, if what they update has a value.
 fn are_peers(linked: Linked, found: Analysis, a: Routine, b: Routine, global: SymbolId) -> Bool {
   home = linked.module_of[global]
   (module_of(linked, a) == home) == (module_of(linked, b) == home)
@@ -81,6 +81,18 @@ fn has_value(linked: Linked, accesses: [Access], location: Location, turn: Int) 
   not linked.program.global(location.global).is_blank or filled.covers(:exactly(location))
 }
 
+// Whether a turn of a real run loads only those bytes of a global that it has stored already.
+fn only_reads_back(accesses: [Access], global: SymbolId, turn: Int) -> Bool {
+  var stored = Region()
+  for access in accesses {
+    if access.turn != turn or access.location.global != global { continue }
+    if access.is_write { stored.add(:exactly(access.location)) }
+    if not stored.covers(:exactly(access.location)) { return false }
+  }
+
+  true
+}
+
 fn check_no_early_read(linked: Linked, seed: u32) {
   found = analysis.analyze(linked.program)
   order = schedule.order(found.roots.size, find(linked, found).barriers()) catch _ { return }
@@ -91,6 +103,10 @@ fn check_no_early_read(linked: Linked, seed: u32) {
     for other in accesses {
       if other.is_write or other.location.global != global { continue }
       if write.turn <= other.turn { continue }
+      if may_update(found, writer, global) and only_reads_back(accesses, global, other.turn) {
+        continue
+      }
+
       expect are_peers(linked, found, writer, order[other.turn], global)
       expect has_value(linked, accesses, write.location, other.turn)
     }
@@ -257,4 +273,20 @@ test "an initializer goes before the updaters just if no run loads a byte that i
     expect ordered("pub blank t {table_size} | {routines}")
       == if setup.may_store and not sets { "cycle" } else { order }
   }
+}
+
+fn reading_setter(name: Str, address: Str) -> Text {
+  "startup {name} | store [{address}], 1 | load r0, [{address}]"
+}
+
+test "setters that read back go between plain setters and updaters, their own module's first" {
+  home = "pub {each("blank", "data")} t 8 | {updater("u", "t")} | {reading_setter("home", "t")}"
+  others = [reading_setter("a", "t+4"), reading_setter("b", "t+4"), "startup w | store [t+4], 1"]
+  expect ordered("", [others.join(" | "), home]) == "w home a b u"
+}
+
+test "two setters that read back don't wait for each other" {
+  (a, b) = (reading_setter("a", "x"), reading_setter("b", each("x", "x+4")))
+  expect ordered("{a} | {b}") == "a b"
+  expect ordered("{a} | load r0, [y] | {b} | store [y], 1") == "b a"
 }

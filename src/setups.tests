@@ -110,7 +110,8 @@ fn explore(code: Str) -> Setup {
     instruction = machine.fetch(program, run.processor.frame.site)
     List.filled_by(if instruction is :input(_) { 2 } else { 1 }, number => {
       var next = copy run, input = Deque.of([u32(number)])
-      if instruction is :store(width, address, _) | :load(width, _, address) {
+      if instruction is :store(width, address, _) | :load(width, _, address)
+          and run.processor.resolve(address).symbol == 0 {
         bytes = ((u32(1) << width.bytes) - 1) << run.processor.resolve(address).bits
         if instruction is :store(_, _, _) { next.stored |= bytes }
         if bytes & ~next.stored != 0 { next.has_loaded_unstored = true }

@@ -32,6 +32,12 @@ pub type ByteSet {
 
 pub fn ByteSet.new() -> ByteSet { ByteSet {} }
 
+pub fn ByteSet.of(spans: [Span]) -> ByteSet {
+  var set = ByteSet()
+  set.extend(spans)
+  set
+}
+
 pub fn ByteSet.run_count(self) -> Int { @starts.size }
 
 pub fn ByteSet.runs(self) -> List<Span> {

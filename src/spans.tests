@@ -16,9 +16,7 @@ fn bytes_of(spans: [Span]) -> Set<(SymbolId, u32)> {
 
 test "a byte set acts as a set of bytes" (first: List<Sample>, second: List<Sample>) {
   (ours, theirs) = (first.map(each => each.span()), second.map(each => each.span()))
-  var set = ByteSet(), other = ByteSet()
-  set.extend(ours)
-  other.extend(theirs)
+  (set, other) = (ByteSet.of(ours), ByteSet.of(theirs))
   model = bytes_of(ours)
   expect bytes_of(set.runs()) == model and set.byte_count == model.size
   expect bytes_of(set.intersection(other).runs()) == model.intersection(bytes_of(theirs))
