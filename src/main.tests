@@ -318,6 +318,50 @@ test "a setter that reads its value back runs before an updater" with scenarios 
   })
 }
 
+test "setters, a registry, a ring and flags all work in one program" with scenarios {
+  core = """
+    pub data base = 0
+    pub blank count 4
+    startup zero | store [count], 0
+    pub func register | load r0, [count] | add r0, r0, 1 | store [count], r0
+    pub blank level 4
+    startup default_level | store [level], 1
+    pub blank port 8
+    startup default_port | store [port], 80
+    pub blank table 16
+    startup clear | again: | store [table+r1], 0 | add r1, r1, 4 | lt r2, r1, 16 | jnz r2, again
+    pub blank mode 4
+    startup pick | in r0 | jz r0, plain | store [mode], 8 | jump end | plain: | store [mode], 0
+    end:
+    """
+  app = """
+    startup bump | load r0, [base] | add r0, r0, 1 | store [base], r0
+    startup choose | store [base], 100 | load r0, [base]
+    blank seen 4
+    startup tally | load r0, [count] | store [seen], r0
+    startup plugin1 | call register
+    startup plugin2 | call register
+    blank setting 4
+    blank logged 4
+    startup parse | load r0, [level] | store [logged], r0 | store [setting], 9
+    startup apply | load r0, [setting] | store [level], r0
+    startup flag1 | load r0, [table+4] | or r0, r0, 1 | store [table+4], r0 | load r0, [mode]
+    or r0, r0, 1 | store [mode], r0
+    startup flag2 | load r0, [table+4] | or r0, r0, 2 | store [table+4], r0 | load r0, [mode]
+    or r0, r0, 2 | store [mode], r0
+    pub func main | load r0, [base] | out r0 | load r0, [seen] | out r0 | load r0, [logged]
+    out r0 | load r0, [level] | out r0 | load r0, [table+4] | out r0 | load r0, [mode] | out r0
+    """
+  with_objects([app, core], () => {
+    expect run_command("link a.o b.o -o image") == warning("""
+      parse reads level before apply writes it, and may miss the update
+          read   a.o: parse+0: load r0, [level]
+          write  a.o: apply+1: store [level], r0
+      """)
+    expect run_command("run image -i 1") == CommandResult { stdout: "101\n2\n1\n9\n3\n11\n" }
+  })
+}
+
 test "an image's private names are told apart" with scenarios {
   with_objects(["data own 4", "data own 4 | pub func main"], () => {
     expect run_command("link a.o b.o -o image") == CommandResult {}
