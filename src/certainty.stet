@@ -16,17 +16,16 @@ import ./spans { ByteSet, Span }
 import ./stages
 import ./word { SymbolId, Width, Word }
 
-// A loop that takes more steps than these, in all or since it stored a new byte, is treated from
+// A loop that takes more steps than these, in all or since it set a new byte, is treated from
 // then on as one that may end at any turn.
 const max_loop_steps = 10_000_000
 const max_idle_steps = 10_000
 
-// A routine that takes more steps, and a call that's deeper, only get a rough summary.
-const max_routine_steps = 30_000_000
-const max_depth = 200
-
-// Each routine that runs out of steps halves the limit for the rest, down to this.
+// The routines share these steps. Each may take a third of what's left, or else the minimum. One
+// that takes more, and a call that's too deep, only get a rough summary.
+const shared_steps = 90_000_000
 const min_routine_steps = 100_000
+const max_depth = 200
 
 // A call that takes fewer steps is quicker to repeat than to remember.
 const memorable_steps = 64
@@ -53,7 +52,7 @@ pub type Certainty {
   // The calls that are in progress, or were when a routine ran out of steps.
   unfinished: Set<ContextId> = Set(),
   steps: Int = 0,
-  step_limit: Int = max_routine_steps,
+  last_step: Int = 0,  // where the current routine runs out
 }
 
 pub fn Certainty.new(
@@ -73,13 +72,13 @@ pub fn Certainty.new(
 }
 
 pub fn Certainty.of(edit self, routine: Routine) -> Summary {
-  root = @analysis.roots[routine]
-  @steps = 0
-  summary = @summarize(root, zeroed, 0) catch _ {
-    @step_limit = max(@step_limit / 2, min_routine_steps)
-    return @rough_summary(root)
-  }
+  @within_steps(routine, max((shared_steps - @steps) / 3, min_routine_steps))
+}
 
+fn Certainty.within_steps(edit self, routine: Routine, limit: Int) -> Summary {
+  root = @analysis.roots[routine]
+  @last_step = @steps + limit
+  summary = @summarize(root, zeroed, 0) catch _ { return @rough_summary(root) }
   if summary.may_return { summary } else { @rough_summary(root) }
 }
 
@@ -90,9 +89,9 @@ type Route {
   at: u32,
   registers: Registers,
   stored: ByteSet = ByteSet(),  // besides the walk's `common`
-  is_next_turn: Bool = false,
-  priority: Int = 0,
-  arrived: Int = 0,  // This and a loop's times are counts of steps.
+  is_next_turn: Bool = false,   // It has come round a loop.
+  priority: Int = 0,            // The lowest runs next.
+  arrived: Int = 0,             // This and a loop's times are counts of steps.
 }
 
 fn Route.merge(edit self, other: Route) {
@@ -117,8 +116,8 @@ fn Route.compute(self, operator: word.Operator, left: Operand, right: Operand) -
 type Loop {
   entered: Int,
   last_turn: Int,
-  last_gain: Int,
-  byte_count: Int,
+  last_gain: Int,           // when a turn last set a new byte
+  byte_count: Int,          // how much had been stored at the last turn
   any_turn: Route? = none,  // the later turns, merged, once they aren't run one by one
 }
 
@@ -130,6 +129,7 @@ type Walk {
   depth: Int,
   common: ByteSet = ByteSet(),  // Every route has stored these, so a branch needn't copy them.
   needed: ByteSet = ByteSet(),
+  last_set: Int = 0,  // when it last stored to bytes that it hadn't needed
   pending: List<Route>,
   loops: Map<u32, Loop> = Map(),
 }
@@ -173,12 +173,12 @@ fn Certainty.finish(edit self, edit walk: Walk) -> Summary fails OutOfSteps {
 
 fn Certainty.spend(edit self, steps: Int) {
   @steps += steps
-  if @steps > @step_limit { fail OutOfSteps {} }
+  if @steps > @last_step { fail OutOfSteps {} }
 }
 
 // Moves a route on. One that goes round a loop waits until the rest of the turn is done.
 fn Certainty.send(edit self, edit walk: Walk, take route: Route, to: u32) {
-  @spend(walk.pending.size + route.stored.run_count())
+  @spend(walk.pending.size)
   target = walk.positions[to]
   route.is_next_turn = target.rank <= walk.positions[route.at].rank
   route.priority = if route.is_next_turn and target.loop_end is some(end) {
@@ -211,7 +211,7 @@ fn Walk.begin_turn(edit self, edit route: Route, now: Int) -> Bool {
     }
   }
 
-  if byte_count > current.byte_count { current.last_gain = now }
+  if byte_count > current.byte_count and @last_set > current.last_turn { current.last_gain = now }
   may_have_ended = @pending.any(other => other.arrived > current.last_turn)
   is_too_long = now - current.entered > max_loop_steps or now - current.last_gain > max_idle_steps
   if current.any_turn is not none or may_have_ended or is_too_long { current.any_turn = route }
@@ -242,12 +242,18 @@ fn Certainty.advance(edit self, edit walk: Walk, take route: Route) fails OutOfS
       }
       :store(width, to, _) => {
         targets = @places(walk, route, to, width)
-        if targets is [only] and @sure_span(only) is some(span) { route.stored.add(span) }
+        if targets is [only] and @sure_span(only) is some(span) {
+          @note_store(edit walk, edit route, span)
+        }
       }
       :call(callee, count) => return @call(edit walk, route, route.value(callee), count)
       :branch(if_zero, tested, target) => {
         is_taken = route.registers[tested].map(value => value.is_zero() == if_zero)
-        if is_taken is none { @send(edit walk, route, target) }
+        if is_taken is none {
+          @spend(route.stored.run_count())  // This pays for the copy, and for merging it later.
+          @send(edit walk, route, target)
+        }
+
         return @send(edit walk, route, if is_taken == true { target } else { next })
       }
       :jump(target) => return @send(edit walk, route, target)
@@ -288,12 +294,17 @@ fn callees_of(effects: [Effect]) -> List<ContextId> {
 }
 
 fn Certainty.resume(edit self, edit walk: Walk, take route: Route, callee: Summary) {
-  @spend(callee.stored.size)
+  @spend(route.stored.run_count() + callee.stored.size)
   for span in callee.needed { @note_load(edit walk, route, span) }
-  route.stored.extend(callee.stored)
+  for span in callee.stored { @note_store(edit walk, edit route, span) }
   route.registers[0] = callee.answer
   next = route.at + 1
   if callee.may_return { @send(edit walk, route, next) }
+}
+
+fn Certainty.note_store(self, edit walk: Walk, edit route: Route, stored: Span) {
+  route.stored.add(stored)
+  if not walk.needed.covers(stored) { walk.last_set = @steps }
 }
 
 fn Certainty.note_load(edit self, edit walk: Walk, route: Route, loaded: Span) {

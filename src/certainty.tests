@@ -11,9 +11,9 @@ fn check_summaries(linked: Linked, seed: u32) {
   has_finished = recording.behavior.fault is none and not recording.is_cut_off()
   found = analysis.analyze(linked.program)
   var sure = tracking_all(linked.program, found)
-  if seed % 5 == 0 { sure.step_limit = 20 }
+  step_limit = if seed % 5 == 0 { 20 } else { shared_steps }
   for routine in 0..found.roots.size {
-    summary = sure.of(Routine(routine))
+    summary = sure.within_steps(Routine(routine), step_limit)
     needed = ByteSet.of(summary.needed)
     var made = ByteSet()
     for access in recording.accesses.filter(access => access.turn == routine) {
@@ -32,12 +32,11 @@ test "a real run makes each write that was called sure, and needs no unforeseen 
 }
 
 // The bytes of `t` that a routine is sure to store, as in "0..4 8..12".
-fn stored(body: Str, step_limit: Int = max_routine_steps) -> Text {
+fn stored(body: Str, step_limit: Int = shared_steps) -> Text {
   program = samples.linked(["blank t 65536 | pub startup main | {body}"]).program
   found = analysis.analyze(program)
   var sure = Certainty(program, found, Set.of([SymbolId(0)]))
-  sure.step_limit = step_limit
-  sure.of(0).stored.map(span => "{span.start}..{span.end}").join(" ")
+  sure.within_steps(0, step_limit).stored.map(span => "{span.start}..{span.end}").join(" ")
 }
 
 // Fills r1 bytes from r0 on.
@@ -45,6 +44,11 @@ const fill = "func fill | more: | store [r0+r2], 0 | add r2, r2, 4 | lt r3, r2, 
 
 test "a loop is sure of just the bytes that its constants take it to" {
   expect stored("set r0, t+8 | set r1, 60000 | call fill, 2 | {fill}") == "8..60008"
+  expect stored("""
+    more: | set r0, r5 | call put, 1 | add r5, r5, 4 | lt r2, r5, 60000 | jnz r2, more
+    func put | store [t+r0], 0
+    """)
+    == "0..60000"
   expect stored("set r0, t | more: | storeb [r0], 1 | add r0, r0, 3 | eq r1, r0, t+9 | jz r1, more")
     == "0..1 3..4 6..7"
   expect stored(

@@ -93,6 +93,18 @@ add_flags 800000 '
   }
   print "func f60"'
 
+# Each of 2,000 routines adds 1 to every word of a table, so none is worth following to its end.
+generate sweeps '
+  print "data t " 4 * n "|pub func main"
+  for (i = 0; i < 2000; i++) {
+    print "startup s" i "|more:|load r0, [t+r1]|add r0, r0, 1|store [t+r1], r0"
+    print "add r1, r1, 4|lt r2, r1, " 4 * n "|jnz r2, more"
+  }
+  print "startup fill|more:|store [t+r1], 1|add r1, r1, 4|lt r2, r1, " 4 * n "|jnz r2, more"
+  print "load r0, [t+8]"'
+timeout 20 "$PROGRAM" link sweeps.o -o sweeps.image --explain > sweeps.explained
+grep -qx '1. fill (sweeps.o)' sweeps.explained
+
 # One routine counts the nodes of a list that's given as data. Each has a pointer to x, and then its
 # link, which points $1 bytes into the next node. $2 moves r0 from one node to the next.
 count_nodes() {
