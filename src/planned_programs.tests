@@ -211,7 +211,8 @@ fn Plan.has_value_before_updates(self, global: Int) -> Bool {
   for routine in @routines {
     writes = @initializing_writes(routine, global)
     if not routine.needs_value(global) {
-      set.append(writes.filter(write => write.route.is_sure))
+      sure = routine.writes(global).filter(write => write.route.is_sure)
+      set.append(sure.filter(write => write.is_within(writes)))
     } else {
       updated.append(writes)
     }

@@ -50,6 +50,10 @@ test "where many routines write one global, the order and the warnings are the p
   for offset in 0..10 { check_plan(Plan.crowded(10 * Int(seed) + offset)) }
 }
 
+test "a setter's sure store counts if it also initializes those bytes at an unknown index" {
+  check_plan(Plan(3145357844))
+}
+
 // Whether a warning names both routines, and shows an instruction of each with its object file.
 fn Linking.warns(self, linked: Linked, early: Routine, access: Str, late: Routine) -> Bool {
   @warnings.any(warning => {
