@@ -1,16 +1,19 @@
 # Notes
 
 ## Open questions
-SPEC.md speaks of one initializer for each global. README.md says what's done if several routines
-write it. The first three of these can give a wrong answer with no warning.
-
-5. **Should routines wait for bytes, and not for whole globals?** Today, two that each set and read
-   their own field of one `blank` global are a cycle, and reading a field that nothing fills in gets
-   no warning.
+1. **Should a setter that reads back count as not reading, for the warning of an undone write?** The
+   ticket warns only if the later routine "doesn't read the global", and that's taken literally. So
+   if a default is stored and loaded again, it silently undoes an earlier routine's override, when
+   that routine also fills in other bytes.
+2. **Should a module's own update count as setting its global?** It does if the store is sure, which
+   includes loops and both arms of a conditional. Another module's store to those bytes is then an
+   override, so the updater doesn't wait for it, and two such updaters of a `blank` global are a cycle.
+3. **Is one warning enough for each reader that may miss updates?** It gets one for each writer, so a
+   ring through 1,000 readers and 1,000 writers of one global may print a million.
 
 ## Rules that must always hold
-1. No startup routine reads a global before that global's initializer has run. So none reads a
-   byte of a blank global that a later routine is the first to fill in.
+1. No startup routine reads a global before that global's initializer has run, unless it's an
+   initializer too. None reads a byte of a blank global that a later routine is the first to fill in.
 2. Of the routines that are free to run, the one that was linked first runs first.
 3. Nothing that a routine reads or writes is missed, whatever calls and addresses lead to it.
 4. Preloading never changes what a program prints, how it ends, or the memory that `main` finds.
@@ -24,7 +27,8 @@ write it. The first three of these can give a wrong answer with no warning.
 - Link order is the order of the objects on the command line, and then of the routines in each.
 - A routine may read a global that it initializes, even before it writes it. It then sees zeros.
 - A startup routine that reads a blank global which none writes gets a warning, and the link goes on.
-- A reader gets a warning for each global and each writer whose update it may miss.
+- Waits are by whole global, so reading a field that nothing fills in gets no warning.
+- A module's update of its own global that needs a reader's result is a cycle.
 - A routine whose write may be undone gets one warning for each global. It gets a second only if the
   first names an initializer that writes other bytes, and another routine overwrites its own.
 - Each group of routines that wait for each other gets one cycle in the report: a shortest one
