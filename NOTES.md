@@ -1,27 +1,31 @@
 # Notes
 
 ## Open questions
-1. **Should a setter that reads back count as not reading, for the warning of an undone write?** The
-   ticket warns only if the later routine "doesn't read the global", and that's taken literally. So
-   if a default is stored and loaded again, it silently undoes an earlier routine's override, when
-   that routine also fills in other bytes.
-2. **Should a module's own update count as setting its global?** It does if the store is sure, which
-   includes loops and both arms of a conditional. Another module's store to those bytes is then an
-   override, so the updater doesn't wait for it, and two such updaters of a `blank` global are a cycle.
-3. **Is one warning enough for each reader that may miss updates?** It gets one for each writer, so a
-   ring through 1,000 readers and 1,000 writers of one global may print a million.
+1. **Does an override that only reads back count as not reading, as a setter does?** The ticket
+   names setters, which are initializers. I took it for any writer, so an override that stores, loads
+   the value again and so undoes another override gets the warning too.
+2. **Should a dropped wait also silence the warning of an undone write?** It doesn't, since the
+   image checks only loads. So a routine that trusts a heap is still warned if it runs before one of
+   the heap's own module that may write the same bytes. An `after` line silences that.
 
 ## Rules that must always hold
 1. No startup routine reads a global before that global's initializer has run, unless it's an
-   initializer too. None reads a byte of a blank global that a later routine is the first to fill in.
+   initializer too, or a `trusts` line dropped that wait. None reads a byte of a blank global that a
+   later routine is the first to fill in.
 2. Of the routines that are free to run, the one that was linked first runs first.
 3. Nothing that a routine reads or writes is missed, whatever calls and addresses lead to it.
 4. Preloading never changes what a program prints, how it ends, or the memory that `main` finds.
 5. Preloading never adds startup work.
-6. A cycle is reported with the instructions that cause it, and no image is written.
+6. A cycle is reported with the instructions and `after` lines that cause it, and no image is written.
 7. A damaged file is refused with a message, and never crashes the tool.
-8. A routine that only reads a global sees every startup write to it, or the link warns.
+8. A routine that only reads a global sees every startup write to it, or the link warns, apart from
+   a write that an `after` line puts later, or whose wait a `trusts` line dropped.
 9. Waiting for updates never turns a link into a cycle.
+10. In every image, each `after` line is obeyed, and so is each wait for an initializer that wasn't
+    dropped.
+11. Where a wait was dropped, the routine faults before it gets an unfilled byte of that global, with
+    or without preloading.
+12. If a program links without its `trusts` lines, adding them leaves its image the same.
 
 ## Other rules
 - Link order is the order of the objects on the command line, and then of the routines in each.
@@ -29,6 +33,10 @@
 - A startup routine that reads a blank global which none writes gets a warning, and the link goes on.
 - Waits are by whole global, so reading a field that nothing fills in gets no warning.
 - A module's update of its own global that needs a reader's result is a cycle.
+- A module's own update counts as setting its global if the store is sure. Another module's store to
+  those bytes is then an override.
+- A reader gets one warning of missed updates for each global. It names the first such writer to run
+  that no `after` line silences.
 - A routine whose write may be undone gets one warning for each global. It gets a second only if the
   first names an initializer that writes other bytes, and another routine overwrites its own.
 - Each group of routines that wait for each other gets one cycle in the report: a shortest one
@@ -39,6 +47,14 @@
 - An image holds a preloaded global up to its last word that isn't zero, so one store at the end of
   64 MiB makes an image of 32 MiB.
 - An output that's also an input is refused.
+- In an order file, a name that several objects define is ambiguous whatever its kinds are, and even
+  if one is public. An object's name may have spaces and colons, but not `;`.
+- An order file that isn't UTF-8 counts as unreadable. Only its first mistake is reported.
+- A repeated rule is shown with its first line, and a routine's own `trusts` line is shown rather
+  than a `*`. But each `trusts` line that covers no dropped wait gets a warning, even beside a cycle.
+- A broken promise's message gives the load's offset, and that of its first unfilled byte.
+- A routine that's wholly preloaded has had its promises checked by the link, so the image has no
+  check for it, though `--explain` lists one.
 - If a routine reaches one call with over 32 different lists of arguments, the analysis forgets the
   later ones' numbers and offsets. It forgets their globals too only after 1,000 more combinations
   of globals than the program has symbols. The routine then seems to touch every global.
