@@ -265,13 +265,14 @@ fn turns_in(order: [Routine]) -> List<Int> {
 
 pub data MissedUpdate { reader: Routine, global: SymbolId, writer: Routine }
 
-// Visits each dropped wait whose reader runs first. There may be too many pairs to hold in a list.
+// Visits each reader and global with the first writer that comes too late for it.
 pub fn Dependencies.each_missed_update(self, order: [Routine], visit: fn(MissedUpdate)) {
   turns = turns_in(order)
   for barrier in @update_waits.dropped {
     writers = barrier.initializers.sorted_by(writer => turns[writer])
     for reader in barrier.readers {
-      for writer in writers[writers.partition_point(each => turns[each] < turns[reader])..] {
+      later = writers[writers.partition_point(each => turns[each] < turns[reader])..]
+      if later.first() is some(writer) {
         visit(MissedUpdate { reader, global: barrier.global, writer })
       }
     }

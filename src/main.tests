@@ -270,6 +270,29 @@ test "a parser may read the default that its own result overrides, with a warnin
   })
 }
 
+// Both writers need the parser's result, and `second` runs first.
+const parser_and_two_writers = """
+  blank setting 4 | blank ready 4 | pub func main
+  startup parse | load r0, [level] | store [setting], 9
+  startup first | load r0, [ready] | store [level], r0
+  startup second | load r0, [setting] | store [level], r0 | store [ready], 1
+  """
+
+const log_level = "pub blank level 4 | startup default_level | store [level], 1"
+
+test "a reader is warned of just the first update that it may miss" with scenarios {
+  with_objects([parser_and_two_writers, log_level], () => {
+    expect run_command("link a.o b.o -o image") == warning("""
+      parse reads level before second writes it, and may miss the update
+          read   a.o: parse+0: load r0, [level]
+          write  a.o: second+1: store [level], r0
+      preinit: warning: second writes level before first overwrites it
+          write  a.o: second+1: store [level], r0
+          write  a.o: first+1: store [level], r0
+      """)
+  })
+}
+
 fn flag_setter(bit: Int) -> Text {
   "startup flag{bit} | load r0, [table+4] | or r0, r0, {bit} | store [table+4], r0"
 }

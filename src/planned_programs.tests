@@ -279,13 +279,15 @@ fn Plan.each_pair(self, order: [Text], visit: fn(Routine, Routine, Int)) {
   }
 }
 
-// The first line of the warning for each write that comes too late for a routine that only reads.
+// The first line of the warning for each routine that only reads a global, and runs before a write.
 pub fn Plan.missed_updates(self, order: [Text]) -> List<Text> {
-  var missed = List<Text>()
+  var missed = List<Text>(), warned = Set<Text>()
   @each_pair(order, (early, late, global) => {
     if early.only_reads(global) and not late.writes(global).is_empty() {
       access = "{early.name} reads {@globals[global].name}"
-      missed.push("{access} before {late.name} writes it, and may miss the update")
+      if warned.add(access) {
+        missed.push("{access} before {late.name} writes it, and may miss the update")
+      }
     }
   })
 

@@ -67,6 +67,10 @@ fn first_site(linked: Linked, routine: Routine) -> Text {
   "{linked.module_names[module]}: {name_of(linked, routine)}+"
 }
 
+fn may_write(touched: Footprint, global: SymbolId) -> Bool {
+  touched.writes.any(write => write.place.global() == global)
+}
+
 fn check_no_silent_miss(linked: Linked, seed: u32) {
   linking = link(linked) else return
   effects = analysis.analyze(linked.program)
@@ -74,11 +78,13 @@ fn check_no_silent_miss(linked: Linked, seed: u32) {
   run = random_programs.record(linked.program.in_order(linking.order), linked.main, seed)
   uses = Set.of(run.accesses.map(each => (each.turn, each.location.global, each.is_write)))
   for (turn, global, _) in uses {
-    if footprints[turn].writes.any(write => write.place.global() == global) { continue }
+    if may_write(footprints[turn], global) { continue }
     access = "reads {linked.program.symbols[global].name}"
+    first = footprints[turn..].find_where(touched => may_write(touched, global))
     for later in turn + 1..linking.order.size {
       expect not uses.has((later, global, true))
-        or linking.warns(linked, linking.order[turn], access, linking.order[later])
+        or (first is some(distance)
+          and linking.warns(linked, linking.order[turn], access, linking.order[turn + distance]))
     }
   }
 }
