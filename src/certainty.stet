@@ -41,6 +41,8 @@ pub data Summary {
   may_return: Bool = true,
 }
 
+pub fn Summary.needed_globals(self) -> Set<SymbolId> { Set.of(@needed.map(span => span.global)) }
+
 pub type Certainty {
   program: read Program,
   analysis: read Analysis,

@@ -22,8 +22,9 @@ pub type Dependencies {
   // The bytes that the routines of a global's own module may write, and those that they're sure to.
   written_at_home: Region = Region(),
   set_at_home: ByteSet = ByteSet(),
-  // The initializers of a shared global that read it, but only where they've stored already.
-  reads_back: Set<(Routine, SymbolId)> = Set(),
+  // For each initializer that reads a shared global, whether that's only where it has stored
+  // already.
+  reads_back: Map<(Routine, SymbolId), Bool> = Map(),
   // The bytes of shared globals that an initializer which doesn't update them is sure to set.
   set_by_setters: ByteSet = ByteSet(),
   // The uses of each global that several routines write.
@@ -100,12 +101,12 @@ fn Dependencies.find_setters(
 
   for routine, written in initialized {
     summary = sure.of(routine)
-    needed = Set.of(summary.needed.map(span => span.global))
+    needed = summary.needed_globals()
     var set = ByteSet()
     for span in written {
       if all_uses[span.global].has_reader(routine) {
+        @reads_back[(routine, span.global)] = not needed.has(span.global)
         if needed.has(span.global) { continue }
-        @reads_back.add((routine, span.global))
       }
 
       set.add(span)
@@ -183,7 +184,7 @@ fn Dependencies.add_waits(
 
     // Any initializer may be the first to fill in a byte, so even the updaters wait for them all.
     if not @is_set_before_updates(linked, uses) {
-      waiting.retain(reader => @reads_back.has((reader, global)))
+      waiting.retain(reader => @reads_back.get((reader, global)) == true)
       others = without(uses.readers, waiting)
       schedule.add_barrier(edit @initializer_waits, global, initializers, others)
     }
@@ -216,7 +217,7 @@ table rank_of(reads: Bool, only_reads_back: Bool, at_home: Bool) -> Rank {
 }
 
 fn Dependencies.rank(self, linked: Linked, routine: Routine, global: SymbolId, uses: Uses) -> Rank {
-  only_reads_back = @reads_back.has((routine, global))
+  only_reads_back = @reads_back.get((routine, global)) == true
   rank_of(uses.has_reader(routine), only_reads_back, is_at_home(linked, routine, global))
 }
 
@@ -279,8 +280,15 @@ pub fn Dependencies.each_missed_update(self, order: [Routine], visit: fn(MissedU
   }
 }
 
-pub fn Dependencies.overwrites(self, linked: Linked, order: [Routine]) -> List<Overwrite> {
+pub fn Dependencies.overwrites(
+  self,
+  linked: Linked,
+  analysis: Analysis,
+  order: [Routine],
+) -> List<Overwrite> {
   turns = turns_in(order)
+  var sure = Certainty(linked.program, analysis, Set.of(@contested.map(each => each.0)))
+  var needs = Map<Routine, Set<SymbolId>>()
   var found = List<Overwrite>()
   for (global, uses) in @contested {
     var writers = List<Writer>()
@@ -292,12 +300,15 @@ pub fn Dependencies.overwrites(self, linked: Linked, order: [Routine]) -> List<O
         turn: turns[routine],
         stores,
         is_at_home: at_home,
-        also_reads: uses.has_reader(routine),
         only_overrides: not at_home and stores.all(store => @written_at_home.covers(store.1)),
       })
     }
 
-    found.append(overwrites.find(writers))
+    found.append(overwrites.find(writers, routine => {
+      if not uses.has_reader(routine) { return false }
+      if @reads_back.get((routine, global)) is some(only_reads_back) { return not only_reads_back }
+      needs.get_or_insert_by(routine, () => sure.of(routine).needed_globals()).has(global)
+    }))
   }
 
   found

@@ -219,6 +219,24 @@ test "an override that's undone gets a warning, even if its routine fills in oth
   })
 }
 
+test "a default that's stored and loaded again undoes an override with a warning" with scenarios {
+  home = "pub blank port 8 | pub func main | startup init | store [port], 80 | load r0, [port]"
+  with_objects(["startup tweak | store [port+4], 5 | store [port], 9", home], () => {
+    expect run_command("link {each("a.o b.o", "b.o a.o")} -o image") == warning("""
+      tweak writes port before init overwrites it
+          write  a.o: tweak+1: store [port], 9
+          write  b.o: init+0: store [port], 80
+      """)
+  })
+}
+
+test "a routine that builds on an earlier write undoes nothing" with scenarios {
+  home = "pub blank port 8 | pub func main | startup init | load r0, [port] | store [port], r0"
+  with_objects(["startup tweak | store [port+4], 5 | store [port], 9", home], () => {
+    expect run_command("link a.o b.o -o image") == CommandResult {}
+  })
+}
+
 test "two overrides that a wait swaps get a warning" with scenarios {
   home = "pub blank port 4 | startup init | store [port], 80 | pub func main"
   first = "startup first | load r0, [y] | call put, 1 | func put | store [port], r0"

@@ -13,7 +13,6 @@ pub data Writer {
   turn: Int,
   stores: [Store],
   is_at_home: Bool,
-  also_reads: Bool,
   only_overrides: Bool,  // It's in another module, and the global's own may write all that it does.
 }
 
@@ -21,13 +20,15 @@ pub type Kind = initializes | overwrites
 
 pub data Overwrite { early: Store, late: Store, kind: Kind }
 
-pub fn find(take writers: List<Writer>) -> List<Overwrite> {
+// A routine that builds on the global's value undoes nothing. Telling whether one does may be slow,
+// so `updates` is only asked of those that run later than expected.
+pub fn find(take writers: List<Writer>, updates: fn(Routine) -> Bool) -> List<Overwrite> {
   // This is the order that users expect. A writer's position in it is its rank.
   writers.sort_by(writer => (not writer.is_at_home, writer.routine))
   initializer = writers.max_by(writer => (not writer.only_overrides, writer.turn)) else return []
   var found = List<Overwrite>(), initialized = Stores {}
   initialized.add(initializer.stores, 0)
-  for rank, swapped in against_rank(writers) {
+  for rank, swapped in against_rank(writers, updates) {
     writer = writers[rank]
     if writer.only_overrides and writer.turn < initializer.turn {
       clash = initialized.clash(writer.stores, below: 1)
@@ -43,17 +44,29 @@ pub fn find(take writers: List<Writer>) -> List<Overwrite> {
 }
 
 // For each writer, a store that may undo it, by a routine that was expected to run first.
-fn against_rank(writers: [Writer]) -> List<Overwrite?> {
+fn against_rank(writers: [Writer], updates: fn(Routine) -> Bool) -> List<Overwrite?> {
   var found: List<Overwrite?> = List.filled(writers.size, none), later = Stores {}
   ranks = List.filled_by(writers.size, rank => Int(rank)).sorted_by(rank => writers[rank].turn)
   if ranks.is_sorted() { return found }
+  is_late = overtaken(ranks)
   for rank in reverse ranks {
     writer = writers[rank]
     if later.clash(writer.stores, below: rank) is some((early, late)) {
       found[rank] = Overwrite { early, late, kind: :overwrites }
     }
 
-    if not writer.also_reads { later.add(writer.stores, rank) }
+    if is_late[rank] and not updates(writer.routine) { later.add(writer.stores, rank) }
+  }
+
+  found
+}
+
+// Says of each rank whether a higher one comes before it.
+fn overtaken(ranks: [Int]) -> List<Bool> {
+  var found = List.filled(ranks.size, false), highest = 0
+  for rank in ranks {
+    found[rank] = rank < highest
+    highest = max(highest, rank)
   }
 
   found

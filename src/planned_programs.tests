@@ -327,7 +327,7 @@ pub fn Plan.overwrites(self, order: [Text]) -> List<Overwrite> {
       late.module == global.module
     }
 
-    if not is_unexpected or not late.reads(id).is_empty() { return }
+    if not is_unexpected or late.needs_value(id) { return }
     for lost in early.writes(id) {
       for kept in late.writes(id) {
         if not lost.offsets().any(offset => kept.offsets().has(offset)) { continue }

@@ -121,7 +121,7 @@ pub fn Reporter.each_warning(self, order: [Routine], warn: fn(Str)) {
     )
   })
 
-  for each in @dependencies.overwrites(@linked, order) {
+  for each in @dependencies.overwrites(@linked, @analysis, order) {
     (early, late) = (@routine_name(each.early.0), @routine_name(each.late.0))
     var text = "{early} writes {@name(each.early.1.global())} before {late} {each.kind.name} it"
     for (writer, place) in [each.early, each.late] {
