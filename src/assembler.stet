@@ -11,7 +11,7 @@ pub data Error { line_number: Int, message: Text }
 type Mistake { message: Text }
 
 // A line with no comment, and no space around it.
-type Line { number: Int, text: Str }
+pub data Line { number: Int, text: Str }
 
 type Keyword = data | blank | func | startup
 
@@ -43,7 +43,7 @@ pub fn assemble(source: Str) -> Program {
   assembler.object
 }
 
-fn significant_lines(source: Str) -> List<Line> {
+pub fn significant_lines(source: Str) -> List<Line> {
   var lines = List<Line>()
   for index, line in source.lines() {
     text = line.cut(';').0.trim()

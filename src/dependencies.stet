@@ -4,9 +4,10 @@ import ./analysis { Analysis }
 import ./certainty { Certainty }
 import ./footprint { Footprint, Routine }
 import ./linker { Linked }
+import ./order_file { Rules }
 import ./overwrites { Overwrite, Store, Writer }
 import ./places { Place, Region }
-import ./schedule { Barrier, Wait }
+import ./schedule { Barrier }
 import ./spans { ByteSet, Span }
 import ./updates { UpdateWaits }
 import ./word { SymbolId }
@@ -14,8 +15,10 @@ import ./word { SymbolId }
 pub data UnfilledRead { reader: Routine, global: SymbolId }
 
 pub type Dependencies {
-  // A ring of waits for initializers is a cycle, while a wait for an update gives way.
-  initializer_waits: List<Barrier> = [],
+  pub readonly rules: Rules,
+  // The waits for initializers and those of `after` lines. A ring of these is a cycle, while a wait
+  // for an update gives way.
+  firm_waits: List<Barrier> = [],
   update_waits: UpdateWaits = UpdateWaits {},
   // The first reader of each blank global that no startup routine writes.
   pub readonly unfilled_reads: List<UnfilledRead> = [],
@@ -34,8 +37,8 @@ pub type Dependencies {
 // Both lists are in link order.
 type Uses { readers: List<Routine> = [], writes: List<Store> = [] }
 
-pub fn find(linked: Linked, analysis: Analysis) -> Dependencies {
-  var found = Dependencies {}, all_uses = List.filled(linked.program.symbols.size, Uses {})
+pub fn find(linked: Linked, analysis: Analysis, take rules: Rules = Rules {}) -> Dependencies {
+  var found = Dependencies { rules }, all_uses = List.filled(linked.program.symbols.size, Uses {})
   for routine in 0..Routine(analysis.roots.size) {
     touched = Footprint(analysis, routine)
     for global, _ in touched.reads { all_uses[global].readers.push(routine) }
@@ -49,8 +52,9 @@ pub fn find(linked: Linked, analysis: Analysis) -> Dependencies {
 
   found.find_sure_stores(linked, analysis, all_uses)
   for global, uses in all_uses { found.add_global(linked, SymbolId(global), uses) }
+  found.firm_waits.append(found.rules.barriers())
   wanted = found.wanted_updates(linked, all_uses)
-  found.update_waits = updates.choose(analysis.roots.size, found.initializer_waits, wanted)
+  found.update_waits = updates.choose(analysis.roots.size, found.firm_waits, wanted)
   for global, uses in take all_uses {
     if uses.writers((_, _) => true).size > 1 { found.contested.push((SymbolId(global), uses)) }
   }
@@ -58,7 +62,7 @@ pub fn find(linked: Linked, analysis: Analysis) -> Dependencies {
   found
 }
 
-pub fn Dependencies.barriers(self) -> List<Barrier> { @initializer_waits + @update_waits.kept }
+pub fn Dependencies.barriers(self) -> List<Barrier> { @firm_waits + @update_waits.kept }
 
 // What's sure only matters for a global that several modules write, or several routines update.
 fn Dependencies.find_sure_stores(edit self, linked: Linked, analysis: Analysis, all_uses: [Uses]) {
@@ -186,7 +190,7 @@ fn Dependencies.add_waits(
     if not @is_set_before_updates(linked, uses) {
       waiting.retain(reader => @reads_back.get((reader, global)) == true)
       others = without(uses.readers, waiting)
-      schedule.add_barrier(edit @initializer_waits, global, initializers, others)
+      schedule.add_barrier(edit @firm_waits, global, initializers, others)
     }
   }
 
@@ -196,7 +200,7 @@ fn Dependencies.add_waits(
     if waiting.is_empty() { return }
     peers = initializers.filter(routine => @rank(linked, routine, global, uses) == rank)
     waiting = without(waiting, peers)
-    schedule.add_barrier(edit @initializer_waits, global, peers, waiting)
+    schedule.add_barrier(edit @firm_waits, global, peers, waiting)
   }
 }
 
@@ -239,18 +243,18 @@ fn without(routines: [Routine], others: [Routine]) -> List<Routine> {
   routines.filter(routine => not is_other.has(routine))
 }
 
-pub data EarlyRead { wait: Wait, is_for_update: Bool }
+pub data EarlyRead { global: SymbolId, writer: Routine, is_for_update: Bool }
 
 // For each routine that would read too early if the routines ran in link order, one such read.
 pub fn Dependencies.early_reads(self) -> Map<Routine, EarlyRead> {
   var early = Map<Routine, EarlyRead>()
   for index, barrier in @barriers() {
+    global = barrier.global else continue
     initializer = barrier.initializers.last() else panic("a barrier has an initializer")
-    is_for_update = index >= @initializer_waits.size
+    is_for_update = index >= @firm_waits.size
     for reader in barrier.readers {
-      wait = Wait { reader, global: barrier.global, initializer }
       if reader < initializer {
-        _ = early.get_or_insert(reader, EarlyRead { wait, is_for_update })
+        _ = early.get_or_insert(reader, EarlyRead { global, writer: initializer, is_for_update })
       }
     }
   }
@@ -270,12 +274,11 @@ pub data MissedUpdate { reader: Routine, global: SymbolId, writer: Routine }
 pub fn Dependencies.each_missed_update(self, order: [Routine], visit: fn(MissedUpdate)) {
   turns = turns_in(order)
   for barrier in @update_waits.dropped {
+    global = barrier.global else panic("an update is of a global")
     writers = barrier.initializers.sorted_by(writer => turns[writer])
     for reader in barrier.readers {
       later = writers[writers.partition_point(each => turns[each] < turns[reader])..]
-      if later.first() is some(writer) {
-        visit(MissedUpdate { reader, global: barrier.global, writer })
-      }
+      if later.first() is some(writer) { visit(MissedUpdate { reader, global, writer }) }
     }
   }
 }

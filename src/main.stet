@@ -9,6 +9,7 @@ import ./dependencies
 import ./linker { Linked, Module }
 import ./listing
 import ./machine { Machine }
+import ./order_file { Rules }
 import ./preload { Preloaded }
 import ./report { Reporter }
 import ./schedule
@@ -31,6 +32,7 @@ data Assemble {
 
 data Link {
   out: cli.File,     // the image to write
+  order: cli.File?,  // rules that add waits, or break false cycles
   explain: Bool,     // say what each routine touches, and what was done about it
   no_preload: Bool,  // only order the routines
 }
@@ -42,7 +44,7 @@ data Run {
 
 Options is cli.Cli { command as "COMMAND" }
 Assemble is cli.Cli { out as "-o --out" }
-Link is cli.Cli { out as "-o --out" }
+Link is cli.Cli { out as "-o --out", order as "--order FILE" }
 Run is cli.Cli { input as "-i --input" }
 
 table Cause | exit_code: u8 {
@@ -75,12 +77,24 @@ fn read_and_link(files: [cli.File], kind: Kind) -> Linked {
   linker.link(modules) catch e { fail bad_input("{e}") }
 }
 
-fn save(out: cli.File, bytes: [u8], inputs: [cli.File]) {
+fn refuse_if_input(out: cli.File, inputs: [cli.File]) {
   if inputs.any(input => io.is_same_file(input.path(), out.path())) {
     fail Failure { cause: :bad_usage, message: "{out} is an input, so it can't be the output" }
   }
+}
 
+fn save(out: cli.File, bytes: [u8], inputs: [cli.File]) {
+  refuse_if_input(out, inputs)
   io.save(out.path(), bytes)
+}
+
+fn read_rules(options: Link, linked: Linked) -> Rules {
+  file = options.order else return Rules {}
+  refuse_if_input(options.out, [file])
+  text = io.read_text(file.path())
+  order_file.parse("{file}", text, linked) catch e {
+    fail bad_input("{file}:{e.line_number}: {e.message}")
+  }
 }
 
 fn assemble(source: cli.File, options: Assemble) {
@@ -98,8 +112,9 @@ fn link(objects: [cli.File], options: Link) {
   claim never uses files except [files.read, io.is_same_file, io.save]
 
   linked = read_and_link(objects, :object)
+  rules = read_rules(options, linked)
   effects = analysis.analyze(linked.program)
-  needs = dependencies.find(linked, effects)
+  needs = dependencies.find(linked, effects, rules)
   reporter = Reporter { linked, analysis: effects, dependencies: needs }
   order = schedule.order(linked.program.startup.size, needs.barriers()) catch circular {
     fail bad_input(reporter.cycles(circular.cycles))

@@ -410,6 +410,64 @@ test "an image's private names are told apart" with scenarios {
   })
 }
 
+// Links with an order file, in which a `|` stands for a new line.
+fn link_with(rules: Str, arguments: Str = "a.o") -> CommandResult {
+  write_file("order", rules.replace("|", "\n"))
+  run_command("link {arguments} --order order -o image")
+}
+
+const printers = "startup s | out 1 | startup t | out 2 | startup u | out 3 | pub func main"
+
+test "an after line holds a routine back, and ties follow link order" with scenarios {
+  with_objects([printers, "startup s | out 4"], () => {
+    expect link_with("; why | a.o:s after b.o:s | a.o:s after u", "a.o b.o --explain").stdout
+      .contains("""
+        4. s (a.o)
+          waits for s (order:2: a.o:s after b.o:s)
+          waits for u (order:3: a.o:s after u)
+        """)
+    expect run_command("run image") == CommandResult { stdout: "2\n3\n4\n1\n" }
+  })
+}
+
+test "a cycle shows each after line in place of instructions" with scenarios {
+  with_objects([needs_y, "{has_y} | store [y], 6 | startup other"], () => {
+    expect link_with("other after make_x | | make_y after other", "a.o b.o") == refusal(1, """
+      the startup routines can't be ordered
+      circular reads: make_x -> make_y -> other -> make_x
+        make_x reads y, which make_y initializes
+          read   a.o: make_x+0: call get_y
+                 b.o: get_y+0: load r0, [y]
+          write  b.o: make_y+0: store [y], 6
+        order:3: make_y after other
+        order:1: other after make_x
+      """)
+    expect link_with("other after make_y | make_y after other", "a.o b.o").stderr
+      .ends_with("make_y\n  order:2: make_y after other\n  order:1: other after make_y\n")
+    expect read_file_bytes("image") is none
+  })
+}
+
+test "a wait for an update gives way to an after line" with scenarios {
+  app = "startup apply | store [level], 2 | startup show | load r0, [level] | out r0"
+  with_objects([log_level, "{app} | pub func main"], () => {
+    expect link_with("apply after show", "a.o b.o").exit_code == 0
+    expect run_command("run image") == CommandResult { stdout: "1\n" }
+  })
+}
+
+test "an order file that's wrong, unreadable or the output is refused" with scenarios {
+  with_objects([printers], () => {
+    expect link_with("s after t | s after v") == refusal(1, "order:2: v isn't defined")
+    expect run_command("link a.o --order gone -o image")
+      == refusal(2, "gone: no such file or folder")
+    expect read_file_bytes("image") is none
+    expect run_command("link a.o --order order -o ./order")
+      == refusal(2, "./order is an input, so it can't be the output")
+    expect read_file("order") == "s after t \n s after v"
+  })
+}
+
 fn check_cycle_report(plan: Plan, text: Str) {
   var rest = text.trim_prefix("preinit: the startup routines can't be ordered\n")
   expect not rest.is_empty()

@@ -26,9 +26,8 @@ pub fn Reporter.cycles(self, cycles: [List<Wait>]) -> Text {
   for cycle in cycles {
     names = cycle.map(wait => @routine_name(wait.reader))
     text.add("\ncircular reads: {names.join(" -> ")} -> {names[0]}")
-    for wait in cycle { text.add("\n  {@wait_text(wait)}{@evidence(wait)}") }
-    global = cycle[0].global
-    if cycle.all(wait => wait.global == global) {
+    for wait in cycle { text.add("\n  {@reason(wait)}") }
+    if cycle[0].global is some(global) and cycle.all(wait => wait.global == global) {
       text.add("\n  if {@name(global)} is meant to start as zeros, declare it as data")
     }
   }
@@ -36,20 +35,24 @@ pub fn Reporter.cycles(self, cycles: [List<Wait>]) -> Text {
   text
 }
 
-fn Reporter.wait_text(self, wait: Wait, is_for_update: Bool = false) -> Text {
-  (reader, writer) = (@routine_name(wait.reader), @routine_name(wait.initializer))
-  verb = if is_for_update { "updates" } else { "initializes" }
-  "{reader} reads {@name(wait.global)}, which {writer} {verb}"
+fn Reporter.wait_text(self, reader: Routine, global: SymbolId, writer: Routine, verb: Str) -> Text {
+  "{@routine_name(reader)} reads {@name(global)}, which {@routine_name(writer)} {verb}"
 }
 
-fn Reporter.evidence(self, wait: Wait) -> Text {
+fn Reporter.reason(self, wait: Wait) -> Text {
+  global = wait.global else {
+    line = @dependencies.rules.after_line(wait.reader, wait.initializer)
+    return line else panic("a wait is for a global, or comes from a line")
+  }
+
   writer = Footprint(@analysis, wait.initializer)
   write = writer.writes.first_where(write => {
-    write.place.global() == wait.global
+    write.place.global() == global
       and @dependencies.initializes(@linked, wait.initializer, write.place)
   }) else panic("an initializer writes its global")
 
-  @read_text(Footprint(@analysis, wait.reader), wait.global)
+  @wait_text(wait.reader, global, wait.initializer, "initializes")
+    + @read_text(Footprint(@analysis, wait.reader), global)
     + @path_text("write", writer.path_to(write.step))
 }
 
@@ -143,9 +146,14 @@ pub fn Reporter.explanation(self, routines: [Routine], outcomes: [Outcome]) -> T
     touched = Footprint(@analysis, routine)
     text.add(@globals_line("reads", touched.reads.keys()))
     text.add(@globals_line("writes", touched.writes.map(write => write.place.global())))
+    if @dependencies.rules.after.get(routine) is some(earlier) {
+      for other, line in earlier { text.add("  waits for {@routine_name(other)} ({line})\n") }
+    }
+
     if early_reads.get(routine) is some(early) {
-      text.add("  too early in link order: {@wait_text(early.wait, early.is_for_update)}")
-      text.add("{@read_text(touched, early.wait.global)}\n")
+      verb = if early.is_for_update { "updates" } else { "initializes" }
+      text.add("  too early in link order: {@wait_text(routine, early.global, early.writer, verb)}")
+      text.add("{@read_text(touched, early.global)}\n")
     }
 
     if outcomes.get(turn) is some(outcome) { text.add(@outcome_text(outcome)) }

@@ -7,14 +7,14 @@ import ./footprint { Routine }
 import ./word { SymbolId }
 
 // Each reader has to wait for all of the initializers, apart from itself. This takes far less room
-// than an edge for each pair.
-pub data Barrier { global: SymbolId, initializers: InLinkOrder, readers: InLinkOrder }
+// than an edge for each pair. One that comes from `after` lines has no global.
+pub data Barrier { global: SymbolId?, initializers: InLinkOrder, readers: InLinkOrder }
 
 pub type InLinkOrder = List<Routine> where every at in 1..it.size { it[at - 1] < it[at] }
 
 pub fn add_barrier(
   edit barriers: List<Barrier>,
-  global: SymbolId,
+  global: SymbolId?,
   initializers: [Routine],
   readers: [Routine],
 ) {
@@ -24,7 +24,7 @@ pub fn add_barrier(
   barriers.push(Barrier { global, initializers, readers })
 }
 
-pub data Wait { reader: Routine, global: SymbolId, initializer: Routine }
+pub data Wait { reader: Routine, global: SymbolId?, initializer: Routine }
 
 // In a cycle, each wait's initializer is the next one's reader.
 pub data Circular { cycles: List<List<Wait>> }

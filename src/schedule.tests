@@ -73,7 +73,7 @@ fn check_against_plain(count: Size, barriers: [Barrier]) {
       == plain_cycles(count, barriers)
     for cycle in circular.cycles {
       for at, wait in cycle {
-        expect waits_for([barriers[wait.global]], wait.reader, wait.initializer)
+        expect wait.global is some(id) and waits_for([barriers[id]], wait.reader, wait.initializer)
         expect wait.initializer == cycle[(at + 1) % cycle.size].reader
       }
     }

@@ -1,0 +1,118 @@
+// Reads an order file, whose rules say what the analysis can't see.
+
+import ./assembler
+import ./footprint { Routine }
+import ./linker { Linked }
+import ./schedule { Barrier }
+import ./word { SymbolId }
+import ./program
+
+pub data Error { line_number: Int, message: Text }
+
+// A rule and where it's written, as in "app.order:3: banner after console".
+pub type Citation = Text
+
+pub data Rules {
+  // For a routine, those that it has to run after. A repeated rule is cited by its first line.
+  after: Map<Routine, Map<Routine, Citation>> = Map(),
+}
+
+pub fn Rules.after_line(self, late: Routine, early: Routine) -> read Citation? {
+  (try @after.get(late)).get(early)
+}
+
+pub fn Rules.barriers(self) -> List<Barrier> {
+  var barriers = List<Barrier>()
+  for late, earlier in @after {
+    schedule.add_barrier(edit barriers, none, earlier.keys().sorted(), [late])
+  }
+
+  barriers
+}
+
+pub fn parse(file: Str, text: Str, linked: Linked) -> Rules {
+  names = Names(linked)
+  var rules = Rules {}
+  for line in assembler.significant_lines(text) {
+    rules.add(line.text, "{file}:{line.number}", names) catch mistake {
+      fail Error { line_number: line.number, message: mistake.message }
+    }
+  }
+
+  rules
+}
+
+// A mistake whose line isn't known yet.
+type Mistake { message: Text }
+
+fn Rules.add(edit self, line: Str, position: Str, names: Names) {
+  (left, verb, right) = split_rule(line)
+    else fail Mistake { message: "expected 'A after B', but found '{line}'" }
+
+  citation = "{position}: {left} {verb.name} {right}"
+  match verb {
+    :after => {
+      (late, early) = (names.routine(left), names.routine(right))
+      if late == early { fail Mistake { message: "{left} can't run after itself" } }
+      _ = @after.get_or_insert(late, Map()).get_or_insert(early, citation)
+    }
+  }
+}
+
+type Verb = | after
+
+const spaces = ascii_set(" \t")
+
+// An object's name may have spaces, and a routine may be called `after`. So the verb is the first
+// word that could be one, and that follows a name.
+fn split_rule(line: Str) -> (Str, Verb, Str)? {
+  var start = 0
+  for part in line.split_in(spaces) {
+    end = start + part.size
+    if Verb.from_name(part) is some(verb) {
+      (left, right) = (line[..start].trim(), line[end..].trim())
+      if is_reference(left) {
+        return if is_reference(right) { (left, verb, right) } else { none }
+      }
+    }
+
+    start = end + 1
+  }
+
+  none
+}
+
+// `NAME` or `OBJECT:NAME`.
+fn is_reference(text: Str) -> Bool { program.is_name(text.cut_last(':').1 else text) }
+
+type Names {
+  linked: read Linked,
+  symbols: Map<Text, List<SymbolId>>,  // by each way of referring to them
+  routines: Map<SymbolId, Routine>,
+}
+
+fn Names.new(linked: Linked) -> Names {
+  var symbols = Map<Text, List<SymbolId>>(), routines = Map<SymbolId, Routine>()
+  for id, symbol in linked.program.symbols {
+    symbols.get_or_insert(symbol.name, []).push(SymbolId(id))
+    symbols.get_or_insert(full_name(linked, SymbolId(id)), []).push(SymbolId(id))
+  }
+
+  for routine, id in linked.program.startup { routines[id] = Routine(routine) }
+  Names { linked, symbols, routines }
+}
+
+fn full_name(linked: Linked, id: SymbolId) -> Text {
+  "{linked.module_names[linked.module_of[id]]}:{linked.program.symbols[id].name}"
+}
+
+fn Names.symbol(self, name: Str) -> SymbolId {
+  ids = @symbols.get(name) else fail Mistake { message: "{name} isn't defined" }
+  if ids is [only] { return only }
+  choices = ids.first_items(2).map(id => full_name(@linked, id))
+  fail Mistake { message: "{name} is ambiguous: it may be {choices.join(" or ")}" }
+}
+
+fn Names.routine(self, name: Str) -> Routine {
+  @routines.get(@symbol(name)) else fail Mistake { message: "{name} isn't a startup routine" }
+}

@@ -1,0 +1,65 @@
+import ./samples
+
+fn parsed(text: Str) -> Rules {
+  var linked = samples.linked([
+    "startup init | startup after | pub startup setup | blank own 4 | func helper | pub func main",
+    "startup init | startup last | blank setup 4 | startup own | call main",
+  ])
+  linked.module_names[1] = "my libs/c:b.o"
+  parse("f", text, linked)
+}
+
+fn mistake(text: Str) -> Text {
+  _ = parsed(text) catch Error(e) { return "{e.line_number}: {e.message}" }
+  "none"
+}
+
+test "blank lines, comments and extra space are skipped, and a repeat is cited by its first line" {
+  rules = parsed("; why\r\n\n  last \t after  after ; so\r\nlast after a.o:after\n")
+  expect rules.after_line(4, 1) == "f:3: last after after" and rules.after_line(1, 4) is none
+  expect rules.barriers() == [Barrier { global: none, initializers: [1], readers: [4] }]
+  expect parsed("") == Rules {}
+}
+
+test "an object is named as it was on the command line" {
+  rules = parsed("my libs/c:b.o:init after a.o:init\nafter after my libs/c:b.o:init")
+  expect rules.after_line(3, 0) is not none and rules.after_line(1, 3) is not none
+}
+
+test "a malformed line" {
+  line = each(
+    "last",
+    "last after",
+    "after last",
+    "last before after",
+    "last after after after",
+    "last, after after last",
+    "* after last",
+    "last after *",
+    "last after a.o:",
+  )
+  expect mistake("\n{line}") == "2: expected 'A after B', but found '{line}'"
+}
+
+test "a name that's unknown, ambiguous or of the wrong kind" {
+  expect mistake("last after nothing") == "1: nothing isn't defined"
+  expect mistake("a.o:last after after") == "1: a.o:last isn't defined"
+  expect mistake("last after my libs/c:b.o:main") == "1: my libs/c:b.o:main isn't defined"
+  expect mistake("init after last")
+    == "1: init is ambiguous: it may be a.o:init or my libs/c:b.o:init"
+  expect mistake("last after {each("setup", "own")}").contains("is ambiguous")
+  name = each("helper", "main", "a.o:own")
+  expect mistake("last after {name}") == "1: {name} isn't a startup routine"
+  expect mistake("{name} after last") == "1: {name} isn't a startup routine"
+}
+
+test "a routine can't run after itself, however it's written" {
+  expect mistake("after after {each("after", "a.o:after")}") == "1: after can't run after itself"
+}
+
+test "any text is read or refused" (text: Text) {
+  _ = parsed(text) catch Error(e) {
+    expect 1 <= e.line_number <= text.lines().size
+    return
+  }
+}
