@@ -270,7 +270,8 @@ fn turns_in(order: [Routine]) -> List<Int> {
 
 pub data MissedUpdate { reader: Routine, global: SymbolId, writer: Routine }
 
-// Visits each reader and global with the first writer that comes too late for it.
+// Visits each reader and global with the first writer that comes too late for it, apart from those
+// that an `after` line puts there.
 pub fn Dependencies.each_missed_update(self, order: [Routine], visit: fn(MissedUpdate)) {
   turns = turns_in(order)
   for barrier in @update_waits.dropped {
@@ -278,7 +279,9 @@ pub fn Dependencies.each_missed_update(self, order: [Routine], visit: fn(MissedU
     writers = barrier.initializers.sorted_by(writer => turns[writer])
     for reader in barrier.readers {
       later = writers[writers.partition_point(each => turns[each] < turns[reader])..]
-      if later.first() is some(writer) { visit(MissedUpdate { reader, global, writer }) }
+      if later.first_where(writer => not @rules.puts_after(writer, reader)) is some(writer) {
+        visit(MissedUpdate { reader, global, writer })
+      }
     }
   }
 }
@@ -307,7 +310,7 @@ pub fn Dependencies.overwrites(
       })
     }
 
-    found.append(overwrites.find(writers, routine => {
+    found.append(overwrites.find(writers, @rules, routine => {
       if not uses.has_reader(routine) { return false }
       if @reads_back.get((routine, global)) is some(only_reads_back) { return not only_reads_back }
       needs.get_or_insert_by(routine, () => sure.of(routine).needed_globals()).has(global)

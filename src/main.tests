@@ -451,8 +451,34 @@ test "a cycle shows each after line in place of instructions" with scenarios {
 test "a wait for an update gives way to an after line" with scenarios {
   app = "startup apply | store [level], 2 | startup show | load r0, [level] | out r0"
   with_objects([log_level, "{app} | pub func main"], () => {
-    expect link_with("apply after show", "a.o b.o").exit_code == 0
+    expect link_with("apply after show", "a.o b.o") == CommandResult {}
     expect run_command("run image") == CommandResult { stdout: "1\n" }
+  })
+}
+
+test "an after line silences a missed update for just its own pair" with scenarios {
+  with_objects([parser_and_two_writers, log_level], () => {
+    expect link_with("second after parse | first after second", "a.o b.o") == warning("""
+      parse reads level before first writes it, and may miss the update
+          read   a.o: parse+0: load r0, [level]
+          write  a.o: first+1: store [level], r0
+      """)
+    expect link_with("second after parse | first after second | first after parse", "a.o b.o")
+      == CommandResult {}
+  })
+}
+
+test "an after line silences an undone write for just its own pair" with scenarios {
+  (also, verb) = each(("", "initializes"), ("| store [x+4], 3", "overwrites"))
+  home = "pub blank x 8 | startup s | store [x], 1 | startup t | store [x], 2 | pub func main"
+  with_objects(["startup tweak | store [x], 3 {also}", home], () => {
+    (silenced, other, value) = each(("s", "t", 2), ("t", "s", 1))
+    expect link_with("{silenced} after tweak", "a.o b.o") == warning("""
+      tweak writes x before {other} {verb} it
+          write  a.o: tweak+0: store [x], 3
+          write  b.o: {other}+0: store [x], {value}
+      """)
+    expect link_with("s after tweak | t after tweak", "a.o b.o") == CommandResult {}
   })
 }
 
@@ -489,9 +515,10 @@ fn check_cycle_report(plan: Plan, text: Str) {
 test "a planned program gets its plan's order, or a report of its cycles' own instructions" (
   seed: u32,
 ) with scenarios {
-  plan = Plan(seed)
-  (sources, objects) = (plan.sources(), plan.object_names().join(" "))
+  plan = each(Plan(seed), Plan(seed).with_rules(seed))
+  (sources, objects) = (plan.sources(), "{plan.object_names().join(" ")} --order order")
   with_objects(sources.map(source => source[..]), () => {
+    write_file("order", plan.order_file())
     linking = run_command("link {objects} -o fast")
     names = plan.order() else {
       expect linking.exit_code == 1 and read_file_bytes("fast") is none

@@ -21,6 +21,10 @@ pub fn Rules.after_line(self, late: Routine, early: Routine) -> read Citation? {
   (try @after.get(late)).get(early)
 }
 
+pub fn Rules.puts_after(self, late: Routine, early: Routine) -> Bool {
+  @after_line(late, early) is not none
+}
+
 pub fn Rules.barriers(self) -> List<Barrier> {
   var barriers = List<Barrier>()
   for late, earlier in @after {

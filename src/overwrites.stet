@@ -1,8 +1,10 @@
 // Finds the writes to a global that a later routine may undo. Only a read makes a routine wait, so
-// the order doesn't prevent that.
+// the order doesn't prevent that. An `after` line says that it's meant, for its own two routines.
 
+import sorted { SortedMap }
 import ./footprint { Routine }
 import ./memory { Location }
+import ./order_file { Rules }
 import ./places { Place }
 
 pub type Store = (Routine, Place)
@@ -22,16 +24,23 @@ pub data Overwrite { early: Store, late: Store, kind: Kind }
 
 // A routine that builds on the global's value undoes nothing. Telling whether one does may be slow,
 // so `updates` is only asked of those that run later than expected.
-pub fn find(take writers: List<Writer>, updates: fn(Routine) -> Bool) -> List<Overwrite> {
+pub fn find(
+  take writers: List<Writer>,
+  rules: Rules,
+  updates: fn(Routine) -> Bool,
+) -> List<Overwrite> {
   // This is the order that users expect. A writer's position in it is its rank.
   writers.sort_by(writer => (not writer.is_at_home, writer.routine))
-  initializer = writers.max_by(writer => (not writer.only_overrides, writer.turn)) else return []
-  var found = List<Overwrite>(), initialized = Stores {}
-  initialized.add(initializer.stores, 0)
-  for rank, swapped in against_rank(writers, updates) {
+  initializers = writers.filter(writer => not writer.only_overrides).sorted_by(each => each.turn)
+  var found = List<Overwrite>(), initialized = Map<Routine, Stores>()
+  for rank, swapped in against_rank(writers, rules, updates) {
     writer = writers[rank]
-    if writer.only_overrides and writer.turn < initializer.turn {
-      clash = initialized.clash(writer.stores, below: 1)
+    if writer.only_overrides
+        and initializers.last_where(each => not rules.puts_after(each.routine, writer.routine))
+          is some(initializer)
+        and writer.turn < initializer.turn {
+      stores = initialized.get_or_insert_by(initializer.routine, () => Stores.of(initializer))
+      clash = stores.clash(writer.stores, 1, rules)
       (early, late) = clash else (writer.stores[0], initializer.stores[0])
       found.push(Overwrite { early, late, kind: :initializes })
       if clash is not none { continue }
@@ -44,14 +53,14 @@ pub fn find(take writers: List<Writer>, updates: fn(Routine) -> Bool) -> List<Ov
 }
 
 // For each writer, a store that may undo it, by a routine that was expected to run first.
-fn against_rank(writers: [Writer], updates: fn(Routine) -> Bool) -> List<Overwrite?> {
+fn against_rank(writers: [Writer], rules: Rules, updates: fn(Routine) -> Bool) -> List<Overwrite?> {
   var found: List<Overwrite?> = List.filled(writers.size, none), later = Stores {}
   ranks = List.filled_by(writers.size, rank => Int(rank)).sorted_by(rank => writers[rank].turn)
   if ranks.is_sorted() { return found }
   is_late = overtaken(ranks)
   for rank in reverse ranks {
     writer = writers[rank]
-    if later.clash(writer.stores, below: rank) is some((early, late)) {
+    if later.clash(writer.stores, rank, rules) is some((early, late)) {
       found[rank] = Overwrite { early, late, kind: :overwrites }
     }
 
@@ -72,35 +81,53 @@ fn overtaken(ranks: [Int]) -> List<Bool> {
   found
 }
 
-// For each slot, the store with the lowest rank.
-type Stores { lowest: Map<Slot, (Int, Store)> = Map() }
+// For each slot and rank, the first store.
+type Stores { by_rank: SortedMap<(Slot, Int), Store> = SortedMap() }
 
-type Slot =
-  | byte(u32)  // the stores to this very byte
-  | unplaced   // those at unknown offsets
-  | any_byte   // all of them together
+fn Stores.of(writer: Writer) -> Stores {
+  var stores = Stores {}
+  stores.add(writer.stores, 0)
+  stores
+}
+
+// A byte's offset for the stores to that very byte, or one of the two below.
+type Slot = Int
+const unplaced: Slot = -1  // the stores at unknown offsets
+const any_byte: Slot = -2  // all of them together
 
 fn byte_slots(location: Location) -> List<Slot> {
   first = location.offset.round_down(location.width.bytes)
-  List.filled_by(location.width.bytes, lane => Slot.byte(first + u32(lane)))
+  List.filled_by(location.width.bytes, lane => Slot(first) + lane)
 }
 
 fn Stores.add(edit self, stores: [Store], rank: Int) {
   for store in stores {
-    slots = if store.1 is :exactly(location) { byte_slots(location) } else { [Slot.unplaced] }
-    for slot in slots + [Slot.any_byte] {
-      edit lowest = @lowest.get_or_insert(slot, (rank, store))
-      if rank < lowest.0 { lowest = (rank, store) }
+    slots: List<Slot> = if store.1 is :exactly(location) {
+      byte_slots(location)
+    } else {
+      [unplaced]
     }
+
+    for slot in slots + [any_byte] { _ = @by_rank.get_or_insert((slot, rank), store) }
   }
 }
 
-// One of the given stores, and one below a rank that may write the same byte.
-fn Stores.clash(self, stores: [Store], below: Int) -> (Store, Store)? {
+// One of the given stores, and one below a rank that may write the same byte and isn't silenced.
+fn Stores.clash(self, stores: [Store], below: Int, rules: Rules) -> (Store, Store)? {
+  var tried = Set<Slot>()
   for store in stores {
-    slots = if store.1 is :exactly(location) { byte_slots(location) } else { [Slot.any_byte] }
-    for slot in slots + [Slot.unplaced] {
-      if @lowest.get(slot) is some((rank, other)) and rank < below { return (store, other) }
+    slots: List<Slot> = if store.1 is :exactly(location) {
+      byte_slots(location)
+    } else {
+      [any_byte]
+    }
+
+    for slot in slots + [unplaced] {
+      if not tried.add(slot) { continue }
+      for other in @by_rank.iter().at_least((slot, 0)) {
+        if other.key >= (slot, below) { break }
+        if not rules.puts_after(other.value.0, store.0) { return (store, other.value) }
+      }
     }
   }
 

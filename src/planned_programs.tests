@@ -30,8 +30,13 @@ fn Access.offsets(self) -> List<Int> {
 
 type Routine { name: Text, module: Int, lines: List<Text> = [], accesses: List<Access> = [] }
 
-// The routines are in link order.
-pub type Plan { module_count: Size, globals: List<Global>, routines: List<Routine> = [] }
+// The routines are in link order. `rules` has the lines of an order file.
+pub type Plan {
+  module_count: Size,
+  globals: List<Global>,
+  routines: List<Routine> = [],
+  rules: List<Text> = [],
+}
 
 pub fn Plan.new(seed: Int, max_globals: Int = 10, max_accesses: Int = 5) -> Plan {
   var rng = random.new(seed)
@@ -77,6 +82,19 @@ pub fn Plan.crowded(seed: Int) -> Plan {
   plan.routines.sort_by(routine => routine.module)
   plan
 }
+
+pub fn Plan.with_rules(take self, seed: Int) -> Plan {
+  var rng = random.stream(seed, 2)
+  if @routines.size < 2 { return self }
+  for _ in 0..1 + rng.below(4) {
+    pair = rng.sample(@routines, 2)
+    @rules.push("{pair[0].name} after {pair[1].name}")
+  }
+
+  self
+}
+
+pub fn Plan.order_file(self) -> Text { @rules.join("\n") }
 
 fn object_name(module: Int) -> Text { "{Char(u8('a' + module))}.o" }
 
@@ -240,8 +258,11 @@ fn Routine.only_reads(self, global: Int) -> Bool {
   not @reads(global).is_empty() and @writes(global).is_empty()
 }
 
+pub fn Plan.says_after(self, late: Str, early: Str) -> Bool { @rules.has("{late} after {early}") }
+
 fn Plan.must_wait(self, reader: Routine, writer: Routine) -> Bool {
-  reader.accesses.any(each => @waits_for(reader, writer, each.global))
+  @says_after(reader.name, writer.name)
+    or reader.accesses.any(each => @waits_for(reader, writer, each.global))
 }
 
 fn Routine.wants_update_from(self, writer: Routine) -> Bool {
@@ -269,11 +290,13 @@ pub fn Plan.order(self) -> List<Text>? {
   names
 }
 
-// Visits each two routines, the one that runs earlier first, with each global.
+// Visits each two routines that no line silences, the one that runs earlier first, with each
+// global.
 fn Plan.each_pair(self, order: [Text], visit: fn(Routine, Routine, Int)) {
   routines = @routines.sorted_by(each => order.find(each.name) else panic("each routine runs"))
   for turn, early in routines {
     for late in routines[turn + 1..] {
+      if @says_after(late.name, early.name) { continue }
       for global in 0..@globals.size { visit(early, late, global) }
     }
   }
@@ -302,7 +325,12 @@ pub fn Plan.early_overrides(self, order: [Text]) -> List<(Text, Text)> {
     writers = @routines.filter(routine => not routine.writes(id).is_empty())
     for writer in writers.filter(routine => routine.module != global.module) {
       later = order[(order.find(writer.name) else panic("each routine runs"))..]
-      is_early = writers.any(other => other.module == global.module and later.has(other.name))
+      is_early = writers.any(other => {
+        other.module == global.module
+          and later.has(other.name)
+          and not @says_after(other.name, writer.name)
+      })
+
       if is_early and writer.writes(id).all(write => write.is_within(@writes_at_home(id))) {
         early.push((writer.name, global.name))
       }
@@ -351,6 +379,8 @@ pub fn Plan.reasons(self, reader_name: Str, writer_name: Str) -> List<Text> {
   reader = @routines.first_where(routine => routine.name == reader_name) else return []
   writer = @routines.first_where(routine => routine.name == writer_name) else return []
   var reasons = List<Text>()
+  rule = "{reader_name} after {writer_name}"
+  if @rules.find(rule) is some(at) { reasons.push("  order:{at + 1}: {rule}\n") }
   for id, global in @globals {
     if not @waits_for(reader, writer, id) { continue }
     for load in reader.reads(id) {

@@ -1,3 +1,4 @@
+import ./order_file { Rules }
 import ./planned_programs { Plan }
 import ./random_programs
 import ./samples
@@ -5,9 +6,9 @@ import ./samples
 type Linking { order: List<Routine>, warnings: List<Text> }
 
 // Returns none if there's a cycle.
-fn link(linked: Linked) -> Linking? {
+fn link(linked: Linked, rules: Rules = Rules {}) -> Linking? {
   effects = analysis.analyze(linked.program)
-  needs = dependencies.find(linked, effects)
+  needs = dependencies.find(linked, effects, rules)
   order = schedule.order(linked.program.startup.size, needs.barriers()) catch _ { return none }
   reporter = Reporter { linked, analysis: effects, dependencies: needs }
   var warnings = List<Text>()
@@ -22,7 +23,7 @@ fn name_of(linked: Linked, routine: Routine) -> Text {
 fn check_plan(plan: Plan) {
   sources = plan.sources()
   linked = samples.linked(sources.map(source => source[..]))
-  linking = link(linked) else {
+  linking = link(linked, order_file.parse("order", plan.order_file(), linked)) else {
     expect plan.order() is none
     return
   }
@@ -36,7 +37,8 @@ fn check_plan(plan: Plan) {
   (early, overwrites) = (plan.early_overrides(names), plan.overwrites(names))
   var warned = Set<(Text, Text)>()
   for warning in linking.warnings {
-    [writer, "writes", global, "before", _, verb, ..] = warning.words().list() else continue
+    [writer, "writes", global, "before", late, verb, ..] = warning.words().list() else continue
+    expect not plan.says_after(late, writer)
     warned.add((writer, global))
     expect verb == "initializes" or overwrites.any(each => each.warning == warning)
     expect warning.count("\n    write  ") == 2
@@ -48,6 +50,12 @@ fn check_plan(plan: Plan) {
 
 test "where many routines write one global, the order and the warnings are the plan's" (seed: u32) {
   for offset in 0..10 { check_plan(Plan.crowded(10 * Int(seed) + offset)) }
+}
+
+test "so they are with an order file" (seed: u32) {
+  for own_seed in 10 * Int(seed)..10 * Int(seed) + 10 {
+    check_plan(Plan.crowded(own_seed).with_rules(own_seed))
+  }
 }
 
 test "a setter's sure store counts if it also initializes those bytes at an unknown index" {
