@@ -14,6 +14,10 @@ A **fault** stops it. These fault: an access outside a global, a word at an offs
 multiple of 4, a call to anything but a function's start, more than 65,536 nested calls, and reading
 past the end of the input.
 
+An image may also hold **promises**, each of a startup routine and a global. During that routine's
+turn, calls included, a load of an unfilled byte of the global faults. A byte is filled if the image
+lists it as filled from the start, or once startup has stored to it.
+
 ## Assembly
 Each declaration, label and instruction has a line to itself, and `;` starts a comment. A name has
 letters, digits, `_` and `.`, and can't start with a digit or look like a register. One that the
@@ -52,7 +56,7 @@ address, and all else gives a number. Only `eq` compares tags.
 An object starts with `PIO1`, and an image with `PII1`. Next comes the little-endian CRC-32 of the
 rest, in which every number is unsigned LEB128.
 
-    body         count, symbols, count, the index of each startup routine's symbol
+    body         count, symbols, count, the index of each startup routine's symbol, checks
     symbol       name's length, name, 1 if it's public or else 0, definition
     definition   0                               external
                  1, count, instructions          function
@@ -62,3 +66,9 @@ rest, in which every number is unsigned LEB128.
     operand      0 to 15 for a register, or a word
     word         16, bits                        number
                  17, symbol's index, offset      address
+    checks       nothing                         in an object, or an image with no promises
+                 count, promises, count, runs
+    promise      the indexes of what's run at startup, the routine that it stands for, and the global
+    run          a global's index, and the start and end of bytes that are filled from the start
+
+The runs are sorted, and don't overlap.

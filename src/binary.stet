@@ -6,8 +6,10 @@ import crc
 import cursor { Cursor }
 import leb128
 import ./program {
-  Address, ArgumentCount, Definition, Global, Instruction, Operand, Program, Register, Symbol,
+  Address, ArgumentCount, Checks, Definition, Global, Instruction, Operand, Program, Promise,
+  Register, Symbol,
 }
+import ./spans { Span }
 import ./word { Operator, SymbolId, Width, Word }
 
 pub table Kind | magic: Str {
@@ -44,6 +46,7 @@ pub fn encode(kind: Kind, program: Program) -> List<u8> {
   for symbol in program.symbols { put_symbol(edit body, symbol) }
   put_number(edit body, program.startup.size)
   for id in program.startup { put_number(edit body, id) }
+  if not program.checks.promises.is_empty() { put_checks(edit body, program.checks) }
   with_header(kind, body)
 }
 
@@ -70,6 +73,18 @@ fn put_symbol(edit out: List<u8>, symbol: Symbol) {
       put_number(edit out, global.words.size)
       for value in global.words { put_word(edit out, value) }
     }
+  }
+}
+
+fn put_checks(edit out: List<u8>, checks: Checks) {
+  put_number(edit out, checks.promises.size)
+  for each in checks.promises {
+    for id in [each.entry, each.routine, each.global] { put_number(edit out, id) }
+  }
+
+  put_number(edit out, checks.filled.size)
+  for span in checks.filled {
+    for number in [span.global, span.start, span.end] { put_number(edit out, number) }
   }
 }
 
@@ -111,7 +126,7 @@ pub fn decode(input: [u8]) -> File fails Damage {
   }
 
   var reader = Reader { input: cursor.new(input) }
-  program = reader.program() catch cursor.Error(e) { fail :malformed(e.offset) }
+  program = reader.program(kind) catch cursor.Error(e) { fail :malformed(e.offset) }
   File { kind, program }
 }
 
@@ -119,7 +134,7 @@ type Reader { input: Cursor, symbol_count: u32 = 0 }
 
 fn Reader.malformed(self) -> Damage { :malformed(@input.position()) }
 
-fn Reader.program(edit self) -> Program {
+fn Reader.program(edit self, kind: Kind) -> Program {
   claim if succeeds { result.is_well_formed() }
 
   _ = @input.bytes(header_size)
@@ -136,8 +151,35 @@ fn Reader.program(edit self) -> Program {
     program.startup.push(id)
   }
 
+  if kind is :image and not @input.is_at_end() { program.checks = @checks(program.symbols, listed) }
   if not @input.is_at_end() { fail @malformed() }
   program
+}
+
+fn Reader.checks(edit self, symbols: [Symbol], startup: Set<SymbolId>) -> Checks {
+  claim if succeeds { result.is_well_formed(symbols) }
+
+  var checks = Checks {}
+  for _ in 0..@number() {
+    promise = Promise { entry: @number(), routine: @number(), global: @number() }
+    is_function =
+      [promise.entry, promise.routine].all(id => symbols.get(id)?.definition is some(:function(_)))
+    is_global = symbols.get(promise.global)?.definition is some(:global(_))
+    if not (is_function and is_global and startup.has(promise.entry)) { fail @malformed() }
+    checks.promises.push(promise)
+  }
+
+  if checks.promises.is_empty() { fail @malformed() }
+  for _ in 0..@number() {
+    span = Span { global: @number(), start: @number(), end: @number() }
+    some(:global(global)) = symbols.get(span.global)?.definition else fail @malformed()
+    overlaps =
+      checks.filled.last() is some(last) and (span.global, span.start) < (last.global, last.end)
+    if overlaps or not (span.start < span.end <= global.byte_count()) { fail @malformed() }
+    checks.filled.push(span)
+  }
+
+  checks
 }
 
 fn Reader.number(edit self) -> u32 { u32.of(@input.varint()) else fail @malformed() }

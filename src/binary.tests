@@ -54,3 +54,28 @@ test "a random program reads back" (seed: u32) {
     expect decode(encode(:image, linked.program)).program == linked.program
   }
 }
+
+fn checked_sample() -> Program { samples.checked("startup s | pub func main") }
+
+test "an image's checks follow its startup routines, and read back" {
+  image = checked_sample()
+  plain = encode(:image, Program { ..image, checks: Checks {} })[header_size..]
+  expect encode(:image, image)[header_size..] == concat([plain, [1, 1, 1, 0], [1, 0, 8, 11]])
+  expect decode(encode(:image, image)).program == image
+  expect decode(encode(:object, image)) fails :malformed(_)
+}
+
+test "a check has to be of a startup routine and a global, and stay inside that" {
+  plain = encode(:image, Program { ..checked_sample(), checks: Checks {} })[header_size..]
+  checks: List<u8> = each(
+    [0, 0],                             // no promise
+    [1, 2, 2, 0, 0],                    // main's
+    [1, 1, 3, 0, 0],                    // a missing routine
+    [1, 1, 1, 1, 0],                    // a function as the global
+    [1, 1, 1, 0, 1, 1, 0, 1],           // a function's bytes
+    [1, 1, 1, 0, 1, 0, 8, 13],          // past the end
+    [1, 1, 1, 0, 1, 0, 8, 7],           // backward
+    [1, 1, 1, 0, 2, 0, 0, 8, 0, 7, 9],  // overlapping
+  )
+  expect decode(with_header(:image, plain + checks)) fails :malformed(_)
+}

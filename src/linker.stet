@@ -1,6 +1,9 @@
 // Joins objects into one program, with its startup routines in link order.
 
-import ./program { Address, Definition, Global, Instruction, Operand, Program, Symbol }
+import ./program {
+  Address, Checks, Definition, Global, Instruction, Operand, Program, Promise, Symbol,
+}
+import ./spans { Span }
 import ./word { SymbolId, Word }
 
 pub data Module { name: Text, object: Program }
@@ -40,6 +43,7 @@ pub fn link(modules: [Module]) -> Linked {
     }
 
     for id in module.object.startup { joined.startup.push(ids[id]) }
+    add_checks(edit joined.checks, module.object.checks, ids)
   }
 
   main = exports.get("main")?.id else fail Error.no_main
@@ -82,6 +86,20 @@ fn new_ids(module: Module, first: SymbolId, exports: Map<Text, Export>) -> List<
   }
 
   ids
+}
+
+fn add_checks(edit joined: Checks, checks: Checks, ids: [SymbolId]) {
+  for each in checks.promises {
+    joined.promises.push(Promise {
+      entry: ids[each.entry],
+      routine: ids[each.routine],
+      global: ids[each.global],
+    })
+  }
+
+  for span in checks.filled {
+    joined.filled.push(Span { ..span, global: ids[span.global] })
+  }
 }
 
 fn relocate(definition: Definition, ids: [SymbolId]) -> Definition {

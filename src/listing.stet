@@ -1,6 +1,6 @@
 // Shows a program as assembly text.
 
-import ./program { Address, Global, Instruction, Operand, Program }
+import ./program { Address, Global, Instruction, Operand, Program, Promise }
 import ./word { SymbolId, Word }
 
 pub fn program_text(program: Program) -> Text {
@@ -19,6 +19,26 @@ pub fn program_text(program: Program) -> Text {
   }
 
   text
+}
+
+// What an image checks, as comments.
+pub fn checks_text(program: Program) -> Text {
+  var text = ""
+  for promise in program.checks.promises {
+    entry = program.symbols[promise.entry].name
+    text.add("; checked while {entry} starts up: {promise_text(program, promise)}\n")
+  }
+
+  for span in program.checks.filled {
+    global = program.symbols[span.global].name
+    text.add("; filled from the start: {global}, bytes {span.start} to {span.end - 1}\n")
+  }
+
+  text
+}
+
+pub fn promise_text(program: Program, promise: Promise) -> Text {
+  "{program.symbols[promise.routine].name} trusts {program.symbols[promise.global].name}"
 }
 
 fn global_text(program: Program, name: Str, global: Global) -> Text {

@@ -2,8 +2,11 @@
 
 part proofs/machine
 
+import ./filled { Filled }
 import ./memory { Fault, Location, Memory }
-import ./program { Address, Instruction, Operand, Program, Register, has_register, register_count }
+import ./program {
+  Address, Instruction, Operand, Program, Promise, Register, Trusted, has_register, register_count,
+}
 import ./word { SymbolId, Width, Word }
 
 // How many calls can be in progress at once.
@@ -119,19 +122,41 @@ fn Processor.enter(edit self, program: Program, callee: Word, arguments: Int) {
 
 pub data Crash { fault: Fault, site: Site }
 
+// The fault of a routine that trusts a global. `gap` is the offset of the load's first unfilled
+// byte.
+pub data BrokenPromise { promise: Promise, site: Site, offset: u32, gap: u32 }
+
 // What lasts from one routine to the next.
-pub data Machine { memory: Memory, input: Deque<u32>, steps: Int = 0 }
+pub data Machine { memory: Memory, input: Deque<u32>, steps: Int = 0, filled: Filled = Filled() }
 
 pub fn Machine.new(program: Program, input: [u32]) -> Machine {
   Machine { memory: Memory(program), input: Deque.of(input) }
 }
 
+// Gives each startup routine its turn, and holds it to its promises.
+pub fn Machine.start_up(edit self, program: Program, print: fn(u32)) {
+  promises = program.checks.by_entry()
+  @filled = Filled.at_start(program, program.checks)
+  for entry in program.startup { @run(program, entry, print, promises.get(entry) else Map()) }
+  @filled = Filled()
+}
+
 // Runs a function until it returns.
-pub fn Machine.run(edit self, program: Program, function: SymbolId, print: fn(u32)) {
+pub fn Machine.run(
+  edit self,
+  program: Program,
+  function: SymbolId,
+  print: fn(u32),
+  trusted: Trusted = Map(),
+) {
+  is_watched = not (trusted.is_empty() and @filled.tracks_nothing())
   var processor = Processor.at_start(function)
   loop {
     @steps += 1
-    event = processor.step(program, edit @memory, edit @input) catch fault {
+    event = {
+      if is_watched { @watch(processor, program, trusted) }
+      processor.step(program, edit @memory, edit @input)
+    } catch Fault(fault) {
       fail Crash { fault, site: processor.frame.site }
     }
 
@@ -139,6 +164,19 @@ pub fn Machine.run(edit self, program: Program, function: SymbolId, print: fn(u3
       :continued => {}
       :printed(number) => print(number)
       :finished => return
+    }
+  }
+}
+
+// Notes what the next instruction stores, and fails if it would break a promise.
+fn Machine.watch(edit self, processor: Processor, program: Program, trusted: Trusted) {
+  site = processor.frame.site
+  instruction = fetch(program, site)
+  if instruction is :store(width, to, _) { @filled.add(processor.locate(@memory, to, width)) }
+  if instruction is :load(width, _, from) {
+    source = processor.locate(@memory, from, width)
+    if trusted.get(source.global) is some(promise) and @filled.first_gap(source) is some(gap) {
+      fail BrokenPromise { promise, site, offset: source.offset, gap }
     }
   }
 }

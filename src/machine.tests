@@ -49,3 +49,37 @@ test "each fault" {
   expect printed("call main") fails Crash { fault: :too_deep, .. }
   expect printed("in r0") fails Crash { fault: :no_input, .. }
 }
+
+// How a program in which s trusts x ends.
+fn ending(source: Str) -> Text {
+  image = samples.checked("{source} | pub func main | call s")
+  var machine = Machine(image, [])
+  {
+    machine.start_up(image, _ => {})
+    machine.run(image, u32(image.symbols.size - 1), _ => {})
+  } catch BrokenPromise(broken) {
+    return "{image.symbols[broken.site.function].name}: {broken.offset} {broken.gap}"
+  }
+
+  "kept"
+}
+
+test "a routine that trusts a global faults on a load of any unfilled byte, calls included" {
+  expect ending("startup s | load r0, [x+4]") == "s: 4 4"
+  expect ending("startup s | storeb [x+4], 1 | call f | func f | load r0, [x+4]") == "f: 4 5"
+  expect ending("startup s | loadb r0, [x+10] | load r0, [x+8]") == "s: 8 11"
+  expect ending("startup s | loadb r0, [x+1] | startup t | store [x], 1") == "s: 1 1"
+  expect ending("startup s | load r0, [x+12]") fails Crash { fault: :out_of_bounds, .. }
+}
+
+test "any routine's store fills a byte, even with a zero" {
+  expect ending("startup t | store [x], 0 | startup s | load r0, [x]") == "kept"
+  expect ending("startup s | storeb [x+11], 0 | load r0, [x+8]") == "kept"
+}
+
+test "no other global or turn is checked, and nor is main" {
+  expect ending("blank y 4 | startup s | load r0, [y] | startup t | load r0, [x]") == "kept"
+  later_calls_load =
+    "blank y 4 | startup s | load r0, [y] | store [y], 1 | jz r0, end | load r0, [x]"
+  expect ending("{later_calls_load} | end: | startup t | call s") == "kept"
+}

@@ -13,7 +13,6 @@ import ./order_file { Rules }
 import ./preload { Preloaded }
 import ./report { Reporter }
 import ./schedule
-import ./word { SymbolId }
 
 // Links object files so that each global is set up before it's read.
 data Options { command: Command }
@@ -138,20 +137,25 @@ fn run(file: cli.File, options: Run) {
   // Linking an image by itself checks that it's complete, and finds its main.
   image = read_and_link([file], :image)
   var emulator = Machine(image.program, options.input)
-  for routine in image.program.startup { run_function(edit emulator, image, routine) }
-  if options.steps {
-    io.print_error("startup took {emulator.steps.with_noun("step", "steps")}")
-  }
+  {
+    emulator.start_up(image.program, print_number)
+    if options.steps {
+      io.print_error("startup took {emulator.steps.with_noun("step", "steps")}")
+    }
 
-  run_function(edit emulator, image, image.main)
-}
+    emulator.run(image.program, image.main, print_number)
+  } catch e {
+    (site, problem) = match e {
+      machine.Crash(crash) => (crash.site, copy crash.fault.message)
+      machine.BrokenPromise(broken) => (broken.site, report.broken_text(image.program, broken))
+    }
 
-fn run_function(edit emulator: Machine, image: Linked, function: SymbolId) {
-  emulator.run(image.program, function, number => Console.print("{number}")) catch crash {
-    message = "fault at {report.site_text(image.program, crash.site)}: {crash.fault.message}"
+    message = "fault at {report.site_text(image.program, site)}: {problem}"
     fail Failure { cause: :crashed, message }
   }
 }
+
+fn print_number(number: u32) { Console.print("{number}") }
 
 fn dump(file: cli.File) {
   contents = read_binary(file).program
@@ -160,6 +164,7 @@ fn dump(file: cli.File) {
     text.add("; startup {at + 1}: {contents.symbols[routine].name}\n")
   }
 
+  text.add(listing.checks_text(contents))
   io.with_stdout(add => add(text))
 }
 

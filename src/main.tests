@@ -1,5 +1,6 @@
 // These tests run the real main on a simulated machine.
 
+import crc
 import random
 import server/scenarios {
   CommandResult, check_all_or_nothing, read_file, read_file_bytes, run_command, write_file,
@@ -491,6 +492,33 @@ test "an order file that's wrong, unreadable or the output is refused" with scen
     expect run_command("link a.o --order order -o ./order")
       == refusal(2, "./order is an input, so it can't be the output")
     expect read_file("order") == "s after t \n s after v"
+  })
+}
+
+test "an image's checks are listed, and a fault says which promise was broken" with scenarios {
+  with_objects([], () => {
+    image = samples.checked("startup s | out 1 | call f | func f | load r0, [x+8] | pub func main")
+    write_file("image", binary.encode(:image, image))
+    expect run_command("dump image").stdout.ends_with("""
+      ; startup 1: s
+      ; checked while s starts up: s trusts x
+      ; filled from the start: x, bytes 8 to 10
+
+      """)
+    message =
+      "fault at f+0: load r0, [x+8]: s trusts x, but loads offset 8 before byte 11 is filled"
+    expect run_command("run image") == CommandResult { ..refusal(3, message), stdout: "1\n" }
+  })
+}
+
+test "damaged checks are refused, or else listed and run" (distance: u8, byte: u8) with scenarios {
+  image = samples.checked("startup s | loadb r0, [x+8] | pub func main")
+  var body = copy binary.encode(:image, image)[8..]
+  body[body.size - 1 - distance % 8] = byte % 16
+  with_objects([], () => {
+    write_file("image", concat(["PII1", crc.crc32(0, body).le_bytes(), body]))
+    (listed, ran) = (run_command("dump image"), run_command("run image"))
+    expect (listed.exit_code, ran.exit_code) is (1, 1) | (0, 0) | (0, 3)
   })
 }
 

@@ -2,6 +2,7 @@
 
 must not panic
 
+import ./spans { Span }
 import ./word { Operator, SymbolId, Width, Word }
 
 pub const register_count = 16
@@ -96,17 +97,56 @@ pub fn Symbol.code(self) -> [Instruction]? {
   if @definition is :function(code) { code } else { none }
 }
 
-// `startup` lists the functions that run before main, in order.
-pub data Program { symbols: List<Symbol> = [], startup: List<SymbolId> = [] }
+// While `entry` has its turn at startup, a load of an unfilled byte of the global is a fault.
+// `entry` is the routine that made the promise, or what preloading left of it.
+pub data Promise { entry: SymbolId, routine: SymbolId, global: SymbolId }
 
-// Each symbol and jump target exists, each global's words fit in it, and each startup routine is a
-// function that's listed once.
+// `filled` has the bytes of the promises' globals that are filled from the start, in order.
+pub data Checks { promises: List<Promise> = [], filled: List<Span> = [] }
+
+// One turn's promises, by their globals.
+pub type Trusted = Map<SymbolId, Promise>
+
+pub fn Checks.by_entry(self) -> Map<SymbolId, Trusted> {
+  var found = Map<SymbolId, Trusted>()
+  for promise in @promises {
+    found.get_or_insert(promise.entry, Map())[promise.global] = promise
+  }
+
+  found
+}
+
+// `startup` lists the functions that run before main, in order. Only an image has checks.
+pub data Program {
+  symbols: List<Symbol> = [],
+  startup: List<SymbolId> = [],
+  checks: Checks = Checks {},
+}
+
+// Each symbol and jump target exists, each global's words fit in it, each startup routine is a
+// function that's listed once, and each check is of a global and stays inside it.
 pub spec fn Program.is_well_formed(self) -> Bool {
   every symbol in @symbols { symbol.definition.is_well_formed(@symbols.size) }
     and every id in @startup {
       id < @symbols.size and @symbols[id].definition is :function(_)
     }
     and @startup.all_distinct(id => id)
+    and @checks.is_well_formed(@symbols)
+}
+
+pub spec fn Checks.is_well_formed(self, symbols: [Symbol]) -> Bool {
+  every promise in @promises {
+    promise.entry < symbols.size
+      and promise.routine < symbols.size
+      and has_bytes(symbols, promise.global, 0)
+  }
+    and every span in @filled {
+      span.start < span.end and has_bytes(symbols, span.global, span.end)
+    }
+}
+
+spec fn has_bytes(symbols: [Symbol], id: SymbolId, count: Int) -> Bool {
+  id < symbols.size and symbols[id].definition is :global(global) and count <= 4 * global.word_count
 }
 
 pub spec fn Definition.is_well_formed(self, symbol_count: Int) -> Bool {

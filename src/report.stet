@@ -6,7 +6,7 @@ import ./evaluator { Obstacle }
 import ./footprint { Footprint, Routine, Step }
 import ./linker { Linked }
 import ./listing
-import ./machine { Site }
+import ./machine { BrokenPromise, Site }
 import ./places { Place }
 import ./preload { Outcome }
 import ./program { Program }
@@ -17,6 +17,11 @@ import ./word { SymbolId }
 pub fn site_text(program: Program, site: Site) -> Text {
   instruction = listing.instruction_text(program, machine.fetch(program, site))
   "{program.symbols[site.function].name}+{site.at}: {instruction}"
+}
+
+pub fn broken_text(program: Program, broken: BrokenPromise) -> Text {
+  promise = listing.promise_text(program, broken.promise)
+  "{promise}, but loads offset {broken.offset} before byte {broken.gap} is filled"
 }
 
 pub data Reporter { linked: read Linked, analysis: read Analysis, dependencies: read Dependencies }

@@ -2,6 +2,8 @@
 
 import ./assembler
 import ./linker { Linked, Module }
+import ./program { Checks, Program, Promise }
+import ./spans { Span }
 
 // Links a module for each source. They're called a.o, b.o and so on. A `|` stands for a new line.
 pub fn linked(sources: [Str]) -> Linked {
@@ -9,6 +11,14 @@ pub fn linked(sources: [Str]) -> Linked {
     object = assembler.assemble(sources[index].replace("|", "\n"))
     Module { name: "{Char(u8('a' + index))}.o", object }
   }))
+}
+
+// An image in which the routine s trusts x, whose bytes 8 to 10 are filled from the start.
+pub fn checked(source: Str) -> Program {
+  image = linked(["blank x 12 | {source}"]).program
+  s = u32(image.symbols.find_where(symbol => symbol.name == "s") else panic("the source has s"))
+  promises: List<Promise> = [Promise { entry: s, routine: s, global: 0 }]
+  Program { ..image, checks: Checks { promises, filled: [Span { global: 0, start: 8, end: 11 }] } }
 }
 
 // This has every kind of declaration, instruction and operand, spelled as a listing spells them.
