@@ -3,12 +3,18 @@
 // The stages are offered in the order that they'd run. Running one now moves it ahead of the
 // earlier stages that were left for run time. That's safe if it does no input or output, doesn't
 // fault, uses nothing that those stages may write, and writes nothing that they may read or write.
+//
+// A broken promise is a fault like any other. No earlier stage may read what's stored now, so none
+// can tell that those bytes count as filled from the start.
 
 import ./analysis { Analysis, ContextId, Effect }
+import ./filled { Filled }
 import ./machine { Frame, Processor }
 import ./memory { Location, Memory }
 import ./places { Byte, Place, Region }
-import ./program { Address, Instruction, Program, Register, RegisterSet, has_register }
+import ./program {
+  Address, Checks, Instruction, Program, Register, RegisterSet, Trusted, has_register,
+}
 import ./word { SymbolId, Width, Word }
 
 // A stage that takes longer is left for run time, so that linking ends even if the stage doesn't.
@@ -34,18 +40,19 @@ pub type Evaluator {
   program: read Program,
   analysis: read Analysis,
   pub readonly memory: Memory,
+  pub readonly filled: Filled,
   // What the stages that were left for run time may touch.
   reads: Region = Region(),
   writes: Region = Region(),
   deferred_calls: Set<ContextId> = Set(),
 }
 
-pub fn Evaluator.new(program: Program, analysis: Analysis) -> Evaluator {
-  Evaluator { program, analysis, memory: Memory(program) }
+pub fn Evaluator.new(program: Program, analysis: Analysis, checks: Checks) -> Evaluator {
+  Evaluator { program, analysis, memory: Memory(program), filled: Filled.at_start(program, checks) }
 }
 
-// The word that a store changed, and what it held before.
-type Overwrite { location: Location, previous: Word }
+// The word that a store changed, what it held before, and the store's own bytes.
+type Overwrite { location: Location, previous: Word, stored: Location }
 
 // What a word that holds `now` would hold if the overwrites were undone.
 spec fn undone(overwrites: [Overwrite], id: SymbolId, index: u32, now: Word) -> Word {
@@ -64,8 +71,12 @@ spec fn leads_back(overwrites: [Overwrite], now: Memory, start: Memory) -> Bool 
 
 // Runs the stage that ends at `end`, and returns the global of each store that it made. If it fails
 // with an obstacle, nothing has changed.
-pub fn Evaluator.run(edit self, edit progress: Progress, end: Int) -> List<SymbolId>
-    fails Obstacle {
+pub fn Evaluator.run(
+  edit self,
+  edit progress: Progress,
+  end: Int,
+  trusted: Trusted,
+) -> List<SymbolId> fails Obstacle {
   claim if fails {
     progress == old progress and every id: SymbolId {
       every index: u32 {
@@ -75,7 +86,7 @@ pub fn Evaluator.run(edit self, edit progress: Progress, end: Int) -> List<Symbo
   }
 
   var overwrites = List<Overwrite>()
-  progress = @attempt(progress, end, edit overwrites) catch e {
+  progress = @attempt(progress, end, trusted, edit overwrites) catch e {
     for at, overwrite in reverse overwrites {
       invariant leads_back(overwrites[..at], @memory, old @memory)
 
@@ -88,6 +99,7 @@ pub fn Evaluator.run(edit self, edit progress: Progress, end: Int) -> List<Symbo
     }
   }
 
+  for overwrite in overwrites { @filled.add(overwrite.stored) }
   overwrites.map(overwrite => overwrite.location.global)
 }
 
@@ -95,6 +107,7 @@ fn Evaluator.attempt(
   edit self,
   start: Progress,
   end: Int,
+  trusted: Trusted,
   edit overwrites: List<Overwrite>,
 ) -> Progress {
   proved require overwrites.is_empty()
@@ -115,6 +128,7 @@ fn Evaluator.attempt(
   }
 
   var progress = start, processor = Processor(start.frame), no_input = Deque<u32>()
+  var stored = Region()
   for _ in 0..max_steps {
     invariant leads_back(overwrites, @memory, old @memory)
     invariant every byte: Byte {
@@ -128,6 +142,10 @@ fn Evaluator.attempt(
     // A callee's registers are all known, since its arguments were.
     if processor.callers.is_empty() { progress.track_registers(instruction) }
     @admit(processor, instruction, edit overwrites)
+    if not trusted.is_empty() {
+      @check_promises(processor, instruction, trusted, edit stored)
+    }
+
     event = processor.step(@program, edit @memory, edit no_input)
     if event is :finished or (processor.callers.is_empty() and processor.frame.site.at == end) {
       return Progress { ..progress, frame: processor.frame }
@@ -204,9 +222,28 @@ fn Evaluator.admit(
         width: :word,
       }
 
-      overwrites.push(Overwrite { location, previous: @memory.load(location) })
+      overwrites.push(Overwrite { location, previous: @memory.load(location), stored: target })
     }
     :set(_, _) | :compute(_, _, _, _) | :jump(_) | :branch(_, _, _) | :call(_, _) | :ret => {}
+  }
+}
+
+// `stored` has the stage's own stores to the trusted globals, which aren't in `filled` until it
+// ends.
+fn Evaluator.check_promises(
+  self,
+  processor: Processor,
+  instruction: Instruction,
+  trusted: Trusted,
+  edit stored: Region,
+) {
+  :load(width, _, address) | :store(width, address, _) = instruction else return
+  location = processor.locate(@memory, address, width)
+  if not trusted.has(location.global) { return }
+  if instruction is :store(_, _, _) { return stored.add(:exactly(location)) }
+  for offset in location.offset..location.offset + width.bytes {
+    is_own = stored.covers(:exactly(Location { global: location.global, offset, width: :byte }))
+    if not is_own and not @filled.has(location.global, offset) { fail Obstacle.would_fault }
   }
 }
 

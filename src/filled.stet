@@ -2,6 +2,7 @@
 
 import ./memory { Location }
 import ./program { Checks, Program }
+import ./spans { Span }
 import ./word { SymbolId }
 
 pub type Filled { flags: Map<SymbolId, List<Bool>> = Map() }
@@ -40,4 +41,17 @@ pub fn Filled.first_gap(self, loaded: Location) -> u32? {
   }
 
   none
+}
+
+// A global's runs of filled bytes, in order.
+pub fn Filled.runs(self, global: SymbolId) -> List<Span> {
+  bytes = @flags.get(global) else panic("a promise's global is tracked")
+  var runs = List<Span>(), end = 0
+  while bytes[end..].find(true) is some(distance) {
+    start = end + distance
+    end = start + (bytes[start..].find(false) else bytes.size - start)
+    runs.push(Span { global, start: u32(start), end: u32(end) })
+  }
+
+  runs
 }

@@ -6,7 +6,10 @@ import ./footprint { Routine }
 import ./linker { Linked }
 import ./machine { Frame, Site }
 import ./memory { Memory }
-import ./program { Global, Instruction, Program, Register, RegisterSet, Symbol, has_register }
+import ./program {
+  Checks, Global, Instruction, Program, Promise, Register, RegisterSet, Symbol, Trusted,
+  has_register,
+}
 import ./stages
 import ./word { SymbolId }
 
@@ -24,15 +27,22 @@ pub data Outcome {
 // The outcomes are in the order that the routines run.
 pub data Preloaded { image: Program, outcomes: List<Outcome> }
 
-pub fn preload(linked: Linked, analysis: Analysis, order: [Routine]) -> Preloaded {
-  var evaluator = Evaluator(linked.program, analysis), outcomes = List<Outcome>()
+pub fn preload(
+  linked: Linked,
+  analysis: Analysis,
+  order: [Routine],
+  checks: Checks = Checks {},
+) -> Preloaded {
+  var evaluator = Evaluator(linked.program, analysis, checks), outcomes = List<Outcome>()
   var image = Program { symbols: linked.program.symbols }, changed = Set<SymbolId>()
-  referenced = referenced_symbols(linked)
+  (referenced, promises) = (referenced_symbols(linked), checks.by_entry())
   for routine in order {
     function = linked.program.startup[routine]
     code = machine.code_of(linked.program, function)
-    outcome = reduce(edit evaluator, function, code, analysis.effects[analysis.roots[routine]])
-    install_remainder(edit image, function, outcome.remainder, referenced.has(function))
+    trusted = promises.get(function) else Map()
+    effects = analysis.effects[analysis.roots[routine]]
+    outcome = reduce(edit evaluator, function, code, effects, trusted)
+    install_remainder(edit image, function, outcome.remainder, referenced.has(function), trusted)
     changed.add_all(outcome.preloaded_globals)
     outcomes.push(outcome)
   }
@@ -41,6 +51,8 @@ pub fn preload(linked: Linked, analysis: Analysis, order: [Routine]) -> Preloade
     image.symbols[id].definition = :global(as_data(evaluator.memory, id))
   }
 
+  checked = Set.of(image.checks.promises.map(promise => promise.global))
+  image.checks.filled = checked.keys().sorted().flat_map(global => evaluator.filled.runs(global))
   Preloaded { image, outcomes }
 }
 
@@ -49,10 +61,11 @@ fn reduce(
   function: SymbolId,
   code: [Instruction],
   effects: [Effect],
+  trusted: Trusted,
 ) -> Outcome {
   var outcome = Outcome {}, progress = Progress { frame: Frame { site: Site { function, at: 0 } } }
   for end in stages.ends(code) {
-    stores = evaluator.run(edit progress, end) catch obstacle {
+    stores = evaluator.run(edit progress, end, trusted) catch obstacle {
       deferred = effects_between(effects, progress.frame.site.at, end)
       evaluator.defer(deferred)
       if deferred.first_where(effect => effect.action is not :read(_)) is some(effect) {
@@ -120,6 +133,7 @@ fn install_remainder(
   function: SymbolId,
   remainder: [Instruction],
   is_referenced: Bool,
+  trusted: Trusted,
 ) {
   code = machine.code_of(image, function)
   is_unchanged = code == remainder or (code.last() == :ret and code[..code.size - 1] == remainder)
@@ -134,7 +148,9 @@ fn install_remainder(
     })
   }
 
-  if not remainder.is_empty() { image.startup.push(entry) }
+  if remainder.is_empty() { return }
+  image.startup.push(entry)
+  for _, promise in trusted { image.checks.promises.push(Promise { ..promise, entry }) }
 }
 
 fn referenced_symbols(linked: Linked) -> Set<SymbolId> {

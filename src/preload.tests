@@ -1,4 +1,5 @@
 import ./listing
+import ./binary
 import ./random_programs
 import ./samples
 
@@ -124,4 +125,52 @@ test "a routine that can be called again doesn't repeat a last store that was pr
 test "a stage doesn't end when a recursive call of its routine gets to the same place" {
   source = "startup s | load r1, [x] | store [x], 1 | jnz r1, on | call s | on: | out r1"
   check_unobservable(samples.linked(["pub func main | blank x 4 | {source}"]), 0)
+}
+
+// Preloads a program in which s trusts x, and lists x and what's checked.
+fn after_trusting(source: Str) -> Text {
+  checked = samples.checked("pub func main | {source}")
+  linked = samples.linked(["blank x 12 | pub func main | {source}"])
+  order = List.filled_by(checked.startup.size, at => Routine(at))
+  image = preload(linked, analysis.analyze(linked.program), order, checked.checks).image
+  lines = [listing.program_text(image).lines()[0]] + listing.checks_text(image).lines()
+  lines.join(" ").replace("; filled from the start:", ";").replace("checked while ", "")
+}
+
+test "setup that keeps its promise becomes data, and needs no check" {
+  expect after_trusting("startup t | store [x], 5 | startup s | load r0, [x] | store [x+4], r0")
+    == "data x 12 = 5, 5"
+  expect after_trusting("startup s | call f | func f | store [x], 5 | load r0, [x]")
+    == "data x 12 = 5"
+}
+
+test "a preloaded zero fills its bytes, and what's left of a routine is checked" {
+  expect after_trusting("data p = s | startup s | storeb [x+1], 0 | in r0 | loadb r0, [x+r0]")
+    == "data x 12 ; s.rest starts up: s trusts x ; x, bytes 1 to 1 ; x, bytes 8 to 10"
+}
+
+test "a broken promise is left for run time, and nothing fills its bytes early" {
+  source = each(
+    "startup s | load r0, [x] | startup t | store [x], 5",
+    "startup s | call f | func f | store [x+4], 5 | load r0, [x]",
+  )
+  expect after_trusting(source) == "blank x 12 ; s starts up: s trusts x ; x, bytes 8 to 10"
+}
+
+fn check_promises_alike(linked: Linked, seed: u32) {
+  order = random_programs.shuffled_order(linked, seed)
+  checks = random_programs.any_checks(linked.program, seed)
+  plain = Program { ..linked.program.in_order(order), checks }
+  image = preload(linked, analysis.analyze(linked.program), order, checks).image
+  expect binary.decode(binary.encode(:image, image)).program == image
+  recording = random_programs.record(plain, linked.main, seed)
+  if recording.is_cut_off() { return }
+  (behavior, breach) = random_programs.run_checked(plain, linked.main, seed)
+  expect breach == recording.first_breach(plain)
+  expect breach is not none or behavior == recording.behavior
+  expect random_programs.run_checked(image, linked.main, seed) == (behavior, breach)
+}
+
+test "a run faults just at the first broken promise, with or without preloading" (seed: u32) {
+  random_programs.for_each(seed, check_promises_alike)
 }

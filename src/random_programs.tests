@@ -6,8 +6,9 @@ import ./binary
 import ./linker { Linked, Module }
 import ./machine { Machine, Processor, Site }
 import ./memory { Fault, Location }
-import ./program { Program }
+import ./program { Checks, Program, Promise }
 import ./samples
+import ./spans { Span }
 import ./word { Operator, SymbolId, Word }
 
 // The names that one function's code chooses from.
@@ -126,6 +127,22 @@ pub fn shuffled_order(linked: Linked, seed: Int) -> List<u32> {
   order
 }
 
+// Promises about any globals, each of which has some bytes filled from the start.
+pub fn any_checks(program: Program, seed: Int) -> Checks {
+  var rng = random.stream(seed, 4), checks = Checks {}
+  for id, symbol in program.symbols {
+    size = symbol.global()?.byte_count() else continue
+    routines = program.startup.filter(_ => rng.chance(0.3))
+    if routines.is_empty() { continue }
+    global = SymbolId(id)
+    checks.promises.extend(routines.map(routine => Promise { entry: routine, routine, global }))
+    end = if rng.chance(0.7) { size } else { rng.below(size + 1) }
+    if end > 0 { checks.filled.push(Span { global, start: 0, end: u32(end) }) }
+  }
+
+  checks
+}
+
 fn Scope.statements(self, edit rng: Rng, depth: Int) -> Text {
   var parts = List<Text>()
   for _ in 0..rng.below(8 - 2 * depth) {
@@ -237,12 +254,15 @@ pub fn record(program: Program, main: SymbolId, seed: Int) -> Recording {
 
 fn Recording.run_all(edit self, program: Program, main: SymbolId, edit emulator: Machine) {
   for turn, routine in program.startup { @run(program, routine, turn, edit emulator) }
+  @behavior.note_memory(emulator)
+  @run(program, main, none, edit emulator)
+}
+
+fn Behavior.note_memory(edit self, emulator: Machine) {
   for entry in emulator.memory.globals {
     global = entry else continue
-    for index in 0..global.word_count { @behavior.memory.push(global.word(index)) }
+    for index in 0..global.word_count { @memory.push(global.word(index)) }
   }
-
-  @run(program, main, none, edit emulator)
 }
 
 fn Recording.run(
@@ -274,6 +294,50 @@ fn Recording.run(
   }
 }
 
+// A load of an unfilled byte, by a routine that trusts the global.
+pub data Breach { routine: SymbolId, global: SymbolId, offset: u32, gap: u32 }
+
+// The first in a recording, which ignores promises and so goes on past it.
+pub fn Recording.first_breach(self, image: Program) -> Breach? {
+  var stored = Set<(SymbolId, u32)>()
+  for access in @accesses {
+    Location { global, offset, width } = access.location
+    routine = image.startup[access.turn]
+    is_trusted = image.checks.promises.any(each => each.entry == routine and each.global == global)
+    for at in offset..offset + width.bytes {
+      if access.is_write { stored.add((global, at)) }
+      is_given =
+        image.checks.filled.any(span => span.global == global and span.start <= at < span.end)
+      if is_trusted and not is_given and not stored.has((global, at)) {
+        return Breach { routine, global, offset, gap: at }
+      }
+    }
+  }
+
+  none
+}
+
+// How an image that's known to end behaves on the emulator, which checks its promises.
+pub fn run_checked(image: Program, main: SymbolId, seed: Int) -> (Behavior, Breach?) {
+  var behavior = Behavior {}, breach: Breach? = none, emulator = Machine(image, input(seed))
+  {
+    emulator.start_up(image, number => behavior.output.push(number))
+    behavior.note_memory(emulator)
+    emulator.run(image, main, number => behavior.output.push(number))
+  } catch e {
+    match e {
+      machine.Crash(crash) => behavior.fault = crash.fault
+      machine.BrokenPromise(broken) => {
+        Promise { routine, global, .. } = broken.promise
+        breach = Breach { routine, global, offset: broken.offset, gap: broken.gap }
+      }
+    }
+  }
+
+  behavior.input_left = emulator.input.size
+  (behavior, breach)
+}
+
 // A program that faults at once would pass every check.
 test "most programs run to their end" {
   for linked in [
@@ -288,4 +352,14 @@ test "most programs run to their end" {
 
 test "damage gets past the decoder" {
   for seed in 0..20 { expect damaged(seed).program != varied(seed).program }
+}
+
+test "many programs break their promises, and many keep them" {
+  broken = List.filled_by(100, seed => seed).count(seed => {
+    linked = dense(seed)
+    image = Program { ..linked.program, checks: any_checks(linked.program, seed) }
+    record(image, linked.main, 0).first_breach(image) is not none
+  })
+
+  expect 15 <= broken <= 85
 }
