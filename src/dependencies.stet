@@ -4,11 +4,13 @@ import ./analysis { Analysis }
 import ./certainty { Certainty }
 import ./footprint { Footprint, Routine }
 import ./linker { Linked }
-import ./order_file { Rules }
+import ./order_file { Citation, Rules }
 import ./overwrites { Overwrite, Store, Writer }
 import ./places { Place, Region }
+import ./program { Checks, Program, Promise }
 import ./schedule { Barrier }
 import ./spans { ByteSet, Span }
+import ./trusts
 import ./updates { UpdateWaits }
 import ./word { SymbolId }
 
@@ -20,6 +22,10 @@ pub type Dependencies {
   // for an update gives way.
   firm_waits: List<Barrier> = [],
   update_waits: UpdateWaits = UpdateWaits {},
+  // What the image checks, in place of the firm waits that were dropped.
+  pub readonly checks: Checks = Checks {},
+  // The `trusts` lines that cover no dropped wait.
+  pub readonly needless_trusts: List<Citation> = [],
   // The first reader of each blank global that no startup routine writes.
   pub readonly unfilled_reads: List<UnfilledRead> = [],
   // The bytes that the routines of a global's own module may write, and those that they're sure to.
@@ -53,6 +59,7 @@ pub fn find(linked: Linked, analysis: Analysis, take rules: Rules = Rules {}) ->
   found.find_sure_stores(linked, analysis, all_uses)
   for global, uses in all_uses { found.add_global(linked, SymbolId(global), uses) }
   found.firm_waits.append(found.rules.barriers())
+  found.apply_trusts(linked.program, all_uses)
   wanted = found.wanted_updates(linked, all_uses)
   found.update_waits = updates.choose(analysis.roots.size, found.firm_waits, wanted)
   for global, uses in take all_uses {
@@ -223,6 +230,42 @@ table rank_of(reads: Bool, only_reads_back: Bool, at_home: Bool) -> Rank {
 fn Dependencies.rank(self, linked: Linked, routine: Routine, global: SymbolId, uses: Uses) -> Rank {
   only_reads_back = @reads_back.get((routine, global)) == true
   rank_of(uses.has_reader(routine), only_reads_back, is_at_home(linked, routine, global))
+}
+
+fn Dependencies.apply_trusts(edit self, program: Program, all_uses: [Uses]) {
+  trusts.Remaining { kept, excused } =
+    trusts.drop_waits(program.startup.size, replace(edit @firm_waits, []), @rules)
+  @firm_waits = kept
+  var globals = Set<SymbolId>()
+  for (reader, global) in excused {
+    routine = program.startup[reader]
+    @checks.promises.push(Promise { entry: routine, routine, global })
+    globals.add(global)
+  }
+
+  for global in globals.keys().sorted() {
+    @checks.filled.extend(all_uses[global].filled_from_start(program, global))
+  }
+
+  for (truster, global), lines in @rules.trusts {
+    is_used = if truster is some(routine) {
+      excused.has((routine, global))
+    } else {
+      globals.has(global)
+    }
+
+    if not is_used { @needless_trusts.extend(lines) }
+  }
+}
+
+// The bytes of a `data` global that no startup routine may write.
+fn Uses.filled_from_start(self, program: Program, global: SymbolId) -> List<Span> {
+  if program.global(global).is_blank or @writes.any(write => write.1 is :anywhere_in(_)) {
+    return []
+  }
+
+  written = ByteSet.of(@writes.filter_map(write => spans.exactly(program, write.1)))
+  written.gaps(spans.around(program, :anywhere_in(global)))
 }
 
 // A routine that only reads a global also wants to wait for the writers that aren't initializers.

@@ -11,6 +11,7 @@ import ./listing
 import ./machine { Machine }
 import ./order_file { Rules }
 import ./preload { Preloaded }
+import ./program { Program }
 import ./report { Reporter }
 import ./schedule
 
@@ -105,6 +106,8 @@ fn assemble(source: cli.File, options: Assemble) {
   save(options.out, binary.encode(:object, object), [source])
 }
 
+fn warn(warning: Str) { io.print_error("preinit: warning: {warning}") }
+
 fn link(objects: [cli.File], options: Link) {
   // No image is written if there's a cycle.
   claim before io.save(_, _, _) { schedule.order returned _ }
@@ -115,15 +118,17 @@ fn link(objects: [cli.File], options: Link) {
   effects = analysis.analyze(linked.program)
   needs = dependencies.find(linked, effects, rules)
   reporter = Reporter { linked, analysis: effects, dependencies: needs }
+  for warning in reporter.trust_warnings() { warn(warning) }
   order = schedule.order(linked.program.startup.size, needs.barriers()) catch circular {
     fail bad_input(reporter.cycles(circular.cycles))
   }
 
-  reporter.each_warning(order, warning => io.print_error("preinit: warning: {warning}"))
+  reporter.each_warning(order, warn)
   var output = if options.no_preload {
-    Preloaded { image: linked.program.in_order(order), outcomes: [] }
+    image = Program { ..linked.program.in_order(order), checks: needs.checks }
+    Preloaded { image, outcomes: [] }
   } else {
-    preload.preload(linked, effects, order)
+    preload.preload(linked, effects, order, needs.checks)
   }
 
   linker.make_names_distinct(edit output.image)

@@ -12,9 +12,12 @@ pub data Error { line_number: Int, message: Text }
 // A rule and where it's written, as in "app.order:3: banner after console".
 pub type Citation = Text
 
+// A repeated rule is cited by its first line.
 pub data Rules {
-  // For a routine, those that it has to run after. A repeated rule is cited by its first line.
+  // For a routine, those that it has to run after.
   after: Map<Routine, Map<Routine, Citation>> = Map(),
+  // The lines that say that a routine trusts a global. For a `*`, the routine is none.
+  trusts: Map<(Routine?, SymbolId), List<Citation>> = Map(),
 }
 
 pub fn Rules.after_line(self, late: Routine, early: Routine) -> read Citation? {
@@ -23,6 +26,11 @@ pub fn Rules.after_line(self, late: Routine, early: Routine) -> read Citation? {
 
 pub fn Rules.puts_after(self, late: Routine, early: Routine) -> Bool {
   @after_line(late, early) is not none
+}
+
+pub fn Rules.trusts_line(self, routine: Routine, global: SymbolId) -> read Citation? {
+  if @trusts.get((routine, global)) is some(own) { return own.first() }
+  (try @trusts.get((none, global))).first()
 }
 
 pub fn Rules.barriers(self) -> List<Barrier> {
@@ -51,7 +59,7 @@ type Mistake { message: Text }
 
 fn Rules.add(edit self, line: Str, position: Str, names: Names) {
   (left, verb, right) = split_rule(line)
-    else fail Mistake { message: "expected 'A after B', but found '{line}'" }
+    else fail Mistake { message: "expected 'A after B' or 'A trusts G', but found '{line}'" }
 
   citation = "{position}: {left} {verb.name} {right}"
   match verb {
@@ -60,11 +68,16 @@ fn Rules.add(edit self, line: Str, position: Str, names: Names) {
       if late == early { fail Mistake { message: "{left} can't run after itself" } }
       _ = @after.get_or_insert(late, Map()).get_or_insert(early, citation)
     }
+    :trusts => {
+      routine: Routine? = if left == everyone { none } else { names.routine(left) }
+      @trusts.get_or_insert((routine, names.global(right)), []).push(citation)
+    }
   }
 }
 
-type Verb = | after
+type Verb = after | trusts
 
+const everyone = "*"
 const spaces = ascii_set(" \t")
 
 // An object's name may have spaces, and a routine may be called `after`. So the verb is the first
@@ -75,7 +88,7 @@ fn split_rule(line: Str) -> (Str, Verb, Str)? {
     end = start + part.size
     if Verb.from_name(part) is some(verb) {
       (left, right) = (line[..start].trim(), line[end..].trim())
-      if is_reference(left) {
+      if is_reference(left) or (left == everyone and verb is :trusts) {
         return if is_reference(right) { (left, verb, right) } else { none }
       }
     }
@@ -119,4 +132,13 @@ fn Names.symbol(self, name: Str) -> SymbolId {
 
 fn Names.routine(self, name: Str) -> Routine {
   @routines.get(@symbol(name)) else fail Mistake { message: "{name} isn't a startup routine" }
+}
+
+fn Names.global(self, name: Str) -> SymbolId {
+  id = @symbol(name)
+  if @linked.program.symbols[id].global() is none {
+    fail Mistake { message: "{name} isn't a global" }
+  }
+
+  id
 }

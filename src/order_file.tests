@@ -26,6 +26,12 @@ test "an object is named as it was on the command line" {
   expect rules.after_line(3, 0) is not none and rules.after_line(1, 3) is not none
 }
 
+test "a star stands for every routine, but a routine's own line is cited first" {
+  rules = parsed("* trusts a.o:own\nlast trusts a.o:own\nlast trusts a.o:own")
+  expect rules.trusts_line(4, 3) == "f:2: last trusts a.o:own"
+  expect rules.trusts_line(0, 3) == "f:1: * trusts a.o:own" and rules.trusts_line(0, 8) is none
+}
+
 test "a malformed line" {
   line = each(
     "last",
@@ -37,8 +43,11 @@ test "a malformed line" {
     "* after last",
     "last after *",
     "last after a.o:",
+    "last trusts *",
+    "last trusts own, setup",
+    "a.o:* trusts a.o:own",
   )
-  expect mistake("\n{line}") == "2: expected 'A after B', but found '{line}'"
+  expect mistake("\n{line}") == "2: expected 'A after B' or 'A trusts G', but found '{line}'"
 }
 
 test "a name that's unknown, ambiguous or of the wrong kind" {
@@ -48,9 +57,11 @@ test "a name that's unknown, ambiguous or of the wrong kind" {
   expect mistake("init after last")
     == "1: init is ambiguous: it may be a.o:init or my libs/c:b.o:init"
   expect mistake("last after {each("setup", "own")}").contains("is ambiguous")
+  expect mistake("* trusts main") == "1: main isn't a global"
   name = each("helper", "main", "a.o:own")
   expect mistake("last after {name}") == "1: {name} isn't a startup routine"
-  expect mistake("{name} after last") == "1: {name} isn't a startup routine"
+  expect mistake("{name} {each("after last", "trusts a.o:own")}")
+    == "1: {name} isn't a startup routine"
 }
 
 test "a routine can't run after itself, however it's written" {

@@ -9,7 +9,7 @@ import ./listing
 import ./machine { BrokenPromise, Site }
 import ./places { Place }
 import ./preload { Outcome }
-import ./program { Program }
+import ./program { Program, Trusted }
 import ./schedule { Wait }
 import ./word { SymbolId }
 
@@ -108,6 +108,11 @@ fn Reporter.traced_text(
   @path_text(label, traced.footprint.path_to(step))
 }
 
+// These don't depend on the order, and may be why there is none.
+pub fn Reporter.trust_warnings(self) -> List<Text> {
+  @dependencies.needless_trusts.map(line => "{line}, but that drops no wait")
+}
+
 pub fn Reporter.each_warning(self, order: [Routine], warn: fn(Str)) {
   for reader, reads in @dependencies.unfilled_reads.group_by(each => each.reader) {
     touched = Footprint(@analysis, reader)
@@ -142,7 +147,7 @@ pub fn Reporter.each_warning(self, order: [Routine], warn: fn(Str)) {
 
 // There's an outcome for each routine, or none at all if preloading is off.
 pub fn Reporter.explanation(self, routines: [Routine], outcomes: [Outcome]) -> Text {
-  early_reads = @dependencies.early_reads()
+  (early_reads, promises) = (@dependencies.early_reads(), @dependencies.checks.by_entry())
   var text = ""
   for turn, routine in routines {
     text.add(
@@ -151,10 +156,7 @@ pub fn Reporter.explanation(self, routines: [Routine], outcomes: [Outcome]) -> T
     touched = Footprint(@analysis, routine)
     text.add(@globals_line("reads", touched.reads.keys()))
     text.add(@globals_line("writes", touched.writes.map(write => write.place.global())))
-    if @dependencies.rules.after.get(routine) is some(earlier) {
-      for other, line in earlier { text.add("  waits for {@routine_name(other)} ({line})\n") }
-    }
-
+    text.add(@rules_text(routine, promises.get(@linked.program.startup[routine]) else Map()))
     if early_reads.get(routine) is some(early) {
       verb = if early.is_for_update { "updates" } else { "initializes" }
       text.add("  too early in link order: {@wait_text(routine, early.global, early.writer, verb)}")
@@ -162,6 +164,21 @@ pub fn Reporter.explanation(self, routines: [Routine], outcomes: [Outcome]) -> T
     }
 
     if outcomes.get(turn) is some(outcome) { text.add(@outcome_text(outcome)) }
+  }
+
+  text
+}
+
+fn Reporter.rules_text(self, routine: Routine, trusted: Trusted) -> Text {
+  rules = @dependencies.rules
+  var text = ""
+  if rules.after.get(routine) is some(earlier) {
+    for other, line in earlier { text.add("  waits for {@routine_name(other)} ({line})\n") }
+  }
+
+  for global, _ in trusted {
+    line = rules.trusts_line(routine, global) else panic("a promise comes from a line")
+    text.add("  checked for {@name(global)} ({line})\n")
   }
 
   text

@@ -24,6 +24,9 @@ pub fn choose(count: Size, required: [Barrier], wanted: [Barrier]) -> UpdateWait
   waits
 }
 
-fn split(routines: [Routine], goes_first: fn(Routine) -> Bool) -> (List<Routine>, List<Routine>) {
+pub fn split(
+  routines: [Routine],
+  goes_first: fn(Routine) -> Bool,
+) -> (List<Routine>, List<Routine>) {
   (routines.filter(goes_first), routines.filter(routine => not goes_first(routine)))
 }
