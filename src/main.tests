@@ -638,7 +638,9 @@ test "a data byte is filled from the start unless a startup routine may write it
 }
 
 fn check_cycle_report(plan: Plan, text: Str) {
-  var rest = text.trim_prefix("preinit: the startup routines can't be ordered\n")
+  var rest = text
+  while rest.starts_with("preinit: warning: order:") { rest = rest.cut('\n').1 else "" }
+  rest = rest.trim_prefix("preinit: the startup routines can't be ordered\n")
   expect not rest.is_empty()
   while not rest.is_empty() {
     (heading, below) = rest.cut('\n')
@@ -670,13 +672,33 @@ test "a planned program gets its plan's order, or a report of its cycles' own in
 
     expect linking.exit_code == 0 and run_command("link {objects} -o slow --no-preload") == linking
     order = List.filled_by(names.size, at => "; startup {at + 1}: {names[at]}\n")
-    expect run_command("dump slow").stdout.ends_with(order.join(""))
+    listed = run_command("dump slow").stdout
+    expect listed.cut_text("; checked while ").0.ends_with(order.join(""))
     for (writer, global) in plan.early_overrides(names) {
       expect linking.stderr.contains("warning: {writer} writes {global} before")
     }
 
     plain = run_command("run slow")
-    expect plain.exit_code == 0 and run_command("run fast") == plain
+    fast = run_command("run fast")
+    if plan.promises().any(promise => plain.stderr.contains(": {promise}, but loads")) {
+      // Preloading may move the instruction, which the message names first.
+      expect plain.exit_code == 3 and (fast.exit_code, fast.stdout) == (3, plain.stdout)
+      expect fast.stderr.cut_last(':').1 == plain.stderr.cut_last(':').1
+    } else {
+      expect plain.exit_code == 0 and fast == plain
+    }
+  })
+}
+
+test "repeats and the order of lines don't change an image" (seed: u32) with scenarios {
+  plan = Plan.crowded(seed).with_rules(seed)
+  (sources, objects) = (plan.sources(), plan.object_names().join(" "))
+  rules = plan.order_file()
+  with_objects(sources.map(source => source[..]), () => {
+    exit_code = link_with(rules, objects).exit_code
+    image = read_file_bytes("image")
+    expect link_with("{rules.lines().reversed().join("|")}|{rules}", objects).exit_code == exit_code
+    expect read_file_bytes("image") == image
   })
 }
 

@@ -36,6 +36,7 @@ pub type Plan {
   globals: List<Global>,
   routines: List<Routine> = [],
   rules: List<Text> = [],
+  dropped: Set<(Text, Text, Int)> = Set(),  // each such wait's reader, writer and global
 }
 
 pub fn Plan.new(seed: Int, max_globals: Int = 10, max_accesses: Int = 5) -> Plan {
@@ -91,6 +92,15 @@ pub fn Plan.with_rules(take self, seed: Int) -> Plan {
     @rules.push("{pair[0].name} after {pair[1].name}")
   }
 
+  for global in @globals {
+    if rng.chance(0.3) { @rules.push("* trusts {global.name}") }
+    for routine in @routines {
+      if rng.chance(0.3) { @rules.push("{routine.name} trusts {global.name}") }
+    }
+  }
+
+  rng.shuffle(edit @rules)
+  @dropped = @waits_to_drop()
   self
 }
 
@@ -240,6 +250,7 @@ fn Plan.has_value_before_updates(self, global: Int) -> Bool {
 }
 
 fn Plan.waits_for(self, reader: Routine, writer: Routine, global: Int) -> Bool {
+  if @dropped.has((reader.name, writer.name, global)) { return false }
   if reader.name == writer.name or reader.reads(global).is_empty() { return false }
   if @initializing_writes(writer, global).is_empty() { return false }
   if writer.reads(global).is_empty() or @initializing_writes(reader, global).is_empty() {
@@ -265,15 +276,56 @@ fn Plan.must_wait(self, reader: Routine, writer: Routine) -> Bool {
     or reader.accesses.any(each => @waits_for(reader, writer, each.global))
 }
 
-fn Routine.wants_update_from(self, writer: Routine) -> Bool {
-  writer.accesses.any(each => each.is_write and @only_reads(each.global))
+fn Plan.waits_to_drop(self) -> Set<(Text, Text, Int)> {
+  all = List.filled_by(@routines.size, at => Int(at))
+  needed = @routines.map(reader => all.filter(at => @must_wait(reader, @routines[at])))
+  var dropped = Set<(Text, Text, Int)>()
+  for start, writer in @routines {
+    for at in graph.reachable([Int(start)], next => copy needed[next]) {
+      reader = @routines[at]
+      for id, global in @globals {
+        trusts = [reader.name[..], "*"].any(who => @rules.has("{who} trusts {global.name}"))
+        if trusts and @waits_for(reader, writer, id) { dropped.add((reader.name, writer.name, id)) }
+      }
+    }
+  }
+
+  dropped
+}
+
+// Each promise that the image has to check, as in "s1 trusts g2".
+pub fn Plan.promises(self) -> Set<Text> {
+  Set.of(@dropped.map(((reader, _, global)) => "{reader} trusts {@globals[global].name}"))
+}
+
+// The warning for each line that covers no dropped wait.
+pub fn Plan.needless_trusts(self) -> List<Text> {
+  var warnings = List<Text>()
+  for at, rule in @rules {
+    is_used =
+      @promises().any(each => rule == each or rule == "* trusts {each.cut_last(' ').1 else ""}")
+    if rule.contains(" trusts ") and not is_used {
+      warnings.push("order:{at + 1}: {rule}, but that drops no wait")
+    }
+  }
+
+  warnings
+}
+
+fn Plan.wants_update(self, reader: Routine, writer: Routine, global: Int) -> Bool {
+  reader.only_reads(global)
+    and not writer.writes(global).is_empty()
+    and not @dropped.has((reader.name, writer.name, global))
 }
 
 // For each routine, the positions of those that it waits for.
 fn Plan.waits(self) -> List<List<Int>> {
   all = List.filled_by(@routines.size, at => Int(at))
   needed = @routines.map(reader => all.filter(at => @must_wait(reader, @routines[at])))
-  wanted = @routines.map(reader => all.filter(at => reader.wants_update_from(@routines[at])))
+  wanted = @routines.map(reader => {
+    all.filter(at => reader.accesses.any(each => @wants_update(reader, @routines[at], each.global)))
+  })
+
   reached = all.map(start => graph.reachable([start], at => needed[at] + wanted[at]))
   all.map(reader => needed[reader] + wanted[reader].filter(at => not reached[at].has(reader)))
 }
@@ -306,7 +358,7 @@ fn Plan.each_pair(self, order: [Text], visit: fn(Routine, Routine, Int)) {
 pub fn Plan.missed_updates(self, order: [Text]) -> List<Text> {
   var missed = List<Text>(), warned = Set<Text>()
   @each_pair(order, (early, late, global) => {
-    if early.only_reads(global) and not late.writes(global).is_empty() {
+    if @wants_update(early, late, global) {
       access = "{early.name} reads {@globals[global].name}"
       if warned.add(access) {
         missed.push("{access} before {late.name} writes it, and may miss the update")
@@ -410,4 +462,9 @@ test "many crowded plans have to drop a wait for an update" {
   plans = List.filled_by(200, seed => Plan.crowded(seed))
   expect plans.count(plan => plan.order() is some(names) and plan.missed_updates(names).size > 0)
     >= 5
+}
+
+test "many plans with an order file link only because a wait is dropped" {
+  plans = List.filled_by(200, seed => Plan.crowded(seed).with_rules(seed))
+  expect plans.count(plan => plan.order() is not none and not plan.dropped.is_empty()) >= 15
 }

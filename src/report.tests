@@ -20,10 +20,21 @@ fn name_of(linked: Linked, routine: Routine) -> Text {
   linked.program.symbols[linked.program.startup[routine]].name
 }
 
+fn check_trusts(plan: Plan, linked: Linked, rules: Rules) {
+  effects = analysis.analyze(linked.program)
+  needs = dependencies.find(linked, effects, rules)
+  promises = needs.checks.promises.map(each => listing.promise_text(linked.program, each))
+  expect promises.sorted() == plan.promises().keys().sorted()
+  reporter = Reporter { linked, analysis: effects, dependencies: needs }
+  expect reporter.trust_warnings().sorted() == plan.needless_trusts().sorted()
+}
+
 fn check_plan(plan: Plan) {
   sources = plan.sources()
   linked = samples.linked(sources.map(source => source[..]))
-  linking = link(linked, order_file.parse("order", plan.order_file(), linked)) else {
+  rules = order_file.parse("order", plan.order_file(), linked)
+  check_trusts(plan, linked, rules)
+  linking = link(linked, rules) else {
     expect plan.order() is none
     return
   }
