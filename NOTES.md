@@ -52,6 +52,8 @@
 - An order file that isn't UTF-8 counts as unreadable. Only its first mistake is reported.
 - A repeated rule is shown with its first line, and a routine's own `trusts` line is shown rather
   than a `*`. But each `trusts` line that covers no dropped wait gets a warning, even beside a cycle.
+- A store at an offset that the analysis can't tell, as in a loop, may write its whole global. None of
+  that global's bytes is then filled from the start.
 - A broken promise's message gives the load's offset, and that of its first unfilled byte.
 - A routine that's wholly preloaded has had its promises checked by the link, so the image has no
   check for it, though `--explain` lists one.

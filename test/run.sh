@@ -2,7 +2,7 @@
 # Takes the demo through each command of the built tool, $PROGRAM.
 set -eu
 
-for module in app squares config cycle; do
+for module in app squares config cycle logger; do
   "$PROGRAM" asm "$(dirname "$0")/../demo/$module.s" -o $module.o
 done
 
@@ -24,3 +24,14 @@ code=0
 test $code = 1
 test ! -e never
 grep -qx 'circular reads: setup_log -> setup_clock -> setup_log' err
+
+"$PROGRAM" link logger.o -o never 2> err && exit 1
+grep -qx 'circular reads: probe -> start_clock -> probe' err
+"$PROGRAM" link logger.o --order "$(dirname "$0")/../demo/logger.order" -o cured
+"$PROGRAM" run cured -i 0 > out
+printf '1\n7\n64\n' | diff - out
+
+code=0
+"$PROGRAM" run cured -i 1 > out 2> err || code=$?
+test $code = 3
+grep -q 'load r1, \[clock\]: probe trusts clock, but loads offset 0' err
