@@ -7,9 +7,8 @@ import cursor { Cursor }
 import leb128
 import ./program {
   Address, ArgumentCount, Checks, Definition, Global, Instruction, Operand, Program, Promise,
-  Register, Symbol,
+  Register, Span, Symbol,
 }
-import ./spans { Span }
 import ./word { Operator, SymbolId, Width, Word }
 
 pub table Kind | magic: Str {

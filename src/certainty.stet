@@ -11,8 +11,8 @@ import ./footprint { Routine }
 import ./machine
 import ./memory { Location }
 import ./places { Place, Region }
-import ./program { Address, Operand, Program, register_count }
-import ./spans { ByteSet, Span }
+import ./program { Address, Operand, Program, Span, register_count }
+import ./spans { ByteSet }
 import ./stages
 import ./word { SymbolId, Width, Word }
 

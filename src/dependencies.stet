@@ -7,9 +7,9 @@ import ./linker { Linked }
 import ./order_file { Citation, Rules }
 import ./overwrites { Overwrite, Store, Writer }
 import ./places { Place, Region }
-import ./program { Checks, Program, Promise }
+import ./program { Checks, Program, Promise, Span }
 import ./schedule { Barrier }
-import ./spans { ByteSet, Span }
+import ./spans { ByteSet }
 import ./trusts
 import ./updates { UpdateWaits }
 import ./word { SymbolId }

@@ -1,8 +1,7 @@
 // Keeps track of which bytes are filled, in the globals that a routine has made a promise about.
 
 import ./memory { Location }
-import ./program { Checks, Program }
-import ./spans { Span }
+import ./program { Checks, Program, Span }
 import ./word { SymbolId }
 
 pub type Filled { flags: Map<SymbolId, List<Bool>> = Map() }

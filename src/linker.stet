@@ -1,9 +1,8 @@
 // Joins objects into one program, with its startup routines in link order.
 
 import ./program {
-  Address, Checks, Definition, Global, Instruction, Operand, Program, Promise, Symbol,
+  Address, Checks, Definition, Global, Instruction, Operand, Program, Promise, Span, Symbol,
 }
-import ./spans { Span }
 import ./word { SymbolId, Word }
 
 pub data Module { name: Text, object: Program }

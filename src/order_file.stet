@@ -3,9 +3,9 @@
 import ./assembler
 import ./footprint { Routine }
 import ./linker { Linked }
+import ./program
 import ./schedule { Barrier }
 import ./word { SymbolId }
-import ./program
 
 pub data Error { line_number: Int, message: Text }
 

@@ -2,7 +2,6 @@
 
 must not panic
 
-import ./spans { Span }
 import ./word { Operator, SymbolId, Width, Word }
 
 pub const register_count = 16
@@ -96,6 +95,9 @@ pub fn Symbol.global(self) -> read Global? {
 pub fn Symbol.code(self) -> [Instruction]? {
   if @definition is :function(code) { code } else { none }
 }
+
+// A global's bytes from `start` up to `end`.
+pub data Span { global: SymbolId, start: u32, end: u32 }
 
 // While `entry` has its turn at startup, a load of an unfilled byte of the global is a fault.
 // `entry` is the routine that made the promise, or what preloading left of it.

@@ -6,9 +6,8 @@ import ./binary
 import ./linker { Linked, Module }
 import ./machine { Machine, Processor, Site }
 import ./memory { Fault, Location }
-import ./program { Checks, Program, Promise }
+import ./program { Checks, Program, Promise, Span }
 import ./samples
-import ./spans { Span }
 import ./word { Operator, SymbolId, Word }
 
 // The names that one function's code chooses from.

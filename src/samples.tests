@@ -2,8 +2,7 @@
 
 import ./assembler
 import ./linker { Linked, Module }
-import ./program { Checks, Program, Promise }
-import ./spans { Span }
+import ./program { Checks, Program, Promise, Span }
 
 // Links a module for each source. They're called a.o, b.o and so on. A `|` stands for a new line.
 pub fn linked(sources: [Str]) -> Linked {

@@ -3,11 +3,8 @@
 
 import sorted { SortedMap }
 import ./places { Place }
-import ./program { Program }
+import ./program { Program, Span }
 import ./word { SymbolId }
-
-// A global's bytes from `start` up to `end`.
-pub data Span { global: SymbolId, start: u32, end: u32 }
 
 // A place's bytes, or none if its offset is unknown or outside its global.
 pub fn exactly(program: Program, place: Place) -> Span? {
