@@ -78,7 +78,7 @@ pub fn Evaluator.run(
   trusted: Trusted,
 ) -> List<SymbolId> fails Obstacle {
   claim if fails {
-    progress == old progress and every id: SymbolId {
+    progress == old progress and identical(@filled, old @filled) and every id: SymbolId {
       every index: u32 {
         @memory.word_at(id, index) == (old @memory).word_at(id, index)
       }
@@ -118,6 +118,14 @@ fn Evaluator.attempt(
       last Progress.track_registers(_, tracked) returned _
         and tracked == machine.fetch(old @program, processor.frame.site)
     }
+  }
+
+  claim before Processor.step(processor, _, _, _) {
+    trusted.is_empty()
+      or (last Evaluator.check_promises(_, checked, next, promises, _) returned _
+        and checked == processor
+        and next == machine.fetch(old @program, processor.frame.site)
+        and identical(promises, trusted))
   }
 
   // No byte changes that a stage left for run time could see or overwrite.
@@ -237,6 +245,19 @@ fn Evaluator.check_promises(
   trusted: Trusted,
   edit stored: Region,
 ) {
+  claim if succeeds {
+    every global: SymbolId {
+      every offset: u32 {
+        byte = Byte { global, index: offset / 4, lane: offset % 4 }
+        is_filled = @filled.has(global, offset) or (old stored).has(byte)
+        (is_filled or not trusted.has(global) or not processor.loads(instruction, global, offset))
+          and ((old stored).has(byte)
+            or not stored.has(byte)
+            or processor.stores(instruction, global, offset))
+      }
+    }
+  }
+
   :load(width, _, address) | :store(width, address, _) = instruction else return
   location = processor.locate(@memory, address, width)
   if not trusted.has(location.global) { return }

@@ -29,6 +29,14 @@ pub fn Filled.has(self, global: SymbolId, offset: Int) -> Bool {
 }
 
 pub fn Filled.add(edit self, stored: Location) {
+  // A store fills its own bytes, and no others.
+  claim every global: SymbolId {
+    every offset: u32 {
+      is_stored = global == stored.global and stored.spans(offset) and (old @flags).has(global)
+      @has(global, offset) == ((old self).has(global, offset) or is_stored)
+    }
+  }
+
   edit bytes = @flags.get(stored.global) else return
   bytes[stored.offset..stored.offset + stored.width.bytes].fill(true)
 }

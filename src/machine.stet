@@ -111,6 +111,23 @@ pub fn Processor.locate(self, memory: Memory, address: Address, width: Width) ->
   memory.locate(@resolve(address), width)
 }
 
+pub spec fn Processor.loads(self, instruction: Instruction, global: SymbolId, offset: Int) -> Bool {
+  instruction is :load(width, _, from) and covers(@resolve(from), width, global, offset)
+}
+
+pub spec fn Processor.stores(
+  self,
+  instruction: Instruction,
+  global: SymbolId,
+  offset: Int,
+) -> Bool {
+  instruction is :store(width, to, _) and covers(@resolve(to), width, global, offset)
+}
+
+spec fn covers(address: Word, width: Width, global: SymbolId, offset: Int) -> Bool {
+  address.symbol == global and address.bits <= offset < address.bits + width.bytes
+}
+
 fn Processor.enter(edit self, program: Program, callee: Word, arguments: Int) {
   function = callee.symbol else fail Fault.not_a_function
   if callee.bits != 0 or program.symbols[function].code() is none { fail Fault.not_a_function }
@@ -149,6 +166,14 @@ pub fn Machine.run(
   print: fn(u32),
   trusted: Trusted = Map(),
 ) {
+  // No instruction of a routine that has made a promise gets past the watch.
+  claim before Processor.step(processor, _, _, _) {
+    trusted.is_empty()
+      or (last Machine.watch(_, watched, _, promises) returned _
+        and watched == processor
+        and identical(promises, trusted))
+  }
+
   is_watched = not (trusted.is_empty() and @filled.tracks_nothing())
   var processor = Processor.at_start(function)
   loop {
@@ -170,6 +195,25 @@ pub fn Machine.run(
 
 // Notes what the next instruction stores, and fails if it would break a promise.
 fn Machine.watch(edit self, processor: Processor, program: Program, trusted: Trusted) {
+  spec next = fetch(program, processor.frame.site)
+  claim if succeeds {
+    every global: SymbolId {
+      every offset: u32 {
+        was_filled = (old @filled).has(global, offset)
+        (was_filled or not trusted.has(global) or not processor.loads(next, global, offset))
+          and (was_filled
+            or not @filled.has(global, offset)
+            or processor.stores(next, global, offset))
+      }
+    }
+  }
+
+  claim if fails BrokenPromise(broken) {
+    any global, _ in trusted {
+      processor.loads(next, global, broken.gap) and not (old @filled).has(global, broken.gap)
+    }
+  }
+
   site = processor.frame.site
   instruction = fetch(program, site)
   if instruction is :store(width, to, _) { @filled.add(processor.locate(@memory, to, width)) }

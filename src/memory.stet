@@ -15,6 +15,8 @@ pub table Fault  | message: Str {
 // A byte or an aligned word inside a global.
 pub data Location { global: SymbolId, offset: u32, width: Width }
 
+pub spec fn Location.spans(self, offset: Int) -> Bool { @offset <= offset < @offset + @width.bytes }
+
 // There's an entry for each symbol.
 pub type Memory { pub readonly globals: List<Global?> }
 

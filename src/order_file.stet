@@ -4,7 +4,7 @@ import ./assembler
 import ./footprint { Routine }
 import ./linker { Linked }
 import ./program
-import ./schedule { Barrier }
+import ./schedule { Barrier, Wait, is_real }
 import ./word { SymbolId }
 
 pub data Error { line_number: Int, message: Text }
@@ -34,12 +34,26 @@ pub fn Rules.trusts_line(self, routine: Routine, global: SymbolId) -> read Citat
 }
 
 pub fn Rules.barriers(self) -> List<Barrier> {
+  // There's a wait for each `after` line, and no other.
+  claim every wait: Wait { is_real(result, wait) == @states(wait) }
+
   var barriers = List<Barrier>()
   for late, earlier in @after {
+    invariant every wait: Wait {
+      is_real(barriers, wait) == (@states(wait) and not _rest.has(wait.reader))
+    }
+
     schedule.add_barrier(edit barriers, none, earlier.keys().sorted(), [late])
   }
 
   barriers
+}
+
+spec fn Rules.states(self, wait: Wait) -> Bool {
+  wait.global is none
+    and wait.reader != wait.initializer
+    and @after.get(wait.reader) is some(earlier)
+    and earlier.has(wait.initializer)
 }
 
 pub fn parse(file: Str, text: Str, linked: Linked) -> Rules {

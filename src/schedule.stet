@@ -18,6 +18,14 @@ pub fn add_barrier(
   initializers: [Routine],
   readers: [Routine],
 ) {
+  claim every wait: Wait {
+    is_added = wait.reader != wait.initializer
+      and wait.global == global
+      and readers.has(wait.reader)
+      and initializers.has(wait.initializer)
+    is_real(barriers, wait) == (is_real(old barriers, wait) or is_added)
+  }
+
   if initializers.is_empty() or readers.is_empty() { return }
 
   // allow(slow-guard): Checking that the lists are in order costs no more than copying them.
@@ -103,7 +111,7 @@ spec fn is_ring(waits: [Wait]) -> Bool {
     and every at in 1..waits.size { waits[at - 1].initializer == waits[at].reader }
 }
 
-spec fn is_real(barriers: [Barrier], wait: Wait) -> Bool {
+pub spec fn is_real(barriers: [Barrier], wait: Wait) -> Bool {
   wait.reader != wait.initializer and any barrier in barriers {
     barrier.global == wait.global
       and barrier.readers.has(wait.reader)

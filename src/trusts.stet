@@ -2,7 +2,7 @@
 
 import ./footprint { Routine }
 import ./order_file { Rules }
-import ./schedule { Barrier }
+import ./schedule { Barrier, Wait, is_real }
 import ./updates { split }
 import ./word { SymbolId }
 
@@ -10,19 +10,50 @@ import ./word { SymbolId }
 pub data Remaining { kept: List<Barrier> = [], excused: Set<(Routine, SymbolId)> = Set() }
 
 pub fn drop_waits(count: Size, take barriers: List<Barrier>, rules: Rules) -> Remaining {
+  // No wait is lost unless it's excused, and none is made up.
+  claim every wait: Wait { result.stands_for(old barriers, wait) }
+  claim result.is_allowed_by(rules)
+
   if rules.trusts.is_empty() { return Remaining { kept: barriers } }
   groups = schedule.groups(count, barriers)
   var remaining = Remaining {}
   for index, barrier in barriers {
+    invariant every wait: Wait { remaining.stands_for(barriers[..index], wait) }
+    invariant remaining.is_allowed_by(rules)
+
     remaining.add(barrier, rules, routine => groups[routine] == groups[count + index])
   }
 
   remaining
 }
 
+spec fn Remaining.stands_for(self, barriers: [Barrier], wait: Wait) -> Bool {
+  if is_real(barriers, wait) { @accounts_for(wait) } else { not is_real(@kept, wait) }
+}
+
+spec fn Remaining.accounts_for(self, wait: Wait) -> Bool {
+  is_real(@kept, wait) or (wait.global is some(global) and @excused.has((wait.reader, global)))
+}
+
+spec fn Remaining.is_allowed_by(self, rules: Rules) -> Bool {
+  every each in @excused {
+    rules.trusts.has((each.0, each.1)) or rules.trusts.has((none, each.1))
+  }
+}
+
 // A wait is on a ring if both of its routines are on one with its barrier, but an initializer
 // doesn't wait for itself.
 fn Remaining.add(edit self, barrier: Barrier, rules: Rules, is_on_ring: fn(Routine) -> Bool) {
+  claim every wait: Wait {
+    if is_real([barrier], wait) or (old self).accounts_for(wait) { @accounts_for(wait) }
+  }
+
+  claim every wait: Wait {
+    if is_real(@kept, wait) { is_real([barrier], wait) or is_real(old @kept, wait) }
+  }
+
+  claim if (old self).is_allowed_by(rules) { @is_allowed_by(rules) }
+
   global = barrier.global else return @kept.push(barrier)
   (ring_writers, other_writers) = split(barrier.initializers, is_on_ring)
   (freed, held) = split(barrier.readers, reader => {
