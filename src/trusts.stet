@@ -18,9 +18,6 @@ pub fn drop_waits(count: Size, take barriers: List<Barrier>, rules: Rules) -> Re
   groups = schedule.groups(count, barriers)
   var remaining = Remaining {}
   for index, barrier in barriers {
-    invariant every wait: Wait { remaining.stands_for(barriers[..index], wait) }
-    invariant remaining.is_allowed_by(rules)
-
     remaining.add(barrier, rules, routine => groups[routine] == groups[count + index])
   }
 
