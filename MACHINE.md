@@ -68,7 +68,7 @@ rest, in which every number is unsigned LEB128.
                  17, symbol's index, offset      address
     checks       nothing                         in an object, or an image with no promises
                  count, promises, count, runs
-    promise      the indexes of what's run at startup, the routine that it stands for, and the global
+    promise      the indexes of a startup function, the routine that it stands for, and a global
     run          a global's index, and the start and end of bytes that are filled from the start
 
 The runs are sorted, and don't overlap.

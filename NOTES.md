@@ -2,8 +2,8 @@
 
 ## Open questions
 1. **Does an override that only reads back count as not reading, as a setter does?** The ticket
-   names setters, which are initializers. I took it for any writer, so an override that stores, loads
-   the value again and so undoes another override gets the warning too.
+   names setters, which are initializers. I took it for any writer, so an override that stores,
+   loads the value again and so undoes another override gets the warning too.
 2. **Should a dropped wait also silence the warning of an undone write?** It doesn't, since the
    image checks only loads. So a routine that trusts a heap is still warned if it runs before one of
    the heap's own module that may write the same bytes. An `after` line silences that.
@@ -16,21 +16,24 @@
 3. Nothing that a routine reads or writes is missed, whatever calls and addresses lead to it.
 4. Preloading never changes what a program prints, how it ends, or the memory that `main` finds.
 5. Preloading never adds startup work.
-6. A cycle is reported with the instructions and `after` lines that cause it, and no image is written.
+6. A cycle is reported with the instructions and `after` lines that cause it, and no image is
+   written.
 7. A damaged file is refused with a message, and never crashes the tool.
 8. A routine that only reads a global sees every startup write to it, or the link warns, apart from
    a write that an `after` line puts later, or whose wait a `trusts` line dropped.
 9. Waiting for updates never turns a link into a cycle.
 10. In every image, each `after` line is obeyed, and so is each wait for an initializer that wasn't
     dropped.
-11. Where a wait was dropped, the routine faults before it gets an unfilled byte of that global, with
-    or without preloading.
+11. Where a wait was dropped, the routine faults before it gets an unfilled byte of that global,
+    with or without preloading.
 12. If a program links without its `trusts` lines, adding them leaves its image the same.
 
 ## Other rules
 - Link order is the order of the objects on the command line, and then of the routines in each.
-- A routine may read a global that it initializes, even before it writes it. It then sees zeros.
-- A startup routine that reads a blank global which none writes gets a warning, and the link goes on.
+- A routine may read a global that it initializes, even before it writes it. It then sees zeros,
+  unless it's checked for that global.
+- A startup routine that reads a blank global which none writes gets a warning, and the link goes
+  on.
 - Waits are by whole global, so reading a field that nothing fills in gets no warning.
 - A module's update of its own global that needs a reader's result is a cycle.
 - A module's own update counts as setting its global if the store is sure. Another module's store to
@@ -51,9 +54,10 @@
   if one is public. An object's name may have spaces and colons, but not `;`.
 - An order file that isn't UTF-8 counts as unreadable. Only its first mistake is reported.
 - A repeated rule is shown with its first line, and a routine's own `trusts` line is shown rather
-  than a `*`. But each `trusts` line that covers no dropped wait gets a warning, even beside a cycle.
-- A store at an offset that the analysis can't tell, as in a loop, may write its whole global. None of
-  that global's bytes is then filled from the start.
+  than a `*`. But each `trusts` line that covers no dropped wait gets a warning, even beside a
+  cycle.
+- A store at an offset that the analysis can't tell, as in a loop, may write its whole global. None
+  of that global's bytes is then filled from the start.
 - A broken promise's message gives the load's offset, and that of its first unfilled byte.
 - A routine that's wholly preloaded has had its promises checked by the link, so the image has no
   check for it, though `--explain` lists one.

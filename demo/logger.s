@@ -1,5 +1,5 @@
-; The probe logs, and the clock needs the probe's result. The logger reads the clock only on request,
-; so no run needs to meet the cycle.
+; The probe logs, and the clock needs the probe's result. The logger reads the clock only on
+; request, so no run needs to meet the cycle.
 
 blank memory 4
 blank clock 4
