@@ -95,16 +95,15 @@ const everyone = "*"
 const spaces = ascii_set(" \t")
 
 // An object's name may have spaces, and a routine may be called `after`. So the verb is the first
-// word that could be one, and that follows a name.
+// word that could be one, and that has a name on each side.
 fn split_rule(line: Str) -> (Str, Verb, Str)? {
   var start = 0
   for part in line.split_in(spaces) {
     end = start + part.size
     if Verb.from_name(part) is some(verb) {
       (left, right) = (line[..start].trim(), line[end..].trim())
-      if is_reference(left) or (left == everyone and verb is :trusts) {
-        return if is_reference(right) { (left, verb, right) } else { none }
-      }
+      has_subject = is_reference(left) or (left == everyone and verb is :trusts)
+      if has_subject and is_reference(right) { return (left, verb, right) }
     }
 
     start = end + 1

@@ -26,6 +26,11 @@ test "an object is named as it was on the command line" {
   expect rules.after_line(3, 0) is not none and rules.after_line(1, 3) is not none
 }
 
+test "an object's name may have a verb in it" {
+  expect split_rule("the after party.o:init after last")
+    == ("the after party.o:init", :after, "last")
+}
+
 test "a star stands for every routine, but a routine's own line is cited first" {
   rules = parsed("* trusts a.o:own\nlast trusts a.o:own\nlast trusts a.o:own")
   expect rules.trusts_line(4, 3) == "f:2: last trusts a.o:own"
