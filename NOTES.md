@@ -1,12 +1,11 @@
 # Notes
 
 ## Open questions
-1. **Does an override that only reads back count as not reading, as a setter does?** The ticket
-   names setters, which are initializers. I took it for any writer, so an override that stores,
-   loads the value again and so undoes another override gets the warning too.
-2. **Should a dropped wait also silence the warning of an undone write?** It doesn't, since the
-   image checks only loads. So a routine that trusts a heap is still warned if it runs before one of
-   the heap's own module that may write the same bytes. An `after` line silences that.
+1. **May `pub data x 4`, which gives no value, be a setting?** The ticket asks for a global "whose
+   value in the source is a number". I took it that it may, since it starts as the number 0.
+2. **Should `--set` fill a setting's bytes, for a routine that trusts it?** It doesn't, since the
+   number only stands in for the source's value. So if a startup routine may write the setting, a
+   checked load before that store faults, set or not.
 
 ## Rules that must always hold
 1. No startup routine reads a global before that global's initializer has run, unless it's an
@@ -14,7 +13,8 @@
    later routine is the first to fill in.
 2. Of the routines that are free to run, the one that was linked first runs first.
 3. Nothing that a routine reads or writes is missed, whatever calls and addresses lead to it.
-4. Preloading never changes what a program prints, how it ends, or the memory that `main` finds.
+4. Preloading never changes what a program prints, how it ends, or the memory that `main` finds,
+   whatever its settings are set to.
 5. Preloading never adds startup work.
 6. A cycle is reported with the instructions and `after` lines that cause it, and no image is
    written.
@@ -27,6 +27,10 @@
 11. Where a wait was dropped, the routine faults before it gets an unfilled byte of that global,
     with or without preloading.
 12. If a program links without its `trusts` lines, adding them leaves its image the same.
+13. Only a global that the link marked can be set.
+14. `run` never changes the image, so one run's settings don't reach the next.
+15. A link with no `--setting` writes the same image as it did before there were settings.
+16. Marking a setting changes neither the order of the startup routines nor the warnings.
 
 ## Other rules
 - Link order is the order of the objects on the command line, and then of the routines in each.
@@ -42,6 +46,10 @@
   that no `after` line silences.
 - A routine whose write may be undone gets one warning for each global. It gets a second only if the
   first names an initializer that writes other bytes, and another routine overwrites its own.
+- Any writer that only reads back counts as not reading, even an override. So one that stores, loads
+  the value again and so undoes another override gets the warning too.
+- A dropped wait doesn't silence the warning of an undone write, since the image checks only loads.
+  An `after` line does.
 - Each group of routines that wait for each other gets one cycle in the report: a shortest one
   through its first routine.
 - A startup routine that other code refers to keeps its body. What's left of its setup becomes a new
@@ -61,6 +69,10 @@
 - A broken promise's message gives the load's offset, and that of its first unfilled byte.
 - A routine that's wholly preloaded has had its promises checked by the link, so the image has no
   check for it, though `--explain` lists one.
+- Settings are listed by the order of the objects and then of their declarations, whatever the order
+  of the `--setting` options.
+- Setting a name twice is refused even if both numbers are the same.
+- Of several mistakes in `--setting` or `--set` options, just one is reported.
 - If a routine reaches one call with over 32 different lists of arguments, the analysis forgets the
   later ones' numbers and offsets. It forgets their globals too only after 1,000 more combinations
   of globals than the program has symbols. The routine then seems to touch every global.
