@@ -18,6 +18,9 @@ An image may also hold **promises**, each of a startup routine and a global. Dur
 turn, calls included, a load of an unfilled byte of the global faults. A byte is filled if the image
 lists it as filled from the start, or once startup has stored to it.
 
+An image may mark globals as **settings**. Each is a public `data` global of one word that holds a
+number, and a run may start it with another.
+
 ## Assembly
 Each declaration, label and instruction has a line to itself, and `;` starts a comment. A name has
 letters, digits, `_` and `.`, and can't start with a digit or look like a register. One that the
@@ -62,6 +65,7 @@ rest, in which every number is unsigned LEB128.
                  1, count, instructions          function
                  2, size in words                blank
                  3, size in words, count, words  data
+                 4, size in words, count, words  data that's a setting, only in an image
     instruction  opcode, R or N if it has one, its operands, its target's position if it jumps
     operand      0 to 15 for a register, or a word
     word         16, bits                        number

@@ -66,7 +66,7 @@ fn put_symbol(edit out: List<u8>, symbol: Symbol) {
       for instruction in code { put_instruction(edit out, instruction) }
     }
     :global(global) => {
-      out.push(if global.is_blank { 2 } else { 3 })
+      out.push(if global.is_blank { 2 } else if global.is_setting { 4 } else { 3 })
       put_number(edit out, global.word_count)
       if global.is_blank { return }
       put_number(edit out, global.words.size)
@@ -139,7 +139,7 @@ fn Reader.program(edit self, kind: Kind) -> Program {
   _ = @input.bytes(header_size)
   var program = Program {}, listed = Set<SymbolId>()
   @symbol_count = @number()
-  for _ in 0..@symbol_count { program.symbols.push(@symbol()) }
+  for _ in 0..@symbol_count { program.symbols.push(@symbol(kind)) }
   for _ in 0..@number() {
     id = @number()
     if program.symbols.get(id)?.definition is not some(:function(_)) or listed.has(id) {
@@ -189,7 +189,7 @@ fn Reader.at_most(edit self, limit: Int) -> u32 {
   number
 }
 
-fn Reader.symbol(edit self) -> Symbol {
+fn Reader.symbol(edit self, kind: Kind) -> Symbol {
   claim if succeeds { result.definition.is_well_formed(@symbol_count) }
 
   name: Text = @input.length_prefixed().utf8() else fail @malformed()
@@ -200,10 +200,13 @@ fn Reader.symbol(edit self) -> Symbol {
     1 => :function(@code())
     2 => :global(Global { word_count: @number(), is_blank: true })
     3 => :global(@initialized_global())
+    4 if kind is :image => :global(Global { ..@initialized_global(), is_setting: true })
     else => fail @malformed()
   }
 
-  Symbol { name, is_public, definition }
+  symbol = Symbol { name, is_public, definition }
+  if symbol.is_setting() and not symbol.can_be_setting() { fail @malformed() }
+  symbol
 }
 
 fn Reader.initialized_global(edit self) -> Global {

@@ -79,3 +79,22 @@ test "a check has to be of a startup routine and a global, and stay inside that"
   )
   expect decode(with_header(:image, plain + checks)) fails :malformed(_)
 }
+
+test "a setting reads back from an image, and an object can't have one" {
+  body: List<u8> = [1, 1, 'x', 1, 4, 1, 1, 16, 7, 0]
+  image = decode(with_header(:image, body)).program
+  expect listing.program_text(image) == "pub data x 4 = 7\n"
+  expect listing.settings_text(image) == "; setting x\n"
+  expect encode(:image, image)[header_size..] == body
+  expect decode(with_header(:object, body)) fails :malformed(_)
+}
+
+test "a setting has to be a public word that holds a number" {
+  symbol: List<u8> = each(
+    [0, 4, 1, 1, 16, 7],     // private
+    [1, 4, 0, 0],            // no word
+    [1, 4, 2, 1, 16, 7],     // two words
+    [1, 4, 1, 1, 17, 0, 0],  // an address
+  )
+  expect decode(with_header(:image, concat([[1, 1, 'x'], symbol, [0]]))) fails :malformed(_)
+}

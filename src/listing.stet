@@ -37,6 +37,15 @@ pub fn checks_text(program: Program) -> Text {
   text
 }
 
+pub fn settings_text(program: Program) -> Text {
+  var text = ""
+  for symbol in program.symbols {
+    if symbol.is_setting() { text.add("; setting {symbol.name}\n") }
+  }
+
+  text
+}
+
 pub fn promise_text(program: Program, promise: Promise) -> Text {
   "{program.symbols[promise.routine].name} trusts {program.symbols[promise.global].name}"
 }

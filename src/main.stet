@@ -170,6 +170,7 @@ fn dump(file: cli.File) {
   }
 
   text.add(listing.checks_text(contents))
+  text.add(listing.settings_text(contents))
   io.with_stdout(add => add(text))
 }
 

@@ -76,8 +76,13 @@ pub fn Instruction.each_operand(self, visit: fn(Operand)) {
 }
 
 // `words` holds the start of the global, and the rest is zeros. A blank global has no meaningful
-// value until a routine fills it in.
-pub data Global { word_count: u32, is_blank: Bool = false, words: List<Word> = [] }
+// value until a routine fills it in. A run may start a setting with another number.
+pub data Global {
+  word_count: u32,
+  is_blank: Bool = false,
+  is_setting: Bool = false,
+  words: List<Word> = [],
+}
 
 pub fn Global.byte_count(self) -> Int { 4 * Int(@word_count) }
 
@@ -94,6 +99,13 @@ pub fn Symbol.global(self) -> read Global? {
 
 pub fn Symbol.code(self) -> [Instruction]? {
   if @definition is :function(code) { code } else { none }
+}
+
+pub fn Symbol.is_setting(self) -> Bool { @definition is :global(global) and global.is_setting }
+
+pub fn Symbol.can_be_setting(self) -> Bool {
+  :global(global) = @definition else return false
+  @is_public and not global.is_blank and global.word_count == 1 and global.word(0).symbol is none
 }
 
 // A global's bytes from `start` up to `end`.
@@ -118,7 +130,8 @@ pub fn Checks.by_entry(self) -> Map<SymbolId, Trusted> {
   found
 }
 
-// `startup` lists the functions that run before main, in order. Only an image has checks.
+// `startup` lists the functions that run before main, in order. Only an image has checks, and
+// only a link marks settings.
 pub data Program {
   symbols: List<Symbol> = [],
   startup: List<SymbolId> = [],
