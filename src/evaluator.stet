@@ -4,6 +4,8 @@
 // earlier stages that were left for run time. That's safe if it does no input or output, doesn't
 // fault, uses nothing that those stages may write, and writes nothing that they may read or write.
 //
+// A run may write a setting before any stage, so a stage that loads or stores one has to wait too.
+//
 // A broken promise is a fault like any other. No earlier stage may read what's stored now, so none
 // can tell that those bytes count as filled from the start.
 
@@ -41,14 +43,20 @@ pub type Evaluator {
   analysis: read Analysis,
   pub readonly memory: Memory,
   pub readonly filled: Filled,
-  // What the stages that were left for run time may touch.
+  // What the stages that were left for run time may touch. The settings count as written.
   reads: Region = Region(),
-  writes: Region = Region(),
+  writes: Region,
   deferred_calls: Set<ContextId> = Set(),
 }
 
 pub fn Evaluator.new(program: Program, analysis: Analysis, checks: Checks) -> Evaluator {
-  Evaluator { program, analysis, memory: Memory(program), filled: Filled.at_start(program, checks) }
+  var writes = Region()
+  for id, symbol in program.symbols {
+    if symbol.is_setting() { writes.add(:anywhere_in(SymbolId(id))) }
+  }
+
+  filled = Filled.at_start(program, checks)
+  Evaluator { program, analysis, memory: Memory(program), filled, writes }
 }
 
 // The word that a store changed, what it held before, and the store's own bytes.

@@ -14,6 +14,7 @@ import ./preload { Preloaded }
 import ./program { Program }
 import ./report { Reporter }
 import ./schedule
+import ./settings
 
 // Links object files so that each global is set up before it's read.
 data Options { command: Command }
@@ -31,10 +32,11 @@ data Assemble {
 }
 
 data Link {
-  out: cli.File,     // the image to write
-  order: cli.File?,  // rules that add waits, or break false cycles
-  explain: Bool,     // say what each routine touches, and what was done about it
-  no_preload: Bool,  // only order the routines
+  out: cli.File,        // the image to write
+  order: cli.File?,     // rules that add waits, or break false cycles
+  setting: List<Text>,  // a global that each run may set
+  explain: Bool,        // say what each routine touches, and what was done about it
+  no_preload: Bool,     // only order the routines
 }
 
 data Run {
@@ -44,7 +46,11 @@ data Run {
 
 Options is cli.Cli { command as "COMMAND" }
 Assemble is cli.Cli { out as "-o --out" }
-Link is cli.Cli { out as "-o --out", order as "--order FILE" }
+
+Link is cli.Cli {
+  out as "-o --out", order as "--order FILE", setting as "--setting NAME"
+}
+
 Run is cli.Cli { input as "-i --input" }
 
 table Cause | exit_code: u8 {
@@ -113,8 +119,9 @@ fn link(objects: [cli.File], options: Link) {
   claim before io.save(_, _, _) { schedule.order returned _ }
   claim never uses files except [files.read, io.is_same_file, io.save]
 
-  linked = read_and_link(objects, :object)
+  var linked = read_and_link(objects, :object)
   rules = read_rules(options, linked)
+  settings.mark(edit linked.program, options.setting) catch e { fail bad_input("--setting: {e}") }
   effects = analysis.analyze(linked.program)
   needs = dependencies.find(linked, effects, rules)
   reporter = Reporter { linked, analysis: effects, dependencies: needs }

@@ -637,6 +637,75 @@ test "a data byte is filled from the start unless a startup routine may write it
   })
 }
 
+const two_settings = "pub data b = 1 | pub data a 4 | pub data unmarked = 3 | pub func main"
+
+test "settings are listed once each, in link order" with scenarios {
+  with_objects(["data a = 5 | pub data c = -1", two_settings], () => {
+    marks = "--setting a --setting c --setting b --setting a {each("", "--no-preload")}"
+    expect run_command("link a.o b.o -o image {marks}") == CommandResult {}
+    expect run_command("dump image").stdout == """
+      data a.0 4 = 5
+      pub data c 4 = 4294967295
+      pub data b 4 = 1
+      pub data a 4
+      pub data unmarked 4 = 3
+      pub func main
+      ; setting c
+      ; setting b
+      ; setting a
+
+      """
+  })
+}
+
+test "only a public data word that holds a number can be marked" with scenarios {
+  others = """
+    data private = 1 | pub blank unfilled 4 | pub data pair = 1, 2 | pub data padded 8 = 1
+    pub data pointer = pair | pub startup setup | store [unfilled], 1
+    """
+  with_objects([two_settings, others], () => {
+    for name in ["private", "unfilled", "pair", "padded", "pointer", "setup", "main", "gone", ""] {
+      expect run_command("link a.o b.o -o image --setting a --setting={name}") == refusal(
+        1,
+        "--setting: '{name}' isn't a public data global of one word that holds a number",
+      )
+      expect read_file_bytes("image") is none
+    }
+  })
+}
+
+test "setup that loads or stores a setting is kept, and the rest is preloaded" with scenarios {
+  setup = """
+    blank x 12 | startup s | load r0, [a] | store [x], r0 | call f | store [b], 2
+    load r1, [unmarked] | store [x+4], r1 | store [x+8], a | func f | loadb r0, [b+3]
+    """
+  with_objects([two_settings, setup], () => {
+    expect run_command("link a.o b.o -o image --setting a --setting b --explain").stdout == """
+      1. s (b.o)
+        reads b, a, unmarked
+        writes b, x
+        preloaded 2 stores into x
+        kept s+1: store [x], r0 (needs a value from run time)
+        kept s+2: call f (b is a setting)
+        kept s+3: store [b], 2 (b is a setting)
+        4 instructions left
+
+      """
+    expect run_command("dump image").stdout.contains("data x 12 = 0, 3, a\n")
+  })
+}
+
+test "marking changes neither the order nor the warnings" with scenarios {
+  level = "pub data level = 0 | startup default_level | store [level], 1"
+  with_objects([parser_and_two_writers, level], () => {
+    plain = run_command("link a.o b.o -o plain --no-preload --explain")
+    expect plain.stderr.count("warning") == 2 and plain.stdout.starts_with("1. default_level")
+    expect run_command("link a.o b.o -o image --no-preload --explain --setting level") == plain
+    expect run_command("dump image").stdout == "{run_command("dump plain").stdout}; setting level\n"
+    expect run_command("link a.o b.o -o image --setting level").stderr == plain.stderr
+  })
+}
+
 fn check_cycle_report(plan: Plan, text: Str) {
   var rest = text
   while rest.starts_with("preinit: warning: order:") { rest = rest.cut('\n').1 else "" }

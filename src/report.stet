@@ -205,6 +205,8 @@ fn Reporter.obstacle_text(self, obstacle: Obstacle) -> Text {
     :input_or_output => "goes with input or output"
     :unknown_register => "needs a value from run time"
     :read_earlier(global) => "earlier code may read {@name(global)}"
+    :written_earlier(global) if @linked.program.symbols[global].is_setting() =>
+      "{@name(global)} is a setting"
     :written_earlier(global) => "earlier code may write {@name(global)}"
     :would_fault => "leads to a fault"
     :too_long => "takes too long to run while linking"
