@@ -41,6 +41,7 @@ data Link {
 
 data Run {
   input: List<u32>,  // a number for the program to read
+  set: List<Text>,   // start a setting with this number
   steps: Bool,       // count the instructions that run before main
 }
 
@@ -51,7 +52,7 @@ Link is cli.Cli {
   out as "-o --out", order as "--order FILE", setting as "--setting NAME"
 }
 
-Run is cli.Cli { input as "-i --input" }
+Run is cli.Cli { input as "-i --input", set as "--set NAME=NUMBER" }
 
 table Cause | exit_code: u8 {
   bad_input | 1
@@ -147,7 +148,11 @@ fn link(objects: [cli.File], options: Link) {
 
 fn run(file: cli.File, options: Run) {
   // Linking an image by itself checks that it's complete, and finds its main.
-  image = read_and_link([file], :image)
+  var image = read_and_link([file], :image)
+  settings.apply(edit image.program, settings.parse(options.set)) catch e {
+    fail Failure { cause: :bad_usage, message: "--set: {e}" }
+  }
+
   var emulator = Machine(image.program, options.input)
   {
     emulator.start_up(image.program, print_number)

@@ -1,11 +1,15 @@
-// Marks the globals that each run of an image may start with a number of its own.
+// Marks the globals that each run of an image may start with a number of its own, and sets them.
 
 import ./program { Program }
+import ./word { Word }
 
 pub data Error { name: Text, problem: Problem }
 
 pub table Problem | message: Str {
   unsuitable      | "isn't a public data global of one word that holds a number"
+  not_marked      | "isn't one of the image's settings"
+  set_twice       | "is set twice"
+  no_number       | "needs = and a number from 0 to 4294967295"
 }
 
 Error is Shown {
@@ -23,5 +27,37 @@ pub fn mark(edit program: Program, names: [Text]) {
 
   for name in names {
     if not marked.has(name) { fail Error { name, problem: :unsuitable } }
+  }
+}
+
+// One run's numbers, by their settings' names.
+pub type Numbers = Map<Text, u32>
+
+// Each assignment is `NAME=NUMBER`.
+pub fn parse(assignments: [Text]) -> Numbers {
+  var numbers = Numbers()
+  for assignment in assignments {
+    (name, text) = assignment.cut('=')
+    number = parse_number(text) else fail Error { name, problem: :no_number }
+    if numbers.has(name) { fail Error { name, problem: :set_twice } }
+    numbers[name] = number
+  }
+
+  numbers
+}
+
+fn parse_number(text: Str?) -> u32? { u32.of(try text?.to_int()) }
+
+pub fn apply(edit image: Program, numbers: Numbers) {
+  var applied = Set<Text>()
+  for edit symbol in image.symbols {
+    if not symbol.is_setting() { continue }
+    bits = numbers.get(symbol.name) else continue
+    if edit symbol.definition is :global(global) { global.words = [Word { bits }] }
+    applied.add(symbol.name)
+  }
+
+  for name, _ in numbers {
+    if not applied.has(name) { fail Error { name, problem: :not_marked } }
   }
 }
