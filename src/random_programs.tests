@@ -18,6 +18,7 @@ type Scope {
   is_startup: Bool,
   // Every function that it can name. If there are none, it has no unusual statements.
   functions: List<Text> = [],
+  knob_count: Int = 0,
 }
 
 // Checks ten dense programs, ten varied ones and a damaged one, and passes on the seed of each.
@@ -35,12 +36,21 @@ pub fn for_each<E>(seed: u32, check: fn(Linked, u32) fails E) {
 //
 // So that most programs get a long way before any fault, r0, r3 and each `p` mostly hold addresses
 // of globals, and each `h` a function's. A function mostly calls ones with higher numbers.
-pub fn dense(seed: Int) -> Linked {
+//
+// Each knob is the value of a one-word global, k0, k1 and so on. The code doesn't depend on them.
+pub fn dense(seed: Int, knobs: [u32] = []) -> Linked {
   var rng = random.new(seed), sources = List<Text>()
   globals = List.filled_by(8, n => "g{n}")
   functions = List.filled_by(5, n => "f{n}")
   for n in 0..4 {
-    routine = Scope { globals, modules: [0, 1, 2, 3], callees: functions, is_startup: true }
+    routine = Scope {
+      globals,
+      modules: [0, 1, 2, 3],
+      callees: functions,
+      is_startup: true,
+      knob_count: knobs.size,
+    }
+
     helper = Scope { ..routine, callees: functions[n + 1..], is_startup: false }
     sources.push("""
       pub blank g{n} 16 | pub data g{n + 4} 16 = 1, 2
@@ -51,6 +61,10 @@ pub fn dense(seed: Int) -> Linked {
   }
 
   sources.push("pub func f4 | pub func main | call s{rng.below(4)}")
+  for n, knob in knobs {
+    sources.push("pub data k{n} = {knob} | pub data to_k{n} = k{n}")
+  }
+
   samples.linked(sources.map(source => source[..]))
 }
 
@@ -154,7 +168,23 @@ fn Scope.statements(self, edit rng: Rng, depth: Int) -> Text {
 
 fn pick(edit rng: Rng, choices: [Text]) -> Text { choices[rng.below(choices.size)] }
 
+fn Scope.knob_statement(self, edit rng: Rng) -> Text {
+  (knob, register) = ("k{rng.below(@knob_count)}", pick(edit rng, ["r1", "r2"]))
+  (suffix, offset) = if rng.chance(0.7) { ("", 0) } else { ("b", rng.below(4)) }
+  address = "[{pick(edit rng, [knob, "r11"])}+{offset}]"
+  access = if rng.chance(0.7) {
+    then =
+      pick(edit rng, ["", "out {register}", "store [{pick(edit rng, @globals)}+8], {register}"])
+    "load{suffix} {register}, {address} | {then}"
+  } else {
+    "store{suffix} {address}, {pick(edit rng, [register, "3"])}"
+  }
+
+  "load r11, [to_{knob}] | {access}"
+}
+
 fn Scope.statement(self, edit rng: Rng, depth: Int) -> Text {
+  if @knob_count > 0 and rng.chance(0.25) { return @knob_statement(edit rng) }
   register = pick(edit rng, ["r1", "r2"])
   number = pick(edit rng, ["r1", "r2", "0", "3", "260"])
   global = pick(edit rng, @globals)
