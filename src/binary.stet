@@ -118,6 +118,9 @@ fn put_word(edit out: List<u8>, value: Word) {
 pub fn decode(input: [u8]) -> File fails Damage {
   // The rest of the tool relies on this.
   claim if succeeds { result.program.is_well_formed() }
+  claim if succeeds {
+    result.program.symbols.all(symbol => may_hold(result.kind, symbol))
+  }
 
   kind = Kind.all.first_where(each => input.starts_with(each.magic)) else fail :wrong_magic
   if input.size < header_size or input.le32(magic_size) != crc.crc32(0, input[header_size..]) {
@@ -129,12 +132,18 @@ pub fn decode(input: [u8]) -> File fails Damage {
   File { kind, program }
 }
 
+// An object can't bring a setting of its own to a link.
+spec fn may_hold(kind: Kind, symbol: Symbol) -> Bool {
+  not symbol.is_setting() or (kind is :image and symbol.can_be_setting())
+}
+
 type Reader { input: Cursor, symbol_count: u32 = 0 }
 
 fn Reader.malformed(self) -> Damage { :malformed(@input.position()) }
 
 fn Reader.program(edit self, kind: Kind) -> Program {
   claim if succeeds { result.is_well_formed() }
+  claim if succeeds { result.symbols.all(symbol => may_hold(kind, symbol)) }
 
   _ = @input.bytes(header_size)
   var program = Program {}, listed = Set<SymbolId>()
@@ -190,7 +199,9 @@ fn Reader.at_most(edit self, limit: Int) -> u32 {
 }
 
 fn Reader.symbol(edit self, kind: Kind) -> Symbol {
-  claim if succeeds { result.definition.is_well_formed(@symbol_count) }
+  claim if succeeds {
+    result.definition.is_well_formed(@symbol_count) and may_hold(kind, result)
+  }
 
   name: Text = @input.length_prefixed().utf8() else fail @malformed()
   if not program.is_name(name) { fail @malformed() }
@@ -210,6 +221,10 @@ fn Reader.symbol(edit self, kind: Kind) -> Symbol {
 }
 
 fn Reader.initialized_global(edit self) -> Global {
+  claim if succeeds {
+    not result.is_setting and Definition.global(result).is_well_formed(@symbol_count)
+  }
+
   var global = Global { word_count: @number() }
   for _ in 0..@at_most(global.word_count) { global.words.push(@word(@input.u8())) }
   global

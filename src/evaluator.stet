@@ -48,6 +48,11 @@ pub type Evaluator {
   writes: Region,
   deferred_calls: Set<ContextId> = Set(),
 }
+  claim every byte: Byte { @writes.has(byte) or not is_in_setting(byte, @program) }
+
+spec fn is_in_setting(byte: Byte, program: Program) -> Bool {
+  byte.global < program.symbols.size and program.symbols[byte.global].is_setting()
+}
 
 pub fn Evaluator.new(program: Program, analysis: Analysis, checks: Checks) -> Evaluator {
   var writes = Region()
@@ -121,6 +126,7 @@ fn Evaluator.attempt(
   proved require overwrites.is_empty()
   claim leads_back(overwrites, @memory, old @memory)
   claim before Processor.step(processor, _, _, _) { (old self).may_run_early(processor) }
+  claim before Processor.step(processor, _, _, _) { avoids_settings(processor, old @program) }
   claim before Processor.step(processor, _, _, _) {
     if processor.callers.is_empty() {
       last Progress.track_registers(_, tracked) returned _
@@ -187,6 +193,15 @@ spec fn Evaluator.may_run_early(self, processor: Processor) -> Bool {
       if touches(processor, to, width, byte) { not @writes.has(byte) and not @reads.has(byte) }
     }
     else => true
+  }
+}
+
+// The next instruction neither loads nor stores a byte of a setting.
+spec fn avoids_settings(processor: Processor, program: Program) -> Bool {
+  instruction = machine.fetch(program, processor.frame.site)
+  :load(width, _, address) | :store(width, address, _) = instruction else return true
+  every byte: Byte {
+    not (touches(processor, address, width, byte) and is_in_setting(byte, program))
   }
 }
 

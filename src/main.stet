@@ -147,6 +147,10 @@ fn link(objects: [cli.File], options: Link) {
 }
 
 fn run(file: cli.File, options: Run) {
+  // No file changes, and nothing runs unless the settings were accepted.
+  claim never uses files except [files.read]
+  claim before Machine.run(_, _, _, _, _) { settings.apply returned _ }
+
   // Linking an image by itself checks that it's complete, and finds its main.
   var image = read_and_link([file], :image)
   settings.apply(edit image.program, settings.parse(options.set)) catch e {

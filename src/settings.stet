@@ -17,9 +17,31 @@ Error is Shown {
 }
 
 pub fn mark(edit program: Program, names: [Text]) {
+  // Just the suitable globals that were named get a mark, and any other name is refused.
+  claim program.symbols.size == (old program).symbols.size
+  claim every id, before in (old program).symbols {
+    if before.can_be_setting() and names.has(before.name) {
+      program.symbols[id].is_setting()
+    } else {
+      program.symbols[id] == before
+    }
+  }
+
+  claim succeeds == every name in names {
+    any symbol in (old program).symbols { symbol.name == name and symbol.can_be_setting() }
+  }
+
   var marked = Set<Text>()
   wanted = Set.of(names)
-  for edit symbol in program.symbols {
+  for at, edit symbol in program.symbols {
+    invariant every done in (old program).symbols[..at] {
+      if done.can_be_setting() and wanted.has(done.name) { marked.has(done.name) }
+    }
+
+    invariant every name in marked {
+      any done in (old program).symbols { done.name == name and done.can_be_setting() }
+    }
+
     if not (symbol.can_be_setting() and wanted.has(symbol.name)) { continue }
     if edit symbol.definition is :global(global) { global.is_setting = true }
     marked.add(symbol.name)
@@ -49,8 +71,27 @@ pub fn parse(assignments: [Text]) -> Numbers {
 fn parse_number(text: Str?) -> u32? { u32.of(try text?.to_int()) }
 
 pub fn apply(edit image: Program, numbers: Numbers) {
+  // Each setting that was named starts with its number, no other symbol changes, and any other name
+  // is refused.
+  claim image.symbols.size == (old image).symbols.size
+  claim every id, before in (old image).symbols {
+    if before.is_setting() and numbers.get(before.name) is some(bits) {
+      image.symbols[id].definition is :global(global) and global.word(0) == Word { bits }
+    } else {
+      image.symbols[id] == before
+    }
+  }
+
+  claim succeeds == every name, _ in numbers {
+    any symbol in (old image).symbols { symbol.name == name and symbol.is_setting() }
+  }
+
   var applied = Set<Text>()
-  for edit symbol in image.symbols {
+  for at, edit symbol in image.symbols {
+    invariant every done in (old image).symbols[..at] {
+      if done.is_setting() and numbers.has(done.name) { applied.has(done.name) }
+    }
+
     if not symbol.is_setting() { continue }
     bits = numbers.get(symbol.name) else continue
     if edit symbol.definition is :global(global) { global.words = [Word { bits }] }
