@@ -2,7 +2,7 @@
 # Takes the demo through each command of the built tool, $PROGRAM.
 set -eu
 
-for module in app squares config cycle logger; do
+for module in app squares config cycle logger board; do
   "$PROGRAM" asm "$(dirname "$0")/../demo/$module.s" -o $module.o
 done
 
@@ -35,3 +35,8 @@ code=0
 "$PROGRAM" run cured -i 1 > out 2> err || code=$?
 test $code = 3
 grep -q 'load r1, \[clock\]: probe trusts clock, but loads offset 0' err
+
+"$PROGRAM" link board.o --setting serial --setting channel -o board
+"$PROGRAM" run board --set serial=1 > out
+"$PROGRAM" run board --set serial=2 --set channel=11 >> out
+printf '5001\n7\n5002\n11\n' | diff - out
