@@ -93,3 +93,106 @@ any message.
    filled, and by `main` always.
 8. **A trusted setting faults even when it's set**, if a later routine may write it. This is open
    question 2 in NOTES.md.
+
+## 2027-01-08, a second review, at 6535337
+I found six more bugs. The first gives a wrong image with no warning. The code hasn't changed since
+the review above, and `|` again stands for a new line.
+
+### What I tried
+- Programs in which the analysis sees a load or a store that no run makes.
+- 2,500 random table-clearing loops with waits and branches in them, each in three layouts.
+- Large programs with out-of-line paths, a long dispatch loop, trees, recursive helpers and a shared
+  run-once helper, and 10,000 objects with the same private names, dumped and linked again.
+- Odd object names in order files, odd assembly text, odd outputs, and stopping a halted run.
+
+### Bugs
+**1. A routine that only reads a global runs before its initializer, with no warning.** `copy` walks
+a table of sources and destinations, and never stores to `baud`:
+
+    data baud = 9600 | data parity = 1 | blank uart 8 | data copies = baud, uart, parity, uart+4
+    startup copy | more: | load r2, [copies+r1] | load r3, [copies+4+r1]
+      load r0, [r2] | store [r3], r0 | add r1, r1, 8 | lt r4, r1, 16 | jnz r4, more
+    startup fast | load r0, [baud] | mul r0, r0, 12 | store [baud], r0
+    pub func main | load r0, [uart] | out r0
+
+It should print 115200, since SPEC.md says that an initializer "always runs before any other routine
+that reads it". Rule 8 asks at least for a warning. The link is silent, and the image prints 9600,
+with or without preloading. With the sources and destinations in two tables, it prints 115200.
+README.md says that the analysis errs toward "may", but gives only a false cycle as the price.
+
+The same silent wrong answer comes in these cases:
+- Another module overrides `baud` with a plain store, after its own module has set it.
+- The reader and `fast` each store to a different global through one pointer in memory.
+- A reader calls `get` for 33 words of a `data` table that a later routine updates, and `get` calls
+  a read-or-write helper with the flag for reading. With 32 words, the answer is right.
+
+And if `baud` is blank and nothing fills it in, `copy` gets no warning of that.
+
+**2. One routine with a few thousand branches takes minutes to link.** Each check here would log its
+own message, out of line, and go on:
+
+    awk 'BEGIN { n = 3000; print "data ok = 1|pub func main|func log|load r1, [r0]|out r1"
+      print "startup check"
+      for (i = 0; i < n; i++) print "load r1, [ok]|jz r1, bad" i "|back" i ":"
+      print "ret"
+      for (i = 0; i < n; i++) print "bad" i ":|set r0, m" i "|call log, 1|jump back" i
+      for (i = 0; i < n; i++) print "data m" i " = " i }' | tr '|' '\n' > cold.s
+
+It should link in about a second, since the same checks take 0.3 s in line. The object has 113 KB,
+and took 247 s. With 500 and 1,000 checks it takes 0.9 s and 8.6 s, so time grows with the cube, and
+README.md admits only the square. A loop that reads a command and has 2,000 cases, each like
+`eq r2, r1, 7 | jz r2, n7 | set r3, g7 | store [r3], 1 | jump top | n7:`, took 76 s.
+
+**3. A program that halts loses its output, if that goes to a file or a pipe.**
+
+    pub func main | out 42 | stop: | jump stop
+
+`timeout -s INT 10 tmp/main run s.image > log` should leave 42 in the log, as a terminal shows it at
+once. The log is empty, and so it is after SIGTERM. A pipe's reader gets nothing while it runs. Such
+a run can only be ended by a signal, so a script never sees the code that a failed check prints
+before it halts.
+
+**4. A loop that clears a table gives a false cycle if it waits out of line.** With `f1`, `f2` and
+`main` as in bug 3 of the first review:
+
+    blank t 16 | data busy = 0 | func nap
+    startup clear | more: | store [t+r1], 0 | wait: | load r3, [busy] | jnz r3, slow
+      add r1, r1, 4 | lt r2, r1, 16 | jnz r2, more | ret | slow: | call nap | jump wait
+
+It should print 3. Every path to the end of `clear` stores all of `t`, and unlike in that bug,
+nothing halts or leaves the loop early. The link exits with 1 and `circular reads: f1 -> f2 -> f1`.
+In line, as `jz r3, ready | call nap | jump wait | ready:`, it prints 3. A wait at the very top of
+the loop, as `more: | load r3, [busy] | jnz r3, more | store [t+r1], 0`, gives the cycle too. Of my
+7,500 shuffled layouts, all of which store the whole table, 3,064 were refused.
+
+**5. One routine's calls give another a false cycle.**
+
+    blank clock 4 | blank id 4 | pub func main
+    func log | set r1, 0 | call emit, 2
+    func emit | jz r1, plain | load r2, [clock] | plain: | out r0
+    startup start_clock | load r0, [id] | store [clock], r0
+    startup probe | set r0, 32 | call log, 1 | store [id], 1
+
+This links. Now add `startup banner` at the end, with `set r0, N | call log, 1` for each N from 0 to
+32. It should still link, since NOTES.md's limit of 32 lists of arguments is for each routine,
+`probe` makes one call, and nothing waits for `banner`. The link exits with 1 and
+`start_clock -> probe -> start_clock`, in a report that never names `banner`. It links again if
+`probe` logs 99, or if `banner` is linked before `probe`.
+
+**6. Only the first reader of a global that nothing fills in is warned.**
+
+    blank x 4 | pub func main | startup a | load r0, [x] | startup b | load r0, [x]
+
+NOTES.md says that a startup routine that reads such a global "gets a warning", so both should. Only
+`a` does. This looks deliberate, so it may be the note that needs to change.
+
+### For the owner to decide
+1. **A small recursive helper makes a large link take gigabytes.** 100,000 routines that each pass
+   their own two-letter string to a recursive `strlen` took 13 s and 4.7 GB, against 1 s and 300 MB
+   with a loop. With a helper that calls itself twice, I stopped it at 25 s and 6.7 GB. README.md
+   warns of recursion only for long lists. Should it be cheaper, or be listed as a limit?
+2. **`-o` replaces a source or an object that isn't an input.** If the image's name is forgotten, as
+   in `link -o a.o b.o`, and b.o links alone, a.o becomes an image with no message. `asm a.s -o b.s`
+   does the same to a source. Should that be refused?
+3. **A link that fails leaves the earlier image in place**, and `run` then runs the old program.
+   Should it be removed?
