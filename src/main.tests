@@ -495,6 +495,17 @@ test "an order file that's wrong, unreadable or the output is refused" with scen
   })
 }
 
+test "a second order file adds to the first" with scenarios {
+  with_objects([printers], () => {
+    write_file("a.order", "s after t\n")
+    write_file("b.order", "t after u\n")
+    expect run_command("link a.o --order a.order --order b.order -o image") == CommandResult {}
+    expect run_command("run image") == CommandResult { stdout: "3\n2\n1\n" }
+    expect run_command("link a.o --order missing.order --order b.order -o other")
+      == refusal(2, "missing.order: no such file or folder")
+  })
+}
+
 test "an image's checks are listed, and a fault says which promise was broken" with scenarios {
   with_objects([], () => {
     image = samples.checked("startup s | out 1 | call f | func f | load r0, [x+8] | pub func main")
