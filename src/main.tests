@@ -870,6 +870,59 @@ test "repeats and the order of lines don't change an image" (seed: u32) with sce
   })
 }
 
+test "order files act as one file of all their lines, and each line is cited by its own" (seed: u32)
+    with scenarios {
+  plan = Plan.crowded(seed).with_rules(seed)
+  (sources, rules) = (plan.sources(), plan.order_file())
+  arguments = "{plan.object_names().join(" ")} --no-preload --explain"
+  with_objects(sources.map(source => source[..]), () => {
+    var expected = link_with(rules, arguments), rng = random.stream(seed, 3)
+    var files: List<List<Text>> = [[]], options = ""
+    for at, line in rules.lines() {
+      while rng.chance(0.4) { files.push([]) }
+      last = files.size - 1
+      files[last].push(line)
+      (whole, own) = ("order:{at + 1}:", "part{last}:{files[last].size}:")
+      expected.stdout = expected.stdout.replace(whole, own)
+      expected.stderr = expected.stderr.replace(whole, own)
+    }
+
+    for at, lines in files {
+      write_file("part{at}", lines.join("\n"))
+      options.add(" --order part{at}")
+    }
+
+    expect run_command("link {arguments} {options} -o parts") == expected
+    expect read_file_bytes("parts") == read_file_bytes("image")
+    if expected.exit_code != 0 { return }
+    listed = run_command("dump parts").stdout
+    order = (listed.cut_text("; startup ").1 else "").words().list()
+    for line in rules.lines() {
+      [late, "after", early] = line.words().list() else continue
+      expect order.first_where(name => name == late or name == early) == early
+    }
+  })
+}
+
+test "any order file that's unreadable or the output exits with 2, whatever the others say"
+    with scenarios {
+  with_objects([printers], () => {
+    write_file("good", "s after t")
+    write_file("wrong", "\ns after v")
+    write_file("out", "t after u")
+    (file, problem) = each(
+      ("good", refusal(1, "wrong:2: v isn't defined")),
+      ("gone", refusal(2, "gone: no such file or folder")),
+      ("out", refusal(2, "out is an input, so it can't be the output")),
+    )
+
+    var files: List<Text> = ["wrong", "good"]
+    files.insert(each(0..3), file)
+    expect run_command("link a.o --order {files.join(" --order ")} -o out") == problem
+    expect read_file("out") == "t after u"
+  })
+}
+
 // Runs an image that may be damaged, unless it would take too long.
 fn check_run(name: Str, bytes: [u8]) {
   file = binary.decode(bytes) catch damage {
