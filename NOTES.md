@@ -1,11 +1,7 @@
 # Notes
 
 ## Open questions
-1. **May `pub data x 4`, which gives no value, be a setting?** The ticket asks for a global "whose
-   value in the source is a number". I took it that it may, since it starts as the number 0.
-2. **Should `--set` fill a setting's bytes, for a routine that trusts it?** It doesn't, since the
-   number only stands in for the source's value. So if a startup routine may write the setting, a
-   checked load before that store faults, set or not.
+None.
 
 ## Rules that must always hold
 1. No startup routine reads a global before that global's initializer has run, unless it's an
@@ -22,8 +18,8 @@
 8. A routine that only reads a global sees every startup write to it, or the link warns, apart from
    a write that an `after` line puts later, or whose wait a `trusts` line dropped.
 9. Waiting for updates never turns a link into a cycle.
-10. In every image, each `after` line is obeyed, and so is each wait for an initializer that wasn't
-    dropped.
+10. Every image obeys each `after` line of every order file that was given, and each wait for an
+    initializer that wasn't dropped.
 11. Where a wait was dropped, the routine faults before it gets an unfilled byte of that global,
     with or without preloading.
 12. If a program links without its `trusts` lines, adding them leaves its image the same.
@@ -60,7 +56,8 @@
 - An output that's also an input is refused.
 - In an order file, a name that several objects define is ambiguous whatever its kinds are, and even
   if one is public. An object's name may have spaces and colons, but not `;`.
-- An order file that isn't UTF-8 counts as unreadable. Only its first mistake is reported.
+- An order file that isn't UTF-8 counts as unreadable. One that's unreadable, or is the output, is
+  reported before a mistake in any other. Only the first mistake in all the files is reported.
 - A repeated rule is shown with its first line, and a routine's own `trusts` line is shown rather
   than a `*`. But each `trusts` line that covers no dropped wait gets a warning, even beside a
   cycle.
@@ -71,6 +68,9 @@
   check for it, though `--explain` lists one.
 - Settings are listed by the order of the objects and then of their declarations, whatever the order
   of the `--setting` options.
+- `pub data x 4`, which gives no value, may be a setting, and starts as 0.
+- `--set` doesn't fill a setting for a routine that trusts it. So if a startup routine may write the
+  setting, a checked load before that store faults, set or not.
 - Setting a name twice is refused even if both numbers are the same.
 - Of several mistakes in `--setting` or `--set` options, just one is reported.
 - If a routine reaches one call with over 32 different lists of arguments, the analysis forgets the

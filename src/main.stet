@@ -32,11 +32,11 @@ data Assemble {
 }
 
 data Link {
-  out: cli.File,        // the image to write
-  order: cli.File?,     // rules that add waits, or break false cycles
-  setting: List<Text>,  // a global that each run may set
-  explain: Bool,        // say what each routine touches, and what was done about it
-  no_preload: Bool,     // only order the routines
+  out: cli.File,          // the image to write
+  order: List<cli.File>,  // rules that add waits, or break false cycles
+  setting: List<Text>,    // a global that each run may set
+  explain: Bool,          // say what each routine touches, and what was done about it
+  no_preload: Bool,       // only order the routines
 }
 
 data Run {
@@ -95,12 +95,14 @@ fn save(out: cli.File, bytes: [u8], inputs: [cli.File]) {
   io.save(out.path(), bytes)
 }
 
+// Every file is read before any is parsed, so that a mistake in one can't hide an unreadable one.
 fn read_rules(options: Link, linked: Linked) -> Rules {
-  file = options.order else return Rules {}
-  refuse_if_input(options.out, [file])
-  text = io.read_text(file.path())
-  order_file.parse("{file}", text, linked) catch e {
-    fail bad_input("{file}:{e.line_number}: {e.message}")
+  if options.order.is_empty() { return Rules {} }
+  refuse_if_input(options.out, options.order)
+  files =
+    options.order.map(file => order_file.File { name: "{file}", text: io.read_text(file.path()) })
+  order_file.parse(files, linked) catch e {
+    fail bad_input("{e.file}:{e.line_number}: {e.message}")
   }
 }
 

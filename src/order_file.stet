@@ -1,4 +1,4 @@
-// Reads an order file, whose rules say what the analysis can't see.
+// Reads order files, whose rules say what the analysis can't see.
 
 import ./assembler
 import ./footprint { Routine }
@@ -7,7 +7,8 @@ import ./program
 import ./schedule { Barrier, Wait, is_real }
 import ./word { SymbolId }
 
-pub data Error { line_number: Int, message: Text }
+pub data File { name: Text, text: Text }
+pub data Error { file: Text, line_number: Int, message: Text }
 
 // A rule and where it's written, as in "app.order:3: banner after console".
 pub type Citation = Text
@@ -56,12 +57,14 @@ spec fn Rules.states(self, wait: Wait) -> Bool {
     and earlier.has(wait.initializer)
 }
 
-pub fn parse(file: Str, text: Str, linked: Linked) -> Rules {
+pub fn parse(files: [File], linked: Linked) -> Rules {
   names = Names(linked)
   var rules = Rules {}
-  for line in assembler.significant_lines(text) {
-    rules.add(line.text, "{file}:{line.number}", names) catch mistake {
-      fail Error { line_number: line.number, message: mistake.message }
+  for file in files {
+    for line in assembler.significant_lines(file.text) {
+      rules.add(line.text, "{file.name}:{line.number}", names) catch mistake {
+        fail Error { file: file.name, line_number: line.number, message: mistake.message }
+      }
     }
   }
 

@@ -6,7 +6,7 @@ fn parsed(text: Str) -> Rules {
     "startup init | startup last | blank setup 4 | startup own | call main",
   ])
   linked.module_names[1] = "my libs/c:b.o"
-  parse("f", text, linked)
+  parse([File { name: "f", text }], linked)
 }
 
 fn mistake(text: Str) -> Text {

@@ -32,7 +32,7 @@ fn check_trusts(plan: Plan, linked: Linked, rules: Rules) {
 fn check_plan(plan: Plan) {
   sources = plan.sources()
   linked = samples.linked(sources.map(source => source[..]))
-  rules = order_file.parse("order", plan.order_file(), linked)
+  rules = order_file.parse([order_file.File { name: "order", text: plan.order_file() }], linked)
   check_trusts(plan, linked, rules)
   linking = link(linked, rules) else {
     expect plan.order() is none
