@@ -333,6 +333,23 @@ test "flags may be added to a word that a loop clears, or both arms of a conditi
   })
 }
 
+test "a loop that clears a table may poll a flag, at its top or out of line" with scenarios {
+  step = "add r1, r1, 4 | lt r2, r1, 16 | jnz r2, more"
+  clear = each(
+    "more: | load r3, [busy] | jnz r3, more | store [table+r1], 0 | {step}",
+    """
+      more: | store [table+r1], 0 | wait: | load r3, [busy] | jnz r3, slow | {step} | ret
+      slow: | call nap | jump wait
+      """,
+  )
+  app = "{flag_setter(1)} | {flag_setter(2)} | pub func main | load r0, [table+4] | out r0"
+  core = "pub blank table 16 | data busy = 0 | func nap | startup clear | {clear}"
+  with_objects([app.replace("table+4", "table+12"), core], () => {
+    expect run_command("link a.o b.o -o image") == CommandResult {}
+    expect run_command("run image") == CommandResult { stdout: "3\n" }
+  })
+}
+
 test "routines that need each other's words beyond a loop's reach are a cycle" with scenarios {
   half = """
     blank table 16 | pub func main | startup clear | {clearing_loop(8)}
