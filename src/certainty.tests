@@ -1,3 +1,4 @@
+import ./layouts
 import ./linker { Linked }
 import ./random_programs
 import ./samples
@@ -33,7 +34,14 @@ test "a real run makes each write that was called sure, and needs no unforeseen 
 
 // The bytes of `t` that a routine is sure to store, as in "0..4 8..12".
 fn stored(body: Str, step_limit: Int = shared_steps) -> Text {
-  program = samples.linked(["blank t 65536 | pub startup main | {body}"]).program
+  stored_by(with_table(body), step_limit)
+}
+
+fn with_table(body: Str) -> Program {
+  samples.linked(["blank t 65536 | pub startup main | {body}"]).program
+}
+
+fn stored_by(program: Program, step_limit: Int = shared_steps) -> Text {
   found = analysis.analyze(program)
   var sure = Certainty(program, found, Set.of([SymbolId(0)]))
   sure.within_steps(0, step_limit).stored.map(span => "{span.start}..{span.end}").join(" ")
@@ -64,6 +72,28 @@ test "a loop that may end at any turn is only sure of its first" {
     more: | store [t+r1], 0 | in r0 | {exit} | add r1, r1, 4 | lt r2, r1, 16 | jnz r2, more | end:
     """)
     == "0..4"
+}
+
+test "a loop is sure of every turn, wherever it waits and however it's laid out" (seed: u32) {
+  for own_seed in 10 * Int(seed)..10 * Int(seed) + 10 {
+    program = with_table(layouts.waiting_loop(own_seed))
+    expect stored_by(program) == "0..32"
+    expect stored_by(layouts.shuffled(program, own_seed)) == "0..32"
+  }
+}
+
+fn summaries(program: Program, step_limit: Int) -> List<Summary> {
+  found = analysis.analyze(program)
+  var sure = tracking_all(program, found)
+  List.filled_by(found.roots.size, routine => sure.within_steps(Routine(routine), step_limit))
+}
+
+test "layout doesn't change what's sure, even of a routine that runs out of steps" (seed: u32) {
+  random_programs.for_each(seed, (linked, own_seed) => {
+    limit = if own_seed % 5 == 0 { 0 } else { shared_steps }
+    expect summaries(layouts.shuffled(linked.program, own_seed), limit)
+      == summaries(linked.program, limit)
+  })
 }
 
 test "a pointer that startup may change isn't a constant" {

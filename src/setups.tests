@@ -62,7 +62,7 @@ fn Writer.compound(edit self, depth: Int, index: Str) -> Text {
       jump {b} | {a}: | {@statements(depth, index)} | jump {c}
       {b}: | in r1 | jz r1, {a} | {@statements(depth, index)} | {c}:
       """
-    4 => "out 0 | {a}: | out 0 | {@statements(depth, index)} | in r1 | jnz r1, {a}"
+    4 => "{a}: | {@statements(depth, index)} | in r1 | jnz r1, {a}"
     5 => "call {@helper(depth, index)}, 16"
     6 => """
       set r2, {@helper(depth, index)} | in r1 | jz r1, {a} | set r2, {@helper(depth, index)}
