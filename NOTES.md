@@ -27,6 +27,7 @@ None.
 14. `run` never changes the image, so one run's settings don't reach the next.
 15. A link with no `--setting` writes the same image as it did before there were settings.
 16. Marking a setting changes neither the order of the startup routines nor the warnings.
+17. How a function's code is laid out doesn't change what's sure.
 
 ## Other rules
 - Link order is the order of the objects on the command line, and then of the routines in each.

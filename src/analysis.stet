@@ -21,7 +21,12 @@ pub data Effect { site: Site, action: Action }
 
 // `effects` has all that each context may do, in the order of its instructions. `roots` has each
 // startup routine's context, and `functions` has each context's function.
-pub data Analysis { effects: List<List<Effect>>, roots: List<ContextId>, functions: List<SymbolId> }
+pub data Analysis {
+  effects: List<List<Effect>>,
+  roots: List<ContextId>,
+  functions: List<SymbolId>,
+  halts: List<List<u32>>,  // the positions of each context's calls that never return
+}
 
 pub fn effects_between(effects: [Effect], start: Int, end: Int) -> [Effect] {
   first = effects.partition_point(effect => effect.site.at < start)
@@ -61,6 +66,7 @@ type Block {
   is_stale: Bool = true,
   is_queued: Bool = false,
   has_many_callees: Bool = false,
+  halt: u32? = none,  // its call, until that's seen to return
   effects: List<Effect> = [],
 }
 
@@ -102,9 +108,14 @@ pub fn analyze(program: Program) -> Analysis {
   roots = program.startup.map(routine => solver.context(routine, zeroed, routine))
   solver.solve()
   var effects = List.filled(solver.contexts.size, List<Effect>())
-  for block in solver.blocks { effects[block.context].extend(block.effects) }
+  var halts = List.filled(solver.contexts.size, List<u32>())
+  for block in solver.blocks {
+    effects[block.context].extend(block.effects)
+    if block.halt is some(at) { halts[block.context].push(at) }
+  }
+
   for edit list in effects { list.sort_by(effect => effect.site.at) }
-  Analysis { effects, roots, functions: solver.contexts.map(context => context.function) }
+  Analysis { effects, roots, functions: solver.contexts.map(context => context.function), halts }
 }
 
 // A function's end counts as a label, where all of its returns meet.
@@ -209,8 +220,9 @@ fn Solver.interpret(edit self, id: BlockId, site: Site, edit registers: Register
       @flow(context, site.at + 1, registers)
     }
     :call(callee, count) => {
-      registers[0] =
-        @call(id, site, @value(callee, registers), registers[..count]) else return false
+      answer = @call(id, site, @value(callee, registers), registers[..count])
+      @blocks[id].halt = if answer is none { site.at } else { none }
+      registers[0] = answer else return false
       @flow(context, site.at + 1, registers)
     }
     :branch(if_zero, tested, target) => {

@@ -2,18 +2,17 @@
 //
 // This runs a function on the registers that follow from constants. At a branch that they don't
 // decide it takes both paths, and where paths meet it keeps what they have in common. A loop is run
-// turn by turn, for as long as all of its paths go round together.
+// turn by turn, until one in which it may end.
 
 import graph
 import ./analysis { Analysis, ContextId, Effect }
-import ./flow { Position }
+import ./flow { Loop, Position, Way }
 import ./footprint { Routine }
 import ./machine
 import ./memory { Location }
 import ./places { Place, Region }
 import ./program { Address, Operand, Program, Span, register_count }
 import ./spans { ByteSet }
-import ./stages
 import ./word { SymbolId, Width, Word }
 
 // A loop that takes more steps than these, in all or since it set a new byte, is treated from
@@ -47,8 +46,8 @@ pub type Certainty {
   program: read Program,
   analysis: read Analysis,
   tracked: Set<SymbolId>,  // The summaries leave out the other globals.
-  changed_data: Region,    // what startup may write, of the globals that have initial words
-  positions: Map<SymbolId, Frozen<List<Position>>> = Map(),
+  changed_data: Region,  // what startup may write, of the globals that have initial words
+  positions: Map<(SymbolId, List<u32>), Frozen<List<Position>>> = Map(),  // by function and halts
   summaries: Map<(ContextId, Registers), Summary> = Map(),
   rough_summaries: Map<ContextId, Summary> = Map(),
   // The calls that are in progress, or were when a routine ran out of steps.
@@ -91,8 +90,9 @@ type Route {
   at: u32,
   registers: Registers,
   stored: ByteSet = ByteSet(),  // besides the walk's `common`
-  is_next_turn: Bool = false,   // It has come round a loop.
+  around: Loop? = none,         // It's waiting for this loop's next turn.
   priority: Int = 0,            // The lowest runs next.
+  sender: Int = 0,              // the rank of the instruction that it last came from
   arrived: Int = 0,             // This and a loop's times are counts of steps.
 }
 
@@ -115,12 +115,15 @@ fn Route.compute(self, operator: word.Operator, left: Operand, right: Operand) -
   word.compute(operator, try @value(left), try @value(right))
 }
 
-type Loop {
+// A loop that's being run.
+type Progress {
+  around: Loop,
   entered: Int,
   last_turn: Int,
-  last_gain: Int,           // when a turn last set a new byte
-  byte_count: Int,          // how much had been stored at the last turn
-  any_turn: Route? = none,  // the later turns, merged, once they aren't run one by one
+  last_gain: Int,   // when a turn last set a new byte
+  byte_count: Int,  // how much had been stored at the last turn
+  // Once the turns aren't run one by one, this has them merged, by where they begin.
+  any_turn: Map<u32, Route> = Map(),
 }
 
 // One call of a function.
@@ -133,7 +136,7 @@ type Walk {
   needed: ByteSet = ByteSet(),
   last_set: Int = 0,  // when it last stored to bytes that it hadn't needed
   pending: List<Route>,
-  loops: Map<u32, Loop> = Map(),
+  loops: List<Progress> = [],  // Each follows the one before.
 }
 
 fn Certainty.summarize(edit self, context: ContextId, registers: Registers, depth: Int) -> Summary
@@ -142,8 +145,9 @@ fn Certainty.summarize(edit self, context: ContextId, registers: Registers, dept
   if depth > max_depth or not @unfinished.add(context) { return @rough_summary(context) }
 
   (function, began) = (@analysis.functions[context], @steps)
-  code = machine.code_of(@program, function)
-  positions = @positions.get_or_insert_by(function, () => Frozen.of(flow.positions(code)))
+  (code, halts) = (machine.code_of(@program, function), @analysis.halts[context])
+  positions =
+    @positions.get_or_insert_by((function, halts), () => Frozen.of(flow.positions(code, halts)))
   var walk = Walk { context, function, positions, depth, pending: [Route { at: 0, registers }] }
   summary = @finish(edit walk)
   _ = @unfinished.swap_remove(context)
@@ -152,7 +156,12 @@ fn Certainty.summarize(edit self, context: ContextId, registers: Registers, dept
 }
 
 fn Certainty.finish(edit self, edit walk: Walk) -> Summary fails OutOfSteps {
-  while walk.pending.find_min_by(route => route.priority) is some(next) {
+  while walk.next_route() is some(next) {
+    if walk.pending[next].around is some(around) {
+      walk.begin_turn(around, @steps)
+      continue
+    }
+
     var route = walk.pending.swap_remove(next)
     if walk.pending.is_empty() {
       walk.common.extend(replace(edit route.stored, ByteSet()).runs())
@@ -166,8 +175,7 @@ fn Certainty.finish(edit self, edit walk: Walk) -> Summary fails OutOfSteps {
       }
     }
 
-    is_head = walk.positions[route.at].loop_end is not none
-    if not is_head or walk.begin_turn(edit route, @steps) { @advance(edit walk, route) }
+    @advance(edit walk, route)
   }
 
   Summary { needed: walk.needed.runs(), may_return: false }
@@ -178,17 +186,20 @@ fn Certainty.spend(edit self, steps: Int) {
   if @steps > @last_step { fail OutOfSteps {} }
 }
 
-// Moves a route on. One that goes round a loop waits until the rest of the turn is done.
-fn Certainty.send(edit self, edit walk: Walk, take route: Route, to: u32) {
-  @spend(walk.pending.size)
-  target = walk.positions[to]
-  route.is_next_turn = target.rank <= walk.positions[route.at].rank
-  route.priority = if route.is_next_turn and target.loop_end is some(end) {
-    2 * end + 1
-  } else {
-    2 * target.rank
-  }
+// A route that's bound to halt runs before the next turn, so it isn't taken for the loop's end.
+fn Walk.next_route(self) -> Int? {
+  first = try @pending.find_min_by(route => route.priority)
+  if @pending[first].around is none { return first }
+  try @pending.find_min_by(route => (@positions[route.at].may_return, route.priority))
+}
 
+// Moves a route on. One that goes round a loop waits until the rest of the turn is done.
+fn Certainty.send(edit self, edit walk: Walk, take route: Route, way: Way?) {
+  Way { to, around } = way else return
+  @spend(walk.pending.size)
+  route.around = around
+  route.priority = around?.end else walk.positions[to].rank
+  route.sender = walk.positions[route.at].rank
   route.at = to
   route.arrived = @steps
   if walk.pending.find_where(other => other.at == to and other.priority == route.priority)
@@ -199,13 +210,48 @@ fn Certainty.send(edit self, edit walk: Walk, take route: Route, to: u32) {
   walk.pending.push(route)
 }
 
-// Returns whether a route at a loop's head has anything new to run.
-fn Walk.begin_turn(edit self, edit route: Route, now: Int) -> Bool {
-  byte_count = @common.byte_count + route.stored.byte_count
-  fresh = Loop { entered: now, last_turn: now, last_gain: now, byte_count }
-  edit current = @loops.get_or_insert(route.at, fresh)
-  if not route.is_next_turn { current = fresh }
-  if current.any_turn is some(earlier) {
+// Lets the routes that have come round a loop go on, apart from those with nothing new to run.
+fn Walk.begin_turn(edit self, around: Loop, now: Int) {
+  merges_turns = @count_turn(around, now)
+  edit current = @loops.last() else panic("the turn was counted")
+  for index in reverse 0..@pending.size {
+    edit route = @pending[index]
+    if route.around != around { continue }
+    route.around = none
+    route.priority = @positions[route.at].rank
+    if merges_turns and not current.merge_turn(edit route) { _ = @pending.swap_remove(index) }
+  }
+}
+
+// Leaves the loop last in `loops`, and returns whether its turns are merged from now on.
+fn Walk.count_turn(edit self, around: Loop, now: Int) -> Bool {
+  var byte_count = Int.max_value()
+  for route in @pending {
+    if route.around != around { continue }
+    byte_count = min(byte_count, @common.byte_count + route.stored.byte_count)
+  }
+
+  while @loops.last() is some(other) and other.around.follows(around) { _ = @loops.pop() }
+  if @loops.last()?.around != around {
+    last_turn = @loops.last()?.last_turn else 0  // It has been entered just once since then.
+    @loops.push(Progress { around, entered: now, last_turn, last_gain: now, byte_count })
+  }
+
+  edit current = @loops.last() else panic("the loop is listed")
+  if byte_count > current.byte_count and @last_set > current.last_turn { current.last_gain = now }
+  may_have_ended = @pending.any(other => {
+    other.around != around and other.sender >= around.start and other.arrived > current.last_turn
+  })
+
+  is_too_long = now - current.entered > max_loop_steps or now - current.last_gain > max_idle_steps
+  current.last_turn = now
+  current.byte_count = byte_count
+  not current.any_turn.is_empty() or may_have_ended or is_too_long
+}
+
+// Makes a route stand for the earlier turns too, and returns whether it differs from them.
+fn Progress.merge_turn(edit self, edit route: Route) -> Bool {
+  if @any_turn.get(route.at) is some(earlier) {
     route.merge(earlier)
     if route.registers == earlier.registers
         and route.stored.byte_count == earlier.stored.byte_count {
@@ -213,27 +259,22 @@ fn Walk.begin_turn(edit self, edit route: Route, now: Int) -> Bool {
     }
   }
 
-  if byte_count > current.byte_count and @last_set > current.last_turn { current.last_gain = now }
-  may_have_ended = @pending.any(other => other.arrived > current.last_turn)
-  is_too_long = now - current.entered > max_loop_steps or now - current.last_gain > max_idle_steps
-  if current.any_turn is not none or may_have_ended or is_too_long { current.any_turn = route }
-  current.last_turn = now
-  current.byte_count = byte_count
+  @any_turn[route.at] = route
   true
 }
 
-// Runs a route up to the next jump, call or label.
+// Runs a route up to the next branch, call, join or turn.
 fn Certainty.advance(edit self, edit walk: Walk, take route: Route) fails OutOfSteps {
   code = machine.code_of(@program, walk.function)
   loop {
     @spend(1)
-    next = route.at + 1
+    ways = walk.positions[route.at].ways
     match code[route.at] {
       :set(to, value) => route.registers[to] = route.value(value)
       :compute(operator, to, left, right) =>
         route.registers[to] = route.compute(operator, left, right)
       :input(to) => route.registers[to] = none
-      :output(_) => {}
+      :output(_) | :jump(_) | :ret => {}
       :load(width, to, from) => {
         sources = @places(walk, route, from, width)
         for source in sources {
@@ -249,21 +290,20 @@ fn Certainty.advance(edit self, edit walk: Walk, take route: Route) fails OutOfS
         }
       }
       :call(callee, count) => return @call(edit walk, route, route.value(callee), count)
-      :branch(if_zero, tested, target) => {
-        is_taken = route.registers[tested].map(value => value.is_zero() == if_zero)
-        if is_taken is none {
+      :branch(_, tested, _) => {
+        is_zero = route.registers[tested].map(value => value.is_zero())
+        if is_zero is none {
           @spend(route.stored.run_count())  // This pays for the copy, and for merging it later.
-          @send(edit walk, route, target)
+          @send(edit walk, route, ways[0])
         }
 
-        return @send(edit walk, route, if is_taken == true { target } else { next })
+        return @send(edit walk, route, ways[if is_zero == true { 0 } else { 1 }])
       }
-      :jump(target) => return @send(edit walk, route, target)
-      :ret => return @send(edit walk, route, u32(code.size))
     }
 
-    if walk.positions[next].is_label { return @send(edit walk, route, next) }
-    route.at = next
+    Way { to, around } = ways[0] else return
+    if around is not none or walk.positions[to].is_join { return @send(edit walk, route, ways[0]) }
+    route.at = to
   }
 }
 
@@ -300,7 +340,7 @@ fn Certainty.resume(edit self, edit walk: Walk, take route: Route, callee: Summa
   for span in callee.needed { @note_load(edit walk, route, span) }
   for span in callee.stored { @note_store(edit walk, edit route, span) }
   route.registers[0] = callee.answer
-  next = route.at + 1
+  next = walk.positions[route.at].ways[0]
   if callee.may_return { @send(edit walk, route, next) }
 }
 
@@ -353,7 +393,7 @@ fn Certainty.fixed_pointer(self, sources: [Place]) -> Word? {
   if is_address and not @changed_data.overlaps(:exactly(source)) { initial } else { none }
 }
 
-// Counts every load, and just the stores that have one address and that no jump or return can skip.
+// Counts every load, and just the stores that have one address and that no path to the end skips.
 fn Certainty.rough_summary(edit self, start: ContextId) -> Summary {
   if @rough_summaries.get(start) is some(known) { return known }
   possible = through_calls(start, context => copy @analysis.effects[context])
@@ -380,7 +420,8 @@ fn through_calls(start: ContextId, effects_of: fn(ContextId) -> List<Effect>) ->
 
 // An effect is sure if its instruction can't be skipped, and could have no other effect.
 fn Certainty.sure_effects(self, context: ContextId) -> List<Effect> {
-  is_unskippable = stages.unskippable(machine.code_of(@program, @analysis.functions[context]))
+  code = machine.code_of(@program, @analysis.functions[context])
+  is_unskippable = flow.unskippable(code, @analysis.halts[context])
   var sure = List<Effect>()
   for choices in @analysis.effects[context].chunks_by(effect => effect.site.at) {
     if choices is [only] and is_unskippable[only.site.at] { sure.push(only) }

@@ -82,6 +82,36 @@ test "a loop is sure of every turn, wherever it waits and however it's laid out"
   }
 }
 
+test "a check that would halt costs a loop nothing, and may read back the turn's store" {
+  check = each("jz r3, bad", "jnz r3, good | load r0, [t+r1] | set r0, r1 | call halt, 1 | good:")
+  program = with_table("""
+    more: | store [t+r1], 0 | in r3 | {check} | add r1, r1, 4 | lt r2, r1, 65536 | jnz r2, more
+    ret | bad: | load r0, [t+r1] | call halt, 1 | func halt | out r0 | stop: | jump stop
+    """)
+  expect stored_by(program) == "0..65536" and summaries(program, shared_steps)[0].needed == []
+}
+
+test "a wait may go round the loop, share its top with a third, or save its counter" {
+  (body, test) = ("store [t+r0], 0 | add r0, r0, 4", "lt r2, r0, 16")
+  wait = "wait: | in r3 | jnz r3, wait"
+  expect stored(
+    each(
+      "{wait} | more: | {body} | {test} | jz r2, end | in r3 | jz r3, more | jump wait | end:",
+      "{wait} | {body} | {test} | jnz r2, wait | set r0, 0 | in r3 | jnz r3, wait",
+      """
+        more: | in r3 | jnz r3, slow | {body} | {body} | {test} | jnz r2, more | ret
+        slow: | set r9, r0 | call nap | set r0, r9 | jump more | func nap
+        """,
+    )
+  ) == "0..16"
+}
+
+test "loops that nest too deep to tell apart are still followed by their constants" {
+  var body = "set r1, 0 | more: | store [t+r1], 0 | add r1, r1, 4 | lt r2, r1, 16 | jnz r2, more"
+  for depth in 0..40 { body = "top{depth}: | out 0 | {body} | jnz r9, top{depth}" }
+  expect stored(body) == "0..16"
+}
+
 fn summaries(program: Program, step_limit: Int) -> List<Summary> {
   found = analysis.analyze(program)
   var sure = tracking_all(program, found)

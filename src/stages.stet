@@ -42,32 +42,6 @@ spec fn is_spanned(code: [Instruction], reach: [Int], at: Int) -> Bool {
   reach[min(at, to)] >= max(at + 1, to)
 }
 
-// Says of each instruction whether every run from the start to the end has to pass through it.
-pub fn unskippable(code: [Instruction]) -> List<Bool> {
-  claim result.size == code.size
-  claim every at in 0..code.size {
-    if result[at] {
-      every earlier in code[..at] {
-        match earlier {
-          :jump(to) | :branch(_, _, to) => to <= at
-          :ret => false
-          else => true
-        }
-      }
-    }
-  }
-
-  var found = List<Bool>(), furthest = 0
-  for at in 0..code.size {
-    invariant every done in 0..at { destination(code, done) <= furthest }
-
-    found.push(furthest <= at)
-    furthest = max(furthest, destination(code, at))
-  }
-
-  found
-}
-
 // Where an instruction may jump to, or else the next position. Returning is a jump to the end.
 fn destination(code: [Instruction], at: Size) -> Size {
   if code[at] is :ret { return code.size }

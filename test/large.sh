@@ -84,6 +84,14 @@ add_flags 800000 '
   print "load r0, [choice]"
   for (i = 0; i < n; i++)
     print "jz r0, a" i "|store [t+" 8 * i "], 0|jump b" i "|a" i ":|store [t+" 8 * i "], 0|b" i ":"'
+# Each turn waits at its top, and makes a check that would halt.
+add_flags 800000 '
+  print "more:|load r3, [choice]|jnz r3, more|store [t+r1], 0|load r3, [choice]|jnz r3, stop"
+  print "add r1, r1, 4|lt r2, r1, 800000|jnz r2, more|ret|stop:|jump stop"'
+# Each wait goes back to the one before, so they nest as deep as the count.
+add_flags 800000 '
+  print "store [t+" 4 * n "], 0|load r0, [choice]|a0:"
+  for (i = 0; i < n; i++) print "a" i + 1 ":|jnz r0, a" i'
 # Following these calls one by one would take 2^60 steps.
 add_flags 800000 '
   print "store [t+" 4 * n "], 0|call f0"
