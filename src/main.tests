@@ -113,6 +113,27 @@ test "a cycle is reported with its instructions, and the old image is kept" with
   })
 }
 
+test "a cycle's report passes over a load that only reads back" with scenarios {
+  ring = """
+    blank t 12 | pub func main
+    startup left | store [t], 1 | load r0, [t] | load r1, [t+4] | store [t+8], r1
+    startup right | load r0, [t+8] | store [t+4], r0
+    """
+  with_objects([ring], () => {
+    expect run_command("link a.o -o image {each("", "--no-preload")}") == refusal(1, """
+      the startup routines can't be ordered
+      circular reads: left -> right -> left
+        left reads t, which right initializes
+          read   a.o: left+2: load r1, [t+4]
+          write  a.o: right+1: store [t+4], r0
+        right reads t, which left initializes
+          read   a.o: right+0: load r0, [t+8]
+          write  a.o: left+3: store [t+8], r1
+        if t is meant to start as zeros, declare it as data
+      """)
+  })
+}
+
 test "reading a blank global that nothing fills in gets a warning" with scenarios {
   with_objects(
     ["blank x 4 | data y 4 | startup s | load r0, [y] | load r0, [x] | pub func main"],
