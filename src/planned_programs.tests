@@ -208,15 +208,21 @@ fn Routine.writes(self, global: Int) -> List<Access> {
   @accesses.filter(access => access.is_write and access.global == global)
 }
 
-// Whether it may read a word of the global that it isn't sure to have stored already.
-fn Routine.needs_value(self, global: Int) -> Bool {
-  var stored = List<Access>()
+// Its loads that may get a word of the global that it isn't sure to have stored already.
+fn Routine.needs(self, global: Int) -> List<Access> {
+  var stored = List<Access>(), needs = List<Access>()
   for access in @accesses.filter(access => access.global == global) {
-    if not access.is_write and not access.is_within(stored) { return true }
+    if not access.is_write and not access.is_within(stored) { needs.push(access) }
     if access.is_write and access.route.is_sure { stored.push(access) }
   }
 
-  false
+  needs
+}
+
+fn Routine.needs_value(self, global: Int) -> Bool { not @needs(global).is_empty() }
+
+fn Access.overlaps(self, other: Access) -> Bool {
+  @offsets().any(offset => other.offsets().has(offset))
 }
 
 fn Access.is_within(self, others: [Access]) -> Bool {
@@ -410,7 +416,7 @@ pub fn Plan.overwrites(self, order: [Text]) -> List<Overwrite> {
     if not is_unexpected or late.needs_value(id) { return }
     for lost in early.writes(id) {
       for kept in late.writes(id) {
-        if not lost.offsets().any(offset => kept.offsets().has(offset)) { continue }
+        if not lost.overlaps(kept) { continue }
         warning = """
           {early.name} writes {global.name} before {late.name} overwrites it
               write  {lost.path.join(next_line)}
@@ -435,8 +441,12 @@ pub fn Plan.reasons(self, reader_name: Str, writer_name: Str) -> List<Text> {
   if @rules.find(rule) is some(at) { reasons.push("  order:{at + 1}: {rule}\n") }
   for id, global in @globals {
     if not @waits_for(reader, writer, id) { continue }
-    for load in reader.reads(id) {
-      for store in @initializing_writes(writer, id) {
+    loads = if reader.needs_value(id) { reader.needs(id) } else { reader.reads(id) }
+    stores = @initializing_writes(writer, id)
+    has_overlap = loads.any(load => stores.any(store => load.overlaps(store)))
+    for load in loads {
+      for store in stores {
+        if has_overlap and not load.overlaps(store) { continue }
         reasons.push("""
             {reader_name} reads {global.name}, which {writer_name} initializes
               read   {load.path.join(next_line)}

@@ -73,6 +73,42 @@ test "a setter's sure store counts if it also initializes those bytes at an unkn
   check_plan(Plan(3145357844))
 }
 
+// The instructions that a cycle's report shows for s, which waits for another routine to fill t+4.
+fn shown_load(body: Str) -> Text {
+  linked = samples.linked([
+    """
+      blank t 16 | blank u 4 | pub func main | func get | load r0, [t+r0]
+      startup s | {body} | store [u], 1 | startup other | load r0, [u] | store [t+4], r0
+      func deep | in r1 | jz r1, end | set r0, 1 | call deep, 1 | ret
+      end: | jz r0, none | load r0, [t+4] | none:
+      """,
+  ])
+  effects = analysis.analyze(linked.program)
+  needs = dependencies.find(linked, effects)
+  reporter = Reporter { linked, analysis: effects, dependencies: needs }
+  text = reporter.cycles([[Wait { reader: 0, global: 0, initializer: 1 }]])
+  text.cut_text("write").0
+    .words()
+    .filter(word => word.contains("+") and word.ends_with(":"))
+    .join(" ")
+}
+
+test "a load is shown by calls in which it doesn't read back" {
+  get = "set r0, 4 | call get, 1"
+  expect shown_load("in r1 | jz r1, on | store [t+4], 1 | {get} | on: | {get}") == "s+6: get+0:"
+  expect shown_load("store [t], 1 | load r0, [t] | call deep") == "s+2: deep+3: deep+6:"
+}
+
+test "a load that reads back is shown last of all, even if it has the store's bytes" {
+  expect shown_load("store [t+4], 1 | load r0, [t+4] | load r0, [t+8]") == "s+2:"
+  expect shown_load("store [t], 1 | load r0, [t] | store [t+4], 1 | load r0, [t+4]") == "s+3:"
+  expect shown_load("""
+    more: | store [t+r1], 0 | load r0, [t+r1] | add r1, r1, 4 | lt r2, r1, 8 | jnz r2, more
+    load r0, [t+8]
+    """)
+    == "s+5:"
+}
+
 // Whether a warning names both routines, and shows an instruction of each with its object file.
 fn Linking.warns(self, linked: Linked, early: Routine, access: Str, late: Routine) -> Bool {
   @warnings.any(warning => {
