@@ -49,6 +49,7 @@ None.
   An `after` line does.
 - Each group of routines that wait for each other gets one cycle in the report: a shortest one
   through its first routine.
+- A cycle's report shows a store that initializes, even if only an override has the load's bytes.
 - A startup routine that other code refers to keeps its body. What's left of its setup becomes a new
   function, `NAME.rest`.
 - In an image, a private name that's already taken gets a number, as in `helper.7`.

@@ -5,10 +5,11 @@
 // turn by turn, until one in which it may end.
 
 import graph
+import ./accesses { Accesses, Gatherer, Loaded, Origin }
 import ./analysis { Analysis, ContextId, Effect }
 import ./flow { Loop, Position, Way }
 import ./footprint { Routine }
-import ./machine
+import ./machine { Site }
 import ./memory { Location }
 import ./places { Place, Region }
 import ./program { Address, Operand, Program, Span, register_count }
@@ -38,6 +39,7 @@ pub data Summary {
   needed: List<Span> = [],  // what it may load before it has stored it
   answer: Word? = none,
   may_return: Bool = true,
+  accesses: Frozen<Accesses>? = none,  // only if they're listed
 }
 
 pub fn Summary.needed_globals(self) -> Set<SymbolId> { Set.of(@needed.map(span => span.global)) }
@@ -46,6 +48,7 @@ pub type Certainty {
   program: read Program,
   analysis: read Analysis,
   tracked: Set<SymbolId>,  // The summaries leave out the other globals.
+  lists_accesses: Bool,
   changed_data: Region,  // what startup may write, of the globals that have initial words
   positions: Map<(SymbolId, List<u32>), Frozen<List<Position>>> = Map(),  // by function and halts
   summaries: Map<(ContextId, Registers), Summary> = Map(),
@@ -60,6 +63,7 @@ pub fn Certainty.new(
   program: Program,
   analysis: Analysis,
   take tracked: Set<SymbolId>,
+  lists_accesses: Bool = false,
 ) -> Certainty {
   var changed_data = Region()
   for effects in analysis.effects {
@@ -69,11 +73,15 @@ pub fn Certainty.new(
     }
   }
 
-  Certainty { program, analysis, tracked, changed_data }
+  Certainty { program, analysis, tracked, lists_accesses, changed_data }
 }
 
 pub fn Certainty.of(edit self, routine: Routine) -> Summary {
   @within_steps(routine, max((shared_steps - @steps) / 3, min_routine_steps))
+}
+
+pub fn Certainty.accesses_of(edit self, routine: Routine) -> Frozen<Accesses> {
+  @of(routine).accesses else panic("this was made to list accesses")
 }
 
 fn Certainty.within_steps(edit self, routine: Routine, limit: Int) -> Summary {
@@ -135,6 +143,7 @@ type Walk {
   common: ByteSet = ByteSet(),  // Every route has stored these, so a branch needn't copy them.
   needed: ByteSet = ByteSet(),
   last_set: Int = 0,  // when it last stored to bytes that it hadn't needed
+  gatherer: Gatherer = Gatherer(),
   pending: List<Route>,
   loops: List<Progress> = [],  // Each follows the one before.
 }
@@ -149,7 +158,8 @@ fn Certainty.summarize(edit self, context: ContextId, registers: Registers, dept
   positions =
     @positions.get_or_insert_by((function, halts), () => Frozen.of(flow.positions(code, halts)))
   var walk = Walk { context, function, positions, depth, pending: [Route { at: 0, registers }] }
-  summary = @finish(edit walk)
+  var summary = @finish(edit walk)
+  if @lists_accesses { summary.accesses = Frozen.of(walk.gatherer.accesses()) }
   _ = @unfinished.swap_remove(context)
   if @steps - began >= memorable_steps { @summaries[(context, registers)] = summary }
   summary
@@ -281,6 +291,7 @@ fn Certainty.advance(edit self, edit walk: Walk, take route: Route) fails OutOfS
           if @possible_span(source) is some(span) { @note_load(edit walk, route, span) }
         }
 
+        if @lists_accesses { @list_load(edit walk, route, sources) }
         route.registers[to] = @fixed_pointer(sources)
       }
       :store(width, to, _) => {
@@ -309,7 +320,7 @@ fn Certainty.advance(edit self, edit walk: Walk, take route: Route) fails OutOfS
 
 fn Certainty.call(edit self, edit walk: Walk, route: Route, target: Word?, count: Int)
     fails OutOfSteps {
-  effects = analysis.effects_between(@analysis.effects[walk.context], route.at, route.at + 1)
+  effects = effects_at(@analysis, walk.context, route.at)
   callees = callees_of(effects)
     .filter(callee => target is none or target?.symbol == @analysis.functions[callee])
   @spend(effects.size)
@@ -321,6 +332,10 @@ fn Certainty.call(edit self, edit walk: Walk, route: Route, target: Word?, count
   for callee in callees {
     @resume(edit walk, route, @summarize(callee, arguments, walk.depth + 1))
   }
+}
+
+fn effects_at(found: Analysis, context: ContextId, at: u32) -> [Effect] {
+  analysis.effects_between(found.effects[context], at, at + 1)
 }
 
 fn read_place(effect: Effect) -> Place? {
@@ -337,6 +352,7 @@ fn callees_of(effects: [Effect]) -> List<ContextId> {
 
 fn Certainty.resume(edit self, edit walk: Walk, take route: Route, callee: Summary) {
   @spend(route.stored.run_count() + callee.stored.size)
+  if callee.accesses is some(inner) { @list_call(edit walk, route, inner) }
   for span in callee.needed { @note_load(edit walk, route, span) }
   for span in callee.stored { @note_store(edit walk, edit route, span) }
   route.registers[0] = callee.answer
@@ -358,6 +374,30 @@ fn Certainty.note_load(edit self, edit walk: Walk, route: Route, loaded: Span) {
   }
 }
 
+fn Certainty.list_load(self, edit walk: Walk, route: Route, sources: [Place]) {
+  // The analysis may know that no run gets here, where constants alone can't tell.
+  if effects_at(@analysis, walk.context, route.at).is_empty() { return }
+  bytes = sources.filter_map(source => @possible_span(source))
+  if not bytes.is_empty() {
+    walk.gather(route, Origin { path: [] }, Loaded { bytes, unstored: bytes })
+  }
+}
+
+fn Certainty.list_call(edit self, edit walk: Walk, route: Route, callee: Accesses) {
+  for loaded, origin in callee.loads {
+    @spend(origin.path.size + loaded.bytes.size)
+    walk.gather(route, origin, loaded)
+  }
+}
+
+// Adds a load that a route's instruction leads to, or is.
+fn Walk.gather(edit self, route: Route, take origin: Origin, loaded: Loaded) {
+  origin.path.insert(0, Site { function: @function, at: route.at })
+  unstored =
+    loaded.unstored.flat_map(span => @common.gaps(span)).flat_map(gap => route.stored.gaps(gap))
+  @gatherer.add_load(origin, Loaded { bytes: loaded.bytes, unstored })
+}
+
 // Where a load or a store may go. If its address isn't known here, the analysis says.
 fn Certainty.places(
   edit self,
@@ -372,7 +412,7 @@ fn Certainty.places(
     return [:exactly(Location { global, offset: known.bits, width })]
   }
 
-  effects = analysis.effects_between(@analysis.effects[walk.context], route.at, route.at + 1)
+  effects = effects_at(@analysis, walk.context, route.at)
   @spend(effects.size)
   effects.filter_map(effect => read_place(effect) else written_place(effect))
 }
@@ -401,9 +441,24 @@ fn Certainty.rough_summary(edit self, start: ContextId) -> Summary {
   @steps += possible.size
   stored = ByteSet.of(sure.filter_map(effect => @sure_span(try written_place(effect))))
   needed = ByteSet.of(possible.filter_map(effect => @possible_span(try read_place(effect))))
-  summary = Summary { stored: stored.runs(), needed: needed.runs() }
+  var summary = Summary { stored: stored.runs(), needed: needed.runs() }
+  if @lists_accesses {
+    summary.accesses = Frozen.of(@rough_accesses(start, possible))
+  }
+
   @rough_summaries[start] = summary
   summary
+}
+
+fn Certainty.rough_accesses(self, start: ContextId, possible: [Effect]) -> Accesses {
+  var found = Accesses {}
+  for place in possible.filter_map(read_place) {
+    span = @possible_span(place) else continue
+    origin = Origin { path: [], below: (start, place) }
+    _ = found.loads.get_or_insert(Loaded { bytes: [span], unstored: [span] }, origin)
+  }
+
+  found
 }
 
 // A context's effects, and those of all that they call.

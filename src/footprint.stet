@@ -11,25 +11,32 @@ pub type Routine = u32
 // An instruction, and the position in `Footprint.calls` of the call that led to its function.
 pub type Step { site: Site, caller: u32? }
 
-pub data Write { place: Place, step: Step }
+pub data Touch { place: Place, step: Step }
 
 pub type Footprint {
   pub readonly reads: Map<SymbolId, Step> = Map(),  // one read of each global
-  pub readonly writes: List<Write> = [],
+  pub readonly loads: List<Touch> = [],
+  pub readonly writes: List<Touch> = [],
   calls: List<Step> = [],
 }
 
-// The search is breadth first, so each step is reached by as few calls as possible.
 pub fn Footprint.new(analysis: Analysis, routine: Routine) -> Footprint {
-  root = analysis.roots[routine]
+  Footprint.of_context(analysis, analysis.roots[routine])
+}
+
+// The search is breadth first, so each step is reached by as few calls as possible.
+pub fn Footprint.of_context(analysis: Analysis, root: ContextId) -> Footprint {
   var footprint = Footprint {}, seen = Set.of([root]), queue = Deque<(ContextId, u32?)>()
   queue.push_back((root, none))
   while queue.pop_front() is some((context, caller)) {
     for effect in analysis.effects[context] {
       step = Step { site: effect.site, caller }
       match effect.action {
-        :read(place) => _ = footprint.reads.get_or_insert(place.global(), step)
-        :write(place) => footprint.writes.push(Write { place, step })
+        :read(place) => {
+          _ = footprint.reads.get_or_insert(place.global(), step)
+          footprint.loads.push(Touch { place, step })
+        }
+        :write(place) => footprint.writes.push(Touch { place, step })
         :call(callee) => if seen.add(callee) {
           queue.push_back((callee, u32(footprint.calls.size)))
           footprint.calls.push(step)

@@ -1,6 +1,8 @@
 // Puts what the tool finds into words.
 
+import ./accesses { Accesses, Origin }
 import ./analysis { Analysis }
+import ./certainty { Certainty }
 import ./dependencies { Dependencies }
 import ./evaluator { Obstacle }
 import ./footprint { Footprint, Routine, Step }
@@ -9,8 +11,9 @@ import ./listing
 import ./machine { BrokenPromise, Site }
 import ./places { Place }
 import ./preload { Outcome }
-import ./program { Program, Trusted }
+import ./program { Program, Span, Trusted }
 import ./schedule { Wait }
+import ./spans { ByteSet }
 import ./word { SymbolId }
 
 // As in "setup+3: load r1, [level]".
@@ -27,11 +30,13 @@ pub fn broken_text(program: Program, broken: BrokenPromise) -> Text {
 pub data Reporter { linked: read Linked, analysis: read Analysis, dependencies: read Dependencies }
 
 pub fn Reporter.cycles(self, cycles: [List<Wait>]) -> Text {
+  globals = Set.of(cycles.flat_map(cycle => cycle.filter_map(wait => wait.global)))
+  var sure = Certainty(@linked.program, @analysis, globals, lists_accesses: true)
   var text = "the startup routines can't be ordered"
   for cycle in cycles {
     names = cycle.map(wait => @routine_name(wait.reader))
     text.add("\ncircular reads: {names.join(" -> ")} -> {names[0]}")
-    for wait in cycle { text.add("\n  {@reason(wait)}") }
+    for wait in cycle { text.add("\n  {@reason(wait, edit sure)}") }
     if cycle[0].global is some(global) and cycle.all(wait => wait.global == global) {
       text.add("\n  if {@name(global)} is meant to start as zeros, declare it as data")
     }
@@ -44,21 +49,51 @@ fn Reporter.wait_text(self, reader: Routine, global: SymbolId, writer: Routine, 
   "{@routine_name(reader)} reads {@name(global)}, which {@routine_name(writer)} {verb}"
 }
 
-fn Reporter.reason(self, wait: Wait) -> Text {
+fn Reporter.reason(self, wait: Wait, edit sure: Certainty) -> Text {
   global = wait.global else {
     line = @dependencies.rules.after_line(wait.reader, wait.initializer)
     return line else panic("a wait is for a global, or comes from a line")
   }
 
   writer = Footprint(@analysis, wait.initializer)
-  write = writer.writes.first_where(write => {
+  writes = writer.writes.filter(write => {
     write.place.global() == global
       and @dependencies.initializes(@linked, wait.initializer, write.place)
-  }) else panic("an initializer writes its global")
+  })
 
+  written = ByteSet.of(writes.map(write => @span(write.place)))
+  (read, loaded) = @cause_text(wait.reader, sure.accesses_of(wait.reader), global, written)
+  write = writes.first_where(each => loaded.overlaps(@span(each.place))) else writes[0]
   @wait_text(wait.reader, global, wait.initializer, "initializes")
-    + @read_text(Footprint(@analysis, wait.reader), global)
+    + read
     + @path_text("write", writer.path_to(write.step))
+}
+
+fn Reporter.span(self, place: Place) -> Span { spans.around(@linked.program, place) }
+
+// The load that best explains a wait, and the bytes to show a store for.
+fn Reporter.cause_text(
+  self,
+  reader: Routine,
+  met: Accesses,
+  global: SymbolId,
+  written: ByteSet,
+) -> (Text, ByteSet) {
+  (origin, bytes) = met.best_load(global, written) else {
+    // Constants rule out each of its loads, but the wait comes from the analysis, which can't.
+    loads = Footprint(@analysis, reader).loads.filter(load => load.place.global() == global)
+    place = (loads.first_where(load => written.overlaps(@span(load.place))) else loads[0]).place
+    (Origin { path: [], below: (@analysis.roots[reader], place) }, ByteSet.of([@span(place)]))
+  }
+
+  (@path_text("read", @path_of(origin)), bytes)
+}
+
+fn Reporter.path_of(self, origin: Origin) -> List<Site> {
+  (callee, place) = origin.below else return origin.path
+  inner = Footprint.of_context(@analysis, callee)
+  load = inner.loads.first_where(each => each.place == place) else panic("the callee loads it")
+  origin.path + inner.path_to(load.step)
 }
 
 fn Reporter.read_text(self, reader: Footprint, global: SymbolId) -> Text {

@@ -97,6 +97,11 @@ test "a load is shown by calls in which it doesn't read back" {
   get = "set r0, 4 | call get, 1"
   expect shown_load("in r1 | jz r1, on | store [t+4], 1 | {get} | on: | {get}") == "s+6: get+0:"
   expect shown_load("store [t], 1 | load r0, [t] | call deep") == "s+2: deep+3: deep+6:"
+
+  // These calls are too deep to follow.
+  wrappers = List.filled_by(210, at => "call f{at} | func f{at}").join(" | ")
+  expect shown_load("{wrappers} | load r0, [t] | load r0, [t+4]")
+    == "s+0: {List.filled_by(209, at => "f{at}+0: ").join("")}f209+1:"
 }
 
 test "a load that reads back is shown last of all, even if it has the store's bytes" {

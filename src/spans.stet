@@ -85,6 +85,12 @@ pub fn ByteSet.covers(self, span: Span) -> Bool {
     or (@run_from(span.global, span.end) is some(run) and run.start <= span.start)
 }
 
+pub fn ByteSet.overlaps(self, span: Span) -> Bool {
+  span.start < span.end
+    and @run_from(span.global, span.start + 1) is some(run)
+    and run.start < span.end
+}
+
 fn ByteSet.without(self, other: ByteSet) -> ByteSet {
   var rest = ByteSet()
   for run in @runs() { rest.extend(other.gaps(run)) }

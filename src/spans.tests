@@ -22,6 +22,7 @@ test "a byte set acts as a set of bytes" (first: List<Sample>, second: List<Samp
   expect bytes_of(set.intersection(other).runs()) == model.intersection(bytes_of(theirs))
   for span in theirs {
     expect set.covers(span) == model.has_all(bytes_of([span]))
+    expect set.overlaps(span) == model.has_any(bytes_of([span]))
     expect bytes_of(set.gaps(span)) == bytes_of([span]).difference(model)
   }
 }
