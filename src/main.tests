@@ -310,6 +310,38 @@ test "a parser may read the default that its own result overrides, with a warnin
   })
 }
 
+const copier = """
+  data parity = 1 | blank line 8 | data copies = baud, line, parity, line+4
+  pub func main | load r0, [line] | out r0
+  startup copy | more: | load r2, [copies+r1] | load r3, [copies+4+r1] | load r0, [r2]
+  store [r3], r0 | add r1, r1, 8 | lt r4, r1, 16 | jnz r4, more
+  """
+
+test "a routine that walks a table of copies waits for an update or an override" with scenarios {
+  (fast, home) = each(
+    ("load r0, [baud] | mul r0, r0, 12 | store [baud], r0 | data baud = 9600", ""),
+    ("store [baud], 115200", "pub blank baud 4 | startup slow | store [baud], 9600"),
+  )
+  with_objects([home, "{copier} | startup fast | {fast}"], () => {
+    expect run_command("link a.o b.o -o image {each("", "--no-preload")}") == CommandResult {}
+    expect run_command("run image") == CommandResult { stdout: "115200\n" }
+  })
+}
+
+const uart = "pub blank uart 8 | startup defaults | store [uart], 9600 | store [uart+4], 0"
+
+const driver = """
+  pub func main | load r0, [uart+4] | out r0
+  startup driver | load r1, [uart+4] | load r0, [uart] | div r0, 115200, r0 | store [uart+4], r0
+  """
+
+test "a routine that writes one field waits for an override of another" with scenarios {
+  with_objects([uart, driver, "startup board | store [uart], 115200"], () => {
+    expect run_command("link a.o b.o c.o -o image") == CommandResult {}
+    expect run_command("run image") == CommandResult { stdout: "1\n" }
+  })
+}
+
 // Both writers need the parser's result, and `second` runs first.
 const parser_and_two_writers = """
   blank setting 4 | blank ready 4 | pub func main
