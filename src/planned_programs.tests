@@ -18,6 +18,7 @@ table Route      | is_sure: Bool {
   recursion      | true
   conditional    | false
   indexed        | false
+  one_of_two     | false  // For all that the linker can tell, it may go to a spare global.
 }
 
 // `path` has the instructions that lead to it, as a report shows them.
@@ -28,7 +29,13 @@ fn Access.offsets(self) -> List<Int> {
   if @route is :indexed { [0, 4] } else { [@offset] }
 }
 
-type Routine { name: Text, module: Int, lines: List<Text> = [], accesses: List<Access> = [] }
+type Routine {
+  name: Text,
+  module: Int,
+  lines: List<Text> = [],
+  own_globals: Text = "",
+  accesses: List<Access> = [],
+}
 
 // The routines are in link order. `rules` has the lines of an order file.
 pub type Plan {
@@ -39,8 +46,14 @@ pub type Plan {
   dropped: Set<(Text, Text, Int)> = Set(),  // each such wait's reader, writer and global
 }
 
-pub fn Plan.new(seed: Int, max_globals: Int = 10, max_accesses: Int = 5) -> Plan {
-  var rng = random.new(seed)
+pub fn Plan.new(
+  seed: Int,
+  max_globals: Int = 10,
+  max_accesses: Int = 5,
+  is_vague: Bool = false,
+) -> Plan {
+  var rng = random.new(seed), routes = Route.all.filter(route => route is not :one_of_two)
+  if is_vague { routes.grow_by(6, :one_of_two) }
   module_count = 1 + rng.below(5)
   globals = List.filled_by(1 + rng.below(max_globals), at => {
     Global { name: "g{at}", module: rng.below(module_count), is_blank: rng.chance(0.5) }
@@ -56,7 +69,7 @@ pub fn Plan.new(seed: Int, max_globals: Int = 10, max_accesses: Int = 5) -> Plan
           global: rng.below(globals.size),
           offset: 4 * rng.below(2),
           is_write: rng.chance(0.6),
-          route: Route.all[rng.below(Route.all.size)],
+          route: routes[rng.below(routes.size)],
         })
       }
 
@@ -68,8 +81,9 @@ pub fn Plan.new(seed: Int, max_globals: Int = 10, max_accesses: Int = 5) -> Plan
 }
 
 // Short routines share a few globals, so each has many writers. Most get a default at home.
-pub fn Plan.crowded(seed: Int) -> Plan {
-  var plan = Plan(seed, max_globals: 3, max_accesses: 3), rng = random.stream(seed, 1)
+pub fn Plan.crowded(seed: Int, is_vague: Bool = false) -> Plan {
+  var plan = Plan(seed, max_globals: 3, max_accesses: 3, is_vague: is_vague)
+  var rng = random.stream(seed, 1)
   for global in 0..plan.globals.size {
     var routine = Routine { name: "default{global}", module: plan.globals[global].module }
     for offset in [0, 4] {
@@ -155,6 +169,11 @@ fn Routine.add_access(edit self, access: Access) {
     ]
     :conditional => [@add("load r2, [flag] | jz r2, {label} | {direct} | {label}:")]
     :indexed => [@add("load r0, [offsets+{offset}] | add r0, r0, {global} | {indirect}")]
+    :one_of_two => {
+      pair = "{@name}.{label}"
+      @own_globals.add("| data {pair} = {address}, {pair}.spare | data {pair}.spare 4")
+      [@add("load r0, [offsets] | load r0, [{pair}+r0] | {indirect}")]
+    }
   }
 
   _ = @add(if access.is_write { "add r1, r1, 1" } else { "out r1" })
@@ -189,6 +208,7 @@ pub fn Plan.sources(self) -> List<Text> {
   sources[0].add("| pub func apply | call r2, 2 {main}")
   for routine in @routines {
     sources[routine.module].add("| startup {routine.name} | {routine.lines.join(" | ")}")
+    sources[routine.module].add(routine.own_globals)
   }
 
   sources
@@ -271,8 +291,10 @@ fn Plan.waits_for(self, reader: Routine, writer: Routine, global: Int) -> Bool {
     or (writer.module == home and reader.module != home)
 }
 
-fn Routine.only_reads(self, global: Int) -> Bool {
-  not @reads(global).is_empty() and @writes(global).is_empty()
+fn Routine.only_reads(self, global: Int, offset: Int) -> Bool {
+  @reads(global).any(load => load.offsets().has(offset))
+    and not @writes(global)
+      .any(store => store.route is not :one_of_two and store.offsets().has(offset))
 }
 
 pub fn Plan.says_after(self, late: Str, early: Str) -> Bool { @rules.has("{late} after {early}") }
@@ -319,8 +341,11 @@ pub fn Plan.needless_trusts(self) -> List<Text> {
 }
 
 fn Plan.wants_update(self, reader: Routine, writer: Routine, global: Int) -> Bool {
-  reader.only_reads(global)
-    and not writer.writes(global).is_empty()
+  reader.name != writer.name
+    and not reader.reads(global).is_empty()
+    and writer.writes(global).any(store => {
+      reader.writes(global).is_empty() or store.offsets().any(at => reader.only_reads(global, at))
+    })
     and not @dropped.has((reader.name, writer.name, global))
 }
 
@@ -352,21 +377,23 @@ pub fn Plan.order(self) -> List<Text>? {
 // global.
 fn Plan.each_pair(self, order: [Text], visit: fn(Routine, Routine, Int)) {
   routines = @routines.sorted_by(each => order.find(each.name) else panic("each routine runs"))
+  globals = List.filled_by(@globals.size, id => Int(id)).sorted_by(id => @globals[id].module)
   for turn, early in routines {
     for late in routines[turn + 1..] {
       if @says_after(late.name, early.name) { continue }
-      for global in 0..@globals.size { visit(early, late, global) }
+      for global in globals { visit(early, late, global) }
     }
   }
 }
 
-// The first line of the warning for each routine that only reads a global, and runs before a write.
+// The first line of the warning for each routine that only reads a word, and runs before a write.
+// It gets one for each global that it can't write, and one for all the others.
 pub fn Plan.missed_updates(self, order: [Text]) -> List<Text> {
   var missed = List<Text>(), warned = Set<Text>()
   @each_pair(order, (early, late, global) => {
     if @wants_update(early, late, global) {
       access = "{early.name} reads {@globals[global].name}"
-      if warned.add(access) {
+      if warned.add(if early.writes(global).is_empty() { access } else { early.name }) {
         missed.push("{access} before {late.name} writes it, and may miss the update")
       }
     }

@@ -1,4 +1,7 @@
+import graph
+import ./memory { Location }
 import ./order_file { Rules }
+import ./places { Region }
 import ./planned_programs { Plan }
 import ./random_programs
 import ./samples
@@ -66,6 +69,13 @@ test "where many routines write one global, the order and the warnings are the p
 test "so they are with an order file" (seed: u32) {
   for own_seed in 10 * Int(seed)..10 * Int(seed) + 10 {
     check_plan(Plan.crowded(own_seed).with_rules(own_seed))
+  }
+}
+
+test "so they are if a store may go to either of two globals" (seed: u32) {
+  for own_seed in 10 * Int(seed)..10 * Int(seed) + 10 {
+    plan = Plan.crowded(own_seed, is_vague: true)
+    check_plan(if own_seed % 2 == 0 { plan } else { plan.with_rules(own_seed) })
   }
 }
 
@@ -153,6 +163,54 @@ test "in a real run, a routine that only reads a global sees each write, or the 
   seed: u32,
 ) {
   random_programs.for_each(seed, check_no_silent_miss)
+}
+
+// The places of a routine's stores that can go to just one global.
+fn plain_stores(effects: Analysis, routine: Routine) -> Region {
+  var stores = Region()
+  _ = graph.reachable([effects.roots[routine]], context => {
+    all = effects.effects[context]
+    for effect in all {
+      :write(place) = effect.action else continue
+      if all.count(other => other.site == effect.site) == 1 { stores.add(place) }
+    }
+
+    all.filter_map(effect => if effect.action is :call(callee) { callee } else { none })
+  })
+
+  stores
+}
+
+fn check_no_stale_byte(linked: Linked, seed: u32) {
+  linking = link(linked) else return
+  effects = analysis.analyze(linked.program)
+  stores = linking.order.map(routine => plain_stores(effects, routine))
+  run = random_programs.record(linked.program.in_order(linking.order), linked.main, seed)
+  var readers = Map<Location, Set<Int>>()
+  for access in run.accesses {
+    Location { global, offset, width } = access.location
+    for at in offset..offset + width.bytes {
+      byte = Location { global, offset: at, width: :byte }
+      edit earlier = readers.get_or_insert(byte, Set())
+      if not access.is_write {
+        if not stores[access.turn].overlaps(:exactly(byte)) { earlier.add(access.turn) }
+        continue
+      }
+
+      for turn in earlier {
+        reader = linking.order[turn]
+        expect turn == access.turn or linking.warnings.any(warning => {
+          warning.contains("may miss the update\n    read   {first_site(linked, reader)}")
+        })
+      }
+    }
+  }
+}
+
+test "in a real run, a routine sees each write to a byte that it only reads, or the link warns" (
+  seed: u32,
+) {
+  random_programs.for_each(seed, check_no_stale_byte)
 }
 
 fn check_no_silent_overwrite(linked: Linked, seed: u32) {
