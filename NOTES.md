@@ -15,8 +15,9 @@ None.
 6. A cycle is reported with the instructions and `after` lines that cause it, and no image is
    written.
 7. A damaged file is refused with a message, and never crashes the tool.
-8. A routine that only reads a global sees every startup write to it, or the link warns, apart from
-   a write that an `after` line puts later, or whose wait a `trusts` line dropped.
+8. A routine sees every startup write to a byte that it only reads, or the link warns of that
+   routine, apart from a write that an `after` line puts later, or whose wait a `trusts` line
+   dropped.
 9. Waiting for updates never turns a link into a cycle.
 10. Every image obeys each `after` line of every order file that was given, and each wait for an
     initializer that wasn't dropped.
@@ -35,12 +36,18 @@ None.
   unless it's checked for that global.
 - A startup routine that reads a blank global which none writes gets a warning, and the link goes
   on.
-- Waits are by whole global, so reading a field that nothing fills in gets no warning.
+- Waits for initializers are by whole global, so reading a field that nothing fills in gets no
+  warning.
 - A module's update of its own global that needs a reader's result is a cycle.
 - A module's own update counts as setting its global if the store is sure. Another module's store to
   those bytes is then an override.
-- A reader gets one warning of missed updates for each global. It names the first such writer to run
-  that no `after` line silences.
+- A reader gets one warning of missed updates for each global that it can't write, and one for all
+  those that it may. Each names the first such writer to run that no `after` line silences.
+- A wait for an update gives way to a wait for an initializer. So if a module's routine may write
+  its own `data` global, it runs before another module's updater, and is warned if it only reads
+  bytes that the updater writes.
+- A routine that may write its own module's global, and waits for an override of other bytes, still
+  brings the warning that the override runs before an initializer. An `after` line silences it.
 - A routine whose write may be undone gets one warning for each global. It gets a second only if the
   first names an initializer that writes other bytes, and another routine overwrites its own.
 - Any writer that only reads back counts as not reading, even an override. So one that stores, loads

@@ -11,7 +11,7 @@ import ./program { Checks, Program, Promise, Span }
 import ./schedule { Barrier }
 import ./spans { ByteSet }
 import ./trusts
-import ./updates { UpdateWaits }
+import ./updates { UpdateWaits, Use }
 import ./word { SymbolId }
 
 pub data UnfilledRead { reader: Routine, global: SymbolId }
@@ -36,12 +36,14 @@ pub type Dependencies {
   reads_back: Map<(Routine, SymbolId), Bool> = Map(),
   // The bytes of shared globals that an initializer which doesn't update them is sure to set.
   set_by_setters: ByteSet = ByteSet(),
+  // The bytes that a routine only reads, in globals that it may also write.
+  only_read: Map<Routine, ByteSet> = Map(),
   // The uses of each global that several routines write.
   contested: List<(SymbolId, Uses)> = [],
 }
 
-// Both lists are in link order.
-type Uses { readers: List<Routine> = [], writes: List<Store> = [] }
+// The lists are in link order.
+type Uses { readers: List<Routine> = [], writes: List<Store> = [], only_read: List<Use> = [] }
 
 pub fn find(linked: Linked, analysis: Analysis, take rules: Rules = Rules {}) -> Dependencies {
   var found = Dependencies { rules }, all_uses = List.filled(linked.program.symbols.size, Uses {})
@@ -57,10 +59,17 @@ pub fn find(linked: Linked, analysis: Analysis, take rules: Rules = Rules {}) ->
   }
 
   found.find_sure_stores(linked, analysis, all_uses)
-  for global, uses in all_uses { found.add_global(linked, SymbolId(global), uses) }
+  found.find_only_read(linked.program, analysis, edit all_uses)
+  var by_byte = List<Barrier>()
+  for global, uses in all_uses {
+    first = found.firm_waits.size
+    found.add_global(linked, SymbolId(global), uses)
+    uses.add_wanted_bytes(linked.program, found.firm_waits[first..], edit by_byte)
+  }
+
   found.firm_waits.append(found.rules.barriers())
   found.apply_trusts(linked.program, all_uses)
-  wanted = found.wanted_updates(linked, all_uses)
+  wanted = found.wanted_updates(linked, all_uses) + by_byte
   found.update_waits = updates.choose(analysis.roots.size, found.firm_waits, wanted)
   for global, uses in take all_uses {
     if uses.writers((_, _) => true).size > 1 { found.contested.push((SymbolId(global), uses)) }
@@ -127,6 +136,27 @@ fn Dependencies.find_setters(
   }
 }
 
+fn Dependencies.find_only_read(
+  edit self,
+  program: Program,
+  analysis: Analysis,
+  edit all_uses: [Uses],
+) {
+  var routines = Set<Routine>()
+  for uses in all_uses {
+    writers = uses.writers((_, _) => true)
+    if writers.size > 1 {
+      routines.extend(writers.filter(writer => uses.has_reader(writer)))
+    }
+  }
+
+  for routine in routines.keys().sorted() {
+    bytes = Footprint(analysis, routine).only_read(program)
+    for span in bytes.runs() { all_uses[span.global].only_read.push(Use { routine, span }) }
+    if bytes.byte_count > 0 { @only_read[routine] = bytes }
+  }
+}
+
 fn is_at_home(linked: Linked, routine: Routine, global: SymbolId) -> Bool {
   linked.module_of[linked.program.startup[routine]] == linked.module_of[global]
 }
@@ -151,8 +181,10 @@ fn Uses.writers(self, counts: fn(Routine, Place) -> Bool) -> List<Routine> {
   writers
 }
 
-fn Uses.has_reader(self, routine: Routine) -> Bool {
-  @readers.get(@readers.partition_point(reader => reader < routine)) == routine
+fn Uses.has_reader(self, routine: Routine) -> Bool { is_among(routine, @readers) }
+
+fn is_among(routine: Routine, sorted: [Routine]) -> Bool {
+  sorted.get(sorted.partition_point(other => other < routine)) == routine
 }
 
 fn Uses.has_outside_writer(self, linked: Linked, global: SymbolId) -> Bool {
@@ -281,6 +313,24 @@ fn Dependencies.wanted_updates(self, linked: Linked, all_uses: [Uses]) -> List<B
   wanted
 }
 
+// One that may write the global wants to wait for the writers of the bytes that it only reads.
+// Those that it waits for firmly are left out, so this can't bring back a wait that `trusts` drops.
+fn Uses.add_wanted_bytes(self, program: Program, firm: [Barrier], edit wanted: List<Barrier>) {
+  groups = @only_read.group_by(each => firm.map(barrier => is_among(each.routine, barrier.readers)))
+  for is_held_by, reads in groups {
+    var awaited = Set<Routine>()
+    for at, barrier in firm {
+      if is_held_by[at] { awaited.extend(barrier.initializers) }
+    }
+
+    writes = @writes
+      .filter(write => not awaited.has(write.0))
+      .map(((routine, place)) => Use { routine, span: spans.around(program, place) })
+    whole = spans.around(program, :anywhere_in(reads[0].span.global))
+    updates.add_by_byte(edit wanted, whole, reads, writes)
+  }
+}
+
 fn without(routines: [Routine], others: [Routine]) -> List<Routine> {
   is_other = Set.of(others)
   routines.filter(routine => not is_other.has(routine))
@@ -311,21 +361,33 @@ fn turns_in(order: [Routine]) -> List<Int> {
   turns
 }
 
-pub data MissedUpdate { reader: Routine, global: SymbolId, writer: Routine }
+// If the reader may write the global too, `bytes` has those that it only reads.
+pub data MissedUpdate { reader: Routine, global: SymbolId, writer: Routine, bytes: List<Span> = [] }
 
 // Visits each reader and global with the first writer that comes too late for it, apart from those
-// that an `after` line puts there.
+// that an `after` line puts there. The globals that a reader may write get one visit between them.
 pub fn Dependencies.each_missed_update(self, order: [Routine], visit: fn(MissedUpdate)) {
   turns = turns_in(order)
+  var first_misses = Map<Routine, (Int, SymbolId)>()
   for barrier in @update_waits.dropped {
     global = barrier.global else panic("an update is of a global")
     writers = barrier.initializers.sorted_by(writer => turns[writer])
     for reader in barrier.readers {
-      later = writers[writers.partition_point(each => turns[each] < turns[reader])..]
-      if later.first_where(writer => not @rules.puts_after(writer, reader)) is some(writer) {
+      later = writers[writers.partition_point(each => turns[each] <= turns[reader])..]
+      writer = later.first_where(each => not @rules.puts_after(each, reader)) else continue
+      if @only_read.get(reader) is some(bytes) and bytes.has_any_of(global) {
+        miss = (turns[writer], global)
+        if miss < first_misses.get_or_insert(reader, miss) { first_misses[reader] = miss }
+      } else {
         visit(MissedUpdate { reader, global, writer })
       }
     }
+  }
+
+  for reader, only_read in @only_read {
+    (turn, global) = first_misses.get(reader) else continue
+    bytes = only_read.runs().filter(span => span.global == global)
+    visit(MissedUpdate { reader, global, writer: order[turn], bytes })
   }
 }
 

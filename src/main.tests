@@ -342,6 +342,31 @@ test "a routine that writes one field waits for an override of another" with sce
   })
 }
 
+test "if the override needs its result, it's warned by that field's instructions" with scenarios {
+  override = "startup board | load r0, [ready] | store [uart+4], 0 | store [uart], 115200"
+  with_objects([uart, "{driver} | out r0 | store [ready], 1 | blank ready 4 | {override}"], () => {
+    expect run_command("link a.o b.o -o image") == warning("""
+      driver reads uart before board writes it, and may miss the update
+          read   b.o: driver+1: load r0, [uart]
+          write  b.o: board+2: store [uart], 115200
+      """)
+    expect link_with("board after driver", "a.o b.o") == CommandResult {}
+    expect run_command("run image") == CommandResult { stdout: "12\n0\n" }
+  })
+}
+
+test "a conditional update keeps its place, with no warning" with scenarios {
+  counter = """
+    data count = 0 | pub func main | load r0, [count] | out r0
+    startup maybe | in r1 | jz r1, absent | load r0, [count] | add r0, r0, 1 | store [count], r0
+    absent: | startup always | load r0, [count] | mul r0, r0, 10 | store [count], r0
+    """
+  with_objects([counter], () => {
+    expect run_command("link a.o -o image") == CommandResult {}
+    expect run_command("run image -i 1") == CommandResult { stdout: "10\n" }
+  })
+}
+
 // Both writers need the parser's result, and `second` runs first.
 const parser_and_two_writers = """
   blank setting 4 | blank ready 4 | pub func main

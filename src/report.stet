@@ -3,7 +3,7 @@
 import ./accesses { Accesses, Origin }
 import ./analysis { Analysis }
 import ./certainty { Certainty }
-import ./dependencies { Dependencies }
+import ./dependencies { Dependencies, MissedUpdate }
 import ./evaluator { Obstacle }
 import ./footprint { Footprint, Routine, Step }
 import ./linker { Linked }
@@ -119,6 +119,9 @@ type Trace {
   footprint: Footprint,
   write_by_global: Map<SymbolId, Step>,
   write_by_place: Map<Place, Step>,
+  // These two are filled in when they're first needed.
+  written: ByteSet = ByteSet(),
+  write_by_span: Map<Span, Step> = Map(),
 }
 
 fn Trace.new(analysis: Analysis, routine: Routine) -> Trace {
@@ -129,6 +132,20 @@ fn Trace.new(analysis: Analysis, routine: Routine) -> Trace {
     write_by_global: Map.of(writes, write => (write.place.global(), write.step)),
     write_by_place: Map.of(writes, write => (write.place, write.step)),
   }
+}
+
+// The first of some bytes that the routine may write, and a store to it.
+fn Trace.first_write(edit self, program: Program, bytes: [Span]) -> (ByteSet, Step) {
+  if @write_by_span.is_empty() {
+    writes = @footprint.writes.reversed()
+    @write_by_span = Map.of(writes, write => (spans.around(program, write.place), write.step))
+    @written = ByteSet.of(@write_by_span.keys())
+  }
+
+  byte = bytes.filter_map(span => @written.first_byte_in(span))[0]
+  word = Span { ..byte, start: byte.start.round_down(4), end: byte.end.round_up(4) }
+  whole = spans.around(program, :anywhere_in(byte.global))
+  (ByteSet.of([byte]), [byte, word, whole].filter_map(span => copy @write_by_span.get(span))[0])
 }
 
 fn Reporter.traced_text(
@@ -161,11 +178,9 @@ pub fn Reporter.each_warning(self, order: [Routine], warn: fn(Str)) {
   var traces = Map<Routine, Trace>()
   @dependencies.each_missed_update(order, missed => {
     (reader, writer) = (@routine_name(missed.reader), @routine_name(missed.writer))
-    global = missed.global
     warn(
-      "{reader} reads {@name(global)} before {writer} writes it, and may miss the update"
-        + @traced_text(edit traces, "read", missed.reader, own => own.footprint.reads.get(global))
-        + @traced_text(edit traces, "write", missed.writer, own => own.write_by_global.get(global))
+      "{reader} reads {@name(missed.global)} before {writer} writes it, and may miss the update"
+        + @missed_text(edit traces, missed)
     )
   })
 
@@ -178,6 +193,21 @@ pub fn Reporter.each_warning(self, order: [Routine], warn: fn(Str)) {
 
     warn(text)
   }
+}
+
+fn Reporter.missed_text(self, edit traces: Map<Routine, Trace>, missed: MissedUpdate) -> Text {
+  MissedUpdate { reader, global, writer, bytes } = missed
+  if bytes.is_empty() {
+    return @traced_text(edit traces, "read", reader, own => own.footprint.reads.get(global))
+      + @traced_text(edit traces, "write", writer, own => own.write_by_global.get(global))
+  }
+
+  edit late = traces.get_or_insert_by(writer, () => Trace(@analysis, writer))
+  (byte, write) = late.first_write(@linked.program, bytes)
+  early = Footprint(@analysis, reader)
+  load = early.loads.first_where(each => byte.overlaps(@span(each.place)))
+    else panic("a reader loads the bytes that it only reads")
+  @path_text("read", early.path_to(load.step)) + @path_text("write", late.footprint.path_to(write))
 }
 
 // There's an outcome for each routine, or none at all if preloading is off.

@@ -213,6 +213,10 @@ test "in a real run, a routine sees each write to a byte that it only reads, or 
   random_programs.for_each(seed, check_no_stale_byte)
 }
 
+test "these random programs have a stale read unless the waits go by byte" {
+  random_programs.for_each(583732517, check_no_stale_byte)
+}
+
 fn check_no_silent_overwrite(linked: Linked, seed: u32) {
   linking = link(linked) else return
   effects = analysis.analyze(linked.program)

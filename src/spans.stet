@@ -85,13 +85,16 @@ pub fn ByteSet.covers(self, span: Span) -> Bool {
     or (@run_from(span.global, span.end) is some(run) and run.start <= span.start)
 }
 
-pub fn ByteSet.overlaps(self, span: Span) -> Bool {
-  span.start < span.end
-    and @run_from(span.global, span.start + 1) is some(run)
-    and run.start < span.end
+pub fn ByteSet.has_any_of(self, global: SymbolId) -> Bool { @run_from(global, 0) is not none }
+
+pub fn ByteSet.overlaps(self, span: Span) -> Bool { @first_byte_in(span) is not none }
+
+pub fn ByteSet.first_byte_in(self, span: Span) -> Span? {
+  start = max(span.start, (try @run_from(span.global, span.start + 1)).start)
+  if start < span.end { Span { ..span, start, end: start + 1 } } else { none }
 }
 
-fn ByteSet.without(self, other: ByteSet) -> ByteSet {
+pub fn ByteSet.without(self, other: ByteSet) -> ByteSet {
   var rest = ByteSet()
   for run in @runs() { rest.extend(other.gaps(run)) }
   rest

@@ -1,10 +1,53 @@
 // Lets readers wait for updates, wherever that can't make a cycle.
 
 import ./footprint { Routine }
+import ./program { Span }
 import ./schedule { Barrier }
 
 // In these barriers, the routines that update a global take the place of its initializers.
 pub data UpdateWaits { kept: List<Barrier> = [], dropped: List<Barrier> = [] }
+
+// Bytes of a global that a routine may load, or store to.
+pub data Use { routine: Routine, span: Span }
+
+// Makes each reader wait for those that write its bytes. The reads are in link order, and each
+// write is within a word, or else is of the whole global.
+pub fn add_by_byte(edit wanted: List<Barrier>, whole: Span, reads: [Use], writes: [Use]) {
+  var readers = Map<Span, List<Use>>()
+  for each in reads {
+    for block in blocks(each.span) { readers.get_or_insert(block, []).push(each) }
+  }
+
+  unplaced = writes.filter(write => write.span == whole)
+  schedule.add_barrier(edit wanted, whole.global, routines_of(unplaced), routines_of(reads))
+  placed = writes.filter(write => write.span != whole).sorted_by(write => write.span.start)
+  for block, waiting in readers {
+    first = placed.partition_point(write => write.span.start < block.start.round_down(4))
+    near = placed[first..placed.partition_point(write => write.span.start < block.end)]
+    writers = routines_of(near.filter(write => write.span.end > block.start))
+    schedule.add_barrier(edit wanted, whole.global, writers, routines_of(waiting))
+  }
+}
+
+// Cuts a span into blocks whose sizes are powers of two, each starting at a multiple of its size.
+// Readers share these, so a writer is in few barriers however many spans have its bytes.
+fn blocks(span: Span) -> List<Span> {
+  var found = List<Span>(), start = span.start
+  while start < span.end {
+    var size: u32 = 1
+    while start % (2 * size) == 0 and start + 2 * size <= span.end { size *= 2 }
+    found.push(Span { global: span.global, start, end: start + size })
+    start += size
+  }
+
+  found
+}
+
+fn routines_of(all: [Use]) -> List<Routine> {
+  var routines = all.map(each => each.routine).sorted()
+  routines.dedup()
+  routines
+}
 
 // Drops each wanted wait that lies on a ring of required and wanted ones.
 pub fn choose(count: Size, required: [Barrier], wanted: [Barrier]) -> UpdateWaits {
