@@ -290,3 +290,50 @@ test "two setters that read back don't wait for each other" {
   expect ordered("{a} | {b}") == "a b"
   expect ordered("{a} | load r0, [y] | {b} | store [y], 1") == "b a"
 }
+
+// Each call loads the word of t at r0, and writes it back unless r1 is 0. Past 32 calls, the
+// analysis forgets both numbers.
+const accessors = [
+  "call inner, 2 | func inner | load r2, [t+r0] | jz r1, end | store [t+r0], r2 | end:",
+  """
+    set r3, r0 | call mode, 2 | load r2, [t+r3] | jz r0, end | store [t+r3], r2 | end:
+    func mode | set r0, r1
+    """,
+]
+
+// The order of s, which visits a word for each flag, and of a later routine that updates one word.
+fn order_of_visits(writes: [Bool], updated: Int, accessor: Str) -> Text {
+  calls = List.filled_by(
+    writes.size,
+    at => "set r0, {4 * at} | set r1, {Int(writes[at])} | call visit, 2",
+  )
+  ordered("""
+    data t 256 | startup s | {calls.join(" | ")} | {updater("u", "t+{4 * updated}")}
+    func visit | {accessor}
+    """)
+}
+
+test "a routine that reads 33 words through a helper that could write waits for their update" {
+  expect order_of_visits(List.filled(each(32, 33), false), 5, accessors[0]) == "u s"
+}
+
+test "forgetting a call's arguments doesn't change which words a routine only reads" (seed: u32) {
+  var rng = random.new(seed)
+  writes = List.filled_by(30 + rng.below(20), at => at == 0 or rng.chance(0.5))
+  for _ in 0..8 {
+    updated = rng.below(64)
+    expect order_of_visits(writes, updated, accessors[rng.below(2)])
+      == if writes.get(updated) == false { "u s" } else { "s u" }
+  }
+}
+
+test "in a recursion that isn't followed to its end, only a forgotten store is left out" {
+  recursion = """
+    func f | load r2, [count] | jz r1, on | store [count], r2
+    on: | jz r0, end | sub r0, r0, 1 | call f, 2 | end:
+    """
+  (flag, order) = each(("set r1, 0", "u s"), ("set r1, 1", "s u"), ("in r1", "s u"))
+  expect ordered(
+    "startup s | set r0, 40 | {flag} | call f, 2 | {updater("u", "count")} | {recursion}"
+  ) == order
+}
