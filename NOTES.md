@@ -85,5 +85,8 @@ None.
 - If a routine reaches one call with over 32 different lists of arguments, the analysis forgets the
   later ones' numbers and offsets. It forgets their globals too only after 1,000 more combinations
   of globals than the program has symbols. The routine then seems to touch every global.
+- To tell what such a routine only reads, its calls are followed again by their constants, within
+  README.md's limits on what's sure. Past those, a store is taken to be seen only by forgetting if
+  it can be skipped and each way to it has a call whose arguments were forgotten.
 - A load that may give the addresses of 64 or more of the globals that it reads is taken to walk a
   list, and to go on to that list's end.

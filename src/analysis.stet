@@ -17,7 +17,7 @@ import ./word { SymbolId, Width, Word }
 pub type ContextId = u32
 
 pub type Action = read(Place) | write(Place) | call(ContextId)
-pub data Effect { site: Site, action: Action }
+pub data Effect { site: Site, action: Action, forgets_arguments: Bool = false }
 
 // `effects` has all that each context may do, in the order of its instructions. `roots` has each
 // startup routine's context, and `functions` has each context's function.
@@ -324,8 +324,10 @@ fn Solver.call(edit self, id: BlockId, site: Site, callee: Value, arguments: [Va
   var answers = List<Value>()
   for shape in copy @table.shapes(callee) {
     if shape.symbol is some(function) and @program.symbols[function].code() is not none {
-      context = @callee_context(origin, site, function, arguments)
-      @blocks[id].effects.push(Effect { site, action: :call(context) })
+      registers = @callee_registers(origin, site, function, arguments)
+      context = @context(function, registers, origin)
+      forgets_arguments = registers[..arguments.size] != arguments
+      @blocks[id].effects.push(Effect { site, action: :call(context), forgets_arguments })
       @contexts[context].callers.push(id)
       if @contexts[context].answer is some(answer) { answers.push(answer) }
     } else {
@@ -338,21 +340,21 @@ fn Solver.call(edit self, id: BlockId, site: Site, callee: Value, arguments: [Va
   if answers.is_empty() { none } else { @table.union(answers) }
 }
 
-fn Solver.callee_context(
+fn Solver.callee_registers(
   edit self,
   origin: SymbolId,
   site: Site,
   function: SymbolId,
   arguments: [Value],
-) -> ContextId {
+) -> Registers {
   var registers = zeroed
   registers[..arguments.size].copy_from(arguments)
-  if @context_ids.get((function, registers)) is some(known) { return known }
+  if @context_ids.has((function, registers)) { return registers }
 
   edit count = @context_counts.get_or_insert((origin, site, function), 0)
   if count >= exact_context_limit {
     for at, argument in arguments { registers[at] = @table.without_bits(argument) }
-    if @context_ids.get((function, registers)) is some(known) { return known }
+    if @context_ids.has((function, registers)) { return registers }
   }
 
   count += 1
@@ -360,7 +362,7 @@ fn Solver.callee_context(
     registers[..arguments.size].fill(@any_word)
   }
 
-  @context(function, registers, origin)
+  registers
 }
 
 fn Solver.context(

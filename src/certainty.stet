@@ -296,6 +296,7 @@ fn Certainty.advance(edit self, edit walk: Walk, take route: Route) fails OutOfS
       }
       :store(width, to, _) => {
         targets = @places(walk, route, to, width)
+        if @lists_accesses { @list_store(edit walk, route, targets) }
         if targets is [only] and @sure_span(only) is some(span) {
           @note_store(edit walk, edit route, span)
         }
@@ -346,7 +347,7 @@ fn written_place(effect: Effect) -> Place? {
   if effect.action is :write(place) { place } else { none }
 }
 
-fn callees_of(effects: [Effect]) -> List<ContextId> {
+pub fn callees_of(effects: [Effect]) -> List<ContextId> {
   effects.filter_map(effect => if effect.action is :call(callee) { callee } else { none })
 }
 
@@ -383,11 +384,25 @@ fn Certainty.list_load(self, edit walk: Walk, route: Route, sources: [Place]) {
   }
 }
 
+fn Certainty.list_store(self, edit walk: Walk, route: Route, targets: [Place]) {
+  [effect] = effects_at(@analysis, walk.context, route.at) else return
+  if effect.action is :write(place) and @possible_span(targets[0]) is some(span) {
+    walk.gatherer.add_store(place, [span])
+  }
+}
+
 fn Certainty.list_call(edit self, edit walk: Walk, route: Route, callee: Accesses) {
   for loaded, origin in callee.loads {
     @spend(origin.path.size + loaded.bytes.size)
     walk.gather(route, origin, loaded)
   }
+
+  for place, bytes in callee.stores {
+    @spend(bytes.run_count())
+    walk.gatherer.add_store(place, bytes.runs())
+  }
+
+  if callee.is_rough { walk.gatherer.is_rough = true }
 }
 
 // Adds a load that a route's instruction leads to, or is.
@@ -443,15 +458,24 @@ fn Certainty.rough_summary(edit self, start: ContextId) -> Summary {
   needed = ByteSet.of(possible.filter_map(effect => @possible_span(try read_place(effect))))
   var summary = Summary { stored: stored.runs(), needed: needed.runs() }
   if @lists_accesses {
-    summary.accesses = Frozen.of(@rough_accesses(start, possible))
+    summary.accesses = Frozen.of(@rough_accesses(start, possible, sure))
   }
 
   @rough_summaries[start] = summary
   summary
 }
 
-fn Certainty.rough_accesses(self, start: ContextId, possible: [Effect]) -> Accesses {
-  var found = Accesses {}
+fn Certainty.rough_accesses(
+  self,
+  start: ContextId,
+  possible: [Effect],
+  sure: [Effect],
+) -> Accesses {
+  var found = Accesses { is_rough: true }
+  for place in sure.filter_map(written_place) {
+    if @possible_span(place) is some(span) { found.stores[place] = ByteSet.of([span]) }
+  }
+
   for place in possible.filter_map(read_place) {
     span = @possible_span(place) else continue
     origin = Origin { path: [], below: (start, place) }

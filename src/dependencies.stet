@@ -4,6 +4,7 @@ import ./analysis { Analysis }
 import ./certainty { Certainty }
 import ./footprint { Footprint, Routine }
 import ./linker { Linked }
+import ./only_read
 import ./order_file { Citation, Rules }
 import ./overwrites { Overwrite, Store, Writer }
 import ./places { Place, Region }
@@ -142,18 +143,18 @@ fn Dependencies.find_only_read(
   analysis: Analysis,
   edit all_uses: [Uses],
 ) {
-  var routines = Set<Routine>()
-  for uses in all_uses {
+  var routines = Set<Routine>(), globals = Set<SymbolId>()
+  for global, uses in all_uses {
     writers = uses.writers((_, _) => true)
-    if writers.size > 1 {
-      routines.extend(writers.filter(writer => uses.has_reader(writer)))
-    }
+    readers = writers.filter(writer => uses.has_reader(writer))
+    if writers.size < 2 or readers.is_empty() { continue }
+    routines.extend(readers)
+    globals.add(SymbolId(global))
   }
 
-  for routine in routines.keys().sorted() {
-    bytes = Footprint(analysis, routine).only_read(program)
+  @only_read = only_read.find(program, analysis, routines.keys().sorted(), globals)
+  for routine, bytes in @only_read {
     for span in bytes.runs() { all_uses[span.global].only_read.push(Use { routine, span }) }
-    if bytes.byte_count > 0 { @only_read[routine] = bytes }
   }
 }
 

@@ -3,8 +3,6 @@
 import ./analysis { Analysis, ContextId }
 import ./machine { Site }
 import ./places { Place }
-import ./program { Program }
-import ./spans { ByteSet }
 import ./word { SymbolId }
 
 // A startup routine's position in link order.
@@ -19,8 +17,8 @@ pub type Footprint {
   pub readonly reads: Map<SymbolId, Step> = Map(),  // one read of each global
   pub readonly loads: List<Touch> = [],
   pub readonly writes: List<Touch> = [],
+  pub readonly forgets_arguments: Bool = false,  // whether the analysis did, at any of its calls
   calls: List<Step> = [],
-  sole_targets: List<Place> = [],  // of the stores that can go to just one global
 }
 
 pub fn Footprint.new(analysis: Analysis, routine: Routine) -> Footprint {
@@ -32,12 +30,9 @@ pub fn Footprint.of_context(analysis: Analysis, root: ContextId) -> Footprint {
   var footprint = Footprint {}, seen = Set.of([root]), queue = Deque<(ContextId, u32?)>()
   queue.push_back((root, none))
   while queue.pop_front() is some((context, caller)) {
-    for choices in analysis.effects[context].chunks_by(effect => effect.site.at) {
-      if choices is [only] and only.action is :write(place) { footprint.sole_targets.push(place) }
-    }
-
     for effect in analysis.effects[context] {
       step = Step { site: effect.site, caller }
+      if effect.forgets_arguments { footprint.forgets_arguments = true }
       match effect.action {
         :read(place) => {
           _ = footprint.reads.get_or_insert(place.global(), step)
@@ -53,15 +48,6 @@ pub fn Footprint.of_context(analysis: Analysis, root: ContextId) -> Footprint {
   }
 
   footprint
-}
-
-// In the globals that it may write, the bytes that it may load and has no store to. A store that
-// may go to several globals is left out.
-pub fn Footprint.only_read(self, program: Program) -> ByteSet {
-  written = Set.of(@writes.map(write => write.place.global()))
-  loads = @loads.filter(load => written.has(load.place.global()))
-  loaded = ByteSet.of(loads.map(load => spans.around(program, load.place)))
-  loaded.without(ByteSet.of(@sole_targets.map(place => spans.around(program, place))))
 }
 
 // The calls that lead from the routine to a step, and then the step's own instruction.

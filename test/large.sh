@@ -57,6 +57,22 @@ generate missed '
 expect_output missed 7 home.o
 test "$(grep -c 'may miss the update$' missed.warnings)" = $count
 
+# Each routine fills its own word of a table from the next one's, so they have to run in reverse.
+generate fields '
+  print "data t " 4 * n + 4 "|pub func main|load r0, [t]|out r0"
+  for (i = 0; i < n; i++)
+    print "startup s" i "|load r0, [t+" 4 * i + 4 "]|add r0, r0, 1|store [t+" 4 * i "], r0"'
+expect_output fields $count
+test ! -s fields.warnings
+
+# Each may load any word of the table instead, so all but the last get one warning.
+generate scans '
+  print "data t " 4 * n "|data index = 0|pub func main|load r0, [t+4]|out r0"
+  for (i = 0; i < n; i++)
+    print "startup s" i "|load r0, [index]|load r0, [t+r0]|add r0, r0, 1|store [t+" 4 * i "], r0"'
+expect_output scans 2
+test "$(grep -c 'may miss the update$' scans.warnings)" = $((count - 1))
+
 # Each routine overrides its own word of a table, before one routine gives them all defaults.
 generate defaults '
   print "pub blank settings " 8 * n "|startup defaults"

@@ -1,0 +1,60 @@
+// Finds the bytes that a routine may load and has no store to, in globals that it seems to write.
+
+import graph
+import ./analysis { Analysis }
+import ./certainty { Certainty }
+import ./footprint { Footprint, Routine }
+import ./places { Place }
+import ./program { Program }
+import ./spans { ByteSet }
+import ./word { SymbolId }
+
+// Looks at just these routines and globals. A routine that has no such byte is left out.
+pub fn find(
+  program: Program,
+  analysis: Analysis,
+  routines: [Routine],
+  globals: Set<SymbolId>,
+) -> Map<Routine, ByteSet> {
+  var found = Map<Routine, ByteSet>()
+  var sure = Certainty(program, analysis, globals, lists_accesses: true)
+  for routine in routines {
+    touched = Footprint(analysis, routine)
+    written =
+      Set.of(touched.writes.map(write => write.place.global()).filter(each => globals.has(each)))
+    var loaded = bytes_of(program, touched.loads.map(load => load.place), written)
+    var stores = plain_stores(analysis, routine)
+    if touched.forgets_arguments {
+      // Following the calls by their constants shows what would be seen if nothing were forgotten.
+      met = sure.accesses_of(routine)
+      loaded = loaded.intersection(met.only_read())
+      if not met.is_rough { stores.retain(place => met.stores.has(place)) }
+    }
+
+    bytes = loaded.without(bytes_of(program, stores, written))
+    if bytes.byte_count > 0 { found[routine] = bytes }
+  }
+
+  found
+}
+
+fn bytes_of(program: Program, all: [Place], globals: Set<SymbolId>) -> ByteSet {
+  ByteSet.of(
+    all.filter(place => globals.has(place.global())).map(place => spans.around(program, place))
+  )
+}
+
+// The stores that can go to just one global, and that are reached with no argument forgotten.
+fn plain_stores(analysis: Analysis, routine: Routine) -> List<Place> {
+  var stores = List<Place>()
+  _ = graph.reachable([analysis.roots[routine]], context => {
+    effects = analysis.effects[context]
+    for choices in effects.chunks_by(effect => effect.site.at) {
+      if choices is [only] and only.action is :write(place) { stores.push(place) }
+    }
+
+    certainty.callees_of(effects.filter(effect => not effect.forgets_arguments))
+  })
+
+  stores
+}
