@@ -38,7 +38,7 @@ pub type Dependencies {
   // The bytes of shared globals that an initializer which doesn't update them is sure to set.
   set_by_setters: ByteSet = ByteSet(),
   // The bytes that a routine only reads, in globals that it may also write.
-  only_read: Map<Routine, ByteSet> = Map(),
+  pub readonly only_read: Map<Routine, ByteSet> = Map(),
   // The uses of each global that several routines write.
   contested: List<(SymbolId, Uses)> = [],
 }
@@ -362,33 +362,41 @@ fn turns_in(order: [Routine]) -> List<Int> {
   turns
 }
 
-// If the reader may write the global too, `bytes` has those that it only reads.
-pub data MissedUpdate { reader: Routine, global: SymbolId, writer: Routine, bytes: List<Span> = [] }
+pub data MissedUpdate { reader: Routine, global: SymbolId, writer: Routine }
 
-// Visits each reader and global with the first writer that comes too late for it, apart from those
-// that an `after` line puts there. The globals that a reader may write get one visit between them.
+// Visits each reader and global that it can't write, with the first writer that comes too late.
 pub fn Dependencies.each_missed_update(self, order: [Routine], visit: fn(MissedUpdate)) {
+  @each_late_writer(turns_in(order), missed => if not @is_by_byte(missed) { visit(missed) })
+}
+
+// For each reader, the first update that it may miss in any of the globals that it may write.
+pub fn Dependencies.missed_bytes(self, order: [Routine]) -> List<MissedUpdate> {
   turns = turns_in(order)
-  var first_misses = Map<Routine, (Int, SymbolId)>()
+  var found = Map<Routine, MissedUpdate>()
+  @each_late_writer(turns, missed => if @is_by_byte(missed) {
+    edit first = found.get_or_insert(missed.reader, missed)
+    if turns[missed.writer] < turns[first.writer] { first = missed }
+  })
+
+  found.values().sorted_by(missed => missed.reader)
+}
+
+fn Dependencies.is_by_byte(self, missed: MissedUpdate) -> Bool {
+  @only_read.get(missed.reader) is some(bytes) and bytes.has_any_of(missed.global)
+}
+
+// Visits each reader of each dropped barrier with the first writer that comes too late for it,
+// apart from those that an `after` line puts there.
+fn Dependencies.each_late_writer(self, turns: [Int], visit: fn(MissedUpdate)) {
   for barrier in @update_waits.dropped {
     global = barrier.global else panic("an update is of a global")
     writers = barrier.initializers.sorted_by(writer => turns[writer])
     for reader in barrier.readers {
       later = writers[writers.partition_point(each => turns[each] <= turns[reader])..]
-      writer = later.first_where(each => not @rules.puts_after(each, reader)) else continue
-      if @only_read.get(reader) is some(bytes) and bytes.has_any_of(global) {
-        miss = (turns[writer], global)
-        if miss < first_misses.get_or_insert(reader, miss) { first_misses[reader] = miss }
-      } else {
+      if later.first_where(writer => not @rules.puts_after(writer, reader)) is some(writer) {
         visit(MissedUpdate { reader, global, writer })
       }
     }
-  }
-
-  for reader, only_read in @only_read {
-    (turn, global) = first_misses.get(reader) else continue
-    bytes = only_read.runs().filter(span => span.global == global)
-    visit(MissedUpdate { reader, global, writer: order[turn], bytes })
   }
 }
 

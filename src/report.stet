@@ -62,7 +62,7 @@ fn Reporter.reason(self, wait: Wait, edit sure: Certainty) -> Text {
   })
 
   written = ByteSet.of(writes.map(write => @span(write.place)))
-  (read, loaded) = @cause_text(wait.reader, sure.accesses_of(wait.reader), global, written)
+  (read, loaded) = @cause_text(wait.reader, global, written, edit sure)
   write = writes.first_where(each => loaded.overlaps(@span(each.place))) else writes[0]
   @wait_text(wait.reader, global, wait.initializer, "initializes")
     + read
@@ -75,18 +75,30 @@ fn Reporter.span(self, place: Place) -> Span { spans.around(@linked.program, pla
 fn Reporter.cause_text(
   self,
   reader: Routine,
-  met: Accesses,
   global: SymbolId,
   written: ByteSet,
+  edit sure: Certainty,
 ) -> (Text, ByteSet) {
-  (origin, bytes) = met.best_load(global, written) else {
-    // Constants rule out each of its loads, but the wait comes from the analysis, which can't.
-    loads = Footprint(@analysis, reader).loads.filter(load => load.place.global() == global)
-    place = (loads.first_where(load => written.overlaps(@span(load.place))) else loads[0]).place
-    (Origin { path: [], below: (@analysis.roots[reader], place) }, ByteSet.of([@span(place)]))
+  may_read_back = Footprint(@analysis, reader).writes.any(write => write.place.global() == global)
+  if may_read_back
+      and sure.accesses_of(reader).best_load(global, written) is some((origin, bytes)) {
+    return (@path_text("read", @path_of(origin)), bytes)
   }
 
-  (@path_text("read", @path_of(origin)), bytes)
+  @first_load_text(reader, global, written)
+}
+
+// The first load that may get one of the wanted bytes, or else any of the global's, with its bytes.
+fn Reporter.first_load_text(
+  self,
+  reader: Routine,
+  global: SymbolId,
+  wanted: ByteSet,
+) -> (Text, ByteSet) {
+  touched = Footprint(@analysis, reader)
+  loads = touched.loads.filter(each => each.place.global() == global)
+  load = loads.first_where(each => wanted.overlaps(@span(each.place))) else loads[0]
+  (@path_text("read", touched.path_to(load.step)), ByteSet.of([@span(load.place)]))
 }
 
 fn Reporter.path_of(self, origin: Origin) -> List<Site> {
@@ -119,9 +131,6 @@ type Trace {
   footprint: Footprint,
   write_by_global: Map<SymbolId, Step>,
   write_by_place: Map<Place, Step>,
-  // These two are filled in when they're first needed.
-  written: ByteSet = ByteSet(),
-  write_by_span: Map<Span, Step> = Map(),
 }
 
 fn Trace.new(analysis: Analysis, routine: Routine) -> Trace {
@@ -132,20 +141,6 @@ fn Trace.new(analysis: Analysis, routine: Routine) -> Trace {
     write_by_global: Map.of(writes, write => (write.place.global(), write.step)),
     write_by_place: Map.of(writes, write => (write.place, write.step)),
   }
-}
-
-// The first of some bytes that the routine may write, and a store to it.
-fn Trace.first_write(edit self, program: Program, bytes: [Span]) -> (ByteSet, Step) {
-  if @write_by_span.is_empty() {
-    writes = @footprint.writes.reversed()
-    @write_by_span = Map.of(writes, write => (spans.around(program, write.place), write.step))
-    @written = ByteSet.of(@write_by_span.keys())
-  }
-
-  byte = bytes.filter_map(span => @written.first_byte_in(span))[0]
-  word = Span { ..byte, start: byte.start.round_down(4), end: byte.end.round_up(4) }
-  whole = spans.around(program, :anywhere_in(byte.global))
-  (ByteSet.of([byte]), [byte, word, whole].filter_map(span => copy @write_by_span.get(span))[0])
 }
 
 fn Reporter.traced_text(
@@ -177,12 +172,17 @@ pub fn Reporter.each_warning(self, order: [Routine], warn: fn(Str)) {
 
   var traces = Map<Routine, Trace>()
   @dependencies.each_missed_update(order, missed => {
-    (reader, writer) = (@routine_name(missed.reader), @routine_name(missed.writer))
+    global = missed.global
     warn(
-      "{reader} reads {@name(missed.global)} before {writer} writes it, and may miss the update"
-        + @missed_text(edit traces, missed)
+      @missed_text(missed)
+        + @traced_text(edit traces, "read", missed.reader, own => own.footprint.reads.get(global))
+        + @traced_text(edit traces, "write", missed.writer, own => own.write_by_global.get(global))
     )
   })
+
+  for writer, misses in @dependencies.missed_bytes(order).group_by(missed => missed.writer) {
+    @warn_of_bytes(Footprint(@analysis, writer), misses, warn)
+  }
 
   for each in @dependencies.overwrites(@linked, @analysis, order) {
     (early, late) = (@routine_name(each.early.0), @routine_name(each.late.0))
@@ -195,19 +195,28 @@ pub fn Reporter.each_warning(self, order: [Routine], warn: fn(Str)) {
   }
 }
 
-fn Reporter.missed_text(self, edit traces: Map<Routine, Trace>, missed: MissedUpdate) -> Text {
-  MissedUpdate { reader, global, writer, bytes } = missed
-  if bytes.is_empty() {
-    return @traced_text(edit traces, "read", reader, own => own.footprint.reads.get(global))
-      + @traced_text(edit traces, "write", writer, own => own.write_by_global.get(global))
-  }
+fn Reporter.missed_text(self, missed: MissedUpdate) -> Text {
+  (reader, writer) = (@routine_name(missed.reader), @routine_name(missed.writer))
+  "{reader} reads {@name(missed.global)} before {writer} writes it, and may miss the update"
+}
 
-  edit late = traces.get_or_insert_by(writer, () => Trace(@analysis, writer))
-  (byte, write) = late.first_write(@linked.program, bytes)
-  early = Footprint(@analysis, reader)
-  load = early.loads.first_where(each => byte.overlaps(@span(each.place)))
-    else panic("a reader loads the bytes that it only reads")
-  @path_text("read", early.path_to(load.step)) + @path_text("write", late.footprint.path_to(write))
+// Each warning shows a load of a byte that its routine only reads, and the writer's store to it.
+fn Reporter.warn_of_bytes(self, writer: Footprint, misses: [MissedUpdate], warn: fn(Str)) {
+  stores = Map.of(writer.writes.reversed(), write => (@span(write.place), write.step))
+  written = ByteSet.of(stores.keys())
+  for missed in misses {
+    only_read = @dependencies.only_read.get(missed.reader) else panic("it waits by byte")
+    in_global = only_read.runs().filter(span => span.global == missed.global)
+    byte = in_global.filter_map(span => written.first_byte_in(span))[0]
+    its_word = Span { ..byte, start: byte.start.round_down(4), end: byte.end.round_up(4) }
+    covering = [byte, its_word, @span(:anywhere_in(byte.global))]
+    store = covering.filter_map(span => copy stores.get(span))[0]
+    warn(
+      @missed_text(missed)
+        + @first_load_text(missed.reader, byte.global, ByteSet.of([byte])).0
+        + @path_text("write", writer.path_to(store))
+    )
+  }
 }
 
 // There's an outcome for each routine, or none at all if preloading is off.
