@@ -5,6 +5,7 @@
 // globals to one helper aren't confused with each other.
 
 import bitset { BitSet }
+import ./flow
 import ./machine { Site }
 import ./memory { Location }
 import ./places { Place }
@@ -70,15 +71,16 @@ type Block {
   effects: List<Effect> = [],
 }
 
-// The newest context goes first, and in it the earliest block, so that a block tends to run after
-// all that feeds it.
-type Turn { context: ContextId, start: u32, block: BlockId }
+// The newest context goes first, and in it the block of lowest rank, so that a block tends to run
+// after all that feeds it. Going by position would let layout decide which arguments are forgotten.
+type Turn { context: ContextId, rank: u32, block: BlockId }
 
-fn goes_first(a: Turn, b: Turn) -> Bool { (b.context, a.start) < (a.context, b.start) }
+fn goes_first(a: Turn, b: Turn) -> Bool { (b.context, a.rank) < (a.context, b.rank) }
 
 type Solver {
   program: read Program,
   labels: List<BitSet>,
+  ranks: List<List<u32>?>,  // none for a function that has no jumps
   table: Table,
   pointers: Pointers,
   any_word: Value,
@@ -100,6 +102,7 @@ pub fn analyze(program: Program) -> Analysis {
   var solver = Solver {
     program,
     labels: program.symbols.map(symbol => labels_of(symbol.code() else [])),
+    ranks: program.symbols.map(symbol => ranks_of(symbol.code() else [])),
     table,
     pointers,
     any_word,
@@ -128,6 +131,11 @@ fn labels_of(code: [Instruction]) -> BitSet {
   labels
 }
 
+fn ranks_of(code: [Instruction]) -> List<u32>? {
+  if code.all(instruction => instruction.target() is none) { return none }
+  flow.positions(code, []).map(position => u32(position.rank))
+}
+
 fn Solver.solve(edit self) {
   while not @queue.is_empty() {
     while @queue.pop(goes_first) is some(turn) {
@@ -148,7 +156,9 @@ fn Solver.enqueue(edit self, id: BlockId) {
   edit block = @blocks[id]
   if block.is_queued { return }
   block.is_queued = true
-  @queue.push(Turn { context: block.context, start: block.start, block: id }, goes_first)
+  function = @contexts[block.context].function
+  rank = if @ranks[function] is some(ranks) { ranks[block.start] } else { block.start }
+  @queue.push(Turn { context: block.context, rank, block: id }, goes_first)
 }
 
 // Records that control may reach an instruction with these registers.

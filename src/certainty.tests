@@ -118,12 +118,18 @@ fn summaries(program: Program, step_limit: Int) -> List<Summary> {
   List.filled_by(found.roots.size, routine => sure.within_steps(Routine(routine), step_limit))
 }
 
+fn check_layout(linked: Linked, seed: u32) {
+  limit = if seed % 5 == 0 { 0 } else { shared_steps }
+  expect summaries(layouts.shuffled(linked.program, seed), limit)
+    == summaries(linked.program, limit)
+}
+
 test "layout doesn't change what's sure, even of a routine that runs out of steps" (seed: u32) {
-  random_programs.for_each(seed, (linked, own_seed) => {
-    limit = if own_seed % 5 == 0 { 0 } else { shared_steps }
-    expect summaries(layouts.shuffled(linked.program, own_seed), limit)
-      == summaries(linked.program, limit)
-  })
+  random_programs.for_each(seed, check_layout)
+}
+
+test "nor does it by changing which arguments are forgotten" {
+  check_layout(random_programs.varied(159353), 159353)
 }
 
 test "a pointer that startup may change isn't a constant" {
