@@ -386,6 +386,7 @@ fn Certainty.list_load(self, edit walk: Walk, route: Route, sources: [Place]) {
 
 fn Certainty.list_store(self, edit walk: Walk, route: Route, targets: [Place]) {
   [effect] = effects_at(@analysis, walk.context, route.at) else return
+  if spans.is_outside(@program, targets[0]) { return }
   if effect.action is :write(place) and @possible_span(targets[0]) is some(span) {
     walk.gatherer.add_store(place, [span])
   }

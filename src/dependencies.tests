@@ -337,3 +337,8 @@ test "in a recursion that isn't followed to its end, only a forgotten store is l
     "startup s | set r0, 40 | {flag} | call f, 2 | {updater("u", "count")} | {recursion}"
   ) == order
 }
+
+test "a store past a global's end isn't to any of its bytes" {
+  reader = "startup s | load r0, [count] | jnz r0, end | store [count+4], 0 | end:"
+  expect ordered("{reader} | {updater("u", "count")}") == "u s"
+}

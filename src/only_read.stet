@@ -23,7 +23,8 @@ pub fn find(
     written =
       Set.of(touched.writes.map(write => write.place.global()).filter(each => globals.has(each)))
     var loaded = bytes_of(program, touched.loads.map(load => load.place), written)
-    var stores = plain_stores(analysis, routine)
+    var stores =
+      plain_stores(analysis, routine).filter(place => not spans.is_outside(program, place))
     if touched.forgets_arguments {
       // Following the calls by their constants shows what would be seen if nothing were forgotten.
       met = sure.accesses_of(routine)

@@ -14,6 +14,11 @@ pub fn exactly(program: Program, place: Place) -> Span? {
   Span { global: location.global, start, end: start + location.width.bytes }
 }
 
+// An access to such a place can only fault.
+pub fn is_outside(program: Program, place: Place) -> Bool {
+  place is :exactly(_) and exactly(program, place) is none
+}
+
 // All the bytes that a place may stand for.
 pub fn around(program: Program, place: Place) -> Span {
   global = place.global()
