@@ -17,7 +17,7 @@ None.
 7. A damaged file is refused with a message, and never crashes the tool.
 8. A routine sees every startup write to a byte that it only reads, or the link warns of that
    routine, apart from a write that an `after` line puts later, or whose wait a `trusts` line
-   dropped.
+   dropped. One that can't write a global at all sees every write to it, on the same terms.
 9. Waiting for updates never turns a link into a cycle.
 10. Every image obeys each `after` line of every order file that was given, and each wait for an
     initializer that wasn't dropped.
@@ -26,7 +26,7 @@ None.
 12. If a program links without its `trusts` lines, adding them leaves its image the same.
 13. Only a global that the link marked can be set.
 14. `run` never changes the image, so one run's settings don't reach the next.
-15. A link with no `--setting` writes the same image as it did before there were settings.
+15. A link with no `--setting` writes the same image as it would if there were no settings.
 16. Marking a setting changes neither the order of the startup routines nor the warnings.
 17. How a function's code is laid out doesn't change what's sure.
 
@@ -34,8 +34,9 @@ None.
 - Link order is the order of the objects on the command line, and then of the routines in each.
 - A routine may read a global that it initializes, even before it writes it. It then sees zeros,
   unless it's checked for that global.
-- A startup routine that reads a blank global which none writes gets a warning, and the link goes
-  on.
+- The first startup routine in link order that reads a blank global which none may write gets a
+  warning, and the link goes on. Later readers get none. Nor does any if some store may go to that
+  global among others.
 - Waits for initializers are by whole global, so reading a field that nothing fills in gets no
   warning.
 - A module's update of its own global that needs a reader's result is a cycle.
@@ -85,6 +86,8 @@ None.
 - If a routine reaches one call with over 32 different lists of arguments, the analysis forgets the
   later ones' numbers and offsets. It forgets their globals too only after 1,000 more combinations
   of globals than the program has symbols. The routine then seems to touch every global.
+  Routines share the analysis of a call with the same arguments, so one that makes few calls may
+  inherit what was forgotten for another, and get a false cycle that depends on link order.
 - To tell what such a routine only reads, its calls are followed again by their constants, within
   README.md's limits on what's sure. Past those, a store is taken to be seen only by forgetting if
   it can be skipped and each way to it has a call whose arguments were forgotten.

@@ -601,6 +601,46 @@ test "a second order file adds to the first" with scenarios {
   })
 }
 
+test "copies, fields, polling loops and two order files all work in one program" with scenarios {
+  core = """
+    pub blank uart 8
+    startup defaults | store [uart], 9600 | store [uart+4], 0 | pub blank t 16 | data busy = 0
+    func nap
+    startup clear_t | more: | store [t+r1], 0 | wait: | load r3, [busy] | jnz r3, slow
+    add r1, r1, 4 | lt r2, r1, 16 | jnz r2, more | ret | slow: | call nap | jump wait
+    pub blank u 16
+    startup clear_u | more: | load r3, [busy] | jnz r3, more | store [u+r1], 0 | add r1, r1, 4
+    lt r2, r1, 16 | jnz r2, more
+    """
+  app = """
+    startup banner | out 3
+    startup console | out 2
+    startup power | out 1 | data baud = 9600 | data parity = 1 | blank line 8
+    data copies = baud, line, parity, line+4
+    startup copy | more: | load r2, [copies+r1] | load r3, [copies+4+r1] | load r0, [r2]
+    store [r3], r0 | add r1, r1, 8 | lt r4, r1, 16 | jnz r4, more
+    startup fast | load r0, [baud] | mul r0, r0, 12 | store [baud], r0
+    startup driver | load r0, [uart] | div r0, 115200, r0 | store [uart+4], r0
+    startup board | store [uart], 115200 | data count = 0
+    startup maybe | in r1 | jz r1, absent | load r0, [count] | add r0, r0, 1 | store [count], r0
+    absent:
+    startup always | load r0, [count] | mul r0, r0, 10 | store [count], r0
+    startup f1 | load r0, [t+12] | or r0, r0, 1 | store [t+12], r0 | load r0, [u+12] | or r0, r0, 4
+    store [u+12], r0
+    startup f2 | load r0, [t+12] | or r0, r0, 2 | store [t+12], r0 | load r0, [u+12] | or r0, r0, 8
+    store [u+12], r0
+    pub func main | load r0, [line] | out r0 | load r0, [uart+4] | out r0 | load r0, [count]
+    out r0 | load r0, [t+12] | out r0 | load r0, [u+12] | out r0
+    """
+  with_objects([core, app], () => {
+    write_file("a.order", "banner after console\n")
+    write_file("b.order", "console after power\n")
+    expect run_command("link a.o b.o --order a.order --order b.order -o image") == CommandResult {}
+    expect run_command("run image -i 1")
+      == CommandResult { stdout: "1\n2\n3\n115200\n1\n10\n3\n12\n" }
+  })
+}
+
 test "an image's checks are listed, and a fault says which promise was broken" with scenarios {
   with_objects([], () => {
     image = samples.checked("startup s | out 1 | call f | func f | load r0, [x+8] | pub func main")
