@@ -228,6 +228,37 @@ test "writes to different bytes of one word get no warning" with scenarios {
   })
 }
 
+test "a store past a global's end only overrides one to the same bytes, or to all of the global"
+    with scenarios {
+  (setup, tweak, is_override) = each(
+    ("store [x+8], 1", "storeb [x+9], 2", true),
+    ("store [x+-4], 1", "store [x+-4], 2", true),
+    ("store [x], 1 | store [x+4], 1", "store [x+8], 2", true),
+    ("store [x+8], 1", "store [x+12], 2", false),
+    ("store [x+8], 1", "store [x], 2", false),
+  )
+  home = "pub blank x 8 | startup setup | {setup} | pub func main"
+  with_objects(["startup tweak | {tweak}", home], () => {
+    linking = run_command("link a.o b.o -o image")
+    expect linking.exit_code == 0
+    expect linking.stderr.contains("tweak writes x before setup initializes it") == is_override
+  })
+}
+
+test "an override at an unknown index is warned of if its own module writes each word"
+    with scenarios {
+  (last, is_override) = each(("store [x+4], 1", true), ("storeb [x+4], 1", false))
+  home = "pub blank x 8 | startup setup | store [x], 1 | {last} | pub func main"
+  with_objects(["startup tweak | in r0 | store [x+r0], 2", home], () => {
+    verb = if is_override { "initializes" } else { "overwrites" }
+    expect run_command("link a.o b.o -o image") == warning("""
+      tweak writes x before setup {verb} it
+          write  a.o: tweak+1: store [x+r0], 2
+          write  b.o: setup+0: store [x], 1
+      """)
+  })
+}
+
 test "an override that's undone gets a warning, even if its routine fills in other bytes"
     with scenarios {
   home = "pub blank port 8 | startup init | store [port], 80 | pub func main"
