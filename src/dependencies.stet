@@ -317,11 +317,11 @@ fn Dependencies.wanted_updates(self, linked: Linked, all_uses: [Uses]) -> List<B
 // One that may write the global wants to wait for the writers of the bytes that it only reads.
 // Those that it waits for firmly are left out, so this can't bring back a wait that `trusts` drops.
 fn Uses.add_wanted_bytes(self, program: Program, firm: [Barrier], edit wanted: List<Barrier>) {
-  groups = @only_read.group_by(each => firm.map(barrier => is_among(each.routine, barrier.readers)))
+  groups = @only_read.group_by(each => firm.map(barrier => is_among(each.routine, barrier.waiters)))
   for is_held_by, reads in groups {
     var awaited = Set<Routine>()
     for at, barrier in firm {
-      if is_held_by[at] { awaited.extend(barrier.initializers) }
+      if is_held_by[at] { awaited.extend(barrier.awaited) }
     }
 
     writes = @writes
@@ -344,9 +344,9 @@ pub fn Dependencies.early_reads(self) -> Map<Routine, EarlyRead> {
   var early = Map<Routine, EarlyRead>()
   for index, barrier in @barriers() {
     global = barrier.global else continue
-    initializer = barrier.initializers.last() else panic("a barrier has an initializer")
+    initializer = barrier.awaited.last() else panic("a barrier has an initializer")
     is_for_update = index >= @firm_waits.size
-    for reader in barrier.readers {
+    for reader in barrier.waiters {
       if reader < initializer {
         _ = early.get_or_insert(reader, EarlyRead { global, writer: initializer, is_for_update })
       }
@@ -390,8 +390,8 @@ fn Dependencies.is_by_byte(self, missed: MissedUpdate) -> Bool {
 fn Dependencies.each_late_writer(self, turns: [Int], visit: fn(MissedUpdate)) {
   for barrier in @update_waits.dropped {
     global = barrier.global else panic("an update is of a global")
-    writers = barrier.initializers.sorted_by(writer => turns[writer])
-    for reader in barrier.readers {
+    writers = barrier.awaited.sorted_by(writer => turns[writer])
+    for reader in barrier.waiters {
       later = writers[writers.partition_point(each => turns[each] <= turns[reader])..]
       if later.first_where(writer => not @rules.puts_after(writer, reader)) is some(writer) {
         visit(MissedUpdate { reader, global, writer })

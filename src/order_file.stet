@@ -41,7 +41,7 @@ pub fn Rules.barriers(self) -> List<Barrier> {
   var barriers = List<Barrier>()
   for late, earlier in @after {
     invariant every wait: Wait {
-      is_real(barriers, wait) == (@states(wait) and not _rest.has(wait.reader))
+      is_real(barriers, wait) == (@states(wait) and not _rest.has(wait.waiter))
     }
 
     schedule.add_barrier(edit barriers, none, earlier.keys().sorted(), [late])
@@ -52,9 +52,9 @@ pub fn Rules.barriers(self) -> List<Barrier> {
 
 spec fn Rules.states(self, wait: Wait) -> Bool {
   wait.global is none
-    and wait.reader != wait.initializer
-    and @after.get(wait.reader) is some(earlier)
-    and earlier.has(wait.initializer)
+    and wait.waiter != wait.awaited
+    and @after.get(wait.waiter) is some(earlier)
+    and earlier.has(wait.awaited)
 }
 
 pub fn parse(files: [File], linked: Linked) -> Rules {

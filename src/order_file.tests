@@ -17,7 +17,7 @@ fn mistake(text: Str) -> Text {
 test "blank lines, comments and extra space are skipped, and a repeat is cited by its first line" {
   rules = parsed("; why\r\n\n  last \t after  after ; so\r\nlast after a.o:after\n")
   expect rules.after_line(4, 1) == "f:3: last after after" and rules.after_line(1, 4) is none
-  expect rules.barriers() == [Barrier { global: none, initializers: [1], readers: [4] }]
+  expect rules.barriers() == [Barrier { global: none, awaited: [1], waiters: [4] }]
   expect parsed("") == Rules {}
 }
 

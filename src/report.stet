@@ -34,7 +34,7 @@ pub fn Reporter.cycles(self, cycles: [List<Wait>]) -> Text {
   var sure = Certainty(@linked.program, @analysis, globals, lists_accesses: true)
   var text = "the startup routines can't be ordered"
   for cycle in cycles {
-    names = cycle.map(wait => @routine_name(wait.reader))
+    names = cycle.map(wait => @routine_name(wait.waiter))
     text.add("\ncircular reads: {names.join(" -> ")} -> {names[0]}")
     for wait in cycle { text.add("\n  {@reason(wait, edit sure)}") }
     if cycle[0].global is some(global) and cycle.all(wait => wait.global == global) {
@@ -51,20 +51,19 @@ fn Reporter.wait_text(self, reader: Routine, global: SymbolId, writer: Routine, 
 
 fn Reporter.reason(self, wait: Wait, edit sure: Certainty) -> Text {
   global = wait.global else {
-    line = @dependencies.rules.after_line(wait.reader, wait.initializer)
+    line = @dependencies.rules.after_line(wait.waiter, wait.awaited)
     return line else panic("a wait is for a global, or comes from a line")
   }
 
-  writer = Footprint(@analysis, wait.initializer)
+  writer = Footprint(@analysis, wait.awaited)
   writes = writer.writes.filter(write => {
-    write.place.global() == global
-      and @dependencies.initializes(@linked, wait.initializer, write.place)
+    write.place.global() == global and @dependencies.initializes(@linked, wait.awaited, write.place)
   })
 
   written = ByteSet.of(writes.map(write => @span(write.place)))
-  (read, loaded) = @cause_text(wait.reader, global, written, edit sure)
+  (read, loaded) = @cause_text(wait.waiter, global, written, edit sure)
   write = writes.first_where(each => loaded.overlaps(@span(each.place))) else writes[0]
-  @wait_text(wait.reader, global, wait.initializer, "initializes")
+  @wait_text(wait.waiter, global, wait.awaited, "initializes")
     + read
     + @path_text("write", writer.path_to(write.step))
 }

@@ -96,7 +96,7 @@ fn shown_load(body: Str) -> Text {
   effects = analysis.analyze(linked.program)
   needs = dependencies.find(linked, effects)
   reporter = Reporter { linked, analysis: effects, dependencies: needs }
-  text = reporter.cycles([[Wait { reader: 0, global: 0, initializer: 1 }]])
+  text = reporter.cycles([[Wait { waiter: 0, global: 0, awaited: 1 }]])
   text.cut_text("write").0
     .words()
     .filter(word => word.contains("+") and word.ends_with(":"))

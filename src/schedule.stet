@@ -6,35 +6,36 @@ import graph
 import ./footprint { Routine }
 import ./word { SymbolId }
 
-// Each reader has to wait for all of the initializers, apart from itself. This takes far less room
-// than an edge for each pair. One that comes from `after` lines has no global.
-pub data Barrier { global: SymbolId?, initializers: InLinkOrder, readers: InLinkOrder }
+// Each waiter has to run after all of the awaited routines, apart from itself. This takes far less
+// room than an edge for each pair. The waiters read the global, and the others initialize or update
+// it. A barrier that comes from `after` lines has no global.
+pub data Barrier { global: SymbolId?, awaited: InLinkOrder, waiters: InLinkOrder }
 
 pub type InLinkOrder = List<Routine> where every at in 1..it.size { it[at - 1] < it[at] }
 
 pub fn add_barrier(
   edit barriers: List<Barrier>,
   global: SymbolId?,
-  initializers: [Routine],
-  readers: [Routine],
+  awaited: [Routine],
+  waiters: [Routine],
 ) {
   claim every wait: Wait {
-    is_added = wait.reader != wait.initializer
+    is_added = wait.waiter != wait.awaited
       and wait.global == global
-      and readers.has(wait.reader)
-      and initializers.has(wait.initializer)
+      and waiters.has(wait.waiter)
+      and awaited.has(wait.awaited)
     is_real(barriers, wait) == (is_real(old barriers, wait) or is_added)
   }
 
-  if initializers.is_empty() or readers.is_empty() { return }
+  if awaited.is_empty() or waiters.is_empty() { return }
 
   // allow(slow-guard): Checking that the lists are in order costs no more than copying them.
-  barriers.push(Barrier { global, initializers, readers })
+  barriers.push(Barrier { global, awaited, waiters })
 }
 
-pub data Wait { reader: Routine, global: SymbolId?, initializer: Routine }
+pub data Wait { waiter: Routine, global: SymbolId?, awaited: Routine }
 
-// In a cycle, each wait's initializer is the next one's reader.
+// In a cycle, each wait is for the next one's waiter.
 pub data Circular { cycles: List<List<Wait>> }
 
 // At each turn this chooses the first routine, in link order, that has nothing left to wait for.
@@ -65,14 +66,14 @@ pub fn order(count: Size, barriers: [Barrier]) -> List<Routine> {
   routines
 }
 
-// Each routine runs once, and none reads a global that a later one initializes.
+// Each routine runs once, and none waits for a later one.
 spec fn is_safe_order(count: Int, barriers: [Barrier], routines: [Routine]) -> Bool {
   routines.size == count
     and every routine in routines { routine < count }
     and every late in 0..routines.size {
       every early in 0..late {
         routines[early] != routines[late] and every barrier in barriers {
-          not (barrier.readers.has(routines[early]) and barrier.initializers.has(routines[late]))
+          not (barrier.waiters.has(routines[early]) and barrier.awaited.has(routines[late]))
         }
       }
     }
@@ -94,7 +95,7 @@ spec fn is_free(barriers: [Barrier], done: [Routine], routine: Routine) -> Bool 
 }
 
 spec fn Barrier.lets_run(self, done: [Routine], routine: Routine) -> Bool {
-  not @readers.has(routine) or every other in @initializers { other == routine or done.has(other) }
+  not @waiters.has(routine) or every other in @awaited { other == routine or done.has(other) }
 }
 
 spec fn is_stuck(count: Int, barriers: [Barrier], done: [Routine]) -> Bool {
@@ -107,24 +108,24 @@ spec fn is_cycle(barriers: [Barrier], waits: [Wait]) -> Bool {
 
 spec fn is_ring(waits: [Wait]) -> Bool {
   waits.size > 0
-    and waits[waits.size - 1].initializer == waits[0].reader
-    and every at in 1..waits.size { waits[at - 1].initializer == waits[at].reader }
+    and waits[waits.size - 1].awaited == waits[0].waiter
+    and every at in 1..waits.size { waits[at - 1].awaited == waits[at].waiter }
 }
 
 pub spec fn is_real(barriers: [Barrier], wait: Wait) -> Bool {
-  wait.reader != wait.initializer and any barrier in barriers {
+  wait.waiter != wait.awaited and any barrier in barriers {
     barrier.global == wait.global
-      and barrier.readers.has(wait.reader)
-      and barrier.initializers.has(wait.initializer)
+      and barrier.waiters.has(wait.waiter)
+      and barrier.awaited.has(wait.awaited)
   }
 }
 
 // Kahn's algorithm, with the routines that are ready in a heap.
 type Sorter {
   barriers: [Barrier],
-  initializers_left: List<Int>,  // for each barrier
-  waits_left: List<Int>,         // for each routine
-  holds_up: List<List<Int>>,     // for each routine, the barriers that it's an initializer of
+  awaited_left: List<Int>,    // for each barrier
+  waits_left: List<Int>,      // for each routine
+  holds_up: List<List<Int>>,  // for each routine, the barriers that await it
   has_run: List<Bool>,
   ready: Heap<Routine>,
 }
@@ -135,19 +136,19 @@ fn Sorter.new(count: Size, barriers: [Barrier]) -> Sorter {
   claim result.barriers == barriers and result.has_run.size == count and result.is_after([])
 
   waits_left = count_waits(count, barriers)
-  initializers_left: List<Int> = barriers.map(barrier => barrier.initializers.size)
+  awaited_left: List<Int> = barriers.map(barrier => barrier.awaited.size)
   Sorter {
     barriers,
-    initializers_left,
+    awaited_left,
     ready: without_waits(waits_left),
     waits_left,
-    holds_up: barriers_by_initializer(count, barriers),
+    holds_up: barriers_by_awaited(count, barriers),
     has_run: List.filled(count, false),
   }
 }
 
 fn count_waits(count: Size, barriers: [Barrier]) -> List<Int> {
-  spec sizes = barriers.map(barrier => Int(barrier.initializers.size))
+  spec sizes = barriers.map(barrier => Int(barrier.awaited.size))
   claim result.size == count
   claim every routine: Routine {
     if routine < count {
@@ -157,33 +158,31 @@ fn count_waits(count: Size, barriers: [Barrier]) -> List<Int> {
 
   var waits = List.filled(count, 0)
   for index, barrier in barriers {
-    for at, reader in barrier.readers {
+    for at, waiter in barrier.waiters {
       invariant every routine: Routine {
-        is_counted = barrier.readers[..at].has(routine) and barrier.holds(sizes[index], routine)
+        is_counted = barrier.waiters[..at].has(routine) and barrier.holds(sizes[index], routine)
         if routine < count {
           waits[routine] == waits_of(barriers, sizes, index, routine) + Int(is_counted)
         }
       }
 
-      if not barrier.initializers.is_empty() and barrier.initializers != [reader] {
-        waits[reader] += 1
-      }
+      if not barrier.awaited.is_empty() and barrier.awaited != [waiter] { waits[waiter] += 1 }
     }
   }
 
   waits
 }
 
-fn barriers_by_initializer(count: Size, barriers: [Barrier]) -> List<List<Int>> {
+fn barriers_by_awaited(count: Size, barriers: [Barrier]) -> List<List<Int>> {
   claim result.size == count
   claim every barrier in barriers {
-    every routine in barrier.initializers { routine < count }
+    every routine in barrier.awaited { routine < count }
   }
 
   claim every routine: Routine {
     every index, barrier in barriers {
       if routine < count {
-        result[routine].count_of(index) == barrier.initializers.count_of(routine)
+        result[routine].count_of(index) == barrier.awaited.count_of(routine)
       }
     }
   }
@@ -192,11 +191,11 @@ fn barriers_by_initializer(count: Size, barriers: [Barrier]) -> List<List<Int>> 
   for index, barrier in barriers {
     invariant has_listed(lists, barriers, index, [])
 
-    for at, initializer in barrier.initializers {
-      invariant every routine in barrier.initializers[..at] { routine < count }
-      invariant has_listed(lists, barriers, index, barrier.initializers[..at])
+    for at, awaited in barrier.awaited {
+      invariant every routine in barrier.awaited[..at] { routine < count }
+      invariant has_listed(lists, barriers, index, barrier.awaited[..at])
 
-      lists[initializer].push(index)
+      lists[awaited].push(index)
     }
   }
 
@@ -256,11 +255,11 @@ fn Sorter.take_turn(edit self, done: ProofOnly<List<Routine>>) -> Routine? {
 
   routine = try @ready.pop(links_first)
   prove every barrier in @barriers {
-    count_left(@has_run, barrier.initializers)
-      == count_left(@has_run.with_item_at(routine, true), barrier.initializers)
-        + barrier.initializers.count_of(routine)
+    count_left(@has_run, barrier.awaited)
+      == count_left(@has_run.with_item_at(routine, true), barrier.awaited)
+        + barrier.awaited.count_of(routine)
   } by {
-    running_one_counts(@has_run, barrier.initializers, routine)
+    running_one_counts(@has_run, barrier.awaited, routine)
   }
 
   @has_run[routine] = true
@@ -269,7 +268,7 @@ fn Sorter.take_turn(edit self, done: ProofOnly<List<Routine>>) -> Routine? {
     invariant @has_sizes()
     invariant @knows_ready()
     invariant @knows_waits()
-    invariant @knows_initializers(held_up[at..])
+    invariant @knows_awaited(held_up[at..])
 
     @count_down(index)
   }
@@ -277,47 +276,46 @@ fn Sorter.take_turn(edit self, done: ProofOnly<List<Routine>>) -> Routine? {
   routine
 }
 
-// The last initializer is released before the other readers, as it doesn't wait for itself.
+// The last awaited routine is released before the other waiters, as it doesn't wait for itself.
 fn Sorter.count_down(edit self, index: Int) {
   proved require @has_sizes() and @knows_ready() and @knows_waits()
   proved require if @barriers.get(index) is some(counted) {
-    @initializers_left[index] > count_left(@has_run, counted.initializers)
+    @awaited_left[index] > count_left(@has_run, counted.awaited)
   }
 
   claim @has_sizes() and @knows_ready() and @knows_waits()
-  claim @initializers_left
-    == (old @initializers_left).with_item_at(index, old @initializers_left[index] - 1)
+  claim @awaited_left == (old @awaited_left).with_item_at(index, old @awaited_left[index] - 1)
 
   barriers = @barriers
   barrier = barriers[index]
-  @initializers_left[index] -= 1
-  match @initializers_left[index] {
-    0 => @release(barrier.readers)
-    1 => if barrier.initializers.first_where(routine => not @has_run[routine]) is some(last) {
-      proof only_one_left(@has_run, barrier.initializers, last)
-      if barrier.readers.has(last) { @release([last]) }
+  @awaited_left[index] -= 1
+  match @awaited_left[index] {
+    0 => @release(barrier.waiters)
+    1 => if barrier.awaited.first_where(routine => not @has_run[routine]) is some(last) {
+      proof only_one_left(@has_run, barrier.awaited, last)
+      if barrier.waiters.has(last) { @release([last]) }
     }
     else => {}
   }
 
   prove every routine: Routine {
     if is_left(@has_run, routine) {
-      @waits_left[routine] == waits_of(barriers, @initializers_left, barriers.size, routine)
+      @waits_left[routine] == waits_of(barriers, @awaited_left, barriers.size, routine)
     }
   } by {
-    counting_down(barriers, old @initializers_left, barriers.size, routine, index)
+    counting_down(barriers, old @awaited_left, barriers.size, routine, index)
   }
 }
 
-fn Sorter.release(edit self, readers: [Routine]) {
+fn Sorter.release(edit self, waiters: [Routine]) {
   proved require @waits_left.size == @has_run.size and @knows_ready()
-  proved require every at in 1..readers.size { readers[at - 1] < readers[at] }
-  claim @knows_ready() and @has_released(old @waits_left, readers)
+  proved require every at in 1..waiters.size { waiters[at - 1] < waiters[at] }
+  claim @knows_ready() and @has_released(old @waits_left, waiters)
 
-  for reader in readers {
-    if @has_run[reader] { continue }
-    @waits_left[reader] -= 1
-    if @waits_left[reader] == 0 { @ready.push(reader, links_first) }
+  for waiter in waiters {
+    if @has_run[waiter] { continue }
+    @waits_left[waiter] -= 1
+    if @waits_left[waiter] == 0 { @ready.push(waiter, links_first) }
   }
 }
 
@@ -343,21 +341,20 @@ pub fn groups(count: Size, barriers: [Barrier]) -> List<u32> { WaitGraph(count, 
 // The nodes are the routines and then the barriers.
 type WaitGraph {
   barriers: [Barrier],
-  waits_at: List<List<u32>>,  // for each routine, the nodes of the barriers that it's a reader of
+  waits_at: List<List<u32>>,  // for each routine, the nodes of the barriers that it waits at
   groups: List<u32>,          // for each node, its strongly connected component
 }
-  claim lists_readers(@waits_at, @barriers)
+  claim lists_waiters(@waits_at, @barriers)
 
 fn WaitGraph.new(count: Size, barriers: [Barrier]) -> WaitGraph {
   claim result.barriers == barriers
 
   var waits_at = List.filled(count, List<u32>())
   for index, barrier in barriers {
-    for reader in barrier.readers { waits_at[reader].push(u32(count + index)) }
+    for waiter in barrier.waiters { waits_at[waiter].push(u32(count + index)) }
   }
 
-  edges =
-    graph.Graph.of_u32_lists(waits_at + barriers.map(barrier => copy barrier.initializers[..]))
+  edges = graph.Graph.of_u32_lists(waits_at + barriers.map(barrier => copy barrier.awaited[..]))
   WaitGraph { barriers, waits_at, groups: edges.strongly_connected_components().labels }
 }
 
@@ -366,21 +363,20 @@ fn WaitGraph.shortest_cycle(self, start: Routine) -> List<Wait>? {
 
   group = @groups[start]
   var reached_by = Map<Routine, Wait>(), crossed = Set<u32>(), queue = Deque.of([start])
-  while queue.pop_front() is some(reader) {
+  while queue.pop_front() is some(waiter) {
     invariant has_real_waits(reached_by, @barriers)
 
-    for node in @waits_at[reader] {
+    for node in @waits_at[waiter] {
       // The start's own barriers stay open, since one may be another routine's way back to it.
-      if @groups[node] != group or (reader != start and not crossed.add(node)) { continue }
+      if @groups[node] != group or (waiter != start and not crossed.add(node)) { continue }
       barrier = @barriers[node - @waits_at.size]
-      for initializer in barrier.initializers {
-        if @groups[initializer] != group or initializer == reader or reached_by.has(initializer) {
-          continue
-        }
+      for awaited in barrier.awaited {
+        if @groups[awaited] != group or awaited == waiter or reached_by.has(awaited) { continue }
 
-        reached_by[initializer] = Wait { reader, global: barrier.global, initializer }
-        if initializer == start { return trace_back(reached_by, start) }
-        queue.push_back(initializer)
+        reached_by[awaited] = Wait { waiter, global: barrier.global, awaited }
+
+        if awaited == start { return trace_back(reached_by, start) }
+        queue.push_back(awaited)
       }
     }
   }
@@ -389,19 +385,19 @@ fn WaitGraph.shortest_cycle(self, start: Routine) -> List<Wait>? {
 }
 
 fn trace_back(reached_by: Map<Routine, Wait>, start: Routine) -> List<Wait> {
-  proved require every routine, wait in reached_by { wait.initializer == routine }
-  claim is_ring(result) and every wait in result { reached_by.get(wait.initializer) == wait }
+  proved require every routine, wait in reached_by { wait.awaited == routine }
+  claim is_ring(result) and every wait in result { reached_by.get(wait.awaited) == wait }
 
   var cycle = List<Wait>(), routine = start
   loop {
-    invariant every wait in cycle { reached_by.get(wait.initializer) == wait }
-    invariant every at in 1..cycle.size { cycle[at].initializer == cycle[at - 1].reader }
-    invariant routine == (cycle.last()?.reader else start)
-    invariant start == (cycle.first()?.initializer else start)
+    invariant every wait in cycle { reached_by.get(wait.awaited) == wait }
+    invariant every at in 1..cycle.size { cycle[at].awaited == cycle[at - 1].waiter }
+    invariant routine == (cycle.last()?.waiter else start)
+    invariant start == (cycle.first()?.awaited else start)
 
     wait = reached_by.get(routine) else panic("the search reached each routine on the way")
     cycle.push(wait)
-    routine = wait.reader
+    routine = wait.waiter
     if routine == start { return cycle.reversed() }
   }
 }

@@ -9,8 +9,8 @@ fn barriers_of(pairs: Pairs) -> List<Barrier> {
   List.filled_by(pairs.size, at => {
     Barrier {
       global: u32(at),
-      initializers: without_repeats(pairs[at].0),
-      readers: without_repeats(pairs[at].1),
+      awaited: without_repeats(pairs[at].0),
+      waiters: without_repeats(pairs[at].1),
     }
   })
 }
@@ -20,8 +20,7 @@ fn without_repeats(members: Members) -> List<Routine> {
 }
 
 fn waits_for(barriers: [Barrier], reader: Routine, other: Routine) -> Bool {
-  reader != other
-    and barriers.any(each => each.readers.has(reader) and each.initializers.has(other))
+  reader != other and barriers.any(each => each.waiters.has(reader) and each.awaited.has(other))
 }
 
 // The rule as SPEC.md gives it.
@@ -40,8 +39,8 @@ fn distances_from(start: Routine, barriers: [Barrier]) -> Map<Routine, Int> {
   var distances = Map<Routine, Int>(), queue = Deque.of([(start, 0)])
   while queue.pop_front() is some((reader, distance)) {
     for barrier in barriers {
-      if not barrier.readers.has(reader) { continue }
-      for other in barrier.initializers {
+      if not barrier.waiters.has(reader) { continue }
+      for other in barrier.awaited {
         if other == reader or distances.has(other) { continue }
         distances[other] = distance + 1
         queue.push_back((other, distance + 1))
@@ -69,12 +68,12 @@ fn plain_cycles(count: Size, barriers: [Barrier]) -> List<(Routine, Int)> {
 fn check_against_plain(count: Size, barriers: [Barrier]) {
   routines = order(count, barriers) catch circular {
     expect plain_order(count, barriers) is none and not circular.cycles.is_empty()
-    expect circular.cycles.map(cycle => (cycle[0].reader, Int(cycle.size)))
+    expect circular.cycles.map(cycle => (cycle[0].waiter, Int(cycle.size)))
       == plain_cycles(count, barriers)
     for cycle in circular.cycles {
       for at, wait in cycle {
-        expect wait.global is some(id) and waits_for([barriers[id]], wait.reader, wait.initializer)
-        expect wait.initializer == cycle[(at + 1) % cycle.size].reader
+        expect wait.global is some(id) and waits_for([barriers[id]], wait.waiter, wait.awaited)
+        expect wait.awaited == cycle[(at + 1) % cycle.size].waiter
       }
     }
 
@@ -95,8 +94,8 @@ test "the same holds for up to 80 routines" (seed: u32) {
     (writers, readers) = (rng.below(4), rng.below(5))
     Barrier {
       global: u32(at),
-      initializers: rng.sample(routines, writers).sorted(),
-      readers: rng.sample(routines, readers).sorted(),
+      awaited: rng.sample(routines, writers).sorted(),
+      waiters: rng.sample(routines, readers).sorted(),
     }
   })
 
@@ -111,14 +110,8 @@ test "a reader is held back, and the rest keep link order" {
 test "each separate cycle is reported, without the routines that just wait for it" {
   expect order(6, barriers_of([([1], [0, 2]), ([2], [1]), ([3, 4, 5], [3, 4, 5])])) fails Circular {
     cycles: [
-      [
-        Wait { reader: 1, global: 1, initializer: 2 },
-        Wait { reader: 2, global: 0, initializer: 1 },
-      ],
-      [
-        Wait { reader: 3, global: 2, initializer: 4 },
-        Wait { reader: 4, global: 2, initializer: 3 },
-      ],
+      [Wait { waiter: 1, global: 1, awaited: 2 }, Wait { waiter: 2, global: 0, awaited: 1 }],
+      [Wait { waiter: 3, global: 2, awaited: 4 }, Wait { waiter: 4, global: 2, awaited: 3 }],
     ],
   }
 }

@@ -29,7 +29,7 @@ spec fn Remaining.stands_for(self, barriers: [Barrier], wait: Wait) -> Bool {
 }
 
 spec fn Remaining.accounts_for(self, wait: Wait) -> Bool {
-  is_real(@kept, wait) or (wait.global is some(global) and @excused.has((wait.reader, global)))
+  is_real(@kept, wait) or (wait.global is some(global) and @excused.has((wait.waiter, global)))
 }
 
 spec fn Remaining.is_allowed_by(self, rules: Rules) -> Bool {
@@ -52,14 +52,14 @@ fn Remaining.add(edit self, barrier: Barrier, rules: Rules, is_on_ring: fn(Routi
   claim if (old self).is_allowed_by(rules) { @is_allowed_by(rules) }
 
   global = barrier.global else return @kept.push(barrier)
-  (ring_writers, other_writers) = split(barrier.initializers, is_on_ring)
-  (freed, held) = split(barrier.readers, reader => {
+  (ring_writers, other_writers) = split(barrier.awaited, is_on_ring)
+  (freed, held) = split(barrier.waiters, reader => {
     is_on_ring(reader)
       and ring_writers.any(writer => writer != reader)
       and rules.trusts_line(reader, global) is not none
   })
 
-  schedule.add_barrier(edit @kept, global, barrier.initializers, held)
+  schedule.add_barrier(edit @kept, global, barrier.awaited, held)
   schedule.add_barrier(edit @kept, global, other_writers, freed)
   for reader in freed { @excused.add((reader, global)) }
 }

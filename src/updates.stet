@@ -4,7 +4,6 @@ import ./footprint { Routine }
 import ./program { Span }
 import ./schedule { Barrier }
 
-// In these barriers, the routines that update a global take the place of its initializers.
 pub data UpdateWaits { kept: List<Barrier> = [], dropped: List<Barrier> = [] }
 
 // Bytes of a global that a routine may load, or store to.
@@ -57,9 +56,9 @@ pub fn choose(count: Size, required: [Barrier], wanted: [Barrier]) -> UpdateWait
   for index, barrier in wanted {
     // A wait is on a ring if both of its routines are on one with its barrier.
     ring = groups[count + index]
-    (ring_readers, other_readers) = split(barrier.readers, routine => groups[routine] == ring)
-    (ring_writers, other_writers) = split(barrier.initializers, routine => groups[routine] == ring)
-    schedule.add_barrier(edit waits.kept, barrier.global, barrier.initializers, other_readers)
+    (ring_readers, other_readers) = split(barrier.waiters, routine => groups[routine] == ring)
+    (ring_writers, other_writers) = split(barrier.awaited, routine => groups[routine] == ring)
+    schedule.add_barrier(edit waits.kept, barrier.global, barrier.awaited, other_readers)
     schedule.add_barrier(edit waits.kept, barrier.global, other_writers, ring_readers)
     schedule.add_barrier(edit waits.dropped, barrier.global, ring_writers, ring_readers)
   }

@@ -22,6 +22,6 @@ test "a reader waits for just those that write one of its bytes" (
   var wanted = List<Barrier>()
   add_by_byte(edit wanted, record, [Use { routine: 0, span }], writes)
   clashing = writes.filter(write => write.span.start < span.end and span.start < write.span.end)
-  expect Set.of(wanted.flat_map(barrier => copy barrier.initializers[..]))
+  expect Set.of(wanted.flat_map(barrier => copy barrier.awaited[..]))
     == Set.of(clashing.map(write => write.routine))
 }

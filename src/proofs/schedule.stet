@@ -16,9 +16,9 @@ proof fn running_one_counts(has_run: [Bool], routines: [Routine], routine: Routi
     == count_left(has_run.with_item_at(routine, true), routines) + routines.count_of(routine)
 }
 
-// Whether a barrier with this many initializers left holds up a routine that hasn't run.
+// Whether a barrier with this many awaited routines left holds up a routine that hasn't run.
 spec fn Barrier.holds(self, left: Int, routine: Routine) -> Bool {
-  @readers.has(routine) and left > Int(@initializers.has(routine))
+  @waiters.has(routine) and left > Int(@awaited.has(routine))
 }
 
 // How many of the first `end` barriers hold a routine up.
@@ -51,9 +51,9 @@ proof fn counting_down(barriers: [Barrier], left: [Int], end: Int, routine: Rout
 spec fn Sorter.has_sizes(self) -> Bool {
   @waits_left.size == @has_run.size
     and @holds_up.size == @has_run.size
-    and @initializers_left.size == @barriers.size
+    and @awaited_left.size == @barriers.size
     and every barrier in @barriers {
-      every routine in barrier.initializers { routine < @has_run.size }
+      every routine in barrier.awaited { routine < @has_run.size }
     }
 }
 
@@ -68,16 +68,16 @@ spec fn Sorter.knows_waits(self) -> Bool {
   every routine: Routine {
     if is_left(@has_run, routine) {
       @waits_left.get(routine) is some(waits)
-        and waits == waits_of(@barriers, @initializers_left, @barriers.size, routine)
+        and waits == waits_of(@barriers, @awaited_left, @barriers.size, routine)
     }
   }
 }
 
 // `pending` has the barriers that are still to be counted down for the latest routine.
-spec fn Sorter.knows_initializers(self, pending: [Int]) -> Bool {
+spec fn Sorter.knows_awaited(self, pending: [Int]) -> Bool {
   every at, barrier in @barriers {
-    @initializers_left.get(at) is some(left)
-      and left == count_left(@has_run, barrier.initializers) + pending.count_of(at)
+    @awaited_left.get(at) is some(left)
+      and left == count_left(@has_run, barrier.awaited) + pending.count_of(at)
   }
 }
 
@@ -85,7 +85,7 @@ spec fn Sorter.knows_barriers(self) -> Bool {
   every routine: Routine {
     if is_left(@has_run, routine) and routine < @holds_up.size {
       every at, barrier in @barriers {
-        @holds_up[routine].count_of(at) == barrier.initializers.count_of(routine)
+        @holds_up[routine].count_of(at) == barrier.awaited.count_of(routine)
       }
     }
   }
@@ -96,7 +96,7 @@ spec fn has_listed(lists: [List<Int>], barriers: [Barrier], end: Int, partly: [R
   every routine: Routine {
     every at, barrier in barriers {
       expected = if at < end {
-        barrier.initializers.count_of(routine)
+        barrier.awaited.count_of(routine)
       } else if at == end {
         partly.count_of(routine)
       } else {
@@ -108,10 +108,10 @@ spec fn has_listed(lists: [List<Int>], barriers: [Barrier], end: Int, partly: [R
   }
 }
 
-spec fn Sorter.has_released(self, waits_before: [Int], readers: [Routine]) -> Bool {
+spec fn Sorter.has_released(self, waits_before: [Int], waiters: [Routine]) -> Bool {
   @waits_left.size == waits_before.size and every routine: Routine {
     if is_left(@has_run, routine) and routine < waits_before.size {
-      @waits_left[routine] == waits_before[routine] - Int(readers.has(routine))
+      @waits_left[routine] == waits_before[routine] - Int(waiters.has(routine))
     }
   }
 }
@@ -121,7 +121,7 @@ spec fn Sorter.is_after(self, done: [Routine]) -> Bool {
   @has_sizes()
     and @knows_ready()
     and @knows_waits()
-    and @knows_initializers([])
+    and @knows_awaited([])
     and @knows_barriers()
     and every routine: Routine {
       done.has(routine) == (routine < @has_run.size and @has_run[routine])
@@ -145,11 +145,11 @@ proof fn ready_means_free(sorter: Sorter, done: [Routine], routine: Routine) {
   claim sorter.ready.items().has(routine) == is_free(sorter.barriers, done, routine)
 
   if not done.has(routine) {
-    no_waits(sorter.barriers, sorter.initializers_left, sorter.barriers.size, routine)
+    no_waits(sorter.barriers, sorter.awaited_left, sorter.barriers.size, routine)
     prove every at, barrier in sorter.barriers {
-      barrier.holds(sorter.initializers_left[at], routine) == not barrier.lets_run(done, routine)
+      barrier.holds(sorter.awaited_left[at], routine) == not barrier.lets_run(done, routine)
     } by {
-      only_one_left(sorter.has_run, barrier.initializers, routine)
+      only_one_left(sorter.has_run, barrier.awaited, routine)
     }
   }
 }
@@ -158,7 +158,7 @@ proof fn ready_means_free(sorter: Sorter, done: [Routine], routine: Routine) {
 proof fn stuck_means_no_order(count: Int, barriers: [Barrier], done: [Routine], other: [Routine]) {
   require is_stuck(count, barriers, done) and done.size < count
   require every barrier in barriers {
-    every routine in barrier.initializers { routine < count }
+    every routine in barrier.awaited { routine < count }
   }
 
   claim not is_safe_order(count, barriers, other)
@@ -167,7 +167,7 @@ proof fn stuck_means_no_order(count: Int, barriers: [Barrier], done: [Routine], 
     if other.find_where(routine => not done.has(routine)) is some(turn) {
       pigeonhole_in_range(other, routine => routine, 0, count)
       prove every barrier in barriers { barrier.lets_run(done, other[turn]) } by {
-        prove every routine in barrier.initializers { other.has(routine) }
+        prove every routine in barrier.awaited { other.has(routine) }
       }
     } else {
       pigeonhole(other, routine => routine, done)
@@ -175,16 +175,16 @@ proof fn stuck_means_no_order(count: Int, barriers: [Barrier], done: [Routine], 
   }
 }
 
-spec fn lists_readers(waits_at: [List<u32>], barriers: [Barrier]) -> Bool {
-  every reader: Routine {
-    if reader < waits_at.size {
-      every node in waits_at[reader] {
-        barriers.get(node - waits_at.size) is some(barrier) and barrier.readers.has(reader)
+spec fn lists_waiters(waits_at: [List<u32>], barriers: [Barrier]) -> Bool {
+  every waiter: Routine {
+    if waiter < waits_at.size {
+      every node in waits_at[waiter] {
+        barriers.get(node - waits_at.size) is some(barrier) and barrier.waiters.has(waiter)
       }
     }
   }
 }
 
 spec fn has_real_waits(reached_by: Map<Routine, Wait>, barriers: [Barrier]) -> Bool {
-  every routine, wait in reached_by { wait.initializer == routine and is_real(barriers, wait) }
+  every routine, wait in reached_by { wait.awaited == routine and is_real(barriers, wait) }
 }
