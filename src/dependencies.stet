@@ -2,17 +2,18 @@
 
 import ./analysis { Analysis }
 import ./certainty { Certainty }
-import ./footprint { Footprint, Routine }
+import ./footprint { Routine }
 import ./linker { Linked }
 import ./only_read
 import ./order_file { Citation, Rules }
-import ./overwrites { Overwrite, Store, Writer }
+import ./overwrites { Overwrite, Writer }
 import ./places { Place, Region }
 import ./program { Checks, Program, Promise, Span }
 import ./schedule { Barrier }
 import ./spans { ByteSet }
 import ./trusts
-import ./updates { UpdateWaits, Use }
+import ./updates { Portion, UpdateWaits }
+import ./usage { Usage, is_among, is_at_home, without }
 import ./word { SymbolId }
 
 pub data UnfilledRead { reader: Routine, global: SymbolId }
@@ -40,40 +41,44 @@ pub type Dependencies {
   // The bytes that a routine only reads, in globals that it may also write.
   pub readonly only_read: Map<Routine, ByteSet> = Map(),
   // The uses of each global that several routines write.
-  contested: List<(SymbolId, Uses)> = [],
+  contested: List<Usage> = [],
 }
 
-// The lists are in link order.
-type Uses { readers: List<Routine> = [], writes: List<Store> = [], only_read: List<Use> = [] }
-
 pub fn find(linked: Linked, analysis: Analysis, take rules: Rules = Rules {}) -> Dependencies {
-  var found = Dependencies { rules }, all_uses = List.filled(linked.program.symbols.size, Uses {})
-  for routine in 0..Routine(analysis.roots.size) {
-    touched = Footprint(analysis, routine)
-    for global, _ in touched.reads { all_uses[global].readers.push(routine) }
-    for write in touched.writes {
-      all_uses[write.place.global()].writes.push((routine, write.place))
-      if is_at_home(linked, routine, write.place.global()) {
-        found.written_at_home.add(write.place)
-      }
+  var found = Dependencies { rules }
+  usages = usage.find(linked, analysis)
+  for each in usages {
+    for (writer, place) in each.writes {
+      if is_at_home(linked, writer, each.global) { found.written_at_home.add(place) }
     }
   }
 
-  found.find_sure_stores(linked, analysis, all_uses)
-  found.find_only_read(linked.program, analysis, edit all_uses)
+  found.find_sure_stores(linked, analysis, usages)
+  found.only_read = only_read.find(linked.program, analysis, usages)
+  var portions = List.filled(usages.size, List<Portion>())
+  for routine, bytes in found.only_read {
+    for span in bytes.runs() { portions[span.global].push(Portion { routine, span }) }
+  }
+
   var by_byte = List<Barrier>()
-  for global, uses in all_uses {
+  for global, uses in usages {
     first = found.firm_waits.size
     found.add_global(linked, SymbolId(global), uses)
-    uses.add_wanted_bytes(linked.program, found.firm_waits[first..], edit by_byte)
+    add_wanted_bytes(
+      linked.program,
+      uses,
+      portions[global],
+      found.firm_waits[first..],
+      edit by_byte,
+    )
   }
 
   found.firm_waits.append(found.rules.barriers())
-  found.apply_trusts(linked.program, all_uses)
-  wanted = found.wanted_updates(linked, all_uses) + by_byte
+  found.apply_trusts(linked.program, usages)
+  wanted = found.wanted_updates(linked, usages) + by_byte
   found.update_waits = updates.choose(analysis.roots.size, found.firm_waits, wanted)
-  for global, uses in take all_uses {
-    if uses.writers((_, _) => true).size > 1 { found.contested.push((SymbolId(global), uses)) }
+  for uses in take usages {
+    if uses.writers().size > 1 { found.contested.push(uses) }
   }
 
   found
@@ -82,13 +87,13 @@ pub fn find(linked: Linked, analysis: Analysis, take rules: Rules = Rules {}) ->
 pub fn Dependencies.barriers(self) -> List<Barrier> { @firm_waits + @update_waits.kept }
 
 // What's sure only matters for a global that several modules write, or several routines update.
-fn Dependencies.find_sure_stores(edit self, linked: Linked, analysis: Analysis, all_uses: [Uses]) {
+fn Dependencies.find_sure_stores(edit self, linked: Linked, analysis: Analysis, usages: [Usage]) {
   var tracked = Set<SymbolId>(), shared = List<SymbolId>(), home_writers = Set<Routine>()
-  for global in 0..SymbolId(all_uses.size) {
-    uses = all_uses[global]
+  for global in 0..SymbolId(usages.size) {
+    uses = usages[global]
     if uses.is_shared() { shared.push(global) }
-    if not uses.has_outside_writer(linked, global) { continue }
-    at_home = uses.writers((writer, _) => is_at_home(linked, writer, global))
+    if not uses.has_outside_writer(linked) { continue }
+    at_home = uses.writers_where((writer, _) => is_at_home(linked, writer, global))
     home_writers.extend(at_home)
     if not at_home.is_empty() { tracked.add(global) }
   }
@@ -101,20 +106,20 @@ fn Dependencies.find_sure_stores(edit self, linked: Linked, analysis: Analysis, 
     }
   }
 
-  @find_setters(linked, all_uses, shared, edit sure)
+  @find_setters(linked, usages, shared, edit sure)
 }
 
 // Tells the initializers that set a shared global from those that update it.
 fn Dependencies.find_setters(
   edit self,
   linked: Linked,
-  all_uses: [Uses],
+  usages: [Usage],
   shared: [SymbolId],
   edit sure: Certainty,
 ) {
   var initialized = Map<Routine, List<Span>>()
   for global in shared {
-    for (writer, place) in all_uses[global].writes {
+    for (writer, place) in usages[global].writes {
       if not @initializes(linked, writer, place) { continue }
       initialized.get_or_insert(writer, []).push(spans.around(linked.program, place))
     }
@@ -125,7 +130,7 @@ fn Dependencies.find_setters(
     needed = summary.needed_globals()
     var set = ByteSet()
     for span in written {
-      if all_uses[span.global].has_reader(routine) {
+      if usages[span.global].has_reader(routine) {
         @reads_back[(routine, span.global)] = not needed.has(span.global)
         if needed.has(span.global) { continue }
       }
@@ -137,31 +142,6 @@ fn Dependencies.find_setters(
   }
 }
 
-fn Dependencies.find_only_read(
-  edit self,
-  program: Program,
-  analysis: Analysis,
-  edit all_uses: [Uses],
-) {
-  var routines = Set<Routine>(), globals = Set<SymbolId>()
-  for global, uses in all_uses {
-    writers = uses.writers((_, _) => true)
-    readers = writers.filter(writer => uses.has_reader(writer))
-    if writers.size < 2 or readers.is_empty() { continue }
-    routines.extend(readers)
-    globals.add(SymbolId(global))
-  }
-
-  @only_read = only_read.find(program, analysis, routines.keys().sorted(), globals)
-  for routine, bytes in @only_read {
-    for span in bytes.runs() { all_uses[span.global].only_read.push(Use { routine, span }) }
-  }
-}
-
-fn is_at_home(linked: Linked, routine: Routine, global: SymbolId) -> Bool {
-  linked.module_of[linked.program.startup[routine]] == linked.module_of[global]
-}
-
 // Overwriting what another module sets in its own global is an update, and not part of the setup.
 // That module has to be sure to set those bytes, or a reader could find them blank.
 pub fn Dependencies.initializes(self, linked: Linked, writer: Routine, place: Place) -> Bool {
@@ -169,34 +149,12 @@ pub fn Dependencies.initializes(self, linked: Linked, writer: Routine, place: Pl
     or not @set_at_home.covers(spans.around(linked.program, place))
 }
 
-fn Dependencies.initializers(self, linked: Linked, uses: Uses) -> List<Routine> {
-  uses.writers((writer, place) => @initializes(linked, writer, place))
+fn Dependencies.initializers(self, linked: Linked, uses: Usage) -> List<Routine> {
+  uses.writers_where((writer, place) => @initializes(linked, writer, place))
 }
-
-fn Uses.writers(self, counts: fn(Routine, Place) -> Bool) -> List<Routine> {
-  var writers = List<Routine>()
-  for (writer, place) in @writes {
-    if writers.last() != writer and counts(writer, place) { writers.push(writer) }
-  }
-
-  writers
-}
-
-fn Uses.has_reader(self, routine: Routine) -> Bool { is_among(routine, @readers) }
-
-fn is_among(routine: Routine, sorted: [Routine]) -> Bool {
-  sorted.get(sorted.partition_point(other => other < routine)) == routine
-}
-
-fn Uses.has_outside_writer(self, linked: Linked, global: SymbolId) -> Bool {
-  @writes.any(write => not is_at_home(linked, write.0, global))
-}
-
-// Whether several routines each read and write the global, as they would a counter.
-fn Uses.is_shared(self) -> Bool { @writers((writer, _) => @has_reader(writer)).size > 1 }
 
 // Whether each byte of a shared global has a value before any initializer updates it.
-fn Dependencies.is_set_before_updates(self, linked: Linked, uses: Uses) -> Bool {
+fn Dependencies.is_set_before_updates(self, linked: Linked, uses: Usage) -> Bool {
   uses.is_shared() and not uses.writes.any(((writer, place)) => {
     @rank(linked, writer, place.global(), uses).updates
       and @initializes(linked, writer, place)
@@ -204,8 +162,8 @@ fn Dependencies.is_set_before_updates(self, linked: Linked, uses: Uses) -> Bool 
   })
 }
 
-fn Dependencies.add_global(edit self, linked: Linked, global: SymbolId, uses: Uses) {
-  if uses.has_outside_writer(linked, global) {
+fn Dependencies.add_global(edit self, linked: Linked, global: SymbolId, uses: Usage) {
+  if uses.has_outside_writer(linked) {
     @written_at_home.merge_words(global, linked.program.global(global).word_count)
   }
 
@@ -218,7 +176,7 @@ fn Dependencies.add_waits(
   linked: Linked,
   global: SymbolId,
   initializers: [Routine],
-  uses: Uses,
+  uses: Usage,
 ) {
   var waiting = copy uses.readers
   if linked.program.global(global).is_blank {
@@ -260,12 +218,18 @@ table rank_of(reads: Bool, only_reads_back: Bool, at_home: Bool) -> Rank {
   true  | false | false => :outside_updater
 }
 
-fn Dependencies.rank(self, linked: Linked, routine: Routine, global: SymbolId, uses: Uses) -> Rank {
+fn Dependencies.rank(
+  self,
+  linked: Linked,
+  routine: Routine,
+  global: SymbolId,
+  uses: Usage,
+) -> Rank {
   only_reads_back = @reads_back.get((routine, global)) == true
   rank_of(uses.has_reader(routine), only_reads_back, is_at_home(linked, routine, global))
 }
 
-fn Dependencies.apply_trusts(edit self, program: Program, all_uses: [Uses]) {
+fn Dependencies.apply_trusts(edit self, program: Program, usages: [Usage]) {
   trusts.Remaining { kept, excused } =
     trusts.drop_waits(program.startup.size, replace(edit @firm_waits, []), @rules)
   @firm_waits = kept
@@ -277,7 +241,7 @@ fn Dependencies.apply_trusts(edit self, program: Program, all_uses: [Uses]) {
   }
 
   for global in globals.keys().sorted() {
-    @checks.filled.extend(all_uses[global].filled_from_start(program, global))
+    @checks.filled.extend(filled_from_start(program, usages[global]))
   }
 
   for (truster, global), lines in @rules.trusts {
@@ -292,21 +256,22 @@ fn Dependencies.apply_trusts(edit self, program: Program, all_uses: [Uses]) {
 }
 
 // The bytes of a `data` global that no startup routine may write.
-fn Uses.filled_from_start(self, program: Program, global: SymbolId) -> List<Span> {
-  if program.global(global).is_blank or @writes.any(write => write.1 is :anywhere_in(_)) {
+fn filled_from_start(program: Program, uses: Usage) -> List<Span> {
+  global = uses.global
+  if program.global(global).is_blank or uses.writes.any(write => write.1 is :anywhere_in(_)) {
     return []
   }
 
-  written = ByteSet.of(@writes.filter_map(write => spans.exactly(program, write.1)))
+  written = ByteSet.of(uses.writes.filter_map(write => spans.exactly(program, write.1)))
   written.gaps(spans.around(program, :anywhere_in(global)))
 }
 
 // A routine that only reads a global also wants to wait for the writers that aren't initializers.
-fn Dependencies.wanted_updates(self, linked: Linked, all_uses: [Uses]) -> List<Barrier> {
+fn Dependencies.wanted_updates(self, linked: Linked, usages: [Usage]) -> List<Barrier> {
   var wanted = List<Barrier>()
-  for global, uses in all_uses {
-    if not uses.has_outside_writer(linked, SymbolId(global)) { continue }
-    writers = uses.writers((_, _) => true)
+  for global, uses in usages {
+    if not uses.has_outside_writer(linked) { continue }
+    writers = uses.writers()
     overriders = without(writers, @initializers(linked, uses))
     schedule.add_barrier(edit wanted, SymbolId(global), overriders, without(uses.readers, writers))
   }
@@ -316,25 +281,26 @@ fn Dependencies.wanted_updates(self, linked: Linked, all_uses: [Uses]) -> List<B
 
 // One that may write the global wants to wait for the writers of the bytes that it only reads.
 // Those that it waits for firmly are left out, so this can't bring back a wait that `trusts` drops.
-fn Uses.add_wanted_bytes(self, program: Program, firm: [Barrier], edit wanted: List<Barrier>) {
-  groups = @only_read.group_by(each => firm.map(barrier => is_among(each.routine, barrier.waiters)))
+fn add_wanted_bytes(
+  program: Program,
+  uses: Usage,
+  portions: [Portion],
+  firm: [Barrier],
+  edit wanted: List<Barrier>,
+) {
+  groups = portions.group_by(each => firm.map(barrier => is_among(each.routine, barrier.waiters)))
   for is_held_by, reads in groups {
     var awaited = Set<Routine>()
     for at, barrier in firm {
       if is_held_by[at] { awaited.extend(barrier.awaited) }
     }
 
-    writes = @writes
+    writes = uses.writes
       .filter(write => not awaited.has(write.0))
-      .map(((routine, place)) => Use { routine, span: spans.around(program, place) })
+      .map(((routine, place)) => Portion { routine, span: spans.around(program, place) })
     whole = spans.around(program, :anywhere_in(reads[0].span.global))
     updates.add_by_byte(edit wanted, whole, reads, writes)
   }
-}
-
-fn without(routines: [Routine], others: [Routine]) -> List<Routine> {
-  is_other = Set.of(others)
-  routines.filter(routine => not is_other.has(routine))
 }
 
 pub data EarlyRead { global: SymbolId, writer: Routine, is_for_update: Bool }
@@ -407,10 +373,11 @@ pub fn Dependencies.overwrites(
   order: [Routine],
 ) -> List<Overwrite> {
   turns = turns_in(order)
-  var sure = Certainty(linked.program, analysis, Set.of(@contested.map(each => each.0)))
+  var sure = Certainty(linked.program, analysis, Set.of(@contested.map(each => each.global)))
   var needs = Map<Routine, Set<SymbolId>>()
   var found = List<Overwrite>()
-  for (global, uses) in @contested {
+  for uses in @contested {
+    global = uses.global
     var writers = List<Writer>()
     for stores in uses.writes.chunks_by(store => store.0) {
       routine = stores[0].0

@@ -59,7 +59,7 @@ fn module_of(linked: Linked, routine: Routine) -> Int {
 }
 
 fn may_update(found: Analysis, routine: Routine, global: SymbolId) -> Bool {
-  touched = Footprint(found, routine)
+  touched = footprint.Footprint(found, routine)
   touched.reads.has(global) and touched.writes.any(write => write.place.global() == global)
 }
 

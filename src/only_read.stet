@@ -7,10 +7,24 @@ import ./footprint { Footprint, Routine }
 import ./places { Place }
 import ./program { Program }
 import ./spans { ByteSet }
+import ./usage { Usage }
 import ./word { SymbolId }
 
-// Looks at just these routines and globals. A routine that has no such byte is left out.
-pub fn find(
+// Leaves out the globals that have just one writer, and the routines that have no such byte.
+pub fn find(program: Program, analysis: Analysis, usages: [Usage]) -> Map<Routine, ByteSet> {
+  var routines = Set<Routine>(), globals = Set<SymbolId>()
+  for each in usages {
+    writers = each.writers()
+    readers = writers.filter(writer => each.has_reader(writer))
+    if writers.size < 2 or readers.is_empty() { continue }
+    routines.extend(readers)
+    globals.add(each.global)
+  }
+
+  find_among(program, analysis, routines.keys().sorted(), globals)
+}
+
+fn find_among(
   program: Program,
   analysis: Analysis,
   routines: [Routine],

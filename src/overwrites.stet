@@ -5,9 +5,7 @@ import sorted { SortedMap }
 import ./footprint { Routine }
 import ./memory { Location }
 import ./order_file { Rules }
-import ./places { Place }
-
-pub type Store = (Routine, Place)
+import ./usage { Store }
 
 // One routine's writes to one global.
 pub data Writer {

@@ -7,12 +7,12 @@ import ./schedule { Barrier }
 pub data UpdateWaits { kept: List<Barrier> = [], dropped: List<Barrier> = [] }
 
 // Bytes of a global that a routine may load, or store to.
-pub data Use { routine: Routine, span: Span }
+pub data Portion { routine: Routine, span: Span }
 
 // Makes each reader wait for those that write its bytes. The reads are in link order, and each
 // write is within a word, or else is of the whole global.
-pub fn add_by_byte(edit wanted: List<Barrier>, whole: Span, reads: [Use], writes: [Use]) {
-  var readers = Map<Span, List<Use>>()
+pub fn add_by_byte(edit wanted: List<Barrier>, whole: Span, reads: [Portion], writes: [Portion]) {
+  var readers = Map<Span, List<Portion>>()
   for each in reads {
     for block in blocks(each.span) { readers.get_or_insert(block, []).push(each) }
   }
@@ -42,7 +42,7 @@ fn blocks(span: Span) -> List<Span> {
   found
 }
 
-fn routines_of(all: [Use]) -> List<Routine> {
+fn routines_of(all: [Portion]) -> List<Routine> {
   var routines = all.map(each => each.routine).sorted()
   routines.dedup()
   routines

@@ -18,9 +18,9 @@ test "a reader waits for just those that write one of its bytes" (
   stores: List<Store>,
 ) {
   span = Span { ..record, start: min(a, b), end: max(a, b) + 1 }
-  writes = stores.map(store => Use { routine: store.routine, span: store.span() })
+  writes = stores.map(store => Portion { routine: store.routine, span: store.span() })
   var wanted = List<Barrier>()
-  add_by_byte(edit wanted, record, [Use { routine: 0, span }], writes)
+  add_by_byte(edit wanted, record, [Portion { routine: 0, span }], writes)
   clashing = writes.filter(write => write.span.start < span.end and span.start < write.span.end)
   expect Set.of(wanted.flat_map(barrier => copy barrier.awaited[..]))
     == Set.of(clashing.map(write => write.routine))
