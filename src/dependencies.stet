@@ -6,8 +6,8 @@ import ./footprint { Routine }
 import ./linker { Linked }
 import ./only_read
 import ./order_file { Citation, Rules }
-import ./overwrites { Overwrite, Writer }
-import ./places { Place, Region }
+import ./overwrites { Contested }
+import ./places { Place }
 import ./program { Checks, Program, Promise, Span }
 import ./schedule { Barrier }
 import ./spans { ByteSet }
@@ -30,8 +30,7 @@ pub type Dependencies {
   pub readonly needless_trusts: List<Citation> = [],
   // The first reader of each blank global that no startup routine writes.
   pub readonly unfilled_reads: List<UnfilledRead> = [],
-  // The bytes that the routines of a global's own module may write, and those that they're sure to.
-  written_at_home: Region = Region(),
+  // The bytes that the routines of a global's own module are sure to set.
   set_at_home: ByteSet = ByteSet(),
   // For each initializer that reads a shared global, whether that's only where it has stored
   // already.
@@ -40,19 +39,12 @@ pub type Dependencies {
   set_by_setters: ByteSet = ByteSet(),
   // The bytes that a routine only reads, in globals that it may also write.
   pub readonly only_read: Map<Routine, ByteSet> = Map(),
-  // The uses of each global that several routines write.
-  contested: List<Usage> = [],
+  pub readonly contested: Contested = Contested([], Map()),
 }
 
 pub fn find(linked: Linked, analysis: Analysis, take rules: Rules = Rules {}) -> Dependencies {
   var found = Dependencies { rules }
   usages = usage.find(linked, analysis)
-  for each in usages {
-    for (writer, place) in each.writes {
-      if is_at_home(linked, writer, each.global) { found.written_at_home.add(place) }
-    }
-  }
-
   found.find_sure_stores(linked, analysis, usages)
   found.only_read = only_read.find(linked.program, analysis, usages)
   var portions = List.filled(usages.size, List<Portion>())
@@ -77,10 +69,7 @@ pub fn find(linked: Linked, analysis: Analysis, take rules: Rules = Rules {}) ->
   found.apply_trusts(linked.program, usages)
   wanted = found.wanted_updates(linked, usages) + by_byte
   found.update_waits = updates.choose(analysis.roots.size, found.firm_waits, wanted)
-  for uses in take usages {
-    if uses.writers().size > 1 { found.contested.push(uses) }
-  }
-
+  found.contested = Contested(usages, found.reads_back)
   found
 }
 
@@ -163,10 +152,6 @@ fn Dependencies.is_set_before_updates(self, linked: Linked, uses: Usage) -> Bool
 }
 
 fn Dependencies.add_global(edit self, linked: Linked, global: SymbolId, uses: Usage) {
-  if uses.has_outside_writer(linked) {
-    @written_at_home.merge_words(global, linked.program.global(global).word_count)
-  }
-
   if uses.readers.is_empty() { return }
   @add_waits(linked, global, @initializers(linked, uses), uses)
 }
@@ -322,22 +307,18 @@ pub fn Dependencies.early_reads(self) -> Map<Routine, EarlyRead> {
   early
 }
 
-fn turns_in(order: [Routine]) -> List<Int> {
-  var turns = List.filled(order.size, 0)
-  for turn, routine in order { turns[routine] = turn }
-  turns
-}
-
 pub data MissedUpdate { reader: Routine, global: SymbolId, writer: Routine }
 
 // Visits each reader and global that it can't write, with the first writer that comes too late.
 pub fn Dependencies.each_missed_update(self, order: [Routine], visit: fn(MissedUpdate)) {
-  @each_late_writer(turns_in(order), missed => if not @is_by_byte(missed) { visit(missed) })
+  @each_late_writer(schedule.turns_in(order), missed => if not @is_by_byte(missed) {
+    visit(missed)
+  })
 }
 
 // For each reader, the first update that it may miss in any of the globals that it may write.
 pub fn Dependencies.missed_bytes(self, order: [Routine]) -> List<MissedUpdate> {
-  turns = turns_in(order)
+  turns = schedule.turns_in(order)
   var found = Map<Routine, MissedUpdate>()
   @each_late_writer(turns, missed => if @is_by_byte(missed) {
     edit first = found.get_or_insert(missed.reader, missed)
@@ -364,39 +345,4 @@ fn Dependencies.each_late_writer(self, turns: [Int], visit: fn(MissedUpdate)) {
       }
     }
   }
-}
-
-pub fn Dependencies.overwrites(
-  self,
-  linked: Linked,
-  analysis: Analysis,
-  order: [Routine],
-) -> List<Overwrite> {
-  turns = turns_in(order)
-  var sure = Certainty(linked.program, analysis, Set.of(@contested.map(each => each.global)))
-  var needs = Map<Routine, Set<SymbolId>>()
-  var found = List<Overwrite>()
-  for uses in @contested {
-    global = uses.global
-    var writers = List<Writer>()
-    for stores in uses.writes.chunks_by(store => store.0) {
-      routine = stores[0].0
-      at_home = is_at_home(linked, routine, global)
-      writers.push(Writer {
-        routine,
-        turn: turns[routine],
-        stores,
-        is_at_home: at_home,
-        only_overrides: not at_home and stores.all(store => @written_at_home.covers(store.1)),
-      })
-    }
-
-    found.append(overwrites.find(writers, @rules, routine => {
-      if not uses.has_reader(routine) { return false }
-      if @reads_back.get((routine, global)) is some(only_reads_back) { return not only_reads_back }
-      needs.get_or_insert_by(routine, () => sure.of(routine).needed_globals()).has(global)
-    }))
-  }
-
-  found
 }

@@ -1,5 +1,7 @@
 import random
+import ./footprint { Footprint }
 import ./memory { Location }
+import ./places { Region }
 import ./random_programs { Access }
 import ./samples
 import ./setups { Setup, table_size }
@@ -59,7 +61,7 @@ fn module_of(linked: Linked, routine: Routine) -> Int {
 }
 
 fn may_update(found: Analysis, routine: Routine, global: SymbolId) -> Bool {
-  touched = footprint.Footprint(found, routine)
+  touched = Footprint(found, routine)
   touched.reads.has(global) and touched.writes.any(write => write.place.global() == global)
 }
 

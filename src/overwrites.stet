@@ -2,27 +2,102 @@
 // the order doesn't prevent that. An `after` line says that it's meant, for its own two routines.
 
 import sorted { SortedMap }
+import ./analysis { Analysis }
+import ./certainty { Certainty }
 import ./footprint { Routine }
+import ./linker { Linked }
 import ./memory { Location }
 import ./order_file { Rules }
-import ./usage { Store }
-
-// One routine's writes to one global.
-pub data Writer {
-  routine: Routine,
-  turn: Int,
-  stores: [Store],
-  is_at_home: Bool,
-  only_overrides: Bool,  // It's in another module, and the global's own may write all that it does.
-}
+import ./places { Region }
+import ./program { Program }
+import ./schedule
+import ./spans { ByteSet }
+import ./usage { Store, Usage, is_at_home }
+import ./word { SymbolId }
 
 pub type Kind = initializes | overwrites
 
 pub data Overwrite { early: Store, late: Store, kind: Kind }
 
+// The globals that several routines write. For some of their readers, it's already known whether
+// they only read back what they've stored.
+pub type Contested { usages: List<Usage>, reads_back: Map<(Routine, SymbolId), Bool> }
+
+pub fn Contested.new(
+  take usages: List<Usage>,
+  take reads_back: Map<(Routine, SymbolId), Bool>,
+) -> Contested {
+  usages.retain(each => each.writers().size > 1)
+  Contested { usages, reads_back }
+}
+
+pub fn Contested.overwrites(
+  self,
+  linked: Linked,
+  analysis: Analysis,
+  rules: Rules,
+  order: [Routine],
+) -> List<Overwrite> {
+  turns = schedule.turns_in(order)
+  var sure = Certainty(linked.program, analysis, Set.of(@usages.map(each => each.global)))
+  var needs = Map<Routine, Set<SymbolId>>(), found = List<Overwrite>()
+  for each in @usages {
+    found.append(among(writers_of(linked, each, turns), rules, routine => {
+      if not each.has_reader(routine) { return false }
+      if @reads_back.get((routine, each.global)) is some(reads_back) { return not reads_back }
+      needs.get_or_insert_by(routine, () => sure.of(routine).needed_globals()).has(each.global)
+    }))
+  }
+
+  found
+}
+
+// One routine's writes to one global.
+type Writer {
+  routine: Routine,
+  turn: Int,
+  stores: [Store],
+  is_at_home: Bool,
+  // It's in another module, and the global's own may write all that it does.
+  only_overrides: Bool = false,
+}
+
+fn writers_of(linked: Linked, contested: Usage, turns: [Int]) -> List<Writer> {
+  var writers = List<Writer>()
+  for stores in contested.writes.chunks_by(store => store.0) {
+    routine = stores[0].0
+    at_home = is_at_home(linked, routine, contested.global)
+    writers.push(Writer { routine, turn: turns[routine], stores, is_at_home: at_home })
+  }
+
+  if contested.has_outside_writer(linked) { mark_overrides(linked.program, edit writers) }
+  writers
+}
+
+fn mark_overrides(program: Program, edit writers: List<Writer>) {
+  // A store past the global's end has none of its bytes, so it only stands for the same store.
+  var written_at_home = ByteSet(), past_the_end = Region()
+  for writer in writers {
+    if not writer.is_at_home { continue }
+    for (_, place) in writer.stores {
+      if spans.is_outside(program, place) {
+        past_the_end.add(place)
+      } else {
+        written_at_home.add(spans.around(program, place))
+      }
+    }
+  }
+
+  for edit writer in writers {
+    writer.only_overrides = not writer.is_at_home and writer.stores.all(((_, place)) => {
+      written_at_home.covers(spans.around(program, place)) or past_the_end.covers(place)
+    })
+  }
+}
+
 // A routine that builds on the global's value undoes nothing. Telling whether one does may be slow,
 // so `updates` is only asked of those that run later than expected.
-pub fn find(
+fn among(
   take writers: List<Writer>,
   rules: Rules,
   updates: fn(Routine) -> Bool,

@@ -87,7 +87,7 @@ pub fn Region.overlaps(self, place: Place) -> Bool {
   }
 }
 
-// A whole global is only covered if it was added as one, or by `merge_words`.
+// A whole global is only covered if it was added as one.
 pub fn Region.covers(self, place: Place) -> Bool {
   claim if result {
     every byte: Byte { @has(byte) or not place.has(byte) }
@@ -97,13 +97,4 @@ pub fn Region.covers(self, place: Place) -> Bool {
     :anywhere_in(global) => @whole_globals.has(global)
     :exactly(location) => @shared_mask(location) == mask_of(location)
   }
-}
-
-// Adds a global as a whole if each of its words is there.
-pub fn Region.merge_words(edit self, global: SymbolId, word_count: u32) {
-  for index in 0..word_count {
-    if not @covers(:exactly(Location { global, offset: 4 * index, width: :word })) { return }
-  }
-
-  @add(:anywhere_in(global))
 }

@@ -183,7 +183,7 @@ pub fn Reporter.each_warning(self, order: [Routine], warn: fn(Str)) {
     @warn_of_bytes(Footprint(@analysis, writer), misses, warn)
   }
 
-  for each in @dependencies.overwrites(@linked, @analysis, order) {
+  for each in @dependencies.contested.overwrites(@linked, @analysis, @dependencies.rules, order) {
     (early, late) = (@routine_name(each.early.0), @routine_name(each.late.0))
     var text = "{early} writes {@name(each.early.1.global())} before {late} {each.kind.name} it"
     for (writer, place) in [each.early, each.late] {
