@@ -8,7 +8,7 @@ import ./only_read
 import ./order_file { Citation, Rules }
 import ./overwrites { Contested }
 import ./places { Place }
-import ./program { Checks, Program, Promise, Span }
+import ./program { Checks, Program, Span }
 import ./schedule { Barrier }
 import ./spans { ByteSet }
 import ./trusts
@@ -65,8 +65,12 @@ pub fn find(linked: Linked, analysis: Analysis, take rules: Rules = Rules {}) ->
     )
   }
 
-  found.firm_waits.append(found.rules.barriers())
-  found.apply_trusts(linked.program, usages)
+  all_waits = replace(edit found.firm_waits, []) + found.rules.barriers()
+  trusts.Applied { kept, checks, needless } =
+    trusts.apply(linked.program, usages, all_waits, found.rules)
+  found.firm_waits = kept
+  found.checks = checks
+  found.needless_trusts = needless
   wanted = found.wanted_updates(linked, usages) + by_byte
   found.update_waits = updates.choose(analysis.roots.size, found.firm_waits, wanted)
   found.contested = Contested(usages, found.reads_back)
@@ -212,43 +216,6 @@ fn Dependencies.rank(
 ) -> Rank {
   only_reads_back = @reads_back.get((routine, global)) == true
   rank_of(uses.has_reader(routine), only_reads_back, is_at_home(linked, routine, global))
-}
-
-fn Dependencies.apply_trusts(edit self, program: Program, usages: [Usage]) {
-  trusts.Remaining { kept, excused } =
-    trusts.drop_waits(program.startup.size, replace(edit @firm_waits, []), @rules)
-  @firm_waits = kept
-  var globals = Set<SymbolId>()
-  for (reader, global) in excused {
-    routine = program.startup[reader]
-    @checks.promises.push(Promise { entry: routine, routine, global })
-    globals.add(global)
-  }
-
-  for global in globals.keys().sorted() {
-    @checks.filled.extend(filled_from_start(program, usages[global]))
-  }
-
-  for (truster, global), lines in @rules.trusts {
-    is_used = if truster is some(routine) {
-      excused.has((routine, global))
-    } else {
-      globals.has(global)
-    }
-
-    if not is_used { @needless_trusts.extend(lines) }
-  }
-}
-
-// The bytes of a `data` global that no startup routine may write.
-fn filled_from_start(program: Program, uses: Usage) -> List<Span> {
-  global = uses.global
-  if program.global(global).is_blank or uses.writes.any(write => write.1 is :anywhere_in(_)) {
-    return []
-  }
-
-  written = ByteSet.of(uses.writes.filter_map(write => spans.exactly(program, write.1)))
-  written.gaps(spans.around(program, :anywhere_in(global)))
 }
 
 // A routine that only reads a global also wants to wait for the writers that aren't initializers.

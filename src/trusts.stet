@@ -1,15 +1,60 @@
-// Drops the waits on a ring that a `trusts` line covers.
+// Drops the waits on a ring that a `trusts` line covers, and has the image check those promises.
 
 import ./footprint { Routine }
-import ./order_file { Rules }
+import ./order_file { Citation, Rules }
+import ./program { Checks, Program, Promise, Span }
 import ./schedule { Barrier, Wait, is_real }
+import ./spans { ByteSet }
 import ./updates { split }
+import ./usage { Usage }
 import ./word { SymbolId }
 
-// `excused` has each routine and global for which a wait was dropped.
-pub data Remaining { kept: List<Barrier> = [], excused: Set<(Routine, SymbolId)> = Set() }
+// `needless` has the lines that cover no dropped wait.
+pub data Applied { kept: List<Barrier>, checks: Checks, needless: List<Citation> }
 
-pub fn drop_waits(count: Size, take barriers: List<Barrier>, rules: Rules) -> Remaining {
+pub fn apply(
+  program: Program,
+  usages: [Usage],
+  take barriers: List<Barrier>,
+  rules: Rules,
+) -> Applied {
+  Remaining { kept, excused } = drop_waits(program.startup.size, barriers, rules)
+  var checks = Checks {}, globals = Set<SymbolId>(), needless = List<Citation>()
+  for (reader, global) in excused {
+    routine = program.startup[reader]
+    checks.promises.push(Promise { entry: routine, routine, global })
+    globals.add(global)
+  }
+
+  for global in globals.keys().sorted() {
+    checks.filled.extend(filled_from_start(program, usages[global]))
+  }
+
+  for (truster, global), lines in rules.trusts {
+    is_used = if truster is some(routine) {
+      excused.has((routine, global))
+    } else {
+      globals.has(global)
+    }
+
+    if not is_used { needless.extend(lines) }
+  }
+
+  Applied { kept, checks, needless }
+}
+
+// The bytes of a `data` global that no startup routine may write.
+fn filled_from_start(program: Program, trusted: Usage) -> List<Span> {
+  if program.global(trusted.global).is_blank { return [] }
+  if trusted.writes.any(write => write.1 is :anywhere_in(_)) { return [] }
+  written = ByteSet.of(trusted.writes.filter_map(write => spans.exactly(program, write.1)))
+  written.gaps(spans.around(program, :anywhere_in(trusted.global)))
+}
+
+// `excused` has each routine and global for which a wait was dropped.
+type Remaining { kept: List<Barrier> = [], excused: Set<(Routine, SymbolId)> = Set() }
+
+fn drop_waits(count: Size, take barriers: List<Barrier>, rules: Rules) -> Remaining {
   // No wait is lost unless it's excused, and none is made up.
   claim every wait: Wait { result.stands_for(old barriers, wait) }
   claim result.is_allowed_by(rules)

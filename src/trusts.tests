@@ -4,7 +4,6 @@ import ./dependencies
 import ./linker { Linked }
 import ./memory { Location }
 import ./preload
-import ./program { Program }
 import ./random_programs
 
 // Up to two `after` lines, and a `*` for most globals.
