@@ -1,230 +1,106 @@
-// Decides which routines initialize each global, and who has to wait for them.
+// Decides who has to wait for whom. Each step has a module of its own.
 
 import ./analysis { Analysis }
 import ./certainty { Certainty }
 import ./footprint { Routine }
+import ./initializers { Initializers, UnfilledRead, may_be_overridden }
 import ./linker { Linked }
 import ./only_read
 import ./order_file { Citation, Rules }
 import ./overwrites { Contested }
-import ./places { Place }
-import ./program { Checks, Program, Span }
+import ./program { Checks, Program }
+import ./ranks { Ranks }
 import ./schedule { Barrier }
 import ./spans { ByteSet }
 import ./trusts
 import ./updates { Portion, UpdateWaits }
-import ./usage { Usage, is_among, is_at_home, without }
+import ./usage { Usage, is_among, without }
 import ./word { SymbolId }
-
-pub data UnfilledRead { reader: Routine, global: SymbolId }
 
 pub type Dependencies {
   pub readonly rules: Rules,
+  pub readonly initializers: Initializers,
   // The waits for initializers and those of `after` lines. A ring of these is a cycle, while a wait
   // for an update gives way.
-  firm_waits: List<Barrier> = [],
-  update_waits: UpdateWaits = UpdateWaits {},
-  // What the image checks, in place of the firm waits that were dropped.
-  pub readonly checks: Checks = Checks {},
-  // The `trusts` lines that cover no dropped wait.
-  pub readonly needless_trusts: List<Citation> = [],
-  // The first reader of each blank global that no startup routine writes.
-  pub readonly unfilled_reads: List<UnfilledRead> = [],
-  // The bytes that the routines of a global's own module are sure to set.
-  set_at_home: ByteSet = ByteSet(),
-  // For each initializer that reads a shared global, whether that's only where it has stored
-  // already.
-  reads_back: Map<(Routine, SymbolId), Bool> = Map(),
-  // The bytes of shared globals that an initializer which doesn't update them is sure to set.
-  set_by_setters: ByteSet = ByteSet(),
+  firm_waits: List<Barrier>,
+  update_waits: UpdateWaits,
   // The bytes that a routine only reads, in globals that it may also write.
-  pub readonly only_read: Map<Routine, ByteSet> = Map(),
-  pub readonly contested: Contested = Contested([], Map()),
+  pub readonly only_read: Map<Routine, ByteSet>,
+  // What the image checks, in place of the firm waits that were dropped.
+  pub readonly checks: Checks,
+  // The rest is for the warnings.
+  pub readonly needless_trusts: List<Citation>,
+  pub readonly unfilled_reads: List<UnfilledRead>,
+  pub readonly contested: Contested,
 }
 
 pub fn find(linked: Linked, analysis: Analysis, take rules: Rules = Rules {}) -> Dependencies {
-  var found = Dependencies { rules }
   usages = usage.find(linked, analysis)
-  found.find_sure_stores(linked, analysis, usages)
-  found.only_read = only_read.find(linked.program, analysis, usages)
-  var portions = List.filled(usages.size, List<Portion>())
-  for routine, bytes in found.only_read {
+  (initializers, ranks) = ranked_initializers(linked, analysis, usages)
+  for_initializers = ranks.waits(linked, usages, initializers)
+  only_read_bytes = only_read.find(linked.program, analysis, usages)
+  var portions = List.filled(usages.size, List<Portion>()), by_byte = List<Barrier>()
+  for routine, bytes in only_read_bytes {
     for span in bytes.runs() { portions[span.global].push(Portion { routine, span }) }
   }
 
-  var by_byte = List<Barrier>()
   for global, uses in usages {
-    first = found.firm_waits.size
-    found.add_global(linked, SymbolId(global), uses)
+    start = for_initializers.partition_point(each => (each.global else 0) < global)
+    end = for_initializers.partition_point(each => (each.global else 0) <= global)
     add_wanted_bytes(
       linked.program,
       uses,
       portions[global],
-      found.firm_waits[first..],
+      for_initializers[start..end],
       edit by_byte,
     )
   }
 
-  all_waits = replace(edit found.firm_waits, []) + found.rules.barriers()
+  wanted = wanted_updates(linked, usages, initializers) + by_byte
   trusts.Applied { kept, checks, needless } =
-    trusts.apply(linked.program, usages, all_waits, found.rules)
-  found.firm_waits = kept
-  found.checks = checks
-  found.needless_trusts = needless
-  wanted = found.wanted_updates(linked, usages) + by_byte
-  found.update_waits = updates.choose(analysis.roots.size, found.firm_waits, wanted)
-  found.contested = Contested(usages, found.reads_back)
-  found
+    trusts.apply(linked.program, usages, for_initializers + rules.barriers(), rules)
+  Dependencies {
+    update_waits: updates.choose(analysis.roots.size, kept, wanted),
+    only_read: only_read_bytes,
+    firm_waits: kept,
+    checks,
+    needless_trusts: needless,
+    unfilled_reads: initializers.unfilled_reads(linked, usages),
+    contested: Contested(usages, ranks.reads_back),
+    initializers,
+    rules,
+  }
 }
 
-pub fn Dependencies.barriers(self) -> List<Barrier> { @firm_waits + @update_waits.kept }
-
 // What's sure only matters for a global that several modules write, or several routines update.
-fn Dependencies.find_sure_stores(edit self, linked: Linked, analysis: Analysis, usages: [Usage]) {
-  var tracked = Set<SymbolId>(), shared = List<SymbolId>(), home_writers = Set<Routine>()
-  for global in 0..SymbolId(usages.size) {
-    uses = usages[global]
-    if uses.is_shared() { shared.push(global) }
-    if not uses.has_outside_writer(linked) { continue }
-    at_home = uses.writers_where((writer, _) => is_at_home(linked, writer, global))
-    home_writers.extend(at_home)
-    if not at_home.is_empty() { tracked.add(global) }
+// Both steps use one Certainty, so they share its summaries and its limit on steps.
+fn ranked_initializers(
+  linked: Linked,
+  analysis: Analysis,
+  usages: [Usage],
+) -> (Initializers, Ranks) {
+  var shared = List<SymbolId>(), tracked = Set<SymbolId>()
+  for each in usages {
+    if each.is_shared() { shared.push(each.global) }
+    if may_be_overridden(linked, each) { tracked.add(each.global) }
   }
 
   tracked.extend(shared)
   var sure = Certainty(linked.program, analysis, tracked)
-  for routine in home_writers {
-    for span in sure.of(routine).stored {
-      if is_at_home(linked, routine, span.global) { @set_at_home.add(span) }
-    }
-  }
-
-  @find_setters(linked, usages, shared, edit sure)
+  initializers = Initializers(linked, usages, edit sure)
+  ranks = Ranks(linked, usages, shared, initializers, edit sure)
+  (initializers, ranks)
 }
 
-// Tells the initializers that set a shared global from those that update it.
-fn Dependencies.find_setters(
-  edit self,
-  linked: Linked,
-  usages: [Usage],
-  shared: [SymbolId],
-  edit sure: Certainty,
-) {
-  var initialized = Map<Routine, List<Span>>()
-  for global in shared {
-    for (writer, place) in usages[global].writes {
-      if not @initializes(linked, writer, place) { continue }
-      initialized.get_or_insert(writer, []).push(spans.around(linked.program, place))
-    }
-  }
-
-  for routine, written in initialized {
-    summary = sure.of(routine)
-    needed = summary.needed_globals()
-    var set = ByteSet()
-    for span in written {
-      if usages[span.global].has_reader(routine) {
-        @reads_back[(routine, span.global)] = not needed.has(span.global)
-        if needed.has(span.global) { continue }
-      }
-
-      set.add(span)
-    }
-
-    @set_by_setters.extend(set.intersection(ByteSet.of(summary.stored)).runs())
-  }
-}
-
-// Overwriting what another module sets in its own global is an update, and not part of the setup.
-// That module has to be sure to set those bytes, or a reader could find them blank.
-pub fn Dependencies.initializes(self, linked: Linked, writer: Routine, place: Place) -> Bool {
-  is_at_home(linked, writer, place.global())
-    or not @set_at_home.covers(spans.around(linked.program, place))
-}
-
-fn Dependencies.initializers(self, linked: Linked, uses: Usage) -> List<Routine> {
-  uses.writers_where((writer, place) => @initializes(linked, writer, place))
-}
-
-// Whether each byte of a shared global has a value before any initializer updates it.
-fn Dependencies.is_set_before_updates(self, linked: Linked, uses: Usage) -> Bool {
-  uses.is_shared() and not uses.writes.any(((writer, place)) => {
-    @rank(linked, writer, place.global(), uses).updates
-      and @initializes(linked, writer, place)
-      and not @set_by_setters.covers(spans.around(linked.program, place))
-  })
-}
-
-fn Dependencies.add_global(edit self, linked: Linked, global: SymbolId, uses: Usage) {
-  if uses.readers.is_empty() { return }
-  @add_waits(linked, global, @initializers(linked, uses), uses)
-}
-
-fn Dependencies.add_waits(
-  edit self,
-  linked: Linked,
-  global: SymbolId,
-  initializers: [Routine],
-  uses: Usage,
-) {
-  var waiting = copy uses.readers
-  if linked.program.global(global).is_blank {
-    if initializers.is_empty() {
-      @unfilled_reads.push(UnfilledRead { reader: uses.readers[0], global })
-    }
-
-    // Any initializer may be the first to fill in a byte, so even the updaters wait for them all.
-    if not @is_set_before_updates(linked, uses) {
-      waiting.retain(reader => @reads_back.get((reader, global)) == true)
-      others = without(uses.readers, waiting)
-      schedule.add_barrier(edit @firm_waits, global, initializers, others)
-    }
-  }
-
-  // What these read has a value from the start or from a setter, so those that are initializers
-  // only wait for the earlier ranks.
-  for rank in Rank.all {
-    if waiting.is_empty() { return }
-    peers = initializers.filter(routine => @rank(linked, routine, global, uses) == rank)
-    waiting = without(waiting, peers)
-    schedule.add_barrier(edit @firm_waits, global, peers, waiting)
-  }
-}
-
-table Rank               | updates: Bool {
-  setter                 | false
-  home_reading_setter    | false
-  outside_reading_setter | false
-  home_updater           | true
-  outside_updater        | true
-}
-
-table rank_of(reads: Bool, only_reads_back: Bool, at_home: Bool) -> Rank {
-  false | _     | _     => :setter
-  true  | true  | true  => :home_reading_setter
-  true  | true  | false => :outside_reading_setter
-  true  | false | true  => :home_updater
-  true  | false | false => :outside_updater
-}
-
-fn Dependencies.rank(
-  self,
-  linked: Linked,
-  routine: Routine,
-  global: SymbolId,
-  uses: Usage,
-) -> Rank {
-  only_reads_back = @reads_back.get((routine, global)) == true
-  rank_of(uses.has_reader(routine), only_reads_back, is_at_home(linked, routine, global))
-}
+pub fn Dependencies.barriers(self) -> List<Barrier> { @firm_waits + @update_waits.kept }
 
 // A routine that only reads a global also wants to wait for the writers that aren't initializers.
-fn Dependencies.wanted_updates(self, linked: Linked, usages: [Usage]) -> List<Barrier> {
+fn wanted_updates(linked: Linked, usages: [Usage], initializers: Initializers) -> List<Barrier> {
   var wanted = List<Barrier>()
   for global, uses in usages {
     if not uses.has_outside_writer(linked) { continue }
     writers = uses.writers()
-    overriders = without(writers, @initializers(linked, uses))
+    overriders = without(writers, initializers.of(linked, uses))
     schedule.add_barrier(edit wanted, SymbolId(global), overriders, without(uses.readers, writers))
   }
 

@@ -57,7 +57,8 @@ fn Reporter.reason(self, wait: Wait, edit sure: Certainty) -> Text {
 
   writer = Footprint(@analysis, wait.awaited)
   writes = writer.writes.filter(write => {
-    write.place.global() == global and @dependencies.initializes(@linked, wait.awaited, write.place)
+    write.place.global() == global
+      and @dependencies.initializers.has_store(@linked, wait.awaited, write.place)
   })
 
   written = ByteSet.of(writes.map(write => @span(write.place)))
