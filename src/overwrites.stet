@@ -10,7 +10,7 @@ import ./memory { Location }
 import ./order_file { Rules }
 import ./places { Region }
 import ./program { Program }
-import ./schedule
+import ./routine_lists { turns_in }
 import ./spans { ByteSet }
 import ./usage { Store, Usage, is_at_home }
 import ./word { SymbolId }
@@ -38,7 +38,7 @@ pub fn Contested.overwrites(
   rules: Rules,
   order: [Routine],
 ) -> List<Overwrite> {
-  turns = schedule.turns_in(order)
+  turns = turns_in(order)
   var sure = Certainty(linked.program, analysis, Set.of(@usages.map(each => each.global)))
   var needs = Map<Routine, Set<SymbolId>>(), found = List<Overwrite>()
   for each in @usages {

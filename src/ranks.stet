@@ -6,9 +6,10 @@ import ./footprint { Routine }
 import ./initializers { Initializers }
 import ./linker { Linked }
 import ./program { Span }
+import ./routine_lists { without }
 import ./schedule { Barrier }
 import ./spans { ByteSet }
-import ./usage { Usage, is_at_home, without }
+import ./usage { Usage, is_at_home }
 import ./word { SymbolId }
 
 type Rank = setter | home_reading_setter | outside_reading_setter | home_updater | outside_updater

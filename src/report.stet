@@ -3,7 +3,7 @@
 import ./accesses { Accesses, Origin }
 import ./analysis { Analysis }
 import ./certainty { Certainty }
-import ./dependencies { Dependencies, MissedUpdate }
+import ./dependencies { Dependencies }
 import ./evaluator { Obstacle }
 import ./footprint { Footprint, Routine, Step }
 import ./linker { Linked }
@@ -14,6 +14,7 @@ import ./preload { Outcome }
 import ./program { Program, Span, Trusted }
 import ./schedule { Wait }
 import ./spans { ByteSet }
+import ./updates { MissedUpdate }
 import ./word { SymbolId }
 
 // As in "setup+3: load r1, [level]".
@@ -171,7 +172,7 @@ pub fn Reporter.each_warning(self, order: [Routine], warn: fn(Str)) {
   }
 
   var traces = Map<Routine, Trace>()
-  @dependencies.each_missed_update(order, missed => {
+  @dependencies.update_waits.each_missed_by_global(@dependencies.rules, order, missed => {
     global = missed.global
     warn(
       @missed_text(missed)
@@ -180,7 +181,8 @@ pub fn Reporter.each_warning(self, order: [Routine], warn: fn(Str)) {
     )
   })
 
-  for writer, misses in @dependencies.missed_bytes(order).group_by(missed => missed.writer) {
+  for writer, misses in @dependencies.update_waits.missed_by_byte(@dependencies.rules, order)
+      .group_by(missed => missed.writer) {
     @warn_of_bytes(Footprint(@analysis, writer), misses, warn)
   }
 
@@ -205,7 +207,8 @@ fn Reporter.warn_of_bytes(self, writer: Footprint, misses: [MissedUpdate], warn:
   stores = Map.of(writer.writes.reversed(), write => (@span(write.place), write.step))
   written = ByteSet.of(stores.keys())
   for missed in misses {
-    only_read = @dependencies.only_read.get(missed.reader) else panic("it waits by byte")
+    only_read =
+      @dependencies.update_waits.only_read.get(missed.reader) else panic("it waits by byte")
     in_global = only_read.runs().filter(span => span.global == missed.global)
     byte = in_global.filter_map(span => written.first_byte_in(span))[0]
     its_word = Span { ..byte, start: byte.start.round_down(4), end: byte.end.round_up(4) }

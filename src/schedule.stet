@@ -66,13 +66,6 @@ pub fn order(count: Size, barriers: [Barrier]) -> List<Routine> {
   routines
 }
 
-// For each routine, its position in an order.
-pub fn turns_in(routines: [Routine]) -> List<Int> {
-  var turns = List.filled(routines.size, 0)
-  for turn, routine in routines { turns[routine] = turn }
-  turns
-}
-
 // Each routine runs once, and none waits for a later one.
 spec fn is_safe_order(count: Int, barriers: [Barrier], routines: [Routine]) -> Bool {
   routines.size == count

@@ -3,9 +3,9 @@
 import ./footprint { Routine }
 import ./order_file { Citation, Rules }
 import ./program { Checks, Program, Promise, Span }
+import ./routine_lists { split }
 import ./schedule { Barrier, Wait, is_real }
 import ./spans { ByteSet }
-import ./updates { split }
 import ./usage { Usage }
 import ./word { SymbolId }
 

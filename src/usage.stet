@@ -4,6 +4,7 @@ import ./analysis { Analysis }
 import ./footprint { Footprint, Routine }
 import ./linker { Linked }
 import ./places { Place }
+import ./routine_lists { is_among }
 import ./word { SymbolId }
 
 pub type Store = (Routine, Place)
@@ -52,12 +53,3 @@ pub fn Usage.has_outside_writer(self, linked: Linked) -> Bool {
 
 // Whether several routines each read and write the global, as they would a counter.
 pub fn Usage.is_shared(self) -> Bool { @writers_where((writer, _) => @has_reader(writer)).size > 1 }
-
-pub fn is_among(routine: Routine, sorted: [Routine]) -> Bool {
-  sorted.get(sorted.partition_point(other => other < routine)) == routine
-}
-
-pub fn without(routines: [Routine], others: [Routine]) -> List<Routine> {
-  is_other = Set.of(others)
-  routines.filter(routine => not is_other.has(routine))
-}
