@@ -18,7 +18,25 @@ import ./word { SymbolId, Width, Word }
 pub type ContextId = u32
 
 pub type Action = read(Place) | write(Place) | call(ContextId)
-pub data Effect { site: Site, action: Action, forgets_arguments: Bool = false }
+
+pub data Effect {
+  site: Site,
+  action: Action,
+  forgets_arguments: Bool = false,
+  is_sole: Bool = true,  // Its instruction has no other possible effect in this context.
+}
+
+pub fn Effect.read_place(self) -> Place? {
+  if @action is :read(place) { place } else { none }
+}
+
+pub fn Effect.written_place(self) -> Place? {
+  if @action is :write(place) { place } else { none }
+}
+
+pub fn callees_of(effects: [Effect]) -> List<ContextId> {
+  effects.filter_map(effect => if effect.action is :call(callee) { callee } else { none })
+}
 
 // `effects` has all that each context may do, in the order of its instructions. `roots` has each
 // startup routine's context, and `functions` has each context's function.
@@ -32,6 +50,10 @@ pub data Analysis {
 pub fn effects_between(effects: [Effect], start: Int, end: Int) -> [Effect] {
   first = effects.partition_point(effect => effect.site.at < start)
   effects[first..effects.partition_point(effect => effect.site.at < end)]
+}
+
+pub fn Analysis.effects_at(self, context: ContextId, at: u32) -> [Effect] {
+  effects_between(@effects[context], at, at + 1)
 }
 
 // One call may create this many contexts for one routine before its arguments lose their numbers
@@ -117,8 +139,18 @@ pub fn analyze(program: Program) -> Analysis {
     if block.halt is some(at) { halts[block.context].push(at) }
   }
 
-  for edit list in effects { list.sort_by(effect => effect.site.at) }
+  for edit list in effects { arrange(edit list) }
   Analysis { effects, roots, functions: solver.contexts.map(context => context.function), halts }
+}
+
+// Puts a context's effects in the order of its instructions, and marks those that share one.
+fn arrange(edit effects: List<Effect>) {
+  effects.sort_by(effect => effect.site.at)
+  for at in 1..effects.size {
+    if effects[at - 1].site.at != effects[at].site.at { continue }
+    effects[at - 1].is_sole = false
+    effects[at].is_sole = false
+  }
 }
 
 // A function's end counts as a label, where all of its returns meet.

@@ -149,6 +149,17 @@ test "effects are in the order of the code, even if they're found in another" {
   expect analyze(program).effects[0].map(effect => effect.site.at) == [1, 3]
 }
 
+test "an effect is sole just if its instruction could have no other" {
+  program = samples.linked([
+    """
+      blank a 4 | blank b 4 | pub startup main | set r0, a | store [r0], 1
+      in r1 | jz r1, on | set r0, b | on: | store [r0], 2 | load r0, [b]
+      """,
+  ]).program
+  expect analyze(program).effects[0].map(effect => (effect.site.at, effect.is_sole))
+    == [(1, true), (5, false), (5, false), (6, true)]
+}
+
 test "a routine that fills a long table through a wrapper touches only that table" {
   calls = List.filled_by(1100, at => "set r0, table | set r1, {4 * at} | call add_entry, 2")
   expect touched("""

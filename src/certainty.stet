@@ -6,7 +6,7 @@
 
 import graph
 import ./accesses { Accesses, Gatherer, Loaded, Origin }
-import ./analysis { Analysis, ContextId, Effect }
+import ./analysis { Analysis, ContextId, Effect, callees_of }
 import ./flow { Loop, Position, Way }
 import ./footprint { Routine }
 import ./machine { Site }
@@ -68,7 +68,7 @@ pub fn Certainty.new(
   var changed_data = Region()
   for effects in analysis.effects {
     for effect in effects {
-      :write(place) = effect.action else continue
+      place = effect.written_place() else continue
       if not program.global(place.global()).words.is_empty() { changed_data.add(place) }
     }
   }
@@ -321,7 +321,7 @@ fn Certainty.advance(edit self, edit walk: Walk, take route: Route) fails OutOfS
 
 fn Certainty.call(edit self, edit walk: Walk, route: Route, target: Word?, count: Int)
     fails OutOfSteps {
-  effects = effects_at(@analysis, walk.context, route.at)
+  effects = @analysis.effects_at(walk.context, route.at)
   callees = callees_of(effects)
     .filter(callee => target is none or target?.symbol == @analysis.functions[callee])
   @spend(effects.size)
@@ -333,22 +333,6 @@ fn Certainty.call(edit self, edit walk: Walk, route: Route, target: Word?, count
   for callee in callees {
     @resume(edit walk, route, @summarize(callee, arguments, walk.depth + 1))
   }
-}
-
-fn effects_at(found: Analysis, context: ContextId, at: u32) -> [Effect] {
-  analysis.effects_between(found.effects[context], at, at + 1)
-}
-
-fn read_place(effect: Effect) -> Place? {
-  if effect.action is :read(place) { place } else { none }
-}
-
-fn written_place(effect: Effect) -> Place? {
-  if effect.action is :write(place) { place } else { none }
-}
-
-pub fn callees_of(effects: [Effect]) -> List<ContextId> {
-  effects.filter_map(effect => if effect.action is :call(callee) { callee } else { none })
 }
 
 fn Certainty.resume(edit self, edit walk: Walk, take route: Route, callee: Summary) {
@@ -377,7 +361,7 @@ fn Certainty.note_load(edit self, edit walk: Walk, route: Route, loaded: Span) {
 
 fn Certainty.list_load(self, edit walk: Walk, route: Route, sources: [Place]) {
   // The analysis may know that no run gets here, where constants alone can't tell.
-  if effects_at(@analysis, walk.context, route.at).is_empty() { return }
+  if @analysis.effects_at(walk.context, route.at).is_empty() { return }
   bytes = sources.filter_map(source => @possible_span(source))
   if not bytes.is_empty() {
     walk.gather(route, Origin { path: [] }, Loaded { bytes, unstored: bytes })
@@ -385,8 +369,8 @@ fn Certainty.list_load(self, edit walk: Walk, route: Route, sources: [Place]) {
 }
 
 fn Certainty.list_store(self, edit walk: Walk, route: Route, targets: [Place]) {
-  [effect] = effects_at(@analysis, walk.context, route.at) else return
-  if spans.is_outside(@program, targets[0]) { return }
+  effect = @analysis.effects_at(walk.context, route.at).first() else return
+  if not effect.is_sole or spans.is_outside(@program, targets[0]) { return }
   if effect.action is :write(place) and @possible_span(targets[0]) is some(span) {
     walk.gatherer.add_store(place, [span])
   }
@@ -428,9 +412,9 @@ fn Certainty.places(
     return [:exactly(Location { global, offset: known.bits, width })]
   }
 
-  effects = effects_at(@analysis, walk.context, route.at)
+  effects = @analysis.effects_at(walk.context, route.at)
   @spend(effects.size)
-  effects.filter_map(effect => read_place(effect) else written_place(effect))
+  effects.filter_map(effect => effect.read_place() else effect.written_place())
 }
 
 fn Certainty.sure_span(self, place: Place) -> Span? {
@@ -455,8 +439,8 @@ fn Certainty.rough_summary(edit self, start: ContextId) -> Summary {
   possible = through_calls(start, context => copy @analysis.effects[context])
   sure = through_calls(start, context => @sure_effects(context))
   @steps += possible.size
-  stored = ByteSet.of(sure.filter_map(effect => @sure_span(try written_place(effect))))
-  needed = ByteSet.of(possible.filter_map(effect => @possible_span(try read_place(effect))))
+  stored = ByteSet.of(sure.filter_map(effect => @sure_span(try effect.written_place())))
+  needed = ByteSet.of(possible.filter_map(effect => @possible_span(try effect.read_place())))
   var summary = Summary { stored: stored.runs(), needed: needed.runs() }
   if @lists_accesses {
     summary.accesses = Frozen.of(@rough_accesses(start, possible, sure))
@@ -473,11 +457,11 @@ fn Certainty.rough_accesses(
   sure: [Effect],
 ) -> Accesses {
   var found = Accesses { is_rough: true }
-  for place in sure.filter_map(written_place) {
+  for place in sure.filter_map(effect => effect.written_place()) {
     if @possible_span(place) is some(span) { found.stores[place] = ByteSet.of([span]) }
   }
 
-  for place in possible.filter_map(read_place) {
+  for place in possible.filter_map(effect => effect.read_place()) {
     span = @possible_span(place) else continue
     origin = Origin { path: [], below: (start, place) }
     _ = found.loads.get_or_insert(Loaded { bytes: [span], unstored: [span] }, origin)
@@ -502,10 +486,5 @@ fn through_calls(start: ContextId, effects_of: fn(ContextId) -> List<Effect>) ->
 fn Certainty.sure_effects(self, context: ContextId) -> List<Effect> {
   code = machine.code_of(@program, @analysis.functions[context])
   is_unskippable = flow.unskippable(code, @analysis.halts[context])
-  var sure = List<Effect>()
-  for choices in @analysis.effects[context].chunks_by(effect => effect.site.at) {
-    if choices is [only] and is_unskippable[only.site.at] { sure.push(only) }
-  }
-
-  sure
+  @analysis.effects[context].filter(effect => effect.is_sole and is_unskippable[effect.site.at])
 }

@@ -78,11 +78,11 @@ pub fn Dependencies.early_reads(self) -> Map<Routine, EarlyRead> {
   var early = Map<Routine, EarlyRead>()
   for index, barrier in @barriers() {
     global = barrier.global else continue
-    initializer = barrier.awaited.last() else panic("a barrier has an initializer")
+    writer = barrier.awaited.last() else panic("a barrier awaits a routine")
     is_for_update = index >= @firm_waits.size
     for reader in barrier.waiters {
-      if reader < initializer {
-        _ = early.get_or_insert(reader, EarlyRead { global, writer: initializer, is_for_update })
+      if reader < writer {
+        _ = early.get_or_insert(reader, EarlyRead { global, writer, is_for_update })
       }
     }
   }

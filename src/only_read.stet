@@ -1,7 +1,7 @@
 // Finds the bytes that a routine may load and has no store to, in globals that it seems to write.
 
 import graph
-import ./analysis { Analysis }
+import ./analysis { Analysis, callees_of }
 import ./certainty { Certainty }
 import ./footprint { Footprint, Routine }
 import ./places { Place }
@@ -64,11 +64,11 @@ fn plain_stores(analysis: Analysis, routine: Routine) -> List<Place> {
   var stores = List<Place>()
   _ = graph.reachable([analysis.roots[routine]], context => {
     effects = analysis.effects[context]
-    for choices in effects.chunks_by(effect => effect.site.at) {
-      if choices is [only] and only.action is :write(place) { stores.push(place) }
+    for effect in effects {
+      if effect.is_sole and effect.action is :write(place) { stores.push(place) }
     }
 
-    certainty.callees_of(effects.filter(effect => not effect.forgets_arguments))
+    callees_of(effects.filter(effect => not effect.forgets_arguments))
   })
 
   stores
