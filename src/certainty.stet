@@ -7,19 +7,16 @@
 import graph
 import ./accesses { Accesses, Gatherer, Loaded, Origin }
 import ./analysis { Analysis, ContextId, Effect, callees_of }
-import ./flow { Loop, Position, Way }
+import ./flow { Position, Way }
 import ./footprint { Routine }
 import ./machine { Site }
 import ./memory { Location }
 import ./places { Place, Region }
-import ./program { Address, Operand, Program, Span, register_count }
+import ./program { Address, Program, Span }
+import ./routes { Registers, Route, zeroed }
 import ./spans { ByteSet }
+import ./turns { Turns }
 import ./word { SymbolId, Width, Word }
-
-// A loop that takes more steps than these, in all or since it set a new byte, is treated from
-// then on as one that may end at any turn.
-const max_loop_steps = 10_000_000
-const max_idle_steps = 10_000
 
 // The routines share these steps. Each may take a third of what's left, or else the minimum. One
 // that takes more, and a call that's too deep, only get a rough summary.
@@ -29,10 +26,6 @@ const max_depth = 200
 
 // A call that takes fewer steps is quicker to repeat than to remember.
 const memorable_steps = 64
-
-// A register is none unless it's the same on every path.
-type Registers = [Word?; register_count]
-const zeroed: Registers = [word.zero; register_count]
 
 pub data Summary {
   stored: List<Span> = [],  // what a call is sure to have stored if it returns
@@ -93,47 +86,6 @@ fn Certainty.within_steps(edit self, routine: Routine, limit: Int) -> Summary {
 
 type OutOfSteps {}
 
-// All the ways to an instruction, merged.
-type Route {
-  at: u32,
-  registers: Registers,
-  stored: ByteSet = ByteSet(),  // besides the walk's `common`
-  around: Loop? = none,         // It's waiting for this loop's next turn.
-  priority: Int = 0,            // The lowest runs next.
-  sender: Int = 0,              // the rank of the instruction that it last came from
-  arrived: Int = 0,             // This and a loop's times are counts of steps.
-}
-
-fn Route.merge(edit self, other: Route) {
-  for at, edit register in @registers {
-    if register != other.registers[at] { register = none }
-  }
-
-  @stored = @stored.intersection(other.stored)
-}
-
-fn Route.value(self, operand: Operand) -> Word? {
-  match operand {
-    :register(register) => @registers[register]
-    :constant(constant) => constant
-  }
-}
-
-fn Route.compute(self, operator: word.Operator, left: Operand, right: Operand) -> Word? {
-  word.compute(operator, try @value(left), try @value(right))
-}
-
-// A loop that's being run.
-type Progress {
-  around: Loop,
-  entered: Int,
-  last_turn: Int,
-  last_gain: Int,   // when a turn last set a new byte
-  byte_count: Int,  // how much had been stored at the last turn
-  // Once the turns aren't run one by one, this has them merged, by where they begin.
-  any_turn: Map<u32, Route> = Map(),
-}
-
 // One call of a function.
 type Walk {
   context: ContextId,
@@ -142,10 +94,9 @@ type Walk {
   depth: Int,
   common: ByteSet = ByteSet(),  // Every route has stored these, so a branch needn't copy them.
   needed: ByteSet = ByteSet(),
-  last_set: Int = 0,  // when it last stored to bytes that it hadn't needed
   gatherer: Gatherer = Gatherer(),
   pending: List<Route>,
-  loops: List<Progress> = [],  // Each follows the one before.
+  turns: Turns = Turns(),
 }
 
 fn Certainty.summarize(edit self, context: ContextId, registers: Registers, depth: Int) -> Summary
@@ -168,7 +119,7 @@ fn Certainty.summarize(edit self, context: ContextId, registers: Registers, dept
 fn Certainty.finish(edit self, edit walk: Walk) -> Summary fails OutOfSteps {
   while walk.next_route() is some(next) {
     if walk.pending[next].around is some(around) {
-      walk.begin_turn(around, @steps)
+      walk.turns.begin(around, edit walk.pending, walk.positions, walk.common.byte_count, @steps)
       continue
     }
 
@@ -218,59 +169,6 @@ fn Certainty.send(edit self, edit walk: Walk, take route: Route, way: Way?) {
   }
 
   walk.pending.push(route)
-}
-
-// Lets the routes that have come round a loop go on, apart from those with nothing new to run.
-fn Walk.begin_turn(edit self, around: Loop, now: Int) {
-  merges_turns = @count_turn(around, now)
-  edit current = @loops.last() else panic("the turn was counted")
-  for index in reverse 0..@pending.size {
-    edit route = @pending[index]
-    if route.around != around { continue }
-    route.around = none
-    route.priority = @positions[route.at].rank
-    if merges_turns and not current.merge_turn(edit route) { _ = @pending.swap_remove(index) }
-  }
-}
-
-// Leaves the loop last in `loops`, and returns whether its turns are merged from now on.
-fn Walk.count_turn(edit self, around: Loop, now: Int) -> Bool {
-  var byte_count = Int.max_value()
-  for route in @pending {
-    if route.around != around { continue }
-    byte_count = min(byte_count, @common.byte_count + route.stored.byte_count)
-  }
-
-  while @loops.last() is some(other) and other.around.follows(around) { _ = @loops.pop() }
-  if @loops.last()?.around != around {
-    last_turn = @loops.last()?.last_turn else 0  // It has been entered just once since then.
-    @loops.push(Progress { around, entered: now, last_turn, last_gain: now, byte_count })
-  }
-
-  edit current = @loops.last() else panic("the loop is listed")
-  if byte_count > current.byte_count and @last_set > current.last_turn { current.last_gain = now }
-  may_have_ended = @pending.any(other => {
-    other.around != around and other.sender >= around.start and other.arrived > current.last_turn
-  })
-
-  is_too_long = now - current.entered > max_loop_steps or now - current.last_gain > max_idle_steps
-  current.last_turn = now
-  current.byte_count = byte_count
-  not current.any_turn.is_empty() or may_have_ended or is_too_long
-}
-
-// Makes a route stand for the earlier turns too, and returns whether it differs from them.
-fn Progress.merge_turn(edit self, edit route: Route) -> Bool {
-  if @any_turn.get(route.at) is some(earlier) {
-    route.merge(earlier)
-    if route.registers == earlier.registers
-        and route.stored.byte_count == earlier.stored.byte_count {
-      return false
-    }
-  }
-
-  @any_turn[route.at] = route
-  true
 }
 
 // Runs a route up to the next branch, call, join or turn.
@@ -347,7 +245,7 @@ fn Certainty.resume(edit self, edit walk: Walk, take route: Route, callee: Summa
 
 fn Certainty.note_store(self, edit walk: Walk, edit route: Route, stored: Span) {
   route.stored.add(stored)
-  if not walk.needed.covers(stored) { walk.last_set = @steps }
+  if not walk.needed.covers(stored) { walk.turns.note_set(@steps) }
 }
 
 fn Certainty.note_load(edit self, edit walk: Walk, route: Route, loaded: Span) {
