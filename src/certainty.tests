@@ -14,7 +14,7 @@ fn check_summaries(linked: Linked, seed: u32) {
   var sure = tracking_all(linked.program, found)
   step_limit = if seed % 5 == 0 { 20 } else { shared_steps }
   for routine in 0..found.roots.size {
-    summary = sure.within_steps(Routine(routine), step_limit)
+    summary = sure.within_steps(Routine(routine), step_limit).0
     needed = ByteSet.of(summary.needed)
     var made = ByteSet()
     for access in recording.accesses.filter(access => access.turn == routine) {
@@ -44,7 +44,7 @@ fn with_table(body: Str) -> Program {
 fn stored_by(program: Program, step_limit: Int = shared_steps) -> Text {
   found = analysis.analyze(program)
   var sure = Certainty(program, found, Set.of([SymbolId(0)]))
-  sure.within_steps(0, step_limit).stored.map(span => "{span.start}..{span.end}").join(" ")
+  sure.within_steps(0, step_limit).0.stored.map(span => "{span.start}..{span.end}").join(" ")
 }
 
 // Fills r1 bytes from r0 on.
@@ -115,7 +115,7 @@ test "loops that nest too deep to tell apart are still followed by their constan
 fn summaries(program: Program, step_limit: Int) -> List<Summary> {
   found = analysis.analyze(program)
   var sure = tracking_all(program, found)
-  List.filled_by(found.roots.size, routine => sure.within_steps(Routine(routine), step_limit))
+  List.filled_by(found.roots.size, routine => sure.within_steps(Routine(routine), step_limit).0)
 }
 
 fn check_layout(linked: Linked, seed: u32) {

@@ -1,8 +1,8 @@
 // Finds the bytes that a routine may load and has no store to, in globals that it seems to write.
 
 import graph
+import ./accesses { Lister }
 import ./analysis { Analysis, callees_of }
-import ./certainty { Certainty }
 import ./footprint { Footprint, Routine }
 import ./places { Place }
 import ./program { Program }
@@ -31,7 +31,7 @@ fn find_among(
   globals: Set<SymbolId>,
 ) -> Map<Routine, ByteSet> {
   var found = Map<Routine, ByteSet>()
-  var sure = Certainty(program, analysis, globals, lists_accesses: true)
+  var lister = Lister(program, analysis, globals)
   for routine in routines {
     touched = Footprint(analysis, routine)
     written =
@@ -41,7 +41,7 @@ fn find_among(
       plain_stores(analysis, routine).filter(place => not spans.is_outside(program, place))
     if touched.forgets_arguments {
       // Following the calls by their constants shows what would be seen if nothing were forgotten.
-      met = sure.accesses_of(routine)
+      met = lister.of(routine)
       loaded = loaded.intersection(met.only_read())
       if not met.is_rough { stores.retain(place => met.stores.has(place)) }
     }

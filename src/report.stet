@@ -1,8 +1,7 @@
 // Puts what the tool finds into words.
 
-import ./accesses { Accesses, Origin }
+import ./accesses { Lister, Origin }
 import ./analysis { Analysis }
-import ./certainty { Certainty }
 import ./dependencies { Dependencies }
 import ./evaluator { Obstacle }
 import ./footprint { Footprint, Routine, Step }
@@ -32,12 +31,12 @@ pub data Reporter { linked: read Linked, analysis: read Analysis, dependencies: 
 
 pub fn Reporter.cycles(self, cycles: [List<Wait>]) -> Text {
   globals = Set.of(cycles.flat_map(cycle => cycle.filter_map(wait => wait.global)))
-  var sure = Certainty(@linked.program, @analysis, globals, lists_accesses: true)
+  var lister = Lister(@linked.program, @analysis, globals)
   var text = "the startup routines can't be ordered"
   for cycle in cycles {
     names = cycle.map(wait => @routine_name(wait.waiter))
     text.add("\ncircular reads: {names.join(" -> ")} -> {names[0]}")
-    for wait in cycle { text.add("\n  {@reason(wait, edit sure)}") }
+    for wait in cycle { text.add("\n  {@reason(wait, edit lister)}") }
     if cycle[0].global is some(global) and cycle.all(wait => wait.global == global) {
       text.add("\n  if {@name(global)} is meant to start as zeros, declare it as data")
     }
@@ -50,7 +49,7 @@ fn Reporter.wait_text(self, reader: Routine, global: SymbolId, writer: Routine, 
   "{@routine_name(reader)} reads {@name(global)}, which {@routine_name(writer)} {verb}"
 }
 
-fn Reporter.reason(self, wait: Wait, edit sure: Certainty) -> Text {
+fn Reporter.reason(self, wait: Wait, edit lister: Lister) -> Text {
   global = wait.global else {
     line = @dependencies.rules.after_line(wait.waiter, wait.awaited)
     return line else panic("a wait is for a global, or comes from a line")
@@ -63,7 +62,7 @@ fn Reporter.reason(self, wait: Wait, edit sure: Certainty) -> Text {
   })
 
   written = ByteSet.of(writes.map(write => @span(write.place)))
-  (read, loaded) = @cause_text(wait.waiter, global, written, edit sure)
+  (read, loaded) = @cause_text(wait.waiter, global, written, edit lister)
   write = writes.first_where(each => loaded.overlaps(@span(each.place))) else writes[0]
   @wait_text(wait.waiter, global, wait.awaited, "initializes")
     + read
@@ -78,11 +77,10 @@ fn Reporter.cause_text(
   reader: Routine,
   global: SymbolId,
   written: ByteSet,
-  edit sure: Certainty,
+  edit lister: Lister,
 ) -> (Text, ByteSet) {
   may_read_back = Footprint(@analysis, reader).writes.any(write => write.place.global() == global)
-  if may_read_back
-      and sure.accesses_of(reader).best_load(global, written) is some((origin, bytes)) {
+  if may_read_back and lister.of(reader).best_load(global, written) is some((origin, bytes)) {
     return (@path_text("read", @path_of(origin)), bytes)
   }
 
