@@ -1,4 +1,4 @@
-import ./footprint { Footprint }
+import ./footprint { Footprint, may_read }
 import ./linker { Linked }
 import ./random_programs { Access }
 import ./samples
@@ -11,7 +11,7 @@ fn touched(source: Str) -> List<Text> {
   List.filled_by(program.startup.size, routine => {
     found = Footprint(analysis, u32(routine))
     written = found.writes.map(write => write.place.global())
-    "{names(program, found.reads.keys())} > {names(program, written)}".trim()
+    "{names(program, found.loads.map(load => load.place.global()))} > {names(program, written)}".trim()
   })
 }
 
@@ -124,7 +124,7 @@ fn check_foreseen(linked: Linked, seed: u32) {
           or write.place == :anywhere_in(access.location.global)
       })
     } else {
-      expect foreseen.reads.has(access.location.global)
+      expect may_read(foreseen, access.location.global)
     }
   }
 }

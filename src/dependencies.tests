@@ -1,5 +1,5 @@
 import random
-import ./footprint { Footprint }
+import ./footprint { Footprint, may_read, may_write }
 import ./memory { Location }
 import ./places { Region }
 import ./random_programs { Access }
@@ -62,7 +62,7 @@ fn module_of(linked: Linked, routine: Routine) -> Int {
 
 fn may_update(found: Analysis, routine: Routine, global: SymbolId) -> Bool {
   touched = Footprint(found, routine)
-  touched.reads.has(global) and touched.writes.any(write => write.place.global() == global)
+  may_read(touched, global) and may_write(touched, global)
 }
 
 // README.md says that these don't wait for each other, if what they update has a value.

@@ -3,7 +3,6 @@
 import ./analysis { Analysis, ContextId }
 import ./machine { Site }
 import ./places { Place }
-import ./word { SymbolId }
 
 // A startup routine's position in link order.
 pub type Routine = u32
@@ -14,7 +13,6 @@ pub type Step { site: Site, caller: u32? }
 pub data Touch { place: Place, step: Step }
 
 pub type Footprint {
-  pub readonly reads: Map<SymbolId, Step> = Map(),  // one read of each global
   pub readonly loads: List<Touch> = [],
   pub readonly writes: List<Touch> = [],
   pub readonly forgets_arguments: Bool = false,  // whether the analysis did, at any of its calls
@@ -34,10 +32,7 @@ pub fn Footprint.of_context(analysis: Analysis, root: ContextId) -> Footprint {
       step = Step { site: effect.site, caller }
       if effect.forgets_arguments { footprint.forgets_arguments = true }
       match effect.action {
-        :read(place) => {
-          _ = footprint.reads.get_or_insert(place.global(), step)
-          footprint.loads.push(Touch { place, step })
-        }
+        :read(place) => footprint.loads.push(Touch { place, step })
         :write(place) => footprint.writes.push(Touch { place, step })
         :call(callee) => if seen.add(callee) {
           queue.push_back((callee, u32(footprint.calls.size)))

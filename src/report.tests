@@ -1,4 +1,5 @@
 import graph
+import ./footprint { may_read, may_write }
 import ./memory { Location }
 import ./order_file { Rules }
 import ./places { Region }
@@ -137,10 +138,6 @@ fn first_site(linked: Linked, routine: Routine) -> Text {
   "{linked.module_names[module]}: {name_of(linked, routine)}+"
 }
 
-fn may_write(touched: Footprint, global: SymbolId) -> Bool {
-  touched.writes.any(write => write.place.global() == global)
-}
-
 fn check_no_silent_miss(linked: Linked, seed: u32) {
   linking = link(linked) else return
   effects = analysis.analyze(linked.program)
@@ -228,7 +225,7 @@ fn check_no_silent_overwrite(linked: Linked, seed: u32) {
       (linking.order[write.turn], write.location.global, write.location.offset)
     for at in offset..offset + write.location.width.bytes {
       edit earlier = writers.get_or_insert((global, at), Set())
-      if not earlier.add(late) or footprints[late].reads.has(global) { continue }
+      if not earlier.add(late) or may_read(footprints[late], global) { continue }
       for early in earlier {
         if expected_turn(linked, early, global) <= expected_turn(linked, late, global) { continue }
         heading = "{name_of(linked, early)} writes {linked.program.symbols[global].name} before "
