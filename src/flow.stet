@@ -51,6 +51,8 @@ pub fn unskippable(code: [Instruction], halts: [u32]) -> List<Bool> {
 }
 
 fn with_ways(code: [Instruction], halts: [u32]) -> List<Position> {
+  claim result.size == code.size + 1
+
   ways = ways_past_jumps(code)
   var found = List.filled(code.size + 1, Position {})
   for at, instruction in code {
@@ -82,6 +84,8 @@ fn ways_past_jumps(code: [Instruction]) -> List<Way?> {
 }
 
 fn graph_of(all: [Position]) -> Graph {
+  claim result.node_count == all.size
+
   Graph.of(
     all,
     (edit next, position) => for way in position.ways {
@@ -190,6 +194,8 @@ fn Ranker.turns(self, body: Part, depth: Int) -> List<(u32, u32)> {
   // counter, a test for the loop's end stands in for a step.
   var is_step = List.filled(body.members.size, exits.is_empty())
   for index in if steps.is_empty() { exits } else { steps } { is_step[index] = true }
+
+  // allow(slow-guard): Checking that the entries are in the graph costs less than the search.
   is_early = body.edges.reached_along(entries, (from, _) => not is_step[from])
   is_top =
     body.edges.reversed().reached_along(entries, (_, from) => is_early[from] and not is_step[from])
