@@ -1,6 +1,8 @@
 // Finds a function's loops, and ranks its instructions so that each comes after all that leads to
-// it, apart from the ways that begin a loop's next turn. Only the paths through the code matter,
-// and not how it's laid out.
+// it, apart from the ways that begin a loop's next turn. It also finds the instructions that can't
+// be skipped. Only the paths through the code matter, and not how it's laid out.
+
+part proofs/flow
 
 import graph { Components, Graph }
 import ./program { Instruction, RegisterSet }
@@ -44,10 +46,106 @@ pub fn positions(code: [Instruction], halts: [u32]) -> List<Position> {
 }
 
 // Says of each instruction whether every path from the start to the end passes through it.
+//
+// This searches from the start, and always goes on from the position that's furthest from the end.
+// So it only goes past an unskippable instruction when no other position is left to try.
 pub fn unskippable(code: [Instruction], halts: [u32]) -> List<Bool> {
-  edges = graph_of(with_ways(code, halts))
-  (dominators, may_return) = (edges.dominators(0), edges.reached([0])[code.size])
-  List.filled_by(code.size, at => not may_return or dominators.dominates(at, code.size))
+  // There's an answer for each instruction, and no path to the end avoids one that's marked.
+  claim result.size == code.size
+  claim every at in 0..code.size {
+    if result[at] { is_on_every_path(code, halts, at) }
+  }
+
+  var is_halt = List.filled(code.size, false)
+  for index, at in halts {
+    invariant every other in 0..code.size {
+      is_halt[other] == halts[..index].any(halt => halt == other)
+    }
+
+    is_halt[at] = true
+  }
+
+  var found = List.filled(code.size, false), search = Search(remoteness_of(code, is_halt))
+  search.visit(0)
+  loop {
+    invariant search.cuts_off_end(code, halts)
+    invariant every done in 0..code.size {
+      if found[done] { is_on_every_path(code, halts, done) }
+    }
+
+    proof paths_cross(code, halts, search)
+
+    // If no path reaches the end, none avoids anything.
+    at = search.next() else return List.filled(code.size, true)
+    if at == code.size { return found }
+    found[at] = search.frontier.is_empty()
+    if is_halt[at] { continue }
+    (first, second) = successors(code, at)
+    search.visit(first)
+    search.visit(second)
+  }
+}
+
+// The frontier has the positions that have been seen, and that the search has yet to go on from.
+type Search { remoteness: List<Int>, is_seen: List<Bool>, frontier: Heap<Size> = Heap() }
+
+fn Search.new(take remoteness: List<Int>) -> Search {
+  claim every at: Size { not result.has_seen(at) }
+
+  Search { is_seen: List.filled(remoteness.size, false), remoteness }
+}
+
+fn Search.visit(edit self, at: Size) {
+  claim every other: Size {
+    @has_seen(other) == ((old self).has_seen(other) or other == at)
+  }
+
+  claim every other: Size { @is_past(other) == (old self).is_past(other) }
+
+  if @is_seen[at] { return }
+  @is_seen[at] = true
+  remoteness = @remoteness
+  @frontier.push(at, (a, b) => remoteness[a] > remoteness[b])
+}
+
+fn Search.next(edit self) -> Size? {
+  claim every other: Size { @has_seen(other) == (old self).has_seen(other) }
+  claim every other: Size {
+    if (old self).is_at(other) { result == other or @is_at(other) }
+  }
+
+  claim if result is none {
+    every other: Size { not (old self).is_at(other) }
+  }
+
+  remoteness = @remoteness
+  @frontier.pop((a, b) => remoteness[a] > remoteness[b])
+}
+
+// The two are the same unless the instruction is a branch.
+fn successors(code: [Instruction], at: Size) -> (Size, Size) {
+  match code[at] {
+    :ret => (code.size, code.size)
+    :jump(to) => (to, to)
+    :branch(_, _, to) => (to, at + 1)
+    else => (at + 1, at + 1)
+  }
+}
+
+// Numbers the positions by their distance from the end. Those that can't reach it get the highest.
+fn remoteness_of(code: [Instruction], is_halt: [Bool]) -> List<Int> {
+  sources = Graph
+    .filled_by(code.size + 1, (edit next, at) => {
+      if at == code.size or is_halt[at] { return }
+      (first, second) = successors(code, at)
+      next.add(first)
+      if second != first { next.add(second) }
+    })
+    .reversed()
+
+  var found = List.filled(code.size + 1, Int.max_value())
+  for index, at in sources.reachable([code.size]) { found[at] = index }
+  found
 }
 
 fn with_ways(code: [Instruction], halts: [u32]) -> List<Position> {

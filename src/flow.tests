@@ -1,3 +1,4 @@
+import random
 import ./machine
 import ./random_programs
 import ./samples
@@ -38,21 +39,36 @@ test "a turn begins at the counter's step, and a wait at the top is a loop insid
     == [(1, Loop { start: 1, end: 3 }), (2, Loop { start: 0, end: 5 })]
 }
 
+fn check_unskippable(code: [Instruction], halts: [u32]) {
+  answers = unskippable(code, halts)
+  expect answers.size == code.size
+  for avoided, is_unskippable in answers {
+    reached = graph.reachable([0], at => match code.get(at) {
+      _ if at == avoided or halts.any(halt => halt == at) => []
+      none => []
+      some(:ret) => [code.size]
+      some(:jump(to)) => [to]
+      some(:branch(_, _, to)) => [to, at + 1]
+      else => [at + 1]
+    })
+
+    expect is_unskippable != reached.has(code.size)
+  }
+}
+
 test "an instruction is unskippable just if no path to the end avoids it" (seed: u32) {
+  var rng = random.new(seed)
   for symbol in random_programs.damaged(seed).program.symbols {
     code = symbol.code() else continue
-    for avoided, is_unskippable in unskippable(code, []) {
-      if code[avoided] is :jump(_) | :ret { continue }
-      reached = graph.reachable([0], at => match code.get(at) {
-        _ if at == avoided => []
-        none => []
-        some(:ret) => [code.size]
-        some(:jump(to)) => [to]
-        some(:branch(_, _, to)) => [to, at + 1]
-        else => [at + 1]
-      })
-
-      expect is_unskippable != reached.has(code.size)
-    }
+    calls = List.filled_by(code.size, at => u32(at)).filter(at => code[at] is :call(_, _))
+    check_unskippable(code, [])
+    check_unskippable(code, calls.filter(_ => rng.chance(0.5)))
   }
+}
+
+test "a store is unskippable if the only way round it halts" {
+  source = "pub func main | jz r0, bad | store [x], 1 | ret | bad: | call main | blank x 4"
+  code = machine.code_of(samples.linked([source]).program, 0)
+  expect unskippable(code, []) == [true, false, false, false]
+  expect unskippable(code, [3]) == [true, true, true, false]
 }
