@@ -11,7 +11,6 @@ import ./listing
 import ./machine { Machine }
 import ./order_file { Rules }
 import ./preload { Preloaded }
-import ./program { Program }
 import ./report { Reporter }
 import ./schedule
 import ./settings
@@ -135,8 +134,7 @@ fn link(objects: [cli.File], options: Link) {
 
   reporter.each_warning(order, warn)
   var output = if options.no_preload {
-    image = Program { ..linked.program.in_order(order), checks: needs.checks }
-    Preloaded { image, outcomes: [] }
+    Preloaded { image: linked.program.in_order(order, needs.checks), outcomes: [] }
   } else {
     preload.preload(linked, effects, order, needs.checks)
   }

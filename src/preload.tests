@@ -160,7 +160,7 @@ test "a broken promise is left for run time, and nothing fills its bytes early" 
 fn check_promises_alike(linked: Linked, seed: u32) {
   order = random_programs.shuffled_order(linked, seed)
   checks = random_programs.any_checks(linked.program, seed)
-  plain = Program { ..linked.program.in_order(order), checks }
+  plain = linked.program.in_order(order, checks)
   image = preload(linked, analysis.analyze(linked.program), order, checks).image
   expect binary.decode(binary.encode(:image, image)).program == image
   recording = random_programs.record(plain, linked.main, seed)

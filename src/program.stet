@@ -194,11 +194,11 @@ pub fn Program.global(self, id: SymbolId) -> read Global {
   @symbols[id].global() else panic("the symbol is a global")
 }
 
-// `order` has positions in `startup`.
-pub fn Program.in_order(self, order: [u32]) -> Program {
+// The image that runs each routine whole. `order` has positions in `startup`.
+pub fn Program.in_order(self, order: [u32], take checks: Checks = Checks {}) -> Program {
   require order.all(routine => routine < @startup.size)
 
-  Program { symbols: @symbols, startup: order.map(routine => @startup[routine]) }
+  Program { symbols: @symbols, startup: order.map(routine => @startup[routine]), checks }
 }
 
 const name_characters = ascii_set_where(c => c is 'a'..='z' | 'A'..='Z' | '0'..='9' | '_' | '.')

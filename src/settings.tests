@@ -18,7 +18,7 @@ fn check_like_editing(seed: u32, k0: u32, k2: u32) {
   for checks in [Checks {}, random_programs.any_checks(linked.program, seed)] {
     var image = marked_image(linked, order, checks)
     apply(edit image, parse(["k2={k2}", "k0={k0}"]))
-    plain = Program { ..edited.program.in_order(order), checks }
+    plain = edited.program.in_order(order, checks)
     recording = random_programs.record(plain, linked.main, seed)
     if recording.is_cut_off() { return }
     expect random_programs.run_checked(image, linked.main, seed)

@@ -32,7 +32,7 @@ fn link(linked: Linked, rules: Rules) -> Images? {
   order = schedule.order(linked.program.startup.size, needs.barriers()) catch _ { return none }
   Images {
     order,
-    plain: Program { ..linked.program.in_order(order), checks: needs.checks },
+    plain: linked.program.in_order(order, needs.checks),
     preloaded: preload.preload(linked, effects, order, needs.checks).image,
   }
 }
