@@ -1,5 +1,6 @@
 import random
 import ./footprint { Footprint, may_read, may_write }
+import ./links { Link, name_of }
 import ./memory { Location }
 import ./places { Region }
 import ./random_programs { Access }
@@ -10,9 +11,8 @@ import ./setups { Setup, table_size }
 fn ordered(first: Str, others: [Str] = []) -> Text {
   home = "pub blank x 8 | pub blank y 8 | pub data count = 0 | pub func main | {first}"
   linked = samples.linked([home[..]] + others)
-  barriers = find(linked, analysis.analyze(linked.program)).barriers()
-  routines = schedule.order(linked.program.startup.size, barriers) catch _ { return "cycle" }
-  routines.map(routine => linked.program.symbols[linked.program.startup[routine]].name).join(" ")
+  routines = Link(linked).order else return "cycle"
+  routines.map(routine => name_of(linked, routine)).join(" ")
 }
 
 test "a reader waits for each initializer, in any module" {
@@ -96,8 +96,8 @@ fn only_reads_back(accesses: [Access], global: SymbolId, turn: Int) -> Bool {
 }
 
 fn check_no_early_read(linked: Linked, seed: u32) {
-  found = analysis.analyze(linked.program)
-  order = schedule.order(found.roots.size, find(linked, found).barriers()) catch _ { return }
+  link = Link(linked)
+  order = link.order else return
   accesses = random_programs.record(linked.program.in_order(order), linked.main, seed).accesses
   for write in accesses {
     (writer, global) = (order[write.turn], write.location.global)
@@ -105,11 +105,12 @@ fn check_no_early_read(linked: Linked, seed: u32) {
     for other in accesses {
       if other.is_write or other.location.global != global { continue }
       if write.turn <= other.turn { continue }
-      if may_update(found, writer, global) and only_reads_back(accesses, global, other.turn) {
+      if may_update(link.effects, writer, global)
+          and only_reads_back(accesses, global, other.turn) {
         continue
       }
 
-      expect are_peers(linked, found, writer, order[other.turn], global)
+      expect are_peers(linked, link.effects, writer, order[other.turn], global)
       expect has_value(linked, accesses, write.location, other.turn)
     }
   }
@@ -127,8 +128,7 @@ test "an outsider that updates other bytes of a data global still waits for its 
 
 // This is the harm that SPEC.md describes, with no regard to who counts as an initializer.
 fn check_no_unfilled_read(linked: Linked, seed: u32) {
-  found = analysis.analyze(linked.program)
-  order = schedule.order(found.roots.size, find(linked, found).barriers()) catch _ { return }
+  order = Link(linked).order else return
   var filled = Set<(SymbolId, u32)>(), first_reader = Map<(SymbolId, u32), Int>()
   recording = random_programs.record(linked.program.in_order(order), linked.main, seed)
   for access in recording.accesses {

@@ -1,57 +1,46 @@
 import graph
 import ./footprint { may_read, may_write }
+import ./links { Link, name_of }
 import ./memory { Location }
-import ./order_file { Rules }
+import ./order_file
 import ./places { Region }
 import ./planned_programs { Plan }
 import ./random_programs
 import ./samples
 
-type Linking { order: List<Routine>, warnings: List<Text> }
-
-// Returns none if there's a cycle.
-fn link(linked: Linked, rules: Rules = Rules {}) -> Linking? {
-  effects = analysis.analyze(linked.program)
-  needs = dependencies.find(linked, effects, rules)
-  order = schedule.order(linked.program.startup.size, needs.barriers()) catch _ { return none }
-  reporter = Reporter { linked, analysis: effects, dependencies: needs }
+fn warnings_of(link: Link, order: [Routine]) -> List<Text> {
   var warnings = List<Text>()
-  reporter.each_warning(order, warning => warnings.push(warning))
-  Linking { order, warnings }
+  link.reporter().each_warning(order, warning => warnings.push(warning))
+  warnings
 }
 
-fn name_of(linked: Linked, routine: Routine) -> Text {
-  linked.program.symbols[linked.program.startup[routine]].name
-}
-
-fn check_trusts(plan: Plan, linked: Linked, rules: Rules) {
-  effects = analysis.analyze(linked.program)
-  needs = dependencies.find(linked, effects, rules)
-  promises = needs.checks.promises.map(each => listing.promise_text(linked.program, each))
+fn check_trusts(plan: Plan, link: Link) {
+  promises = link.needs.checks.promises.map(each => listing.promise_text(link.linked.program, each))
   expect promises.sorted() == plan.promises().keys().sorted()
-  reporter = Reporter { linked, analysis: effects, dependencies: needs }
-  expect reporter.trust_warnings().sorted() == plan.needless_trusts().sorted()
+  expect link.reporter().trust_warnings().sorted() == plan.needless_trusts().sorted()
 }
 
 fn check_plan(plan: Plan) {
   sources = plan.sources()
   linked = samples.linked(sources.map(source => source[..]))
   rules = order_file.parse([order_file.File { name: "order", text: plan.order_file() }], linked)
-  check_trusts(plan, linked, rules)
-  linking = link(linked, rules) else {
+  link = Link(linked, rules)
+  check_trusts(plan, link)
+  order = link.order else {
     expect plan.order() is none
     return
   }
 
-  names = linking.order.map(routine => name_of(linked, routine))
+  warnings = warnings_of(link, order)
+  names = order.map(routine => name_of(linked, routine))
   expect plan.order() == names
-  headings: List<Text> = linking.warnings.map(warning => copy warning.cut('\n').0)
+  headings: List<Text> = warnings.map(warning => copy warning.cut('\n').0)
   expect headings.filter(heading => heading.ends_with("may miss the update")).sorted()
     == plan.missed_updates(names).sorted()
 
   (early, overwrites) = (plan.early_overrides(names), plan.overwrites(names))
   var warned = Set<(Text, Text)>()
-  for warning in linking.warnings {
+  for warning in warnings {
     [writer, "writes", global, "before", late, verb, ..] = warning.words().list() else continue
     expect not plan.says_after(late, writer)
     warned.add((writer, global))
@@ -94,10 +83,7 @@ fn shown_load(body: Str) -> Text {
       end: | jz r0, none | load r0, [t+4] | none:
       """,
   ])
-  effects = analysis.analyze(linked.program)
-  needs = dependencies.find(linked, effects)
-  reporter = Reporter { linked, analysis: effects, dependencies: needs }
-  text = reporter.cycles([[Wait { waiter: 0, global: 0, awaited: 1 }]])
+  text = Link(linked).reporter().cycles([[Wait { waiter: 0, global: 0, awaited: 1 }]])
   text.cut_text("write").0
     .words()
     .filter(word => word.contains("+") and word.ends_with(":"))
@@ -126,8 +112,8 @@ test "a load that reads back is shown last of all, even if it has the store's by
 }
 
 // Whether a warning names both routines, and shows an instruction of each with its object file.
-fn Linking.warns(self, linked: Linked, early: Routine, access: Str, late: Routine) -> Bool {
-  @warnings.any(warning => {
+fn warns(warnings: [Text], linked: Linked, early: Routine, access: Str, late: Routine) -> Bool {
+  warnings.any(warning => {
     warning.starts_with("{name_of(linked, early)} {access} before {name_of(linked, late)} ")
       and [early, late].all(routine => warning.contains(first_site(linked, routine)))
   })
@@ -139,19 +125,20 @@ fn first_site(linked: Linked, routine: Routine) -> Text {
 }
 
 fn check_no_silent_miss(linked: Linked, seed: u32) {
-  linking = link(linked) else return
-  effects = analysis.analyze(linked.program)
-  footprints = linking.order.map(routine => Footprint(effects, routine))
-  run = random_programs.record(linked.program.in_order(linking.order), linked.main, seed)
+  link = Link(linked)
+  order = link.order else return
+  warnings = warnings_of(link, order)
+  footprints = order.map(routine => Footprint(link.effects, routine))
+  run = random_programs.record(linked.program.in_order(order), linked.main, seed)
   uses = Set.of(run.accesses.map(each => (each.turn, each.location.global, each.is_write)))
   for (turn, global, _) in uses {
     if may_write(footprints[turn], global) { continue }
     access = "reads {linked.program.symbols[global].name}"
     first = footprints[turn..].find_where(touched => may_write(touched, global))
-    for later in turn + 1..linking.order.size {
+    for later in turn + 1..order.size {
       expect not uses.has((later, global, true))
         or (first is some(distance)
-          and linking.warns(linked, linking.order[turn], access, linking.order[turn + distance]))
+          and warns(warnings, linked, order[turn], access, order[turn + distance]))
     }
   }
 }
@@ -179,10 +166,11 @@ fn plain_stores(effects: Analysis, routine: Routine) -> Region {
 }
 
 fn check_no_stale_byte(linked: Linked, seed: u32) {
-  linking = link(linked) else return
-  effects = analysis.analyze(linked.program)
-  stores = linking.order.map(routine => plain_stores(effects, routine))
-  run = random_programs.record(linked.program.in_order(linking.order), linked.main, seed)
+  link = Link(linked)
+  order = link.order else return
+  warnings = warnings_of(link, order)
+  stores = order.map(routine => plain_stores(link.effects, routine))
+  run = random_programs.record(linked.program.in_order(order), linked.main, seed)
   var readers = Map<Location, Set<Int>>()
   for access in run.accesses {
     Location { global, offset, width } = access.location
@@ -195,8 +183,8 @@ fn check_no_stale_byte(linked: Linked, seed: u32) {
       }
 
       for turn in earlier {
-        reader = linking.order[turn]
-        expect turn == access.turn or linking.warnings.any(warning => {
+        reader = order[turn]
+        expect turn == access.turn or warnings.any(warning => {
           warning.contains("may miss the update\n    read   {first_site(linked, reader)}")
         })
       }
@@ -215,21 +203,21 @@ test "these random programs have a stale read unless the waits go by byte" {
 }
 
 fn check_no_silent_overwrite(linked: Linked, seed: u32) {
-  linking = link(linked) else return
-  effects = analysis.analyze(linked.program)
-  footprints = List.filled_by(linking.order.size, routine => Footprint(effects, Routine(routine)))
-  run = random_programs.record(linked.program.in_order(linking.order), linked.main, seed)
+  link = Link(linked)
+  order = link.order else return
+  warnings = warnings_of(link, order)
+  footprints = List.filled_by(order.size, routine => Footprint(link.effects, Routine(routine)))
+  run = random_programs.record(linked.program.in_order(order), linked.main, seed)
   var writers = Map<(SymbolId, u32), Set<Routine>>()
   for write in run.accesses.filter(access => access.is_write) {
-    (late, global, offset) =
-      (linking.order[write.turn], write.location.global, write.location.offset)
+    (late, global, offset) = (order[write.turn], write.location.global, write.location.offset)
     for at in offset..offset + write.location.width.bytes {
       edit earlier = writers.get_or_insert((global, at), Set())
       if not earlier.add(late) or may_read(footprints[late], global) { continue }
       for early in earlier {
         if expected_turn(linked, early, global) <= expected_turn(linked, late, global) { continue }
         heading = "{name_of(linked, early)} writes {linked.program.symbols[global].name} before "
-        expect linking.warnings.any(
+        expect warnings.any(
           warning => warning.starts_with(heading) and warning.contains(first_site(linked, early))
         )
       }

@@ -1,7 +1,6 @@
 import random
-import ./analysis
-import ./dependencies
 import ./linker { Linked }
+import ./links { Link }
 import ./memory { Location }
 import ./preload
 import ./random_programs
@@ -26,14 +25,13 @@ fn any_rules(linked: Linked, seed: u32) -> Rules {
 type Images { order: List<Routine>, plain: Program, preloaded: Program }
 
 // Returns none if there's a cycle.
-fn link(linked: Linked, rules: Rules) -> Images? {
-  effects = analysis.analyze(linked.program)
-  needs = dependencies.find(linked, effects, rules)
-  order = schedule.order(linked.program.startup.size, needs.barriers()) catch _ { return none }
+fn images_of(linked: Linked, rules: Rules) -> Images? {
+  link = Link(linked, rules)
+  order = try link.order
   Images {
     order,
-    plain: linked.program.in_order(order, needs.checks),
-    preloaded: preload.preload(linked, effects, order, needs.checks).image,
+    plain: linked.program.in_order(order, link.needs.checks),
+    preloaded: preload.preload(linked, link.effects, order, link.needs.checks).image,
   }
 }
 
@@ -41,7 +39,7 @@ fn link(linked: Linked, rules: Rules) -> Images? {
 // later one is the first to fill in. The run has to fault by then.
 fn check_no_unnoticed_read(linked: Linked, seed: u32) {
   rules = any_rules(linked, seed)
-  images = link(linked, rules) else return
+  images = images_of(linked, rules) else return
   for late, earlier in rules.after {
     for early, _ in earlier {
       expect images.order.first_where(routine => routine == early or routine == late) == early
@@ -87,8 +85,8 @@ test "in a real run, after lines are obeyed, and a read that comes too early is 
 
 fn check_needless_trust(linked: Linked, seed: u32) {
   rules = any_rules(linked, seed)
-  images = link(linked, Rules { after: rules.after }) else return
-  expect link(linked, rules) == images
+  images = images_of(linked, Rules { after: rules.after }) else return
+  expect images_of(linked, rules) == images
 }
 
 test "if a program links without its trusts lines, they leave its image the same" (seed: u32) {
@@ -99,7 +97,7 @@ test "many programs link only on trust, and of those some keep their promises an
   var kept = 0, broken = 0
   for seed in 0..u32(100) {
     linked = random_programs.varied(seed)
-    images = link(linked, any_rules(linked, seed)) else continue
+    images = images_of(linked, any_rules(linked, seed)) else continue
     if images.plain.checks.promises.is_empty() { continue }
     (_, breach) = random_programs.run_checked(images.plain, linked.main, seed)
     if breach is none { kept += 1 } else { broken += 1 }
