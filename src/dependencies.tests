@@ -129,16 +129,15 @@ test "an outsider that updates other bytes of a data global still waits for its 
 // This is the harm that SPEC.md describes, with no regard to who counts as an initializer.
 fn check_no_unfilled_read(linked: Linked, seed: u32) {
   order = Link(linked).order else return
-  var filled = Set<(SymbolId, u32)>(), first_reader = Map<(SymbolId, u32), Int>()
+  var filled = Set<Location>(), first_reader = Map<Location, Int>()
   recording = random_programs.record(linked.program.in_order(order), linked.main, seed)
   for access in recording.accesses {
-    Location { global, offset, width } = access.location
-    if linked.program.symbols[global].global()?.is_blank == false { continue }
-    for at in offset..offset + width.bytes {
+    if linked.program.symbols[access.location.global].global()?.is_blank == false { continue }
+    for byte in access.bytes() {
       if not access.is_write {
-        _ = first_reader.get_or_insert((global, at), access.turn)
-      } else if filled.add((global, at)) {
-        expect (first_reader.get((global, at)) else access.turn) == access.turn
+        _ = first_reader.get_or_insert(byte, access.turn)
+      } else if filled.add(byte) {
+        expect (first_reader.get(byte) else access.turn) == access.turn
       }
     }
   }

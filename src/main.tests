@@ -13,9 +13,10 @@ import ./samples
 fn with_objects(sources: [Str], scene: fn()) {
   scenarios.run(main, autostart: false, () => {
     for index, source in sources {
-      name = Char(u8('a' + index))
-      write_file("{name}.s", source.replace("|", "\n"))
-      expect run_command("asm {name}.s -o {name}.o") == CommandResult {}
+      object = samples.object_name(index)
+      file = object.replace(".o", ".s")
+      write_file(file, source.replace("|", "\n"))
+      expect run_command("asm {file} -o {object}") == CommandResult {}
     }
 
     scene()

@@ -3,6 +3,7 @@
 
 import graph
 import random { Rng }
+import ./samples { object_name }
 
 type Global { name: Text, module: Int, is_blank: Bool }
 
@@ -119,8 +120,6 @@ pub fn Plan.with_rules(take self, seed: Int) -> Plan {
 }
 
 pub fn Plan.order_file(self) -> Text { @rules.join("\n") }
-
-fn object_name(module: Int) -> Text { "{Char(u8('a' + module))}.o" }
 
 // Adds lines of code, and returns the last instruction as a report shows it.
 fn Routine.add(edit self, code: Str) -> Text {

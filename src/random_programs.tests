@@ -252,6 +252,12 @@ fn Scope.unusual_statement(self, edit rng: Rng) -> Text {
 // progress, and then the load or store.
 pub data Access { turn: Int, is_write: Bool, location: Location, path: List<Site> }
 
+pub fn Access.bytes(self) -> List<Location> {
+  List.filled_by(@location.width.bytes, lane => {
+    Location { ..@location, offset: @location.offset + u32(lane), width: :byte }
+  })
+}
+
 // All that can be seen from outside. `memory` is what main finds, if it's reached.
 pub data Behavior {
   output: List<u32> = [],
@@ -328,22 +334,26 @@ pub data Breach { routine: SymbolId, global: SymbolId, offset: u32, gap: u32 }
 
 // The first in a recording, which ignores promises and so goes on past it.
 pub fn Recording.first_breach(self, image: Program) -> Breach? {
-  var stored = Set<(SymbolId, u32)>()
+  var stored = Set<Location>()
   for access in @accesses {
-    Location { global, offset, width } = access.location
+    Location { global, offset, .. } = access.location
     routine = image.startup[access.turn]
     is_trusted = image.checks.promises.any(each => each.entry == routine and each.global == global)
-    for at in offset..offset + width.bytes {
-      if access.is_write { stored.add((global, at)) }
-      is_given =
-        image.checks.filled.any(span => span.global == global and span.start <= at < span.end)
-      if is_trusted and not is_given and not stored.has((global, at)) {
-        return Breach { routine, global, offset, gap: at }
+    for byte in access.bytes() {
+      if access.is_write { stored.add(byte) }
+      if is_trusted and not is_filled_from_start(image, byte) and not stored.has(byte) {
+        return Breach { routine, global, offset, gap: byte.offset }
       }
     }
   }
 
   none
+}
+
+pub fn is_filled_from_start(image: Program, byte: Location) -> Bool {
+  image.checks.filled.any(
+    span => span.global == byte.global and span.start <= byte.offset < span.end
+  )
 }
 
 // How an image that's known to end behaves on the emulator, which checks its promises.

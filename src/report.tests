@@ -173,9 +173,7 @@ fn check_no_stale_byte(linked: Linked, seed: u32) {
   run = random_programs.record(linked.program.in_order(order), linked.main, seed)
   var readers = Map<Location, Set<Int>>()
   for access in run.accesses {
-    Location { global, offset, width } = access.location
-    for at in offset..offset + width.bytes {
-      byte = Location { global, offset: at, width: :byte }
+    for byte in access.bytes() {
       edit earlier = readers.get_or_insert(byte, Set())
       if not access.is_write {
         if not stores[access.turn].overlaps(:exactly(byte)) { earlier.add(access.turn) }
@@ -208,11 +206,11 @@ fn check_no_silent_overwrite(linked: Linked, seed: u32) {
   warnings = warnings_of(link, order)
   footprints = List.filled_by(order.size, routine => Footprint(link.effects, Routine(routine)))
   run = random_programs.record(linked.program.in_order(order), linked.main, seed)
-  var writers = Map<(SymbolId, u32), Set<Routine>>()
+  var writers = Map<Location, Set<Routine>>()
   for write in run.accesses.filter(access => access.is_write) {
-    (late, global, offset) = (order[write.turn], write.location.global, write.location.offset)
-    for at in offset..offset + write.location.width.bytes {
-      edit earlier = writers.get_or_insert((global, at), Set())
+    (late, global) = (order[write.turn], write.location.global)
+    for byte in write.bytes() {
+      edit earlier = writers.get_or_insert(byte, Set())
       if not earlier.add(late) or may_read(footprints[late], global) { continue }
       for early in earlier {
         if expected_turn(linked, early, global) <= expected_turn(linked, late, global) { continue }

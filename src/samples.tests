@@ -4,11 +4,14 @@ import ./assembler
 import ./linker { Linked, Module }
 import ./program { Checks, Program, Promise, Span }
 
-// Links a module for each source. They're called a.o, b.o and so on. A `|` stands for a new line.
+// The modules are called a.o, b.o and so on.
+pub fn object_name(module: Int) -> Text { "{Char(u8('a' + module))}.o" }
+
+// Links a module for each source. A `|` stands for a new line.
 pub fn linked(sources: [Str]) -> Linked {
   linker.link(List.filled_by(sources.size, index => {
     object = assembler.assemble(sources[index].replace("|", "\n"))
-    Module { name: "{Char(u8('a' + index))}.o", object }
+    Module { name: object_name(index), object }
   }))
 }
 

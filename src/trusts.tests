@@ -48,20 +48,14 @@ fn check_no_unnoticed_read(linked: Linked, seed: u32) {
 
   recording = random_programs.record(images.plain, linked.main, seed)
   if recording.is_cut_off() { return }
-  var first_writers = Map<(SymbolId, u32), Int>()
+  var first_writers = Map<Location, Int>()
   for write in recording.accesses.filter(access => access.is_write) {
-    Location { global, offset, width } = write.location
-    for at in offset..offset + width.bytes {
-      _ = first_writers.get_or_insert((global, at), write.turn)
-    }
+    for byte in write.bytes() { _ = first_writers.get_or_insert(byte, write.turn) }
   }
 
   early_read = recording.accesses.first_where(access => {
-    Location { global, offset, width } = access.location
-    writers =
-      List.filled_by(width.bytes, lane => copy first_writers.get((global, offset + u32(lane))))
-    linked.program.global(global).is_blank
-      and writers.any(writer => writer is some(turn) and turn > access.turn)
+    linked.program.global(access.location.global).is_blank
+      and access.bytes().any(byte => first_writers.get(byte) is some(turn) and turn > access.turn)
   })
 
   (behavior, breach) = random_programs.run_checked(images.plain, linked.main, seed)
@@ -70,10 +64,8 @@ fn check_no_unnoticed_read(linked: Linked, seed: u32) {
     or (breach is some(found)
       and early_read is some(early)
       and images.plain.startup[..early.turn + 1].has(found.routine))
-  for (global, at), _ in first_writers {
-    expect not images.plain.checks.filled.any(
-      span => span.global == global and span.start <= at < span.end
-    )
+  for byte, _ in first_writers {
+    expect not random_programs.is_filled_from_start(images.plain, byte)
   }
 }
 
