@@ -2,13 +2,7 @@
 # Links large programs whose shapes would expose a quadratic step or a deep recursion in $PROGRAM.
 set -eu
 
-count=100000
-
-# Assembles what an awk program prints. A `|` stands for a new line, and n is the count.
-generate() {
-  awk -v n=$count "BEGIN { $2 }" | tr '|' '\n' > "$1.s"
-  "$PROGRAM" asm "$1.s" -o "$1.o"
-}
+. "$(dirname "$0")/generate.sh"
 
 # Links $1.o, and then the object $3 if there is one.
 expect_output() {

@@ -2,15 +2,7 @@
 # Links large programs with order files whose shapes would expose a quadratic step in $PROGRAM.
 set -eu
 
-count=100000
-
-# Prints an awk program's lines. A `|` stands for a new line, and n is the count.
-lines() { awk -v n=$count "BEGIN { $1 }" | tr '|' '\n'; }
-
-generate() {
-  lines "$2" > "$1.s"
-  "$PROGRAM" asm "$1.s" -o "$1.o"
-}
+. "$(dirname "$0")/generate.sh"
 
 # Links the arguments after $3 by the rules in $1. The image has to print $2, after $3 warnings.
 expect_output() {
