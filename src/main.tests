@@ -1,4 +1,5 @@
-// These tests run the real main on a simulated machine.
+// These tests run the real main on a simulated machine. This file has their helpers, and the tests
+// of each command's plain use. The others are in commands/, with a file for each subject.
 
 import crc
 import random
@@ -7,10 +8,10 @@ import server/scenarios {
 }
 import ./planned_programs { Plan }
 import ./random_programs
-import ./samples
+import ./samples { echo, has_y, log_level, needs_y, parser_and_two_writers }
 
 // Assembles the sources into a.o, b.o and so on, and then runs a test's commands.
-fn with_objects(sources: [Str], scene: fn()) {
+pub fn with_objects(sources: [Str], scene: fn()) {
   scenarios.run(main, autostart: false, () => {
     for index, source in sources {
       object = samples.object_name(index)
@@ -23,16 +24,23 @@ fn with_objects(sources: [Str], scene: fn()) {
   })
 }
 
-fn refusal(exit_code: u8, message: Str) -> CommandResult {
+// Links with an order file, in which a `|` stands for a new line.
+pub fn link_with(rules: Str, arguments: Str = "a.o") -> CommandResult {
+  write_file("order", rules.replace("|", "\n"))
+  run_command("link {arguments} --order order -o image")
+}
+
+pub fn refusal(exit_code: u8, message: Str) -> CommandResult {
   CommandResult { exit_code, stderr: "preinit: {message}\n" }
 }
 
-fn warning(message: Str) -> CommandResult {
+pub fn warning(message: Str) -> CommandResult {
   CommandResult { stderr: "preinit: warning: {message}\n" }
 }
 
-const echo =
-  "blank x 4 | startup setup | in r0 | store [x], r0 | pub func main | load r0, [x] | out r0"
+pub fn fault(printed: Str, message: Str) -> CommandResult {
+  CommandResult { ..refusal(3, "fault at {message}"), stdout: printed }
+}
 
 test "assemble, link and run" with scenarios {
   with_objects([echo], () => {
@@ -68,11 +76,6 @@ test "each refusal has a message and an exit code" with scenarios {
 test "an image is written whole or not at all" with scenarios {
   with_objects([echo], () => check_all_or_nothing("link a.o -o image"))
 }
-
-const needs_y =
-  "pub blank x 4 | startup make_x | call get_y | store [x], r0 | out r0 | pub func main"
-
-const has_y = "blank y 4 | pub func get_y | load r0, [y] | startup make_y"
 
 test "an early read is explained and put right" with scenarios {
   with_objects([needs_y, "{has_y} | in r1 | store [y], r1"], () => {
@@ -399,16 +402,6 @@ test "a conditional update keeps its place, with no warning" with scenarios {
   })
 }
 
-// Both writers need the parser's result, and `second` runs first.
-const parser_and_two_writers = """
-  blank setting 4 | blank ready 4 | pub func main
-  startup parse | load r0, [level] | store [setting], 9
-  startup first | load r0, [ready] | store [level], r0
-  startup second | load r0, [setting] | store [level], r0 | store [ready], 1
-  """
-
-const log_level = "pub blank level 4 | startup default_level | store [level], 1"
-
 test "a reader is warned of just the first update that it may miss" with scenarios {
   with_objects([parser_and_two_writers, log_level], () => {
     expect run_command("link a.o b.o -o image") == warning("""
@@ -538,101 +531,6 @@ test "an image's private names are told apart" with scenarios {
   })
 }
 
-// Links with an order file, in which a `|` stands for a new line.
-fn link_with(rules: Str, arguments: Str = "a.o") -> CommandResult {
-  write_file("order", rules.replace("|", "\n"))
-  run_command("link {arguments} --order order -o image")
-}
-
-const printers = "startup s | out 1 | startup t | out 2 | startup u | out 3 | pub func main"
-
-test "an after line holds a routine back, and ties follow link order" with scenarios {
-  with_objects([printers, "startup s | out 4"], () => {
-    expect link_with("; why | a.o:s after b.o:s | a.o:s after u", "a.o b.o --explain").stdout
-      .contains("""
-        4. s (a.o)
-          waits for s (order:2: a.o:s after b.o:s)
-          waits for u (order:3: a.o:s after u)
-        """)
-    expect run_command("run image") == CommandResult { stdout: "2\n3\n4\n1\n" }
-  })
-}
-
-test "a cycle shows each after line in place of instructions" with scenarios {
-  with_objects([needs_y, "{has_y} | store [y], 6 | startup other"], () => {
-    expect link_with("other after make_x | | make_y after other", "a.o b.o") == refusal(1, """
-      the startup routines can't be ordered
-      circular reads: make_x -> make_y -> other -> make_x
-        make_x reads y, which make_y initializes
-          read   a.o: make_x+0: call get_y
-                 b.o: get_y+0: load r0, [y]
-          write  b.o: make_y+0: store [y], 6
-        order:3: make_y after other
-        order:1: other after make_x
-      """)
-    expect link_with("other after make_y | make_y after other", "a.o b.o").stderr
-      .ends_with("make_y\n  order:2: make_y after other\n  order:1: other after make_y\n")
-    expect read_file_bytes("image") is none
-  })
-}
-
-test "a wait for an update gives way to an after line" with scenarios {
-  app = "startup apply | store [level], 2 | startup show | load r0, [level] | out r0"
-  with_objects([log_level, "{app} | pub func main"], () => {
-    expect link_with("apply after show", "a.o b.o") == CommandResult {}
-    expect run_command("run image") == CommandResult { stdout: "1\n" }
-  })
-}
-
-test "an after line silences a missed update for just its own pair" with scenarios {
-  with_objects([parser_and_two_writers, log_level], () => {
-    expect link_with("second after parse | first after second", "a.o b.o") == warning("""
-      parse reads level before first writes it, and may miss the update
-          read   a.o: parse+0: load r0, [level]
-          write  a.o: first+1: store [level], r0
-      """)
-    expect link_with("second after parse | first after second | first after parse", "a.o b.o")
-      == CommandResult {}
-  })
-}
-
-test "an after line silences an undone write for just its own pair" with scenarios {
-  (also, verb) = each(("", "initializes"), ("| store [x+4], 3", "overwrites"))
-  home = "pub blank x 8 | startup s | store [x], 1 | startup t | store [x], 2 | pub func main"
-  with_objects(["startup tweak | store [x], 3 {also}", home], () => {
-    (silenced, other, value) = each(("s", "t", 2), ("t", "s", 1))
-    expect link_with("{silenced} after tweak", "a.o b.o") == warning("""
-      tweak writes x before {other} {verb} it
-          write  a.o: tweak+0: store [x], 3
-          write  b.o: {other}+0: store [x], {value}
-      """)
-    expect link_with("s after tweak | t after tweak", "a.o b.o") == CommandResult {}
-  })
-}
-
-test "an order file that's wrong, unreadable or the output is refused" with scenarios {
-  with_objects([printers], () => {
-    expect link_with("s after t | s after v") == refusal(1, "order:2: v isn't defined")
-    expect run_command("link a.o --order gone -o image")
-      == refusal(2, "gone: no such file or folder")
-    expect read_file_bytes("image") is none
-    expect run_command("link a.o --order order -o ./order")
-      == refusal(2, "./order is an input, so it can't be the output")
-    expect read_file("order") == "s after t \n s after v"
-  })
-}
-
-test "a second order file adds to the first" with scenarios {
-  with_objects([printers], () => {
-    write_file("a.order", "s after t\n")
-    write_file("b.order", "t after u\n")
-    expect run_command("link a.o --order a.order --order b.order -o image") == CommandResult {}
-    expect run_command("run image") == CommandResult { stdout: "3\n2\n1\n" }
-    expect run_command("link a.o --order missing.order --order b.order -o other")
-      == refusal(2, "missing.order: no such file or folder")
-  })
-}
-
 test "copies, fields, polling loops and two order files all work in one program" with scenarios {
   core = """
     pub blank uart 8
@@ -673,22 +571,6 @@ test "copies, fields, polling loops and two order files all work in one program"
   })
 }
 
-test "an image's checks are listed, and a fault says which promise was broken" with scenarios {
-  with_objects([], () => {
-    image = samples.checked("startup s | out 1 | call f | func f | load r0, [x+8] | pub func main")
-    write_file("image", binary.encode(:image, image))
-    expect run_command("dump image").stdout.ends_with("""
-      ; startup 1: s
-      ; checked while s starts up: s trusts x
-      ; filled from the start: x, bytes 8 to 10
-
-      """)
-    message =
-      "fault at f+0: load r0, [x+8]: s trusts x, but loads offset 8 before byte 11 is filled"
-    expect run_command("run image") == CommandResult { ..refusal(3, message), stdout: "1\n" }
-  })
-}
-
 test "damaged checks are refused, or else listed and run" (distance: u8, byte: u8) with scenarios {
   image = samples.checked("startup s | loadb r0, [x+8] | pub func main")
   var body = copy binary.encode(:image, image)[8..]
@@ -697,278 +579,6 @@ test "damaged checks are refused, or else listed and run" (distance: u8, byte: u
     write_file("image", concat(["PII1", crc.crc32(0, body).le_bytes(), body]))
     (listed, ran) = (run_command("dump image"), run_command("run image"))
     expect (listed.exit_code, ran.exit_code) is (1, 1) | (0, 0) | (0, 3)
-  })
-}
-
-const console_heap_and_logger = """
-  startup init | out 1
-  blank heap 64 | blank top 4 | startup heap_init | store [top], heap
-  pub func alloc | load r1, [top] | add r2, r1, r0 | store [top], r2 | set r0, r1
-  pub blank port 4 | startup default_port | store [port], 80
-  pub func log | jz r0, plain | load r1, [clock] | out r1 | plain: | out 7
-  """
-
-const three_false_cycles = """
-  startup init | out 2
-  startup override | store [port], 9
-  blank memory 4 | startup probe | in r0 | call log, 1 | store [memory], 64
-  pub blank clock 4 | startup start_clock | load r0, [memory] | store [clock], r0
-  blank cfg 8 | blank size 4
-  startup sizing | in r1 | load r0, [cfg+r1] | add r0, r0, 8 | store [size], r0
-  startup late | load r0, [size] | store [cfg+4], r0
-  startup early | store [cfg], 0
-  blank first 4 | startup user1 | set r0, 8 | call alloc, 1
-  store [r0], 5 | load r1, [r0] | store [first], r1
-  blank second 4 | startup user2 | set r0, 8 | call alloc, 1
-  store [r0], 6 | load r1, [r0] | store [second], r1
-  pub func main | load r0, [port] | out r0 | load r0, [clock] | out r0 | load r0, [cfg+4] | out r0
-  load r0, [first] | out r0 | load r0, [second] | out r0
-  """
-
-const cures = "probe trusts clock  ; It logs without the time. | sizing trusts cfg | * trusts heap"
-
-fn fault(printed: Str, message: Str) -> CommandResult {
-  CommandResult { ..refusal(3, "fault at {message}"), stdout: printed }
-}
-
-test "a logger's rare path, a record's fields and a heap are linked on trust" with scenarios {
-  with_objects([three_false_cycles, console_heap_and_logger], () => {
-    rules = "a.o:init after b.o:init | override after default_port | {cures}"
-    expect link_with(rules, each("a.o b.o", "a.o b.o --no-preload")) == CommandResult {}
-    expect run_command("run image -i 0 -i 0")
-      == CommandResult { stdout: "7\n1\n2\n9\n64\n8\n5\n6\n" }
-    expect run_command("run image -i 1 -i 0") == fault(
-      "",
-      "log+1: load r1, [clock]: probe trusts clock, but loads offset 0 before byte 0 is filled",
-    )
-    expect run_command("run image -i 0 -i 4") == fault(
-      "7\n",
-      "sizing+1: load r0, [cfg+r1]: sizing trusts cfg, but loads offset 4 before byte 4 is filled",
-    )
-  })
-}
-
-test "an untrue promise links, and faults" with scenarios {
-  with_objects([three_false_cycles, console_heap_and_logger], () => {
-    rules = "probe trusts clock | late trusts size | * trusts heap"
-    expect link_with(rules, each("a.o b.o", "a.o b.o --no-preload")).exit_code == 0
-    expect run_command("run image -i 0 -i 0") == fault(
-      "2\n7\n",
-      "late+0: load r0, [size]: late trusts size, but loads offset 0 before byte 0 is filled",
-    )
-  })
-}
-
-test "trust doesn't drop an after line" with scenarios {
-  with_objects([three_false_cycles, console_heap_and_logger], () => {
-    linking = link_with("{cures} | probe after start_clock", "a.o b.o")
-    expect linking.exit_code == 1 and read_file_bytes("image") is none
-    expect linking.stderr.contains("probe\n  order:4: probe after start_clock\n")
-  })
-}
-
-test "the explanation lists each check, even one that preloading has done" with scenarios {
-  with_objects([three_false_cycles, console_heap_and_logger], () => {
-    explained = link_with(cures, "a.o b.o --explain").stdout
-    expect explained.lines().filter(line => line.starts_with("  checked")) == [
-      "  checked for clock (order:1: probe trusts clock)",
-      "  checked for cfg (order:2: sizing trusts cfg)",
-      "  checked for heap (order:3: * trusts heap)",
-      "  checked for heap (order:3: * trusts heap)",
-    ]
-
-    listed = run_command("dump image").stdout
-    expect listed.contains("data heap 64 = 5, 0, 6\n") and listed.ends_with("""
-      ; checked while probe starts up: probe trusts clock
-      ; checked while sizing starts up: sizing trusts cfg
-      ; filled from the start: cfg, bytes 0 to 3
-
-      """)
-  })
-}
-
-test "a trusts line that drops no wait gets a warning, and changes nothing" with scenarios {
-  with_objects([needs_y, "{has_y} | store [y], 6"], () => {
-    expect run_command("link a.o b.o -o plain") == CommandResult {}
-    expect link_with("make_x trusts y | * trusts x", "a.o b.o") == warning("""
-      order:1: make_x trusts y, but that drops no wait
-      preinit: warning: order:2: * trusts x, but that drops no wait
-      """)
-    expect read_file_bytes("image") == read_file_bytes("plain")
-    expect link_with("make_y trusts y | make_y after make_x", "a.o b.o").stderr.starts_with("""
-      preinit: warning: order:1: make_y trusts y, but that drops no wait
-      preinit: the startup routines can't be ordered
-      """)
-  })
-}
-
-test "a data byte is filled from the start unless a startup routine may write it" with scenarios {
-  (store, filled) = each(("storeb [x+5], 1", [0, 4, 6]), ("storeb [x+r1], 1", [9, 9, 9]))
-  reader = "startup s | in r0 | loadb r0, [x+r0] | out r0"
-  writer = "startup t | in r1 | {store} | pub func main | store [x], 1"
-  with_objects(["data x = 7, 0x070707 | {reader} | {writer}"], () => {
-    expect link_with("s trusts x | t after s", each("a.o", "a.o --no-preload")) == CommandResult {}
-    for offset in [0, 4, 5, 6] {
-      ran = run_command("run image -i {offset} -i 0")
-      expect (ran.exit_code, ran.stdout) == if filled.has(offset) { (0, "7\n") } else { (3, "") }
-    }
-  })
-}
-
-const two_settings = "pub data b = 1 | pub data a 4 | pub data unmarked = 3 | pub func main"
-
-test "settings are listed once each, in link order" with scenarios {
-  with_objects(["data a = 5 | pub data c = -1", two_settings], () => {
-    marks = "--setting a --setting c --setting b --setting a {each("", "--no-preload")}"
-    expect run_command("link a.o b.o -o image {marks}") == CommandResult {}
-    expect run_command("dump image").stdout == """
-      data a.0 4 = 5
-      pub data c 4 = 4294967295
-      pub data b 4 = 1
-      pub data a 4
-      pub data unmarked 4 = 3
-      pub func main
-      ; setting c
-      ; setting b
-      ; setting a
-
-      """
-  })
-}
-
-test "only a public data word that holds a number can be marked" with scenarios {
-  others = """
-    data private = 1 | pub blank unfilled 4 | pub data pair = 1, 2 | pub data padded 8 = 1
-    pub data pointer = pair | pub startup setup | store [unfilled], 1
-    """
-  with_objects([two_settings, others], () => {
-    for name in ["private", "unfilled", "pair", "padded", "pointer", "setup", "main", "gone", ""] {
-      expect run_command("link a.o b.o -o image --setting a --setting={name}") == refusal(
-        1,
-        "--setting: '{name}' isn't a public data global of one word that holds a number",
-      )
-      expect read_file_bytes("image") is none
-    }
-  })
-}
-
-test "setup that loads or stores a setting is kept, and the rest is preloaded" with scenarios {
-  setup = """
-    blank x 12 | startup s | load r0, [a] | store [x], r0 | call f | store [b], 2
-    load r1, [unmarked] | store [x+4], r1 | store [x+8], a | func f | loadb r0, [b+3]
-    """
-  with_objects([two_settings, setup], () => {
-    expect run_command("link a.o b.o -o image --setting a --setting b --explain").stdout == """
-      1. s (b.o)
-        reads b, a, unmarked
-        writes b, x
-        preloaded 2 stores into x
-        kept s+1: store [x], r0 (needs a value from run time)
-        kept s+2: call f (b is a setting)
-        kept s+3: store [b], 2 (b is a setting)
-        4 instructions left
-
-      """
-    expect run_command("dump image").stdout.contains("data x 12 = 0, 3, a\n")
-  })
-}
-
-test "marking changes neither the order nor the warnings" with scenarios {
-  level = "pub data level = 0 | startup default_level | store [level], 1"
-  with_objects([parser_and_two_writers, level], () => {
-    plain = run_command("link a.o b.o -o plain --no-preload --explain")
-    expect plain.stderr.count("warning") == 2 and plain.stdout.starts_with("1. default_level")
-    expect run_command("link a.o b.o -o image --no-preload --explain --setting level") == plain
-    expect run_command("dump image").stdout == "{run_command("dump plain").stdout}; setting level\n"
-    expect run_command("link a.o b.o -o image --setting level").stderr == plain.stderr
-  })
-}
-
-const board = """
-  pub data serial = 100 | pub data channel = 7 | pub data revision = 3 | pub data pins = 1, 2
-  blank limit 4 | startup set_limit | store [limit], 50
-  pub func main | load r0, [serial] | out r0 | load r0, [channel] | out r0
-  load r0, [revision] | out r0 | load r0, [limit] | out r0
-  """
-
-test "one image runs with different settings, and stays as it was" with scenarios {
-  with_objects([board], () => {
-    expect run_command("link a.o --setting serial --setting channel --setting serial -o image")
-      == CommandResult {}
-    linked = read_file_bytes("image")
-    expect run_command("run image --set channel=0 --set serial=4294967295 --steps")
-      == CommandResult { stdout: "4294967295\n0\n3\n50\n", stderr: "startup took 0 steps\n" }
-    expect run_command("run image --set channel=9") == CommandResult { stdout: "100\n9\n3\n50\n" }
-    expect run_command("run image") == CommandResult { stdout: "100\n7\n3\n50\n" }
-    expect read_file_bytes("image") == linked
-    expect run_command("link a.o --setting pins -o pins")
-      == refusal(1, "--setting: 'pins' isn't a public data global of one word that holds a number")
-  })
-}
-
-test "a wrong --set is refused before anything runs" with scenarios {
-  with_objects([board, "startup greet | out 1"], () => {
-    expect run_command("link a.o b.o --setting serial --setting channel -o image")
-      == CommandResult {}
-    for name in ["revision", "limit", "main", "gone", ""] {
-      expect run_command("run image --set serial=1 --set {name}=4")
-        == refusal(2, "--set: '{name}' isn't one of the image's settings")
-    }
-
-    for again in [1, 2] {
-      expect run_command("run image --set serial=1 --set channel=1 --set serial={again}")
-        == refusal(2, "--set: 'serial' is set twice")
-    }
-
-    for rest in ["", "=", "=4294967296", "=1=2", "=serial"] {
-      expect run_command("run image --set channel{rest}")
-        == refusal(2, "--set: 'channel' needs = and a number from 0 to 4294967295")
-    }
-
-    expect run_command("link a.o b.o -o plain") == CommandResult {}
-    expect run_command("run plain --set serial=1")
-      == refusal(2, "--set: 'serial' isn't one of the image's settings")
-  })
-}
-
-test "a setting's number is written as for -i" with scenarios {
-  show = "pub data n 4 | pub func main | load r0, [n] | in r1 | add r0, r0, r1 | out r0"
-  with_objects([show], () => {
-    expect run_command("link a.o --setting n -o image") == CommandResult {}
-    for sign in ["", "+", "-", "+-"] {
-      for digits in ["", "0", "007", "4294967295", "4294967296", "0x10", "1_0", "1e3", "5.0"] {
-        set = run_command("run image --set n={sign}{digits} -i 0")
-        given = run_command("run image --input={sign}{digits}")
-        expect (set.exit_code, set.stdout) == (given.exit_code, given.stdout)
-      }
-    }
-  })
-}
-
-test "startup finds the number that was set, and may replace it" with scenarios {
-  setup = """
-    pub data serial = 100 | pub data mode = 1 | data pointer = serial | blank address 4
-    startup derive | load r0, [pointer] | load r0, [r0] | add r0, r0, 1 | store [address], r0
-    startup force | storeb [mode], 1
-    pub func main | load r0, [address] | out r0 | load r0, [mode] | out r0
-    """
-  with_objects(["data serial = 5 | startup own | load r0, [serial] | out r0", setup], () => {
-    marks = "--setting serial --setting mode {each("", "--no-preload")}"
-    expect run_command("link a.o b.o -o image {marks}") == CommandResult {}
-    expect run_command("run image") == CommandResult { stdout: "5\n101\n1\n" }
-    expect run_command("run image --set serial=7 --set mode=515")
-      == CommandResult { stdout: "5\n8\n513\n" }
-  })
-}
-
-test "a number that's set is filled just where its source's value would be" with scenarios {
-  routines = "startup s | in r0 | loadb r0, [x+r0] | out r0 | startup t | storeb [x], 1"
-  with_objects(["pub data x = 7 | {routines} | pub func main"], () => {
-    expect link_with("s trusts x | t after s", "a.o --setting x {each("", "--no-preload")}")
-      == CommandResult {}
-    expect run_command("run image --set x=515 -i 1") == CommandResult { stdout: "2\n" }
-    expect run_command("run image --set x=515 -i 0")
-      == fault("", "s+1: loadb r0, [x+r0]: s trusts x, but loads offset 0 before byte 0 is filled")
   })
 }
 
@@ -1022,71 +632,6 @@ test "a planned program gets its plan's order, or a report of its cycles' own in
     } else {
       expect plain.exit_code == 0 and fast == plain
     }
-  })
-}
-
-test "repeats and the order of lines don't change an image" (seed: u32) with scenarios {
-  plan = Plan.crowded(seed).with_rules(seed)
-  (sources, objects) = (plan.sources(), plan.object_names().join(" "))
-  rules = plan.order_file()
-  with_objects(sources.map(source => source[..]), () => {
-    exit_code = link_with(rules, objects).exit_code
-    image = read_file_bytes("image")
-    expect link_with("{rules.lines().reversed().join("|")}|{rules}", objects).exit_code == exit_code
-    expect read_file_bytes("image") == image
-  })
-}
-
-test "order files act as one file of all their lines, and each line is cited by its own" (seed: u32)
-    with scenarios {
-  plan = Plan.crowded(seed).with_rules(seed)
-  (sources, rules) = (plan.sources(), plan.order_file())
-  arguments = "{plan.object_names().join(" ")} --no-preload --explain"
-  with_objects(sources.map(source => source[..]), () => {
-    var expected = link_with(rules, arguments), rng = random.stream(seed, 3)
-    var files: List<List<Text>> = [[]], options = ""
-    for at, line in rules.lines() {
-      while rng.chance(0.4) { files.push([]) }
-      last = files.size - 1
-      files[last].push(line)
-      (whole, own) = ("order:{at + 1}:", "part{last}:{files[last].size}:")
-      expected.stdout = expected.stdout.replace(whole, own)
-      expected.stderr = expected.stderr.replace(whole, own)
-    }
-
-    for at, lines in files {
-      write_file("part{at}", lines.join("\n"))
-      options.add(" --order part{at}")
-    }
-
-    expect run_command("link {arguments} {options} -o parts") == expected
-    expect read_file_bytes("parts") == read_file_bytes("image")
-    if expected.exit_code != 0 { return }
-    listed = run_command("dump parts").stdout
-    order = (listed.cut_text("; startup ").1 else "").words().list()
-    for line in rules.lines() {
-      [late, "after", early] = line.words().list() else continue
-      expect order.first_where(name => name == late or name == early) == early
-    }
-  })
-}
-
-test "any order file that's unreadable or the output exits with 2, whatever the others say"
-    with scenarios {
-  with_objects([printers], () => {
-    write_file("good", "s after t")
-    write_file("wrong", "\ns after v")
-    write_file("out", "t after u")
-    (file, problem) = each(
-      ("good", refusal(1, "wrong:2: v isn't defined")),
-      ("gone", refusal(2, "gone: no such file or folder")),
-      ("out", refusal(2, "out is an input, so it can't be the output")),
-    )
-
-    var files: List<Text> = ["wrong", "good"]
-    files.insert(each(0..3), file)
-    expect run_command("link a.o --order {files.join(" --order ")} -o out") == problem
-    expect read_file("out") == "t after u"
   })
 }
 

@@ -50,3 +50,21 @@ pub const every_form = """
   ; elsewhere is external
 
   """
+
+pub const echo =
+  "blank x 4 | startup setup | in r0 | store [x], r0 | pub func main | load r0, [x] | out r0"
+
+pub const needs_y =
+  "pub blank x 4 | startup make_x | call get_y | store [x], r0 | out r0 | pub func main"
+
+pub const has_y = "blank y 4 | pub func get_y | load r0, [y] | startup make_y"
+
+// Both writers need the parser's result, and `second` runs first.
+pub const parser_and_two_writers = """
+  blank setting 4 | blank ready 4 | pub func main
+  startup parse | load r0, [level] | store [setting], 9
+  startup first | load r0, [ready] | store [level], r0
+  startup second | load r0, [setting] | store [level], r0 | store [ready], 1
+  """
+
+pub const log_level = "pub blank level 4 | startup default_level | store [level], 1"
