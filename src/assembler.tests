@@ -12,12 +12,12 @@ test "every form is listed as it was written" {
   expect listed("") == ""
 }
 
-test "comments, spacing and other ways to write a number" {
+test "comments, spacing and other ways to write a number are accepted" {
   expect listed("\tdata\tx = 0x10 , -1,x + 4 ; three words\r\n\nfunc f\nload r0,[ x + -4 ]")
     == "data x 12 = 16, 4294967295, x+4\nfunc f\n  load r0, [x+4294967292]\n"
 }
 
-test "mistakes in declarations" {
+test "a mistake in a declaration is reported with its line" {
   expect complaint("\nret") == "2: expected data, blank, func or startup"
   expect complaint("blank x 4\nret") == "2: expected data, blank, func or startup"
   expect complaint("func f\nblank f 4") == "2: f is defined twice"
@@ -30,7 +30,7 @@ test "mistakes in declarations" {
   expect complaint("data x = 4294967296") == "1: expected a 32-bit number, but found '4294967296'"
 }
 
-test "mistakes in code" {
+test "a mistake in a function's code is reported with its line" {
   expect complaint("func f\nfly r1") == "2: expected an instruction, but found 'fly r1'"
   expect complaint("func f\nout r16") == "2: expected a register from r0 to r15, but found 'r16'"
   expect complaint("func f\nload r1, x") == "2: expected an address in brackets, but found 'x'"

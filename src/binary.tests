@@ -5,7 +5,7 @@ import ./samples
 
 fn sample() -> Program { assembler.assemble(samples.every_form) }
 
-test "the layout, worked by hand" {
+test "a file's bytes are the ones that were worked out by hand" {
   object = assembler.assemble("pub data x = 300\nstartup f\nstore [x+r2], 1")
   expect encode(:object, object)[header_size..] == concat([
     [2, 1, 'x', 1, 3, 1, 1, 16, 0xac, 2],

@@ -128,7 +128,7 @@ test "layout doesn't change what's sure, even of a routine that runs out of step
   random_programs.for_each(seed, check_layout)
 }
 
-test "nor does it by changing which arguments are forgotten" {
+test "layout doesn't change what's sure by changing which arguments are forgotten" {
   check_layout(random_programs.varied(159353), 159353)
 }
 

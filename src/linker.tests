@@ -30,7 +30,7 @@ test "every kind of operand is relocated" {
     == "pub blank elsewhere 4\npub func main\n{samples.every_form}"
 }
 
-test "what can't be linked" {
+test "a name that's missing or defined twice, or too much memory, stops a link" {
   expect linked(["pub func main", "pub func main"]) fails Error.defined_twice("main", "a.o", "b.o")
   expect linked(["pub func main\ncall f", "func f"]) fails Error.undefined("f", "a.o")
   expect linked([each("", "func main", "pub blank main 4")]) fails Error.no_main

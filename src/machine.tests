@@ -8,7 +8,7 @@ fn printed(body: Str, input: [u32] = []) -> List<u32> {
   output
 }
 
-test "input, loops and branches" {
+test "a program can read input, loop and branch" {
   expect printed("in r1 | again: | out r1 | sub r1, r1, 1 | jnz r1, again", [3]) == [3, 2, 1]
   expect printed("set r1, x | jz r1, end | out 1 | jump end | out 2 | end:") == [1]
 }
@@ -36,7 +36,7 @@ test "a callee gets just its arguments, and changes just r0" {
     == [5, 0, 7, 6]
 }
 
-test "each fault" {
+test "each kind of fault stops the machine" {
   expect printed("out 1 | load r0, [0]") fails Crash {
     fault: :not_a_global,
     site: Site { function: 1, at: 1 },

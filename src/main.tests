@@ -36,7 +36,7 @@ pub fn fault(printed: Str, message: Str) -> CommandResult {
   CommandResult { ..refusal(3, "fault at {message}"), stdout: printed }
 }
 
-test "assemble, link and run" with scenarios {
+test "a source can be assembled, linked and run" with scenarios {
   with_objects([echo], () => {
     expect run_command("link a.o -o image") == CommandResult {}
     expect run_command("run image -i 42 --steps")

@@ -37,7 +37,7 @@ test "a star stands for every routine, but a routine's own line is cited first" 
   expect rules.trusts_line(0, 3) == "f:1: * trusts a.o:own" and rules.trusts_line(0, 8) is none
 }
 
-test "a malformed line" {
+test "a malformed line of an order file is refused" {
   line = each(
     "last",
     "last after",
@@ -55,7 +55,7 @@ test "a malformed line" {
   expect mistake("\n{line}") == "2: expected 'A after B' or 'A trusts G', but found '{line}'"
 }
 
-test "a name that's unknown, ambiguous or of the wrong kind" {
+test "a name that's unknown, ambiguous or of the wrong kind is refused" {
   expect mistake("last after nothing") == "1: nothing isn't defined"
   expect mistake("a.o:last after after") == "1: a.o:last isn't defined"
   expect mistake("last after my libs/c:b.o:main") == "1: my libs/c:b.o:main isn't defined"
@@ -73,7 +73,7 @@ test "a routine can't run after itself, however it's written" {
   expect mistake("after after {each("after", "a.o:after")}") == "1: after can't run after itself"
 }
 
-test "any text is read or refused" (text: Text) {
+test "any text is read as an order file, or refused" (text: Text) {
   _ = parsed(text) catch Error(e) {
     expect 1 <= e.line_number <= text.lines().size
     return

@@ -56,13 +56,15 @@ test "where many routines write one global, the order and the warnings are the p
   for offset in 0..10 { check_plan(Plan.crowded(10 * Int(seed) + offset)) }
 }
 
-test "so they are with an order file" (seed: u32) {
+test "with an order file, the order, the checks and the warnings are the plan's" (seed: u32) {
   for own_seed in 10 * Int(seed)..10 * Int(seed) + 10 {
     check_plan(Plan.crowded(own_seed).with_rules(own_seed))
   }
 }
 
-test "so they are if a store may go to either of two globals" (seed: u32) {
+test "where a store may go to either of two globals, the order and the warnings are the plan's" (
+  seed: u32,
+) {
   for own_seed in 10 * Int(seed)..10 * Int(seed) + 10 {
     plan = Plan.crowded(own_seed, is_vague: true)
     check_plan(if own_seed % 2 == 0 { plan } else { plan.with_rules(own_seed) })
@@ -196,7 +198,7 @@ test "in a real run, a routine sees each write to a byte that it only reads, or 
   random_programs.for_each(seed, check_no_stale_byte)
 }
 
-test "these random programs have a stale read unless the waits go by byte" {
+test "programs that once had a stale read see each write to a byte that they only read" {
   random_programs.for_each(583732517, check_no_stale_byte)
 }
 

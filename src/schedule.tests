@@ -87,7 +87,9 @@ test "the order is the plain version's, or else each cycle is real" (pairs: Pair
   check_against_plain(routine_count, barriers_of(pairs))
 }
 
-test "the same holds for up to 80 routines" (seed: u32) {
+test "for up to 80 routines, the order is the plain version's, or else each cycle is real" (
+  seed: u32,
+) {
   var rng = random.new(seed)
   routines = List.filled_by(4 + rng.below(77), at => Routine(at))
   barriers = List.filled_by(rng.below(routines.size), at => {

@@ -2,7 +2,7 @@ fn on_numbers(operator: Operator, a: u32, b: u32) -> u32 {
   compute(operator, Word { bits: a }, Word { bits: b }).bits
 }
 
-test "each operator" {
+test "each operator gives its answer" {
   expect Operator.all.map(operator => on_numbers(operator, 14, 3))
     == [17, 11, 42, 4, 2, 2, 15, 13, 112, 1, 0, 0]
   expect on_numbers(:eq, 3, 3) == 1 and on_numbers(:lt, 2, 3) == 1 and on_numbers(:lt, 3, 3) == 0

@@ -22,7 +22,7 @@ test "an override that its initializer would undo gets a warning" with scenarios
   })
 }
 
-test "the warning is for an override before the last initializer, and not for other bytes"
+test "an override before the last initializer gets a warning, and a write to other bytes doesn't"
     with scenarios {
   home = """
     pub blank x 12 | pub func main | startup early | store [x], 1
@@ -38,7 +38,7 @@ test "the warning is for an override before the last initializer, and not for ot
   })
 }
 
-test "if the last initializer writes other bytes, a second warning shows the real clash"
+test "an override gets a second warning if the first names an initializer of other bytes"
     with scenarios {
   home = "pub blank x 8 | startup low | store [x], 1 | startup high | store [x+4], 1"
   with_objects(["startup tweak | storeb [x+3], 2 | pub func main", home], () => {

@@ -73,7 +73,8 @@ test "a routine that writes one field waits for an override of another" with sce
   })
 }
 
-test "if the override needs its result, it's warned by that field's instructions" with scenarios {
+test "a routine that misses an override of one field is shown that field's load and store"
+    with scenarios {
   override = "startup board | load r0, [ready] | store [uart+4], 0 | store [uart], 115200"
   with_objects([uart, "{driver} | out r0 | store [ready], 1 | blank ready 4 | {override}"], () => {
     expect run_command("link a.o b.o -o image") == warning("""
