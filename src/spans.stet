@@ -90,8 +90,6 @@ pub fn ByteSet.covers(self, span: Span) -> Bool {
     or (@run_from(span.global, span.end) is some(run) and run.start <= span.start)
 }
 
-pub fn ByteSet.has_any_of(self, global: SymbolId) -> Bool { @run_from(global, 0) is not none }
-
 pub fn ByteSet.overlaps(self, span: Span) -> Bool { @first_byte_in(span) is not none }
 
 pub fn ByteSet.first_byte_in(self, span: Span) -> Span? {
