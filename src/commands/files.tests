@@ -1,8 +1,10 @@
-// Files that are damaged, or whose writing is cut short.
+// Writing an output, and reading a file that's damaged.
 
 import crc
 import random
-import server/scenarios { check_all_or_nothing, read_file_bytes, run_command, write_file }
+import server/scenarios {
+  CommandResult, check_all_or_nothing, read_file_bytes, run_command, write_file,
+}
 import ../binary
 import ../linker { Module }
 import ../main { refusal, with_objects }
@@ -11,6 +13,15 @@ import ../samples { echo }
 
 test "an image is written whole or not at all" with scenarios {
   with_objects([echo], () => check_all_or_nothing("link a.o -o image"))
+}
+
+test "an output replaces any file that isn't an input" with scenarios {
+  with_objects([echo, "func f"], () => {
+    expect run_command("link a.o -o image") == CommandResult {}
+    victim = each("b.o", "a.s")
+    expect run_command("link a.o -o {victim}") == CommandResult {}
+    expect read_file_bytes(victim) == read_file_bytes("image")
+  })
 }
 
 test "damaged checks are refused, or else listed and run" (distance: u8, byte: u8) with scenarios {

@@ -122,6 +122,17 @@ test "a routine that builds on an earlier write undoes nothing" with scenarios {
   })
 }
 
+test "a default that reads another field undoes an override with no warning" with scenarios {
+  home = """
+    pub blank port 8 | startup defaults | load r0, [port+4] | store [port], 80
+    pub func main | load r0, [port] | out r0
+    """
+  with_objects([home, "startup tweak | store [port], 9 | store [port+4], 1"], () => {
+    expect run_command("link a.o b.o -o image") == CommandResult {}
+    expect run_command("run image") == CommandResult { stdout: "80\n" }
+  })
+}
+
 test "two overrides that a wait swaps get a warning" with scenarios {
   home = "pub blank port 4 | startup init | store [port], 80 | pub func main"
   first = "startup first | load r0, [y] | call put, 1 | func put | store [port], r0"

@@ -60,6 +60,18 @@ test "an untrue promise links, and faults" with scenarios {
   })
 }
 
+test "clearing a global fills it, so a checked load gets that zero" with scenarios {
+  source = """
+    blank clock 4 | blank memory 4 | pub func main | startup clear | store [clock], 0
+    startup probe | load r0, [clock] | out r0 | store [memory], 64
+    startup start_clock | load r0, [memory] | store [clock], r0
+    """
+  with_objects([source], () => {
+    expect link_with("probe trusts clock", each("a.o", "a.o --no-preload")) == CommandResult {}
+    expect run_command("run image") == CommandResult { stdout: "0\n" }
+  })
+}
+
 test "trust doesn't drop an after line" with scenarios {
   with_objects([three_false_cycles, console_heap_and_logger], () => {
     linking = link_with("{cures} | probe after start_clock", "a.o b.o")

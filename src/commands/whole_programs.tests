@@ -1,7 +1,7 @@
 // Programs that use many rules at once, written by hand or made from a plan.
 
 import server/scenarios { CommandResult, read_file_bytes, run_command, write_file }
-import ../main { warning, with_objects }
+import ../main { fault, link_with, warning, with_objects }
 import ../planned_programs { Plan }
 
 test "setters, a registry, a ring and flags all work in one program" with scenarios {
@@ -85,6 +85,72 @@ test "copies, fields, polling loops and two order files all work in one program"
     expect run_command("link a.o b.o --order a.order --order b.order -o image") == CommandResult {}
     expect run_command("run image -i 1")
       == CommandResult { stdout: "1\n2\n3\n115200\n1\n10\n3\n12\n" }
+  })
+}
+
+test "warnings, renaming and a routine that's called again all work in one program" with scenarios {
+  app = """
+    blank area 4 | startup setup | load r0, [side] | mul r0, r0, r0 | store [area], r0 | out r0
+    pub func main | call setup
+    """
+  tape = """
+    pub blank side 4 | blank area 4 | blank spare 4
+    startup measure | store [side], 12 | load r0, [spare] | in r1 | store [area], r1
+    """
+  with_objects([app, tape], () => {
+    unfilled = warning("""
+      measure reads spare, which no startup routine fills in
+          read   b.o: measure+1: load r0, [spare]
+      """)
+    explained = """
+      1. measure (b.o)
+        reads spare
+        writes side, area
+        preloaded 1 store into side
+        kept measure+3: store [area], r1 (needs a value from run time)
+        2 instructions left
+      2. setup (a.o)
+        reads side
+        writes area
+        too early in link order: setup reads side, which measure initializes
+          read   a.o: setup+0: load r0, [side]
+        preloaded 1 store into area
+        2 instructions left
+
+      """
+    expect run_command("link a.o b.o -o fast --explain")
+      == CommandResult { ..unfilled, stdout: explained }
+    expect run_command("dump fast").stdout == """
+      data area 4 = 144
+      func setup
+        load r0, [side]
+        mul r0, r0, r0
+        store [area], r0
+        out r0
+      pub func main
+        call setup
+      pub data side 4 = 12
+      blank area.4 4
+      blank spare 4
+      startup measure
+        in r1
+        store [area.4], r1
+      startup setup.rest
+        set r0, 144
+        out r0
+      ; startup 1: measure
+      ; startup 2: setup.rest
+
+      """
+    expect run_command("run fast -i 5 --steps")
+      == CommandResult { stdout: "144\n144\n", stderr: "startup took 6 steps\n" }
+    expect run_command("run fast") == fault("", "measure+0: in r1: there's no more input")
+
+    needless = warning("order:2: setup trusts side, but that drops no wait")
+    expect link_with("; This wait is on no ring. | setup trusts side", "a.o b.o --no-preload")
+      == CommandResult { stderr: needless.stderr + unfilled.stderr }
+    expect run_command("run image -i 5 --steps")
+      == CommandResult { stdout: "144\n144\n", stderr: "startup took 10 steps\n" }
   })
 }
 
