@@ -24,6 +24,7 @@
 11. How a function's code is laid out doesn't change what's sure.
 
 ## Other rules
+These add to those of SPEC.md, README.md and RULES.md.
 
 ### Order
 - Link order is the order of the objects on the command line, and then of the routines in each.
@@ -58,7 +59,6 @@
 - In an image, a private name that's already taken gets a number, as in `helper.7`.
 - An image holds a preloaded global up to its last word that isn't zero, so one store at the end of
   64 MiB makes an image of 32 MiB.
-- An output that's also an input is refused.
 
 ### Order files and promises
 - In an order file, a name that several objects define is ambiguous whatever its kinds are, and even
@@ -90,7 +90,7 @@
   Routines share the analysis of a call with the same arguments, so one that makes few calls may
   inherit what was forgotten for another, and get a false cycle that depends on link order.
 - To tell what such a routine only reads, its calls are followed again by their constants, within
-  README.md's limits on what's sure. Past those, a store is taken to be seen only by forgetting if
+  RULES.md's limits on what's sure. Past those, a store is taken to be seen only by forgetting if
   it can be skipped and each way to it has a call whose arguments were forgotten.
 - A load that may give the addresses of 64 or more of the globals that it reads is taken to walk a
   list, and to go on to that list's end.

@@ -65,7 +65,7 @@ fn may_update(found: Analysis, routine: Routine, global: SymbolId) -> Bool {
   may_read(touched, global) and may_write(touched, global)
 }
 
-// README.md says that these don't wait for each other, if what they update has a value.
+// RULES.md says that these don't wait for each other, if what they update has a value.
 fn are_peers(linked: Linked, found: Analysis, a: Routine, b: Routine, global: SymbolId) -> Bool {
   home = linked.module_of[global]
   (module_of(linked, a) == home) == (module_of(linked, b) == home)

@@ -217,7 +217,7 @@ pub fn Plan.object_names(self) -> List<Text> {
   List.filled_by(@module_count, at => object_name(at))
 }
 
-// The rest is a plain version of README.md's rule on order.
+// The rest is a plain version of RULES.md's rule on order.
 
 fn Routine.reads(self, global: Int) -> List<Access> {
   @accesses.filter(access => not access.is_write and access.global == global)

@@ -7,7 +7,7 @@ import ./samples
 
 pub const table_size = 16
 
-// `code` is a routine's body, followed by its helpers. All of it is within README.md's limits.
+// `code` is a routine's body, followed by its helpers. All of it is within RULES.md's limits.
 pub data Setup { code: Text, sure_bytes: u32, may_store: Bool, may_load_unstored: Bool }
 
 pub fn Setup.new(seed: Int, has_loads: Bool = false) -> Setup {

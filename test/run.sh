@@ -2,9 +2,14 @@
 # Takes the demo through each command of the built tool, $PROGRAM.
 set -eu
 
-for module in app squares config cycle logger board; do
+for module in area side app squares config cycle logger board; do
   "$PROGRAM" asm "$(dirname "$0")/../demo/$module.s" -o $module.o
 done
+
+"$PROGRAM" link area.o side.o -o area --explain > explained
+grep -qx '1. set_side (side.o)' explained
+test "$("$PROGRAM" run area --steps 2> area.steps)" = 144
+grep -qx 'startup took 0 steps' area.steps
 
 "$PROGRAM" link app.o squares.o config.o -o fast
 "$PROGRAM" link app.o squares.o config.o -o slow --no-preload
