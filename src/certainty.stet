@@ -39,6 +39,7 @@ pub fn Summary.needed_globals(self) -> Set<SymbolId> { Set.of(@needed.map(span =
 // A call's summary, and what its listener noted.
 type Findings<N> = (Summary, N)
 
+// A caller that wants to hear of the accesses that are met chooses a listener.
 pub type Certainty<L: Listener = Nobody> {
   scope: Scope,
   changed_data: Region,  // what startup may write, of the globals that have initial words
@@ -73,6 +74,7 @@ pub fn Certainty.notes_of(edit self, routine: Routine) -> L.Notes {
   @within_steps(routine, @share()).1
 }
 
+// How many steps the next routine may take.
 fn Certainty.share(self) -> Int { max((shared_steps - @budget.steps) / 3, min_routine_steps) }
 
 fn Certainty.within_steps(edit self, routine: Routine, limit: Int) -> Findings<L.Notes> {

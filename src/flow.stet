@@ -68,6 +68,7 @@ pub fn unskippable(code: [Instruction], halts: [u32]) -> List<Bool> {
   var found = List.filled(code.size, false), search = Search(remoteness_of(code, is_halt))
   search.visit(0)
   loop {
+    // Each path to the end crosses the frontier, so a position that's alone there is on them all.
     invariant search.cuts_off_end(code, halts)
     invariant every done in 0..code.size {
       if found[done] { is_on_every_path(code, halts, done) }
