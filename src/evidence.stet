@@ -4,7 +4,6 @@
 // the routine's footprint, which is one that's reached by the fewest calls. The indexes, and the
 // keeping of them between warnings, are only for speed.
 
-import arrays
 import ./accesses { Lister, Origin }
 import ./analysis { Analysis }
 import ./dependencies { Dependencies }
@@ -132,11 +131,11 @@ pub fn Evidence.each_missed_by_byte(self, order: [Routine], visit: fn(MissedUpda
 pub fn Evidence.each_overwrite(self, order: [Routine], visit: fn(Overwrite, Trail, Trail)) {
   var stores = Map<Routine, Index<Place>>()
   for each in @dependencies.contested.overwrites(@linked, @analysis, @dependencies.rules, order) {
-    [early, late] = arrays.map([each.early, each.late], ((writer, place)) => {
+    trails = [each.early, each.late].map(((writer, place)) => {
       stores.get_or_insert_by(writer, () => @index_stores(writer, own => own)).first(place)
     })
 
-    visit(each, early, late)
+    visit(each, trails[0], trails[1])
   }
 }
 
